@@ -1,0 +1,42 @@
+# Notes
+
+## Open questions
+The brief is silent on these. Each has the answer that the app gives today.
+
+- **What is a week?** Monday to Sunday, by the station's clock. The weeks left are this one and each later one that begins before the first flight, so a flight on a Tuesday makes its week count in full.
+- **What if a count finds less than has been promised?** The count is saved, since the shelf is the truth, and no allowance shrinks. The storekeeper is warned, hands out what there is, and cancels the rest.
+- **What if there's too little for one each?** Rounding down gives nothing, so the treat waits until few enough weeks are left. There's no raffle.
+- **Does opting out give up this week's allowance?** No. "Never shrinks anyone's allowance" is taken to include your own.
+
+## Rules that must always hold
+Who may see and do what:
+- A visitor sees nothing, and nobody gets an account without an invitation.
+- A crew member sees the stock, the forecasts, the crew's totals, and their own orders and opt-outs. They aren't told whose the other orders and opt-outs are.
+- Only you can place your order, or opt yourself out.
+- Only a storekeeper enters stock, sets the first flight, says who gets a share, opens a week and hands out orders. A storekeeper sees everyone's orders, and orders like anyone else.
+- An admin is a storekeeper who also gives out roles.
+
+Allowances:
+- An allowance is the stock that nobody is waiting for, divided by the weeks left and the people who want it, in whole units, rounded down. The remainder stays in the store.
+- Everyone who wants a treat gets the same allowance of it.
+- Allowances are fixed when a week opens. No order, opt-out, count or change of flight alters one.
+- A week opens only once, and only before the first flight.
+
+Orders and stock:
+- Nobody orders more than their allowance, or is handed more than they ordered.
+- Nobody adds to an order once its week is over.
+- Nothing is handed out that isn't on the shelf.
+- The shelf changes only by what's handed out, or by a count that's on record.
+
+## Other rules
+- A week takes orders until the next one opens. Allowance that wasn't ordered then goes back to be divided among everyone.
+- An order that's still waiting when its week ends stays set aside. Its owner or a storekeeper can cancel it.
+- You can change your order until it's handed out, and afterward still order the rest of your allowance.
+- A new treat, a new crew member, an opt-out and opting back in all count from the next week that opens.
+- Someone gets a share from the moment they're invited. Disabling an account ends its share, and enabling it gives that back.
+- The first flight has to be after today, and at most two years away, which catches a mistyped year. If it passes with no plane, no week opens until there's a new date.
+- A week doesn't open with no treats or no crew, or if its allowances are no longer those that the storekeeper was shown.
+- An order's latest hand-out can be undone, unless one of its treats has been counted since.
+- A count includes what's set aside for waiting orders, and is at most 1,000,000.
+- No two treats have the same name. Once a treat has been part of a week, it can't be removed and its unit can't change.
+- A forecast supposes that the rest of this week's allowances will be ordered. The crew's pace is the average ordered in the last four finished weeks in which the treat had an allowance. Until there is one, it's a full allowance for everyone.
