@@ -1,0 +1,51 @@
+// The arithmetic of allowances.
+import time { Date }
+
+// The week's Monday, as a day number.
+fn week_start(day: Date) -> Int {
+  claim day.day_number() - 7 < result <= day.day_number()
+
+  // Day 4 was Monday, January 5, 1970.
+  claim (result - 4).floor_mod(7) == 0
+
+  day.day_number() - (day.day_number() + 3).floor_mod(7)
+}
+
+// Counts the week that `today` is in, and each later one that begins before the flight.
+pub fn weeks_left(today: Date, first_flight: Date) -> Size {
+  claim (result == 0) == (first_flight.day_number() <= today.day_number())
+
+  // The weeks reach the flight, and one week fewer wouldn't.
+  claim if result > 0 {
+    week_start(today) + 7 * (result - 1)
+      < first_flight.day_number()
+      <= week_start(today) + 7 * result
+  }
+
+  if first_flight.day_number() <= today.day_number() { return 0 }
+  (first_flight.day_number() - week_start(today) + 6) / 7
+}
+
+// What each of `takers` people may have in a week, if `stock` has to last for `weeks`.
+pub fn allowance(stock: Size, weeks: Size, takers: Size) -> Size {
+  // The stock lasts even if everyone takes all of their allowance in every week.
+  claim result * takers * weeks <= stock
+
+  // It wouldn't if they each had one more.
+  claim if weeks > 0 and takers > 0 { (result + 1) * takers * weeks > stock } else { result == 0 }
+
+  if weeks == 0 or takers == 0 { return 0 }
+  stock / weeks / takers
+}
+
+// Nobody is worse off next week for what the others order, as long as the flight, the stock and the
+// people who want it stay as they are.
+pub proof fn orders_never_lower_the_next_allowance(
+  stock: Size,
+  weeks: Size,
+  takers: Size,
+  left: Size,
+) {
+  require weeks > 1 and left >= stock - allowance(stock, weeks, takers) * takers
+  claim allowance(left, weeks - 1, takers) >= allowance(stock, weeks, takers)
+}
