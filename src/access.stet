@@ -1,7 +1,15 @@
 // Who may see and do what. An export that takes `Staff` is only for storekeepers, and any other
 // gets its rows from these functions.
 import calls
-import ./state { State, Treat }
+import server/backend { User }
+import ./roles { Role }
+import ./state { Person, State, Treat }
+
+pub fn keeps_store(user: User) -> Bool { user.role >= Role.storekeeper.rank() }
+
+pub fn person(db: State, id: Str) -> Person {
+  db.people.get(id) else fail calls.not_found("That person isn't on the crew list.")
+}
 
 // The whole crew may see every treat.
 pub fn treat(db: State, id: Str) -> Treat {

@@ -5,6 +5,7 @@ import server/saved_state
 import server/store
 import ../share/goods { Details }
 import ./roles { Role }
+import ./rules
 
 // A form shows the message that follows each `where`.
 pub type UserName = Text
@@ -12,10 +13,12 @@ pub type UserName = Text
 
 pub data Treat { details: Details, on_shelf: Size }
 
+// Treats are only divided among those who have a share. Someone who isn't wintering has none.
+pub data Person { name: UserName, has_share: Bool = true }
+
 pub type State {
-  // By user id. Show these to others, and not email addresses.
-  pub names: store.Table<Text, UserName> = store.Table(),
-  pub treats: store.Table<Text, Treat> = store.Table(),  // by id
+  pub people: store.Table<Text, Person> = store.Table(),  // by account id
+  pub treats: store.Table<Text, Treat> = store.Table(),   // by id
 }
 
 pub State is store.Tables
@@ -36,24 +39,24 @@ pub const store_options: saved_state.Options = saved_state.Options {
 pub State is saved_state.Stored {
   keeps_members = true
   keeps_jobs = true
-  staff_role = Role.staff.rank()  // The lowest rank for an export that takes `Staff`.
+  staff_role = Role.storekeeper.rank()  // The lowest rank for an export that takes `Staff`.
 
-  // This runs after every change, whichever mutation, job or sign-up made it. If a rule is broken,
-  // nothing is saved. To add a rule, copy one of these, and test it in state.tests.
+  // This runs after every change. If a rule is broken, nothing is saved, and each `proved require`
+  // has `stet prove` show that no mutation breaks that one.
   fn rules(before: State, after: State, edit tx: saved_state.Tx) {
-    // A new table won't compile until it's listed here. Give it a rule, or write `name: _`.
-    State { names, treats } = after
+    // A new table won't compile until it's listed here, as a reminder to give it a rule.
+    State { people: _, treats: _ } = after
 
-    only_own_name = names.all_changes(before.names, (member_id, _, _) => member_id == tx.user_id)
-    tx.guard_rule(
-      "only staff can set someone else's name",
-      only_own_name or tx.role >= Role.staff.rank(),
+    kept_crew_list = tx.keeps_rule(
+      "only a storekeeper says who gets a share",
+      rules.storekeeper_keeps_crew_list(before, after, tx),
     )
+    proved require kept_crew_list
 
-    kept_stock = tx.keeps_rule(
-      "only a storekeeper enters stock",
-      tx.role >= Role.staff.rank() or treats.all_changes(before.treats, (_, _, _) => false),
+    kept_store = tx.keeps_rule(
+      "only a storekeeper runs the store",
+      rules.storekeeper_keeps_store(before, after, tx),
     )
-    proved require kept_stock
+    proved require kept_store
   }
 }

@@ -1,23 +1,36 @@
 // These tests break each rule in `State.rules` on purpose. The mutations never do, so nothing else
-// would notice if a rule were weakened or removed. The same works for a rule that you add.
+// would notice if a rule were weakened or removed.
 
-// Returns whether the rules let `user_id` make this edit, starting from an empty State.
-fn is_allowed(user_id: Str, role: Int = 0, make_edit: fn(edit State)) -> Bool {
-  before = State {}
-  var after = copy before, tx = saved_state.fake_tx(user_id, Moment.epoch(), role)
+// Kim is the storekeeper, and Ann and Bo are the crew.
+fn sample_state() -> State {
+  var sample = State {}
+  for id in ["ann", "bo"] { sample.people.insert(id, Person { name: "Someone" }) }
+  sample.treats.insert("fudge", Treat { details: Details { name: "Fudge" }, on_shelf: 60 })
+  sample
+}
+
+// Returns the name of the first rule that `user_id` breaks by making this edit, if any.
+fn broken_by(user_id: Str, make_edit: fn(edit State)) -> Text? {
+  before = sample_state()
+  role: Role = if user_id == "kim" { :storekeeper } else { :crew }
+  var after = copy before, tx = saved_state.fake_tx(user_id, Moment.epoch(), role.rank())
   make_edit(edit after)
   saved_state.run_rules(before, after, edit tx)
-  tx.broken_rule is none  // It's an Error, whose text() is the rule's message, or else its name.
+  tx.broken_rule.map(rule => Text("{rule.text()}"))
 }
 
-test "only staff can set someone else's name" {
-  expect is_allowed("ann", current => current.names.put("ann", "Ann"))
-  expect not is_allowed("bo", current => current.names.put("ann", "Ann"))
-  expect is_allowed("bo", Role.staff.rank(), current => current.names.put("ann", "Ann"))
+test "only a storekeeper says who gets a share" {
+  rule = "only a storekeeper says who gets a share"
+  (renamed, left) = (Person { name: "Annie" }, Person { name: "Someone", has_share: false })
+  expect broken_by("ann", db => db.people.put("ann", renamed)) is none
+  expect broken_by("kim", db => db.people.put("ann", left)) is none
+  expect broken_by(each("ann", "bo"), db => db.people.put("ann", left)) == rule
+  expect broken_by("bo", db => db.people.put("ann", renamed)) == rule
+  expect broken_by("cy", db => db.people.put("cy", renamed)) == rule
 }
 
-test "only a storekeeper enters stock" {
-  fudge = Treat { details: Details { name: "Fudge" }, on_shelf: 9 }
-  expect is_allowed("ann", Role.staff.rank(), current => current.treats.put("fudge", fudge))
-  expect not is_allowed("bo", current => current.treats.put("fudge", fudge))
+test "only a storekeeper runs the store" {
+  rule = "only a storekeeper runs the store"
+  expect broken_by("kim", db => db.treats.remove("fudge")) is none
+  expect broken_by("ann", db => db.treats.remove("fudge")) == rule
 }
