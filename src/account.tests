@@ -1,5 +1,5 @@
 // Scenes get their users from `joined` and `signed_in`, and from people.tests.
-import test_tabs { BrowserTab, open_tab }
+import test_tabs { BrowserTab, css, open_tab }
 import server/scenarios { Checkpoint, TestClient, anonymous, as_user, becomes_true, last_as_reply }
 import ./main { play }
 import ./people { invited }
@@ -48,5 +48,19 @@ test "nobody gets in without the link that was mailed to their address" with sce
     signed_in("admin").send(Server.people.invite("Bo", "bo@example.com", :crew))
     expect anonymous().send(Server.reset.set_password("a-guess", "a-password")) fails _
     expect anonymous().send(Server.account.sign_in("bo@example.com", "a-password")) fails _
+  })
+}
+
+test "someone changes their name, and signs out" with scenarios, test_tabs {
+  play(() => {
+    ann = joined("ann")
+    tab = ann.open_tab("/account")
+    tab.type("Your name", "Ann Aalto")
+    tab.click("Change name")
+    expect tab.has_text(css(".account"), "Ann Aalto")
+    tab.click("Account menu")
+    tab.click("Sign out")
+    expect tab.is_visible("Sign in")
+    expect ann.send(Server.account.me()) fails e and e.kind is :signed_out
   })
 }

@@ -23,7 +23,8 @@ fn id_of(staff: TestClient, name: Str) -> Text {
 test "an admin invites a storekeeper, demotes them, and disables them" with scenarios, test_tabs {
   play(() => {
     (office, since) = (signed_in("admin").open_tab("/account"), checkpoint())
-    office.click("People")
+    office.click("Crew")
+    office.click("Invite someone")
     office.type("Their name", "ann")
     office.type("Their email", "ann@example.com")
     office.type("Their role", "storekeeper")
@@ -32,9 +33,14 @@ test "an admin invites a storekeeper, demotes them, and disables them" with scen
 
     ann = signed_in("ann")
     expect ann.send(Server.people.list()).size == 2
-    office.click("Make ann@example.com crew")
+    expect office.is_visible("The next week will be divided among 2 people.")
+    office.click("Admin gets a share")
+    expect office.is_visible("The next week will be divided among 1 person.")
+    office.click("Change ann")
+    office.click("Make crew")
     expect ann.send(Server.people.list()) fails e and e.kind is :forbidden
-    office.click("Disable ann@example.com")
+    office.click("Change ann")
+    office.click("Disable account")
     expect ann.send(Server.people.list()) fails e and e.kind is :signed_out
   })
 }

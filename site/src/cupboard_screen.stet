@@ -1,9 +1,9 @@
 // Every treat in the cupboard.
 import extra/data_table
 import ../../src/cupboard
-import ./layout { Layout }
+import ./layout { Shell }
 
-view CupboardScreen() at "/" in Layout {
+view CupboardScreen() at "/" in Shell {
   live treats = await Server.cupboard.list()
   live columns = [
     data_table.column("details.name", "Treat"),
@@ -13,7 +13,6 @@ view CupboardScreen() at "/" in Layout {
 
   <header>
     <h1>"The cupboard"</h1>
-    <button on.click={Server.sign_out("/")}>"Sign out"</button>
   </header>
   <data_table.Table table={@table} label="Treats" empty="The cupboard is bare."/>
 }

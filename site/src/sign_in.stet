@@ -3,7 +3,7 @@ import ../../src/account
 import ./layout { Field }
 
 pub view SignInForm() {
-  <form class="card sign-in" on.submit={await Server.account.sign_in(form)}>
+  <form class="card" on.submit={await Server.account.sign_in(form)}>
     <h2>"Welcome back"</h2>
     <Field label="Email" name="email" type="email" required autocomplete="username"/>
     <Field
