@@ -3,8 +3,9 @@
 /* The build works out the page's colors from this one, which is the blue of deep ice. */
 @palette { color: #17629b; gray: cool }
 
-:root { --radius: 0.625rem }
+:root { --radius: 0.625rem; --font-size: 0.9375rem }
 
+.shell > header, .shell > header nav { background: #0a1730 }
 .shell > header .brand { white-space: normal; line-height: 1.2 }
 .account { max-width: 100% }
 .account .wide-only { overflow: hidden; text-overflow: ellipsis; white-space: nowrap }

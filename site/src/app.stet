@@ -2,7 +2,7 @@
 // import that file here.
 import calls { CallError }
 import site
-import ./layout { Porch }
+import ./layout { Layout, Porch }
 import ./account_screen
 import ./crew_screen
 import ./cupboard_screen
@@ -14,14 +14,16 @@ const config = site.Config {}
 
 // This takes a screen's place if there's no such address, or if a query that the screen awaits is
 // refused.
-view ErrorPage(error: CallError) at else in Porch {
-  // If a session has just ended, the layout is already offering a sign-in.
-  if error.kind is :signed_out and not Server.session_ended {
-    <SignInForm/>
-  } else {
-    <div class="card stack">
-      <h2>{error.message}</h2>
-      <a href="/">"Back to the treats"</a>
-    </div>
-  }
+view ErrorPage(error: CallError) at else in Layout {
+  <Porch>
+    // If a session has just ended, the layout is already offering a sign-in.
+    if error.kind is :signed_out and not Server.session_ended {
+      <SignInForm/>
+    } else {
+      <div class="card stack">
+        <h2>{error.message}</h2>
+        <a href="/">"Back to the treats"</a>
+      </div>
+    }
+  </Porch>
 }

@@ -26,7 +26,7 @@ pub view Layout(children: view()) {
 }
 
 // Goes around the screens that need no account.
-pub view Porch(children: view()) in Layout {
+pub view Porch(children: view()) {
   <div class="porch night dark">
     <Sky/>
     <main class="stack">
@@ -46,7 +46,7 @@ pub view Shell(children: view()) in Layout {
   task live { await Server.follow_changes() }
 
   <div class="shell side">
-    <header>
+    <header class="dark">
       <a class="brand" href="/"><Icon name={icons.plane_landing}/>"Treats Until First Flight"</a>
       <nav>
         <a href="/" aria-current={current("")}>
