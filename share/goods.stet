@@ -3,6 +3,7 @@
 pub type TreatName = Text
   where not it.is_blank() and it.char_count() <= 60, "Enter a name of up to 60 characters."
 
+pub type Note = Text where it.char_count() <= 200, "Keep the note to 200 characters."
 pub type Count = Int where 0 <= it <= 1_000_000, "Enter a whole number from 0 to 1,000,000."
 
 pub table Kind | label: Str {

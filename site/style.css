@@ -22,6 +22,30 @@
 .porch main { width: min(100%, 26rem); --gap: 1.5rem }
 .porch hgroup { text-align: center; text-wrap: balance }
 
+.kind-chocolate { --kind: #a2603a }
+.kind-coffee { --kind: #8a6f55 }
+.kind-tea { --kind: #3f9b5c }
+.kind-sweets { --kind: #d9559b }
+.kind-biscuits { --kind: #cf9226 }
+.kind-savory { --kind: #e0702c }
+.kind-fruit { --kind: #d9485a }
+.kind-drinks { --kind: #2a9db5 }
+.kind-other { --kind: #8468d9 }
+
+.treat-icon {
+  display: inline-grid;
+  flex: none;
+  place-items: center;
+  width: 2em;
+  height: 2em;
+  border-radius: 0.55em;
+  color: color-mix(in oklab, var(--kind), var(--foreground) 25%);
+  background: color-mix(in oklab, var(--kind) 20%, transparent);
+}
+.treat-icon svg { width: 1.15em; height: 1.15em }
+.treat-link { display: inline-flex; align-items: center; gap: 0.6em; color: inherit; font-weight: 600; text-decoration: none; vertical-align: middle }
+.treat-link:hover { text-decoration: underline }
+
 .signed-out { visibility: hidden }
 .sign-in-again { width: 26rem; border: 0; background: none; box-shadow: none }
 .sign-in-again[open] { display: grid; gap: 1rem }

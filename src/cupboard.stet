@@ -1,32 +1,38 @@
-// What's in the cupboard.
-import calls
+// What's in the cupboard, which the whole crew may see.
 import fields
-import unicode
-import server/backend { Staff, Tx, User }
-import ../share/goods { Count, Details }
+import server/backend { User }
+import ../share/goods { Details }
+import ./access
+import ./account
 import ./state { State, Treat }
 
 pub data ListedTreat { key id: Text, details: Details, on_shelf: Int }
 
 pub ListedTreat is fields.Fields
 
+pub data ListedCount { at: Moment, counter: Text, expected: Int, found: Int, note: Text }
+
+// `counts` has the oldest first.
+pub data TreatStory { treat: ListedTreat, counts: List<ListedCount> }
+
 export query list(_: User, db: State) -> List<ListedTreat> {
-  db.treats.all()
-    .to_list()
-    .map(((id, treat)) => ListedTreat { id, details: treat.details, on_shelf: treat.on_shelf })
+  db.treats.all().to_list().map(((id, treat)) => listed(id, treat))
 }
 
-export mutation add(_: Staff, edit db: State, edit tx: Tx, details: Details, count: Count) -> Text {
-  id = tx.new_id()
-  check_name_is_free(db, id, details.name)
-  db.treats.insert(id, Treat { details, on_shelf: count })
-  id
+export query story(_: User, db: State, id: Text) -> TreatStory {
+  TreatStory { treat: listed(id, access.treat(db, id)), counts: counts_of(db, id) }
 }
 
-fn check_name_is_free(db: State, id: Str, name: Str) {
-  for row in db.treats.all() {
-    if row.key() != id and unicode.name_key(row.value().details.name) == unicode.name_key(name) {
-      fail calls.invalid("The cupboard already has a treat with that name.", field: "name")
-    }
-  }
+fn listed(id: Str, treat: Treat) -> ListedTreat {
+  ListedTreat { id, details: treat.details, on_shelf: treat.on_shelf }
+}
+
+fn counts_of(db: State, id: Str) -> List<ListedCount> {
+  db.stocktakes.all().under(id).values().map(count => ListedCount {
+    at: count.at,
+    counter: account.name_of(db, count.counter_id),
+    expected: count.expected,
+    found: count.found,
+    note: count.note,
+  })
 }

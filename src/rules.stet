@@ -14,5 +14,19 @@ pub fn storekeeper_keeps_crew_list(before: State, after: State, tx: Tx) -> Bool 
 }
 
 pub fn storekeeper_keeps_store(before: State, after: State, tx: Tx) -> Bool {
-  is_storekeeper(tx) or after.treats.all_changes(before.treats, (_, _, _) => false)
+  is_storekeeper(tx)
+    or (after.treats.all_changes(before.treats, (_, _, _) => false)
+      and after.stocktakes.all_changes(before.stocktakes, (_, _, _) => false))
+}
+
+// ## Stock
+
+pub fn shelf_is_accounted_for(before: State, after: State) -> Bool {
+  is_recorded = after.treats.all_changes(before.treats, (id, was, now) => {
+    treat = now else return true
+    was?.on_shelf == treat.on_shelf
+      or after.stocktakes.count_under(id) > before.stocktakes.count_under(id)
+  })
+
+  is_recorded and after.stocktakes.all_old_rows(before.stocktakes, _ => false)
 }

@@ -3,7 +3,7 @@
 import server/members
 import server/saved_state
 import server/store
-import ../share/goods { Details }
+import ../share/goods { Count, Details, Note }
 import ./roles { Role }
 import ./rules
 
@@ -13,12 +13,16 @@ pub type UserName = Text
 
 pub data Treat { details: Details, on_shelf: Size }
 
+// One count of a treat's shelf. The first is made when the treat is entered.
+pub data Stocktake { at: Moment, counter_id: Text, expected: Size, found: Count, note: Note }
+
 // Treats are only divided among those who have a share. Someone who isn't wintering has none.
 pub data Person { name: UserName, has_share: Bool = true }
 
 pub type State {
-  pub people: store.Table<Text, Person> = store.Table(),  // by account id
-  pub treats: store.Table<Text, Treat> = store.Table(),   // by id
+  pub people: store.Table<Text, Person> = store.Table(),                 // by account id
+  pub treats: store.Table<Text, Treat> = store.Table(),                  // by id
+  pub stocktakes: store.Table<(Text, Text), Stocktake> = store.Table(),  // by treat and id
 }
 
 pub State is store.Tables
@@ -45,7 +49,7 @@ pub State is saved_state.Stored {
   // has `stet prove` show that no mutation breaks that one.
   fn rules(before: State, after: State, edit tx: saved_state.Tx) {
     // A new table won't compile until it's listed here, as a reminder to give it a rule.
-    State { people: _, treats: _ } = after
+    State { people: _, treats: _, stocktakes: _ } = after
 
     kept_crew_list = tx.keeps_rule(
       "only a storekeeper says who gets a share",
@@ -58,5 +62,11 @@ pub State is saved_state.Stored {
       rules.storekeeper_keeps_store(before, after, tx),
     )
     proved require kept_store
+
+    kept_shelf = tx.keeps_rule(
+      "the shelf changes only by a hand-out or a count that's on record",
+      rules.shelf_is_accounted_for(before, after),
+    )
+    proved require kept_shelf
   }
 }

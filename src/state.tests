@@ -6,6 +6,7 @@ fn sample_state() -> State {
   var sample = State {}
   for id in ["ann", "bo"] { sample.people.insert(id, Person { name: "Someone" }) }
   sample.treats.insert("fudge", Treat { details: Details { name: "Fudge" }, on_shelf: 60 })
+  sample.stocktakes.insert(("fudge", "1"), stocktake(60))
   sample
 }
 
@@ -33,4 +34,22 @@ test "only a storekeeper runs the store" {
   rule = "only a storekeeper runs the store"
   expect broken_by("kim", db => db.treats.remove("fudge")) is none
   expect broken_by("ann", db => db.treats.remove("fudge")) == rule
+}
+
+fn set_shelf(edit db: State, on_shelf: Size) {
+  _ = db.treats.update("fudge", treat => { treat.on_shelf = on_shelf })
+}
+
+fn stocktake(found: Count) -> Stocktake {
+  Stocktake { at: Moment.epoch(), counter_id: "kim", expected: 0, found, note: "" }
+}
+
+test "the shelf changes only by a hand-out or a count that's on record" {
+  rule = "the shelf changes only by a hand-out or a count that's on record"
+  expect broken_by("kim", db => set_shelf(edit db, each(59, 61))) == rule
+  expect broken_by("kim", db => db.stocktakes.remove(("fudge", "1"))) == rule
+  expect broken_by("kim", db => {
+    set_shelf(edit db, 59)
+    db.stocktakes.insert(("fudge", "2"), stocktake(59))
+  }) is none
 }

@@ -8,6 +8,7 @@ import ./crew_screen
 import ./cupboard_screen
 import ./reset_screens
 import ./sign_in { SignInForm }
+import ./treat_screen
 
 // The page's settings, which an ordinary app leaves as they are.
 const config = site.Config {}

@@ -1,0 +1,64 @@
+// How a storekeeper enters treats and counts them.
+import calls { Edit, Seen }
+import unicode
+import server/backend { Staff, Tx }
+import ../share/goods { Count, Details, Note }
+import ./access
+import ./state { State, Stocktake, Treat }
+
+export mutation add(_: Staff, edit db: State, edit tx: Tx, details: Details, count: Count) -> Text {
+  id = tx.new_id()
+  check_name_is_free(db, id, details.name)
+  db.treats.insert(id, Treat { details, on_shelf: count })
+  record_count(edit db, edit tx, id, 0, count, "")
+  id
+}
+
+export mutation describe(_: Staff, edit db: State, id: Text, change: Edit<Details>) -> Details {
+  treat = access.treat(db, id)
+  details = change.over(treat.details)
+  check_name_is_free(db, id, details.name)
+  db.treats.put(id, Treat { ..treat, details })
+  details
+}
+
+// If something is handed out during a count, then the count may be wrong. So it comes with what the
+// shelf was `expected` to have.
+export mutation recount(
+  _: Staff,
+  edit db: State,
+  edit tx: Tx,
+  id: Text,
+  expected: Seen<Int>,
+  count: Count,
+  note: Note,
+) {
+  treat = access.treat(db, id)
+  expected.check_unchanged(treat.on_shelf)
+  db.treats.put(id, Treat { ..treat, on_shelf: count })
+  record_count(edit db, edit tx, id, treat.on_shelf, count, note)
+}
+
+// For a treat that was entered by mistake. Its counts stay on record.
+export mutation remove(_: Staff, edit db: State, id: Text, seen: Seen<Details>) {
+  seen.check_unchanged(access.treat(db, id).details)
+  db.treats.remove(id)
+}
+
+fn record_count(edit db: State, edit tx: Tx, id: Str, expected: Size, found: Count, note: Note) {
+  db.stocktakes.insert((id, tx.new_id()), Stocktake {
+    at: tx.now,
+    counter_id: tx.user_id,
+    expected,
+    found,
+    note,
+  })
+}
+
+fn check_name_is_free(db: State, id: Str, name: Str) {
+  for row in db.treats.all() {
+    if row.key() != id and unicode.name_key(row.value().details.name) == unicode.name_key(name) {
+      fail calls.invalid("The cupboard already has a treat with that name.")
+    }
+  }
+}
