@@ -6,6 +6,7 @@ import ./account_mail
 import ./cupboard
 import ./people
 import ./reset
+import ./season
 import ./state { database }
 import ./stock
 
@@ -22,6 +23,7 @@ pub fn add(edit router: backend.Router) {
   cupboard.add_routes(edit router)
   people.add_routes(edit router)
   reset.add_routes(edit router)
+  season.add_routes(edit router)
   stock.add_routes(edit router)
   backend.add_sign_out(edit router, database)
   router.background(() => account_mail.send_links(database))

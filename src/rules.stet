@@ -15,7 +15,8 @@ pub fn storekeeper_keeps_crew_list(before: State, after: State, tx: Tx) -> Bool 
 
 pub fn storekeeper_keeps_store(before: State, after: State, tx: Tx) -> Bool {
   is_storekeeper(tx)
-    or (after.treats.all_changes(before.treats, (_, _, _) => false)
+    or (after.first_flight == before.first_flight
+      and after.treats.all_changes(before.treats, (_, _, _) => false)
       and after.stocktakes.all_changes(before.stocktakes, (_, _, _) => false))
 }
 

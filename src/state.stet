@@ -1,5 +1,6 @@
 // What the server saves, and the rules that it follows. Rows are held in memory, and each change is
 // synced to a log on disk before the reply is sent.
+import time { Date }
 import server/members
 import server/saved_state
 import server/store
@@ -20,6 +21,7 @@ pub data Stocktake { at: Moment, counter_id: Text, expected: Size, found: Count,
 pub data Person { name: UserName, has_share: Bool = true }
 
 pub type State {
+  pub first_flight: Date? = none,
   pub people: store.Table<Text, Person> = store.Table(),                 // by account id
   pub treats: store.Table<Text, Treat> = store.Table(),                  // by id
   pub stocktakes: store.Table<(Text, Text), Stocktake> = store.Table(),  // by treat and id
@@ -49,7 +51,7 @@ pub State is saved_state.Stored {
   // has `stet prove` show that no mutation breaks that one.
   fn rules(before: State, after: State, edit tx: saved_state.Tx) {
     // A new table won't compile until it's listed here, as a reminder to give it a rule.
-    State { people: _, treats: _, stocktakes: _ } = after
+    State { first_flight: _, people: _, treats: _, stocktakes: _ } = after
 
     kept_crew_list = tx.keeps_rule(
       "only a storekeeper says who gets a share",

@@ -34,6 +34,7 @@ test "only a storekeeper runs the store" {
   rule = "only a storekeeper runs the store"
   expect broken_by("kim", db => db.treats.remove("fudge")) is none
   expect broken_by("ann", db => db.treats.remove("fudge")) == rule
+  expect broken_by("ann", db => { db.first_flight = Date.of(2027, 3, 2) }) == rule
 }
 
 fn set_shelf(edit db: State, on_shelf: Size) {

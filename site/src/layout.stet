@@ -53,6 +53,9 @@ pub view Shell(children: view()) in Layout {
           <Icon name={icons.chart_no_axes_gantt}/>"Cupboard"
         </a>
         if @me.keeps_store {
+          <a href="/weeks" aria-current={current("weeks")}>
+            <Icon name={icons.calendar_range}/>"Weeks"
+          </a>
           <a href="/crew" class="wide-only" aria-current={current("crew")}>
             <Icon name={icons.users}/>"Crew"
           </a>
