@@ -38,6 +38,14 @@ pub fn allowance(stock: Size, weeks: Size, takers: Size) -> Size {
   stock / weeks / takers
 }
 
+// How one treat is divided in one week.
+pub data Share { stock: Size, weeks_left: Size, takers: Size, each: Size }
+  where each == allowance(stock, weeks_left, takers)
+
+pub fn Share.new(stock: Size, weeks_left: Size, takers: Size) -> Share {
+  Share { stock, weeks_left, takers, each: allowance(stock, weeks_left, takers) }
+}
+
 // Nobody is worse off next week for what the others order, as long as the flight, the stock and the
 // people who want it stay as they are.
 pub proof fn orders_never_lower_the_next_allowance(

@@ -15,3 +15,7 @@ pub fn person(db: State, id: Str) -> Person {
 pub fn treat(db: State, id: Str) -> Treat {
   db.treats.get(id) else fail calls.not_found("That treat isn't in the cupboard.")
 }
+
+pub fn own_opt_outs(db: State, user: User) -> List<Text> {
+  db.opt_outs.all().under(user.id).keys().map(((_, treat_id)) => treat_id)
+}

@@ -9,6 +9,8 @@ import ./reset
 import ./season
 import ./state { database }
 import ./stock
+import ./tastes
+import ./weeks
 
 // To keep one user from filling the server, add `calls_per_tenant` (`stet doc OVERLOAD`).
 pub fn config() -> http.Config {
@@ -25,6 +27,8 @@ pub fn add(edit router: backend.Router) {
   reset.add_routes(edit router)
   season.add_routes(edit router)
   stock.add_routes(edit router)
+  tastes.add_routes(edit router)
+  weeks.add_routes(edit router)
   backend.add_sign_out(edit router, database)
   router.background(() => account_mail.send_links(database))
 }

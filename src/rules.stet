@@ -20,6 +20,10 @@ pub fn storekeeper_keeps_store(before: State, after: State, tx: Tx) -> Bool {
       and after.stocktakes.all_changes(before.stocktakes, (_, _, _) => false))
 }
 
+pub fn opt_outs_are_own(before: State, after: State, tx: Tx) -> Bool {
+  after.opt_outs.all_changes(before.opt_outs, (key, _, _) => key.0 == tx.user_id)
+}
+
 // ## Stock
 
 pub fn shelf_is_accounted_for(before: State, after: State) -> Bool {

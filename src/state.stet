@@ -5,6 +5,7 @@ import server/members
 import server/saved_state
 import server/store
 import ../share/goods { Count, Details, Note }
+import ../share/rationing
 import ./roles { Role }
 import ./rules
 
@@ -25,9 +26,16 @@ pub type State {
   pub people: store.Table<Text, Person> = store.Table(),                 // by account id
   pub treats: store.Table<Text, Treat> = store.Table(),                  // by id
   pub stocktakes: store.Table<(Text, Text), Stocktake> = store.Table(),  // by treat and id
+
+  // When each person said that they never want a treat, by person and treat.
+  pub opt_outs: store.Table<(Text, Text), Moment> = store.Table(),
 }
 
 pub State is store.Tables
+
+pub fn State.weeks_left(self, today: Date) -> Size {
+  rationing.weeks_left(today, @first_flight else return 0)
+}
 
 pub const database = saved_state.Database<State>.new()
 
@@ -51,7 +59,7 @@ pub State is saved_state.Stored {
   // has `stet prove` show that no mutation breaks that one.
   fn rules(before: State, after: State, edit tx: saved_state.Tx) {
     // A new table won't compile until it's listed here, as a reminder to give it a rule.
-    State { first_flight: _, people: _, treats: _, stocktakes: _ } = after
+    State { first_flight: _, people: _, treats: _, stocktakes: _, opt_outs: _ } = after
 
     kept_crew_list = tx.keeps_rule(
       "only a storekeeper says who gets a share",
@@ -70,5 +78,9 @@ pub State is saved_state.Stored {
       rules.shelf_is_accounted_for(before, after),
     )
     proved require kept_shelf
+
+    kept_opt_outs =
+      tx.keeps_rule("only you can opt yourself out", rules.opt_outs_are_own(before, after, tx))
+    proved require kept_opt_outs
   }
 }

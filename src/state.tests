@@ -54,3 +54,10 @@ test "the shelf changes only by a hand-out or a count that's on record" {
     db.stocktakes.insert(("fudge", "2"), stocktake(59))
   }) is none
 }
+
+test "only you can opt yourself out" {
+  rule = "only you can opt yourself out"
+  expect broken_by("ann", db => db.opt_outs.put(("ann", "fudge"), Moment.epoch())) is none
+  expect broken_by(each("bo", "kim"), db => db.opt_outs.put(("ann", "fudge"), Moment.epoch()))
+    == rule
+}

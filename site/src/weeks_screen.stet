@@ -3,14 +3,18 @@ import editing { Draft }
 import time { Date }
 import widgets/toasts
 import ../../src/season
+import ../../src/weeks
 import ./layout { Field, Shell }
+import ./plan_table { PlanTable }
 
 view WeeksScreen() at "/weeks" in Shell {
   live winter = await Server.season.get()
+  live plan = await Server.weeks.plan()
 
   <title>"Weeks"</title>
   <h1>"Weeks"</h1>
   <FlightForm first_flight={@winter.first_flight}/>
+  <PlanTable shares={@plan.shares}/>
 }
 
 view FlightForm(first_flight: Date?) {
