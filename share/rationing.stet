@@ -1,14 +1,20 @@
 // The arithmetic of allowances.
+import json { Json }
 import time { Date }
 
 // The week's Monday, as a day number.
-fn week_start(day: Date) -> Int {
+pub fn week_start(day: Date) -> Int {
   claim day.day_number() - 7 < result <= day.day_number()
 
   // Day 4 was Monday, January 5, 1970.
   claim (result - 4).floor_mod(7) == 0
 
   day.day_number() - (day.day_number() + 3).floor_mod(7)
+}
+
+// The Monday that's `weeks` weeks after the one that began `day`'s week.
+pub fn monday_after(day: Date, weeks: Int) -> Date {
+  Date.from_day_number(week_start(day) + 7 * weeks)
 }
 
 // Counts the week that `today` is in, and each later one that begins before the flight.
@@ -41,6 +47,8 @@ pub fn allowance(stock: Size, weeks: Size, takers: Size) -> Size {
 // How one treat is divided in one week.
 pub data Share { stock: Size, weeks_left: Size, takers: Size, each: Size }
   where each == allowance(stock, weeks_left, takers)
+
+pub Share is Json  // The whole crew may see all of it.
 
 pub fn Share.new(stock: Size, weeks_left: Size, takers: Size) -> Share {
   Share { stock, weeks_left, takers, each: allowance(stock, weeks_left, takers) }

@@ -1,9 +1,14 @@
+import calls { Edit, Seen }
 import server/access_test { Customer }
-import server/scenarios { anonymous }
+import server/scenarios { TestClient, anonymous }
 import server/two_worlds
+import ../share/goods { Details }
 import ./account { joined, signed_in }
 import ./main { play }
 import ./people { invited }
+import ./stock
+import ./tastes
+import ./weeks
 
 // This fails if a user can see or change what's another's, or use what's only for staff. It finds
 // each export by itself, so keep it when you replace the example. If the app is meant to share
@@ -30,6 +35,7 @@ test "only staff can tell what a member's email address is" with scenarios {
       () => admin.post_call(Server.people.invite("Ann", "ann@example.com", :crew)),
       () => admin.post_call(Server.people.invite("Ann", "amy@example.com", :crew)),
     )
+    expect bo.send(Server.weeks.open(Seen.of(weeks.Opening { week: 1, allowances: [] }))) fails _
   })
 }
 
@@ -46,6 +52,7 @@ fn set_up_users(name: Str) -> Customer {
   expect signed_out.post("/_calls/sign_out", "").status() == 204
   ((clerk, _), (leaver, leaver_id)) =
     (invited("clerk-{name}", :storekeeper), invited("left-{name}", :storekeeper))
+  stock_up(admin, user, name)
   Customer {
     people: [user],
     staff: [copy admin, copy clerk],  // They may see every user's data.
@@ -55,4 +62,13 @@ fn set_up_users(name: Str) -> Customer {
     refused: [(signed_out, "/_calls/account/me"), (clerk, only_for_admins)],
     leavers: [(leaver, admin.new_call(Server.people.set_disabled(leaver_id, true)))],
   }
+}
+
+// Makes the requests that the test can't find by itself.
+fn stock_up(keeper: TestClient, member: TestClient, name: Str) {
+  (tea, renamed) =
+    (Details { name: "{name} tea" }, Details { name: "{name} chai", kind: :tea, unit: :tin })
+  id = keeper.send(Server.stock.add(tea, 900))
+  _ = keeper.send(Server.stock.describe(id, Edit.of(tea, renamed)))
+  member.send(Server.tastes.set_wanted(id, false))
 }

@@ -1,9 +1,16 @@
 // The tests behind `State.rules`. Each compares the State before a change with the one after it.
+import server/private_rows { Private }
 import server/saved_state { Tx }
+import ../share/rationing { Share }
 import ./roles { Role }
-import ./state { State }
+import ./state { Ration, State }
+import ./tastes
 
 fn is_storekeeper(tx: Tx) -> Bool { tx.role >= Role.storekeeper.rank() }
+
+fn inside(stored: Private<Ration>) -> Ration {
+  stored.read(private_rows.read_as(stored.owner)) else panic("its owner can read it")
+}
 
 // ## Who may change what
 
@@ -15,7 +22,8 @@ pub fn storekeeper_keeps_crew_list(before: State, after: State, tx: Tx) -> Bool 
 
 pub fn storekeeper_keeps_store(before: State, after: State, tx: Tx) -> Bool {
   is_storekeeper(tx)
-    or (after.first_flight == before.first_flight
+    or (after.week == before.week
+      and after.first_flight == before.first_flight
       and after.treats.all_changes(before.treats, (_, _, _) => false)
       and after.stocktakes.all_changes(before.stocktakes, (_, _, _) => false))
 }
@@ -24,11 +32,67 @@ pub fn opt_outs_are_own(before: State, after: State, tx: Tx) -> Bool {
   after.opt_outs.all_changes(before.opt_outs, (key, _, _) => key.0 == tx.user_id)
 }
 
+// ## Allowances
+
+pub fn weeks_open_once(before: State, after: State) -> Bool {
+  is_counted = after.week == before.week
+    or (after.week - 1 == before.week
+      and after.weeks.has(after.week)
+      and not before.weeks.has(after.week))
+
+  is_counted and after.weeks.all_changes(before.weeks, (number, was, now) => {
+    was is none
+      and is_opening(before, after, number)
+      and now is some(week)
+      and not before.has_opened_week_of(week.opened_on)
+  })
+}
+
+pub fn allowances_are_fixed(before: State, after: State) -> Bool {
+  shares_are_fixed = after.shares.all_changes(
+    before.shares,
+    (key, was, _) => was is none and is_opening(before, after, key.1),
+  )
+
+  shares_are_fixed and after.rations.all_changes(before.rations, (key, was, now) => {
+    stored = now else return false
+    earlier = was else return is_opening(before, after, key.0)
+    terms(stored) == terms(earlier)
+  })
+}
+
+fn terms(stored: Private<Ration>) -> (Text, Int, Text, Size) {
+  ration = inside(stored)
+  (stored.owner, ration.week, ration.treat_id, ration.allowance)
+}
+
+fn is_opening(before: State, after: State, week: Int) -> Bool { before.week < week <= after.week }
+
+// A Share's type sees to the division, and this sees that the right numbers go into it.
+pub fn shares_are_fair(before: State, after: State) -> Bool {
+  if after.week == before.week { return true }
+  week = after.weeks.get(after.week) else return false
+  var ration_count = 0
+  for (treat_id, treat) in before.treats.all().to_list() {
+    takers = tastes.takers(before, treat_id)
+    share = Share(treat.on_shelf, before.weeks_left(week.opened_on), takers.size)
+    if after.shares.get((treat_id, after.week)) != share { return false }
+    for person_id in takers {
+      stored = after.rations.get((after.week, person_id, treat_id)) else return false
+      if terms(stored) != (person_id, after.week, treat_id, share.each) { return false }
+    }
+
+    ration_count += takers.size
+  }
+
+  after.rations.count_under(after.week) == ration_count
+}
+
 // ## Stock
 
 pub fn shelf_is_accounted_for(before: State, after: State) -> Bool {
   is_recorded = after.treats.all_changes(before.treats, (id, was, now) => {
-    treat = now else return true
+    treat = now else return not before.has_been_shared(id)
     was?.on_shelf == treat.on_shelf
       or after.stocktakes.count_under(id) > before.stocktakes.count_under(id)
   })

@@ -2,10 +2,11 @@
 // synced to a log on disk before the reply is sent.
 import time { Date }
 import server/members
+import server/private_rows { Private }
 import server/saved_state
 import server/store
 import ../share/goods { Count, Details, Note }
-import ../share/rationing
+import ../share/rationing { Share }
 import ./roles { Role }
 import ./rules
 
@@ -21,11 +22,27 @@ pub data Stocktake { at: Moment, counter_id: Text, expected: Size, found: Count,
 // Treats are only divided among those who have a share. Someone who isn't wintering has none.
 pub data Person { name: UserName, has_share: Bool = true }
 
+// `first_flight` is the one that was expected when the week opened.
+pub data Week { opened_on: Date, first_flight: Date }
+  where opened_on.day_number() < first_flight.day_number()
+
+pub fn Week.weeks_left(self) -> Size { rationing.weeks_left(@opened_on, @first_flight) }
+
+// One person's allowance of one treat in one week.
+pub data Ration { week: Int, treat_id: Text, allowance: Size }
+
+// A week, a person and a treat.
+pub type RationKey = (Int, Text, Text)
+
 pub type State {
+  pub week: Int = 0,  // The week that's open. The first is 1.
   pub first_flight: Date? = none,
   pub people: store.Table<Text, Person> = store.Table(),                 // by account id
   pub treats: store.Table<Text, Treat> = store.Table(),                  // by id
   pub stocktakes: store.Table<(Text, Text), Stocktake> = store.Table(),  // by treat and id
+  pub weeks: store.Table<Int, Week> = store.Table(),                     // by number
+  pub shares: store.Table<(Text, Int), Share> = store.Table(),           // by treat and week
+  pub rations: store.Table<RationKey, Private<Ration>> = store.Table(),
 
   // When each person said that they never want a treat, by person and treat.
   pub opt_outs: store.Table<(Text, Text), Moment> = store.Table(),
@@ -36,6 +53,19 @@ pub State is store.Tables
 pub fn State.weeks_left(self, today: Date) -> Size {
   rationing.weeks_left(today, @first_flight else return 0)
 }
+
+// This is also true of an earlier day, in case the clock has been set back.
+pub fn State.has_opened_week_of(self, day: Date) -> Bool {
+  @weeks.get(@week) is some(open)
+    and rationing.week_start(day) <= rationing.week_start(open.opened_on)
+}
+
+// The first day on which the next week could open.
+pub fn State.next_opening(self, today: Date) -> Date {
+  if @has_opened_week_of(today) { rationing.monday_after(today, 1) } else { today }
+}
+
+pub fn State.has_been_shared(self, treat_id: Str) -> Bool { @shares.count_under(treat_id) > 0 }
 
 pub const database = saved_state.Database<State>.new()
 
@@ -59,7 +89,17 @@ pub State is saved_state.Stored {
   // has `stet prove` show that no mutation breaks that one.
   fn rules(before: State, after: State, edit tx: saved_state.Tx) {
     // A new table won't compile until it's listed here, as a reminder to give it a rule.
-    State { first_flight: _, people: _, treats: _, stocktakes: _, opt_outs: _ } = after
+    State {
+      first_flight: _,
+      people: _,
+      treats: _,
+      stocktakes: _,
+      week: _,
+      weeks: _,
+      shares: _,
+      rations: _,
+      opt_outs: _,
+    } = after
 
     kept_crew_list = tx.keeps_rule(
       "only a storekeeper says who gets a share",
@@ -82,5 +122,19 @@ pub State is saved_state.Stored {
     kept_opt_outs =
       tx.keeps_rule("only you can opt yourself out", rules.opt_outs_are_own(before, after, tx))
     proved require kept_opt_outs
+
+    kept_weeks = tx.keeps_rule("a week opens only once", rules.weeks_open_once(before, after))
+    proved require kept_weeks
+
+    kept_fixed = tx.keeps_rule(
+      "allowances are fixed when a week opens",
+      rules.allowances_are_fixed(before, after),
+    )
+    proved require kept_fixed
+
+    tx.guard_rule(
+      "everyone who wants a treat gets an equal share of it",
+      rules.shares_are_fair(before, after),
+    )
   }
 }

@@ -1,13 +1,30 @@
 // These tests break each rule in `State.rules` on purpose. The mutations never do, so nothing else
 // would notice if a rule were weakened or removed.
 
-// Kim is the storekeeper, and Ann and Bo are the crew.
+import ../share/rationing { day }
+
+// Kim is the storekeeper. Week 1 is open, and Ann and Bo may each have 3 of the 60 bars of fudge.
 fn sample_state() -> State {
-  var sample = State {}
+  var sample = State { first_flight: day("2027-05-10") }
   for id in ["ann", "bo"] { sample.people.insert(id, Person { name: "Someone" }) }
   sample.treats.insert("fudge", Treat { details: Details { name: "Fudge" }, on_shelf: 60 })
   sample.stocktakes.insert(("fudge", "1"), stocktake(60))
+  force_week(edit sample, 1, "2027-03-01", Share(60, 10, 2))
   sample
+}
+
+// Opens a week without any of the mutation's checks.
+fn force_week(edit db: State, week: Int, date: Str, share: Share) {
+  db.week = week
+  db.weeks.put(week, Week { opened_on: day(date), first_flight: day("2027-05-10") })
+  db.shares.put(("fudge", week), share)
+  for id in ["ann", "bo"] {
+    put_ration(edit db, id, Ration { week, treat_id: "fudge", allowance: share.each })
+  }
+}
+
+fn put_ration(edit db: State, owner: Str, ration: Ration) {
+  db.rations.put((ration.week, owner, ration.treat_id), Private(owner, ration))
 }
 
 // Returns the name of the first rule that `user_id` breaks by making this edit, if any.
@@ -32,7 +49,7 @@ test "only a storekeeper says who gets a share" {
 
 test "only a storekeeper runs the store" {
   rule = "only a storekeeper runs the store"
-  expect broken_by("kim", db => db.treats.remove("fudge")) is none
+  expect broken_by("kim", db => { db.first_flight = Date.of(2027, 3, 2) }) is none
   expect broken_by("ann", db => db.treats.remove("fudge")) == rule
   expect broken_by("ann", db => { db.first_flight = Date.of(2027, 3, 2) }) == rule
 }
@@ -48,6 +65,7 @@ fn stocktake(found: Count) -> Stocktake {
 test "the shelf changes only by a hand-out or a count that's on record" {
   rule = "the shelf changes only by a hand-out or a count that's on record"
   expect broken_by("kim", db => set_shelf(edit db, each(59, 61))) == rule
+  expect broken_by("kim", db => db.treats.remove("fudge")) == rule
   expect broken_by("kim", db => db.stocktakes.remove(("fudge", "1"))) == rule
   expect broken_by("kim", db => {
     set_shelf(edit db, 59)
@@ -60,4 +78,33 @@ test "only you can opt yourself out" {
   expect broken_by("ann", db => db.opt_outs.put(("ann", "fudge"), Moment.epoch())) is none
   expect broken_by(each("bo", "kim"), db => db.opt_outs.put(("ann", "fudge"), Moment.epoch()))
     == rule
+}
+
+test "a week opens only once" {
+  rule = "a week opens only once"
+  expect broken_by("kim", db => force_week(edit db, 2, "2027-03-08", Share(60, 9, 2))) is none
+  expect broken_by("kim", db => force_week(edit db, 2, "2027-03-07", Share(60, 10, 2))) == rule
+  expect broken_by("kim", db => force_week(edit db, each(1, 3), "2027-03-08", Share(60, 9, 2)))
+    == rule
+  expect broken_by("kim", db => { db.week = each(0, 2) }) == rule
+}
+
+test "allowances are fixed when a week opens" {
+  rule = "allowances are fixed when a week opens"
+  changed = Ration { week: 1, treat_id: "fudge", allowance: each(2, 4) }
+  expect broken_by("kim", db => put_ration(edit db, each("ann", "cy"), changed)) == rule
+  expect broken_by("kim", db => db.rations.remove((1, "ann", "fudge"))) == rule
+  expect broken_by("kim", db => db.shares.put(("fudge", 1), Share(60, 15, 2))) == rule
+}
+
+test "everyone who wants a treat gets an equal share of it" {
+  rule = "everyone who wants a treat gets an equal share of it"
+  for wrong in [Share(61, 9, 2), Share(60, 8, 2), Share(60, 9, 1)] {
+    expect broken_by("kim", db => force_week(edit db, 2, "2027-03-08", wrong)) == rule
+  }
+
+  expect broken_by("kim", db => {
+    force_week(edit db, 2, "2027-03-08", Share(60, 9, 2))
+    put_ration(edit db, each("ann", "kim"), Ration { week: 2, treat_id: "fudge", allowance: 4 })
+  }) == rule
 }

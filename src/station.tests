@@ -1,9 +1,11 @@
 // The small station that most scenes start from.
-import server/scenarios { TestClient }
+import calls { Seen }
+import server/scenarios { TestClient, wait }
 import ./account { joined, signed_in }
 import ./season { move_flight }
 import ./stock { add_treat }
 import ./tastes
+import ./weeks
 
 // `fudge` and `mocha` are the treats' ids.
 pub data Station { keeper: TestClient, ann: TestClient, bo: TestClient, fudge: Text, mocha: Text }
@@ -17,3 +19,16 @@ pub fn stocked_station() -> Station {
   bo.send(Server.tastes.set_wanted(mocha, false))
   Station { keeper, ann, bo, fudge, mocha }
 }
+
+// The same, with week 1 open.
+pub fn open_station() -> Station {
+  station = stocked_station()
+  open_week(station.keeper)
+  station
+}
+
+pub fn open_week(keeper: TestClient) {
+  keeper.send(Server.weeks.open(Seen.of(keeper.send(Server.weeks.plan()).opening)))
+}
+
+pub fn wait_days(days: Int) { wait(24h * days) }

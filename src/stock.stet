@@ -18,6 +18,10 @@ export mutation describe(_: Staff, edit db: State, id: Text, change: Edit<Detail
   treat = access.treat(db, id)
   details = change.over(treat.details)
   check_name_is_free(db, id, details.name)
+  if details.unit != treat.details.unit and db.has_been_shared(id) {
+    fail calls.invalid("Its allowances are in {treat.details.unit.plural}, so that can't change.")
+  }
+
   db.treats.put(id, Treat { ..treat, details })
   details
 }
@@ -42,6 +46,10 @@ export mutation recount(
 // For a treat that was entered by mistake. Its counts stay on record.
 export mutation remove(_: Staff, edit db: State, id: Text, seen: Seen<Details>) {
   seen.check_unchanged(access.treat(db, id).details)
+  if db.has_been_shared(id) {
+    fail calls.invalid("It has been part of a week, so it stays. If it's all gone, count it as 0.")
+  }
+
   db.treats.remove(id)
 }
 

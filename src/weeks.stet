@@ -1,29 +1,101 @@
-// Dividing the cupboard for a week.
+// Dividing the cupboard, and opening a week with those allowances.
+import calls { Seen }
 import fields
-import server/backend { Now, ServerZone, Staff }
+import time { Date }
+import server/backend { Now, ServerZone, Staff, Tx }
+import server/private_rows { Private }
 import ../share/goods { Details }
 import ../share/rationing { Share }
-import ./state { State, Treat }
+import ./state { Ration, RationKey, State, Treat, Week }
 import ./tastes
 
 pub data PlannedShare { key id: Text, details: Details, share: Share }
 
 pub PlannedShare is fields.Fields
 
-// What the next week would give everyone, as things stand.
-pub data Plan { shares: List<PlannedShare> }
+// What the storekeeper agrees to by opening a week. `allowances` has each treat's id and allowance.
+pub data Opening { week: Int, allowances: List<(Text, Int)> }
+
+// What the next week would give everyone, as things stand. `obstacle` says why it can't open today.
+pub data Plan { opening: Opening, opens_on: Date, shares: List<PlannedShare>, obstacle: Text? }
 
 export query plan(_: Staff, db: State, now: Now, zone: ServerZone) -> Plan {
-  weeks_left = db.weeks_left(zone.to_local(now).date)
-  Plan {
-    shares: db.treats.all().to_list().map(((id, treat)) => PlannedShare {
-      id,
-      details: treat.details,
-      share: divide(db, id, treat, weeks_left),
-    }),
+  plan_for(db, zone.to_local(now).date)
+}
+
+export mutation open(_: Staff, edit db: State, edit tx: Tx, zone: ServerZone, seen: Seen<Opening>) {
+  today = zone.to_local(tx.now).date
+  week = new_week(db, today)
+  Plan { opening, shares, .. } = plan_for(db, today)
+  seen.check_unchanged(opening)
+
+  number = db.week + 1
+  db.week = number
+  db.weeks.insert(number, week)
+  for planned in shares {
+    invariant only_adds_shares(old db, db, number) and only_adds_rations(old db, db, number)
+
+    db.shares.insert((planned.id, number), planned.share)
+    ration = Ration { week: number, treat_id: planned.id, allowance: planned.share.each }
+    for person_id in tastes.takers(db, planned.id) {
+      invariant only_adds_rations(old db, db, number)
+
+      db.rations.insert((number, person_id, planned.id), Private(person_id, ration))
+    }
   }
 }
 
-fn divide(db: State, id: Str, treat: Treat, weeks_left: Size) -> Share {
-  Share(treat.on_shelf, weeks_left, tastes.takers(db, id).size)
+spec fn only_adds_shares(before: State, after: State, week: Int) -> Bool {
+  every key: (Text, Int) {
+    identical(after.shares.row(key), before.shares.row(key))
+      or (before.shares.row(key) is none and key.1 == week)
+  }
+}
+
+spec fn only_adds_rations(before: State, after: State, week: Int) -> Bool {
+  every key: RationKey {
+    identical(after.rations.row(key), before.rations.row(key))
+      or (before.rations.row(key) is none and key.0 == week)
+  }
+}
+
+// Returns the week that would open today, or fails with the reason that none can.
+fn new_week(db: State, today: Date) -> Week {
+  if db.has_opened_week_of(today) {
+    fail calls.invalid("Week {db.week} is already open. The next can open on Monday.")
+  }
+
+  first_flight = db.first_flight else fail calls.invalid("Set the date of the first flight.")
+  if first_flight.day_number() <= today.day_number() {
+    fail calls.invalid("The first flight is due. If it's delayed, set a new date.")
+  }
+
+  if db.treats.size() == 0 { fail calls.invalid("Add some treats to the cupboard.") }
+  if not db.people.all().values().any(person => person.has_share) {
+    fail calls.invalid("Nobody on the crew list gets a share.")
+  }
+
+  Week { opened_on: today, first_flight }
+}
+
+fn plan_for(db: State, today: Date) -> Plan {
+  opens_on = db.next_opening(today)
+  shares = db.treats.all().to_list().map(((id, treat)) => PlannedShare {
+    id,
+    details: treat.details,
+    share: Share(treat.on_shelf, db.weeks_left(opens_on), tastes.takers(db, id).size),
+  })
+
+  allowances = shares.map(planned => (planned.id, Int(planned.share.each)))
+  Plan {
+    opening: Opening { week: db.week + 1, allowances },
+    opens_on,
+    shares,
+    obstacle: obstacle(db, today),
+  }
+}
+
+fn obstacle(db: State, today: Date) -> Text? {
+  _ = new_week(db, today) catch refusal { return refusal.message }
+  none
 }
