@@ -5,8 +5,11 @@ import server/two_worlds
 import ../share/goods { Details }
 import ./account { joined, signed_in }
 import ./main { play }
+import ./orders { lines_of, order_treat, ordering }
 import ./people { invited }
-import ./stock
+import ./season { move_flight }
+import ./station { Station, open_station, open_week, stocked_station }
+import ./stock { add_treat }
 import ./tastes
 import ./weeks
 
@@ -15,28 +18,63 @@ import ./weeks
 // something, list that here.
 test "each route keeps users apart" with scenarios {
   set_time_limit(5m)
-  access_test.run(play, set_up_users, [
+  access_test.run(play_in_week_1, set_up_users, [
     :shared("/_calls/reset/*"),
     :shared("/_calls/cupboard/*"),
+    :shared("/_calls/season/get"),
     :shared_input("/_calls/tastes/set_wanted", "id"),
   ])
 }
 
-// The test above lets a `:shared` route send anything. This one plays a scene twice, changing only
-// a secret, and fails if any route then sends an outsider something different. Copy it for each
-// thing that your app hides, such as a private title or a bid.
-test "only staff can tell what a member's email address is" with scenarios {
+// The test above lets a `:shared` route send anything. Each of these plays a scene twice, changing
+// only a secret, and fails if any route then sends Bo or a visitor something different.
+test "only a storekeeper can tell what someone's email address is" with scenarios {
   set_time_limit(5m)
   two_worlds.run(play, worlds => {
-    (admin, (bo, _)) = (signed_in("admin"), invited("bo"))
+    Station { keeper, bo, fudge, .. } = open_station()
     _ = worlds.secretly_either(
-      owner: admin,
+      owner: keeper,
       outsiders: [bo, anonymous()],
-      () => admin.post_call(Server.people.invite("Ann", "ann@example.com", :crew)),
-      () => admin.post_call(Server.people.invite("Ann", "amy@example.com", :crew)),
+      () => keeper.post_call(Server.people.invite("Cy", "cy@example.com", :crew)),
+      () => keeper.post_call(Server.people.invite("Cy", "sy@example.com", :crew)),
     )
-    expect bo.send(Server.weeks.open(Seen.of(weeks.Opening { week: 1, allowances: [] }))) fails _
+    snoop(bo, fudge)
   })
+}
+
+test "a crew member isn't told who placed an order" with scenarios {
+  set_time_limit(5m)
+  two_worlds.run(play, worlds => {
+    Station { keeper, ann, bo, fudge, .. } = open_station()
+    _ = worlds.secretly_either(
+      owner: ann,
+      outsiders: [bo, anonymous()],
+      () => ann.post_call(ordering(ann, fudge, 2)),
+      () => keeper.post_call(ordering(keeper, fudge, 2)),
+    )
+    snoop(bo, fudge)
+  })
+}
+
+test "a crew member isn't told who opted out" with scenarios {
+  set_time_limit(5m)
+  two_worlds.run(play, worlds => {
+    Station { keeper, ann, bo, fudge, .. } = stocked_station()
+    _ = worlds.secretly_either(
+      owner: ann,
+      outsiders: [bo, anonymous()],
+      () => ann.post_call(Server.tastes.set_wanted(fudge, false)),
+      () => keeper.post_call(Server.tastes.set_wanted(fudge, false)),
+    )
+    open_week(keeper)
+    snoop(bo, fudge)
+  })
+}
+
+// Makes the calls whose arguments `two_worlds` can't make up.
+fn snoop(member: TestClient, treat_id: Str) {
+  order_treat(member, treat_id, 1)
+  expect member.send(Server.weeks.open(Seen.of(weeks.Opening { week: 1, allowances: [] }))) fails _
 }
 
 // List what a lower role may use after `except`, so that a route that's added later is refused too.
@@ -66,9 +104,26 @@ fn set_up_users(name: Str) -> Customer {
 
 // Makes the requests that the test can't find by itself.
 fn stock_up(keeper: TestClient, member: TestClient, name: Str) {
+  order_treat(member, lines_of(member)[0].treat_id, 2)
+
   (tea, renamed) =
     (Details { name: "{name} tea" }, Details { name: "{name} chai", kind: :tea, unit: :tin })
   id = keeper.send(Server.stock.add(tea, 900))
   _ = keeper.send(Server.stock.describe(id, Edit.of(tea, renamed)))
   member.send(Server.tastes.set_wanted(id, false))
+}
+
+// The two users have to be invited before the week opens, to have an allowance.
+fn play_in_week_1(scene: fn()) {
+  play(() => {
+    keeper = signed_in("admin")
+    for name in access_test.names {
+      keeper.send(Server.people.invite("Someone", "{name}@example.com", :crew))
+    }
+
+    _ = add_treat(keeper, "Fudge", 9000)
+    move_flight(keeper, "2027-05-10")
+    open_week(keeper)
+    scene()
+  })
 }

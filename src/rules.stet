@@ -21,11 +21,28 @@ pub fn storekeeper_keeps_crew_list(before: State, after: State, tx: Tx) -> Bool 
 }
 
 pub fn storekeeper_keeps_store(before: State, after: State, tx: Tx) -> Bool {
-  is_storekeeper(tx)
-    or (after.week == before.week
-      and after.first_flight == before.first_flight
-      and after.treats.all_changes(before.treats, (_, _, _) => false)
-      and after.stocktakes.all_changes(before.stocktakes, (_, _, _) => false))
+  if is_storekeeper(tx) { return true }
+
+  after.week == before.week
+    and after.first_flight == before.first_flight
+    and after.stocktakes.all_changes(before.stocktakes, (_, _, _) => false)
+    and after.treats.all_changes(before.treats, (_, was, now) => {
+      was?.details == now?.details and was?.on_shelf == now?.on_shelf
+    })
+}
+
+// A storekeeper may cancel an order, but never add to one.
+pub fn orders_are_own(before: State, after: State, tx: Tx) -> Bool {
+  after.rations.all_changes(before.rations, (key, was, now) => {
+    stored = now else return true
+    is_own = stored.owner == tx.user_id
+    old_order = if was is some(earlier) { inside(earlier).ordered } else { 0 }
+    if inside(stored).ordered > old_order {
+      is_own and key.0 == before.week
+    } else {
+      is_own or is_storekeeper(tx)
+    }
+  })
 }
 
 pub fn opt_outs_are_own(before: State, after: State, tx: Tx) -> Bool {
@@ -75,7 +92,7 @@ pub fn shares_are_fair(before: State, after: State) -> Bool {
   var ration_count = 0
   for (treat_id, treat) in before.treats.all().to_list() {
     takers = tastes.takers(before, treat_id)
-    share = Share(treat.on_shelf, before.weeks_left(week.opened_on), takers.size)
+    share = Share(treat.free(), before.weeks_left(week.opened_on), takers.size)
     if after.shares.get((treat_id, after.week)) != share { return false }
     for person_id in takers {
       stored = after.rations.get((after.week, person_id, treat_id)) else return false
@@ -98,4 +115,26 @@ pub fn shelf_is_accounted_for(before: State, after: State) -> Bool {
   })
 
   is_recorded and after.stocktakes.all_old_rows(before.stocktakes, _ => false)
+}
+
+pub fn set_aside_adds_up(before: State, after: State) -> Bool {
+  after.rations.totals_match(
+    before.rations,
+    key: stored => inside(stored).treat_id,
+    amount: stored => inside(stored).waiting(),
+    totals: after.treats,
+    totals_before: before.treats,
+    total: treat => treat.set_aside,
+  )
+}
+
+pub fn orders_add_up(before: State, after: State) -> Bool {
+  after.rations.totals_match(
+    before.rations,
+    key: stored => (inside(stored).treat_id, inside(stored).week),
+    amount: stored => inside(stored).ordered,
+    totals: after.order_totals,
+    totals_before: before.order_totals,
+    total: total => total,
+  )
 }

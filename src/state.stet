@@ -14,7 +14,12 @@ import ./rules
 pub type UserName = Text
   where not it.is_blank() and it.char_count() <= 100, "Enter a name of up to 100 characters."
 
-pub data Treat { details: Details, on_shelf: Size }
+// `set_aside` is what has been ordered and not yet handed out. It's part of what's `on_shelf`,
+// unless a count has found too little.
+pub data Treat { details: Details, on_shelf: Size, set_aside: Size = 0 }
+
+// What nobody is waiting for.
+pub fn Treat.free(self) -> Size { max(0, @on_shelf - @set_aside) }
 
 // One count of a treat's shelf. The first is made when the treat is entered.
 pub data Stocktake { at: Moment, counter_id: Text, expected: Size, found: Count, note: Note }
@@ -28,8 +33,16 @@ pub data Week { opened_on: Date, first_flight: Date }
 
 pub fn Week.weeks_left(self) -> Size { rationing.weeks_left(@opened_on, @first_flight) }
 
-// One person's allowance of one treat in one week.
-pub data Ration { week: Int, treat_id: Text, allowance: Size }
+// One person's allowance of one treat in one week, and what has become of it.
+pub data Ration {
+  week: Int,
+  treat_id: Text,
+  allowance: Size,
+  ordered: Count = 0,
+  handed_out: Count = 0,
+} where handed_out <= ordered <= allowance
+
+pub fn Ration.waiting(self) -> Count { @ordered - @handed_out }
 
 // A week, a person and a treat.
 pub type RationKey = (Int, Text, Text)
@@ -43,6 +56,7 @@ pub type State {
   pub weeks: store.Table<Int, Week> = store.Table(),                     // by number
   pub shares: store.Table<(Text, Int), Share> = store.Table(),           // by treat and week
   pub rations: store.Table<RationKey, Private<Ration>> = store.Table(),
+  pub order_totals: store.Table<(Text, Int), Size> = store.Table(),  // by treat and week
 
   // When each person said that they never want a treat, by person and treat.
   pub opt_outs: store.Table<(Text, Text), Moment> = store.Table(),
@@ -66,6 +80,14 @@ pub fn State.next_opening(self, today: Date) -> Date {
 }
 
 pub fn State.has_been_shared(self, treat_id: Str) -> Bool { @shares.count_under(treat_id) > 0 }
+
+pub fn State.total_ordered(self, treat_id: Str, week: Int) -> Size {
+  @order_totals.get((treat_id, week)) else 0
+}
+
+pub fn State.details_of(self, ration: Ration) -> Details {
+  @treats.get(ration.treat_id)?.details else panic("a treat that has been shared is never removed")
+}
 
 pub const database = saved_state.Database<State>.new()
 
@@ -98,6 +120,7 @@ pub State is saved_state.Stored {
       weeks: _,
       shares: _,
       rations: _,
+      order_totals: _,
       opt_outs: _,
     } = after
 
@@ -136,5 +159,17 @@ pub State is saved_state.Stored {
       "everyone who wants a treat gets an equal share of it",
       rules.shares_are_fair(before, after),
     )
+
+    kept_orders = tx.keeps_rule(
+      "only you can add to your order, and only in its week",
+      rules.orders_are_own(before, after, tx),
+    )
+    proved require kept_orders
+  }
+
+  // The totals let the crew see how the cupboard is doing, with no need to read anyone's ration.
+  fn invariants(before: State, after: State, edit checks: saved_state.Checks) {
+    checks.guard_rule("what's set aside is what's waiting", rules.set_aside_adds_up(before, after))
+    checks.guard_rule("a week's total is the sum of its orders", rules.orders_add_up(before, after))
   }
 }

@@ -2,6 +2,7 @@
 // would notice if a rule were weakened or removed.
 
 import ../share/rationing { day }
+import ./rations
 
 // Kim is the storekeeper. Week 1 is open, and Ann and Bo may each have 3 of the 60 bars of fudge.
 fn sample_state() -> State {
@@ -28,8 +29,7 @@ fn put_ration(edit db: State, owner: Str, ration: Ration) {
 }
 
 // Returns the name of the first rule that `user_id` breaks by making this edit, if any.
-fn broken_by(user_id: Str, make_edit: fn(edit State)) -> Text? {
-  before = sample_state()
+fn broken_by(user_id: Str, before: State = sample_state(), make_edit: fn(edit State)) -> Text? {
   role: Role = if user_id == "kim" { :storekeeper } else { :crew }
   var after = copy before, tx = saved_state.fake_tx(user_id, Moment.epoch(), role.rank())
   make_edit(edit after)
@@ -107,4 +107,27 @@ test "everyone who wants a treat gets an equal share of it" {
     force_week(edit db, 2, "2027-03-08", Share(60, 9, 2))
     put_ration(edit db, each("ann", "kim"), Ration { week: 2, treat_id: "fudge", allowance: 4 })
   }) == rule
+}
+
+fn force_order(edit db: State, owner: Str, ordered: Count) {
+  unused = Ration { week: 1, treat_id: "fudge", allowance: 3 }
+  rations.save(edit db, (1, owner, "fudge"), unused, Ration { ..unused, ordered })
+}
+
+test "only you can add to your order, and only in its week" {
+  rule = "only you can add to your order, and only in its week"
+  expect broken_by("ann", db => force_order(edit db, "ann", 3)) is none
+  expect broken_by(each("bo", "kim"), db => force_order(edit db, "ann", 3)) == rule
+
+  var in_week_2 = sample_state()
+  force_week(edit in_week_2, 2, "2027-03-08", Share(60, 9, 2))
+  expect broken_by("ann", before: in_week_2, db => force_order(edit db, "ann", 3)) == rule
+}
+
+test "the totals follow the orders" {
+  expect broken_by("ann", db => db.order_totals.put(("fudge", 1), 1))
+    == "a week's total is the sum of its orders"
+  expect broken_by("ann", db => {
+    _ = db.treats.update("fudge", treat => { treat.set_aside = 1 })
+  }) == "what's set aside is what's waiting"
 }

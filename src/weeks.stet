@@ -83,7 +83,7 @@ fn plan_for(db: State, today: Date) -> Plan {
   shares = db.treats.all().to_list().map(((id, treat)) => PlannedShare {
     id,
     details: treat.details,
-    share: Share(treat.on_shelf, db.weeks_left(opens_on), tastes.takers(db, id).size),
+    share: Share(treat.free(), db.weeks_left(opens_on), tastes.takers(db, id).size),
   })
 
   allowances = shares.map(planned => (planned.id, Int(planned.share.each)))

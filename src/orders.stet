@@ -1,0 +1,83 @@
+// A crew member's own orders.
+import calls { Edit }
+import time { Date }
+import server/backend { Tx, User }
+import ../share/goods { Count, Details }
+import ./access { Viewer }
+import ./rations
+import ./state { Ration, State }
+
+pub data Line {
+  key treat_id: Text,
+  details: Details,
+  allowance: Int,
+  ordered: Count,
+  handed_out: Int,
+}
+
+pub data Order { key week: Int, monday: Date, lines: List<Line> }
+pub data Portion { key treat_id: Text, quantity: Count }
+
+// The open week's order, with a line for each treat that the user may have. It's none before
+// week 1.
+export query current(user: User, db: State) -> Order? { order_of(db, Viewer.of(user), db.week) }
+
+// `week` is the one that the person was shown, so that a late order isn't taken for the next
+// week's.
+export mutation place(
+  edit db: State,
+  edit tx: Tx,
+  week: Int,
+  change: Edit<List<Portion>>,
+) -> List<Portion> {
+  if week != db.week { fail calls.invalid("Week {week} isn't open for orders.") }
+
+  viewer = Viewer.making(tx)
+  for portion in change.over(portions(db, viewer)) { order(edit db, viewer, portion) }
+  portions(db, viewer)
+}
+
+fn order(edit db: State, viewer: Viewer, portion: Portion) {
+  details = access.treat(db, portion.treat_id).details
+  key = (db.week, viewer.id, portion.treat_id)
+  ration = access.ration(db, viewer, key)
+    else fail calls.invalid("You have no allowance of {details.name} this week.")
+
+  rations.save(edit db, key, ration, with_order(ration, portion.quantity, details))
+}
+
+fn with_order(ration: Ration, quantity: Count, details: Details) -> Ration {
+  // Nothing else can stop an order, so an allowance is good whatever the others have done.
+  claim succeeds == (ration.handed_out <= quantity <= ration.allowance)
+  claim if succeeds { result == Ration { ..ration, ordered: quantity } }
+
+  Details { name, unit, .. } = details
+  if quantity > ration.allowance {
+    fail calls.invalid("Your allowance of {name} is {unit.amount(ration.allowance)}.")
+  }
+
+  if quantity < ration.handed_out {
+    fail calls.invalid("You've already been handed {unit.amount(ration.handed_out)} of {name}.")
+  }
+
+  Ration { ..ration, ordered: quantity }
+}
+
+fn portions(db: State, viewer: Viewer) -> List<Portion> {
+  lines = order_of(db, viewer, db.week)?.lines else return []
+  lines.map(line => Portion { treat_id: line.treat_id, quantity: line.ordered })
+}
+
+fn order_of(db: State, viewer: Viewer, week: Int) -> Order? {
+  monday = (try db.weeks.get(week)).opened_on.monday()
+  own = access.rations_of(db, viewer, week, viewer.id).filter(ration => ration.allowance > 0)
+  lines = own.map(ration => Line {
+    treat_id: ration.treat_id,
+    details: db.details_of(ration),
+    allowance: ration.allowance,
+    ordered: ration.ordered,
+    handed_out: ration.handed_out,
+  })
+
+  Order { week, monday, lines }
+}

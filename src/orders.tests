@@ -1,0 +1,85 @@
+import server/scenarios { TestClient }
+import ./account { joined }
+import ./main { play }
+import ./season { move_flight }
+import ./station { Station, open_station, open_week, wait_days }
+import ./stock { add_treat, count_shelf }
+import ./tastes
+
+with scenarios
+
+// The call that changes one treat in someone's order, and leaves the rest as they are.
+pub fn ordering(
+  member: TestClient,
+  treat_id: Str,
+  quantity: Int,
+) -> calls.ExportCall<List<Portion>> {
+  current = member.send(Server.orders.current()) else panic("no week is open")
+  saved = current.lines.map(line => Portion { treat_id: line.treat_id, quantity: line.ordered })
+  Server.orders.place(current.week, Edit.of(saved, [Portion { treat_id, quantity }]))
+}
+
+pub fn order_treat(member: TestClient, treat_id: Str, quantity: Int) {
+  _ = member.send(ordering(member, treat_id, quantity))
+}
+
+pub fn lines_of(member: TestClient) -> List<Line> {
+  member.send(Server.orders.current())?.lines else []
+}
+
+pub fn allowances(member: TestClient) -> List<Text> {
+  lines_of(member).map(line => "{line.allowance} {line.details.name}")
+}
+
+test "someone can order up to their allowance, and no more" {
+  play(() => {
+    Station { ann, bo, fudge, mocha, .. } = open_station()
+    expect order_treat(ann, fudge, 4) fails e and e.message == "Your allowance of Fudge is 3 bars."
+    expect order_treat(bo, mocha, 1) fails e
+      and e.message == "You have no allowance of Mocha this week."
+    order_treat(ann, fudge, 3)
+    expect lines_of(ann).map(line => line.ordered) == [3, 0]
+    expect lines_of(bo).map(line => line.ordered) == [0]
+  })
+}
+
+test "nothing that happens in a week changes its allowances, and all of it counts in the next" {
+  play(() => {
+    Station { keeper, ann, bo, fudge, mocha } = open_station()
+    order_treat(bo, fudge, 3)
+    ann.send(Server.tastes.set_wanted(fudge, false))
+    bo.send(Server.tastes.set_wanted(mocha, true))
+    move_flight(keeper, "2027-05-17")
+    count_shelf(keeper, fudge, 62)
+    (cy, _) = (joined("Cy"), add_treat(keeper, "Toffee", 200))
+
+    expect allowances(ann) == ["3 Fudge", "4 Mocha"] and allowances(bo) == ["3 Fudge"]
+    expect allowances(cy).is_empty()
+    order_treat(ann, mocha, 4)
+
+    // Ten weeks are left again. Bo's order is set aside, which leaves 59 bars of fudge for three.
+    wait_days(7)
+    open_week(keeper)
+    expect allowances(ann) == ["2 Mocha", "5 Toffee"]
+    expect allowances(bo) == ["1 Fudge", "2 Mocha", "5 Toffee"] and allowances(cy) == allowances(bo)
+  })
+}
+
+test "an order that arrives after the next week has opened is refused" {
+  play(() => {
+    Station { keeper, ann, fudge, .. } = open_station()
+    late = ordering(ann, fudge, 3)
+    wait_days(7)
+    open_week(keeper)
+    expect ann.send(late) fails e and e.message == "Week 1 isn't open for orders."
+  })
+}
+
+test "an order doesn't overwrite one from another device" {
+  play(() => {
+    Station { ann, fudge, .. } = open_station()
+    from_phone = ordering(ann, fudge, 1)
+    order_treat(ann, fudge, 3)
+    expect ann.send(from_phone) fails e and e.code == "changed_elsewhere"
+  })
+}
