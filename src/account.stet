@@ -10,14 +10,11 @@ pub type UserName = state.UserName
 
 pub fn name_of(db: State, user_id: Str) -> Text { db.people.get(user_id)?.name else "" }
 
-pub data Me { name: UserName, role: Role, keeps_store: Bool }
+pub data Me { name: UserName, has_share: Bool, role: Role, keeps_store: Bool }
 
 export query me(user: User, db: State) -> Me {
-  Me {
-    name: access.person(db, user.id).name,
-    role: roles.with_rank(user.role),
-    keeps_store: access.keeps_store(user),
-  }
+  state.Person { name, has_share } = access.person(db, user.id)
+  Me { name, has_share, role: roles.with_rank(user.role), keeps_store: access.keeps_store(user) }
 }
 
 export mutation rename(edit db: State, edit tx: Tx, name: Edit<UserName>) -> UserName {

@@ -2,11 +2,13 @@
 import fields
 import server/backend { User }
 import ../share/goods { Details }
+import ../share/rationing { Share }
 import ./access
 import ./account
 import ./state { State, Treat }
 
-pub data ListedTreat { key id: Text, details: Details, on_shelf: Int }
+// `share` is how the treat was divided for the open week.
+pub data ListedTreat { key id: Text, details: Details, on_shelf: Int, share: Share? }
 
 pub ListedTreat is fields.Fields
 
@@ -16,15 +18,20 @@ pub data ListedCount { at: Moment, counter: Text, expected: Int, found: Int, not
 pub data TreatStory { treat: ListedTreat, counts: List<ListedCount> }
 
 export query list(_: User, db: State) -> List<ListedTreat> {
-  db.treats.all().to_list().map(((id, treat)) => listed(id, treat))
+  db.treats.all().to_list().map(((id, treat)) => listed(db, id, treat))
 }
 
 export query story(_: User, db: State, id: Text) -> TreatStory {
-  TreatStory { treat: listed(id, access.treat(db, id)), counts: counts_of(db, id) }
+  TreatStory { treat: listed(db, id, access.treat(db, id)), counts: counts_of(db, id) }
 }
 
-fn listed(id: Str, treat: Treat) -> ListedTreat {
-  ListedTreat { id, details: treat.details, on_shelf: treat.on_shelf }
+fn listed(db: State, id: Str, treat: Treat) -> ListedTreat {
+  ListedTreat {
+    id,
+    details: treat.details,
+    on_shelf: treat.on_shelf,
+    share: db.shares.get((id, db.week)),
+  }
 }
 
 fn counts_of(db: State, id: Str) -> List<ListedCount> {

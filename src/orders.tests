@@ -1,4 +1,5 @@
-import server/scenarios { TestClient }
+import test_tabs { css }
+import server/scenarios { TestClient, becomes_true, wait }
 import ./account { joined }
 import ./main { play }
 import ./season { move_flight }
@@ -81,5 +82,74 @@ test "an order doesn't overwrite one from another device" {
     from_phone = ordering(ann, fudge, 1)
     order_treat(ann, fudge, 3)
     expect ann.send(from_phone) fails e and e.code == "changed_elsewhere"
+  })
+}
+
+// ## Through the page
+
+test "someone sees their allowances, orders, and changes their mind" with test_tabs {
+  play(() => {
+    ann = open_station().ann
+    tab = ann.open_tab("/")
+    expect tab.texts(css(".allowance")) == ["Up to 3 bars", "Up to 4 bars"]
+    expect tab.is_visible("You haven't ordered anything this week.")
+      and tab.is_disabled("Less Fudge")
+
+    tab.click("Choose it all")
+    expect tab.is_visible("You have changes that aren't saved.") and tab.is_disabled("More Fudge")
+    tab.click("Save order")
+    expect tab.is_visible("Your order is in, with 7 treats to collect.")
+
+    tab.click("Less Fudge")
+    tab.type("How much Mocha", "5")
+    tab.click("Save order")
+    expect tab.is_visible("Your allowance of Mocha is 4 bars.")
+    expect lines_of(ann).map(line => line.ordered) == [3, 4]
+
+    tab.type("How much Mocha", "0")
+    tab.click("More Mocha")
+    tab.click("Save order")
+    expect lines_of(ann).map(line => line.ordered) == [2, 1]
+  })
+}
+
+test "an order is saved whatever the network does" with test_tabs {
+  play(() => {
+    ann = open_station().ann
+    tab = ann.open_tab("/")
+    tab.click("More Fudge")
+    tab.set_network(each(:lost_request(1), :lost_reply(1), :repeat(5s)))
+    tab.click("Save order")
+    wait(45s)
+    expect tab.is_visible("Your order is in, with 1 treat to collect.")
+    expect lines_of(ann).map(line => line.ordered) == [1, 0]
+  })
+}
+
+test "a page that was left open moves on to the new week, with a blank order" with test_tabs {
+  play(() => {
+    Station { keeper, ann, .. } = open_station()
+    wait_days(7)
+    tab = ann.open_tab("/")
+    tab.click("More Fudge")
+    open_week(keeper)
+    expect becomes_true(5s, () => tab.is_visible("Your allowance for week 2"))
+    expect tab.texts(css(".allowance")) == ["Up to 3 bars", "Up to 5 bars"]
+    expect tab.value("How much Fudge") == "0"
+  })
+}
+
+test "someone opts out, keeps this week's allowance, and leaves more for the others"
+    with test_tabs {
+  play(() => {
+    Station { keeper, ann, bo, .. } = open_station()
+    wait_days(7)
+    tab = ann.open_tab("/")
+    tab.click("I want Fudge")
+    tab.reload()
+    expect not tab.is_checked("I want Fudge") and tab.is_checked("I want Mocha")
+    expect tab.texts(css(".allowance")) == ["Up to 3 bars", "Up to 4 bars"]
+    open_week(keeper)
+    expect allowances(ann) == ["5 Mocha"] and allowances(bo) == ["5 Fudge"]
   })
 }

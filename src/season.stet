@@ -7,10 +7,24 @@ import ./state { State }
 // A flight that's further off than this is surely a mistyped year.
 const max_days_to_flight = 731
 
-pub data Season { today: Date, first_flight: Date? }
+// `week` is 0 until the first one opens.
+pub data Season {
+  today: Date,
+  first_flight: Date?,
+  began_on: Date?,
+  week: Int,
+  is_next_week_due: Bool,
+}
 
 export query get(_: User, db: State, now: Now, zone: ServerZone) -> Season {
-  Season { today: zone.to_local(now).date, first_flight: db.first_flight }
+  today = zone.to_local(now).date
+  Season {
+    today,
+    first_flight: db.first_flight,
+    began_on: db.weeks.get(1)?.opened_on,
+    week: db.week,
+    is_next_week_due: db.week > 0 and not db.has_opened_week_of(today),
+  }
 }
 
 export mutation set_flight(

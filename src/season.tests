@@ -1,9 +1,10 @@
 // A scene starts on Monday, March 1, 2027.
-import test_tabs
+import test_tabs { css }
 import server/scenarios { TestClient }
 import ../share/rationing { day }
 import ./account { signed_in }
 import ./main { play }
+import ./station { Station, open_station, wait_days }
 
 with scenarios
 
@@ -37,5 +38,23 @@ test "a form that's out of date doesn't overwrite a newer flight" {
     move_flight(keeper, "2027-11-01")
     expect keeper.send(Server.season.set_flight(Edit.of(none, day("2027-10-01")))) fails e
       and e.code == "changed_elsewhere"
+  })
+}
+
+test "the banner counts down, and only a storekeeper is asked to open the week" with test_tabs {
+  play(() => {
+    Station { keeper, ann, .. } = open_station()
+    wait_days(7)
+    tab = ann.open_tab("/")
+    expect tab.texts(css("h1")) == ["63 days until first flight"]
+    expect tab.attribute(css(".route"), "aria-label") == "10% of the winter has gone"
+    expect not tab.is_visible("Get week 2 ready")
+    tab.close()
+
+    move_flight(keeper, "2027-03-09")
+    wait_days(2)
+    office = keeper.open_tab("/")
+    expect office.is_visible("The first flight is overdue")
+      and office.is_visible("Get week 2 ready")
   })
 }

@@ -21,7 +21,7 @@ pub fn count_shelf(keeper: TestClient, id: Str, found: Int) {
 test "a storekeeper enters treats, is told of mistakes, and the crew sees the stock"
     with test_tabs {
   play(() => {
-    tab = signed_in("admin").open_tab("/")
+    tab = signed_in("admin").open_tab("/cupboard")
     expect tab.is_visible("No treats have been entered yet.")
     tab.click("Add treats")
     tab.type("Name", "Fudge")
@@ -37,7 +37,7 @@ test "a storekeeper enters treats, is told of mistakes, and the crew sees the st
     tab.type("How many there are", "5")
     tab.click("Add")
     expect tab.is_visible("The cupboard already has a treat with that name.")
-    expect joined("ann").open_tab("/").texts(css("td"))[..2] == ["Fudge", "1,200 boxes"]
+    expect joined("ann").open_tab("/cupboard").texts(css("td"))[..2] == ["Fudge", "1,200 boxes"]
   })
 }
 

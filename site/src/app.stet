@@ -9,6 +9,7 @@ import ./cupboard_screen
 import ./reset_screens
 import ./sign_in { SignInForm }
 import ./treat_screen
+import ./week_screen
 import ./weeks_screen
 
 // The page's settings, which an ordinary app leaves as they are.

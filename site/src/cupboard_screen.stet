@@ -7,7 +7,7 @@ import ./layout { Shell }
 import ./stock_forms { AddDialog }
 import ./treat_icon { TreatLink }
 
-view CupboardScreen() at "/" in Shell {
+view CupboardScreen() at "/cupboard" in Shell {
   live me = await Server.account.me()
   live treats = await Server.cupboard.list()
   live columns = [

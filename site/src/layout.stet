@@ -49,7 +49,8 @@ pub view Shell(children: view()) in Layout {
     <header class="dark">
       <a class="brand" href="/"><Icon name={icons.plane_landing}/>"Treats Until First Flight"</a>
       <nav>
-        <a href="/" aria-current={current("")}>
+        <a href="/" aria-current={current("")}><Icon name={icons.shopping_basket}/>"This week"</a>
+        <a href="/cupboard" aria-current={current("cupboard")}>
           <Icon name={icons.chart_no_axes_gantt}/>"Cupboard"
         </a>
         if @me.keeps_store {

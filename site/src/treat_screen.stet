@@ -46,7 +46,7 @@ view StorekeeperButtons(treat: ListedTreat) {
           is_destructive: true,
         ) {
           await Server.stock.remove(treat.id, @decision.seen)
-          router.push("/")
+          router.push("/cupboard")
         }
       }
     >

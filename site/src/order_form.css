@@ -1,0 +1,22 @@
+.order { max-width: none }
+.shelf { display: grid; grid-template-columns: repeat(auto-fill, minmax(min(13rem, 45%), 1fr)); gap: 0.75rem }
+
+.treat { display: grid; grid-template: 1fr auto auto auto / minmax(0, 1fr); gap: 0.6rem; align-items: start; padding: 0.9rem; overflow-wrap: anywhere }
+.treat.chosen { border-color: var(--kind); background: color-mix(in oklab, var(--kind) 6%, var(--card)) }
+.allowance { color: var(--muted-foreground); font-size: 0.9em }
+.allowance strong { color: var(--foreground) }
+
+.gauge { height: 0.375rem; border-radius: 1rem; background: color-mix(in oklab, var(--kind) 18%, transparent) }
+.gauge span { display: block; height: 100%; border-radius: inherit; background: var(--kind); transition: width 150ms }
+
+/* The controls keep to the first row, so that a message about the field goes under them. */
+.stepper { display: grid; grid-template-columns: auto minmax(0, 1fr) auto; gap: 0.4rem }
+.stepper > :global(*) { grid-column: 1 / -1 }
+.stepper > button, .stepper > input { grid-area: 1 / auto }
+.stepper input { width: 100%; min-width: 0; font-weight: 600; text-align: center }
+
+.basket { position: sticky; bottom: 0.75rem; justify-content: end; padding: 0.6rem 1rem; box-shadow: 0 4px 20px #0a173022 }
+.basket p { flex: 1 1 15rem }
+
+/* On a phone, the navigation takes the bottom of the window. */
+@media (width < 48rem) { .basket { bottom: 4.5rem } }
