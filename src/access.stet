@@ -1,7 +1,7 @@
 // Who may see and do what. An export that takes `Staff` is only for storekeepers, and any other
 // gets its rows from these functions.
 import calls
-import server/backend { Tx, User }
+import server/backend { Staff, Tx, User }
 import server/private_rows
 import ./roles { Role }
 import ./state { Person, Ration, RationKey, State, Treat }
@@ -25,6 +25,8 @@ pub fn own_opt_outs(db: State, user: User) -> List<Text> {
 pub check Viewer { pub readonly id: Text, keeps_store: Bool }
 
 pub fn Viewer.of(user: User) -> Viewer { Viewer { id: user.id, keeps_store: keeps_store(user) } }
+
+pub fn Viewer.storekeeper(staff: Staff) -> Viewer { Viewer { id: staff.id, keeps_store: true } }
 
 pub fn Viewer.making(tx: Tx) -> Viewer {
   Viewer { id: tx.user_id, keeps_store: tx.role >= Role.storekeeper.rank() }

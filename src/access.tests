@@ -4,9 +4,10 @@ import server/scenarios { TestClient, anonymous }
 import server/two_worlds
 import ../share/goods { Details }
 import ./account { joined, signed_in }
+import ./counter { latest_receipt }
 import ./main { play }
 import ./orders { lines_of, order_treat, ordering }
-import ./people { invited }
+import ./people { id_of, invited }
 import ./season { move_flight }
 import ./station { Station, open_station, open_week, stocked_station }
 import ./stock { add_treat }
@@ -75,6 +76,12 @@ test "a crew member isn't told who opted out" with scenarios {
 fn snoop(member: TestClient, treat_id: Str) {
   order_treat(member, treat_id, 1)
   expect member.send(Server.weeks.open(Seen.of(weeks.Opening { week: 1, allowances: [] }))) fails _
+  order = counter.OrderId { week: 1, person_id: "" }
+  expect member.send(Server.counter.undo(Seen.of(counter.Receipt {
+    order,
+    at: Moment.epoch(),
+    lines: [],
+  }))) fails _
 }
 
 // List what a lower role may use after `except`, so that a route that's added later is refused too.
@@ -90,12 +97,16 @@ fn set_up_users(name: Str) -> Customer {
   expect signed_out.post("/_calls/sign_out", "").status() == 204
   ((clerk, _), (leaver, leaver_id)) =
     (invited("clerk-{name}", :storekeeper), invited("left-{name}", :storekeeper))
-  stock_up(admin, user, name)
+  send_examples(admin, user, name)
   Customer {
     people: [user],
     staff: [copy admin, copy clerk],  // They may see every user's data.
     staff_only: [
-      "/_calls/people/*", "/_calls/stock/*", "/_calls/weeks/*", "/_calls/season/set_flight",
+      "/_calls/people/*",
+      "/_calls/stock/*",
+      "/_calls/weeks/*",
+      "/_calls/counter/* except /_calls/counter/cancel",
+      "/_calls/season/set_flight",
     ],
     refused: [(signed_out, "/_calls/account/me"), (clerk, only_for_admins)],
     leavers: [(leaver, admin.new_call(Server.people.set_disabled(leaver_id, true)))],
@@ -103,14 +114,27 @@ fn set_up_users(name: Str) -> Customer {
 }
 
 // Makes the requests that the test can't find by itself.
-fn stock_up(keeper: TestClient, member: TestClient, name: Str) {
-  order_treat(member, lines_of(member)[0].treat_id, 2)
+fn send_examples(keeper: TestClient, member: TestClient, name: Str) {
+  fudge = lines_of(member)[0].treat_id
+  order_treat(member, fudge, 1)
+  member.send(Server.counter.cancel(parcel_for(keeper, name)))
+  order_treat(member, fudge, 2)
+  keeper.send(Server.counter.hand_out(parcel_for(keeper, name)))
+  keeper.send(Server.counter.undo(latest_receipt(keeper)))
+
+  keeper.send(Server.people.invite("No-show", "no-show-{name}@example.com", :crew))
+  keeper.send(Server.people.withdraw(id_of(keeper, "no-show-{name}")))
 
   (tea, renamed) =
     (Details { name: "{name} tea" }, Details { name: "{name} chai", kind: :tea, unit: :tin })
   id = keeper.send(Server.stock.add(tea, 900))
   _ = keeper.send(Server.stock.describe(id, Edit.of(tea, renamed)))
   member.send(Server.tastes.set_wanted(id, false))
+}
+
+fn parcel_for(keeper: TestClient, name: Str) -> Seen<counter.Parcel> {
+  waiting = keeper.send(Server.counter.waiting())
+  Seen.of((waiting.first_where(it => it.name == name) else panic("they have no order")).parcel)
 }
 
 // The two users have to be invited before the week opens, to have an allowance.

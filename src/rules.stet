@@ -45,6 +45,11 @@ pub fn orders_are_own(before: State, after: State, tx: Tx) -> Bool {
   })
 }
 
+pub fn storekeeper_hands_out(before: State, after: State, tx: Tx) -> Bool {
+  is_storekeeper(tx)
+    or after.rations.all_new_values(before.rations, stored => inside(stored).handed_out, _ => false)
+}
+
 pub fn opt_outs_are_own(before: State, after: State, tx: Tx) -> Bool {
   after.opt_outs.all_changes(before.opt_outs, (key, _, _) => key.0 == tx.user_id)
 }
@@ -110,7 +115,8 @@ pub fn shares_are_fair(before: State, after: State) -> Bool {
 pub fn shelf_is_accounted_for(before: State, after: State) -> Bool {
   is_recorded = after.treats.all_changes(before.treats, (id, was, now) => {
     treat = now else return not before.has_been_shared(id)
-    was?.on_shelf == treat.on_shelf
+    (was is some(earlier)
+        and earlier.on_shelf + earlier.handed_out == treat.on_shelf + treat.handed_out)
       or after.stocktakes.count_under(id) > before.stocktakes.count_under(id)
   })
 
@@ -125,6 +131,17 @@ pub fn set_aside_adds_up(before: State, after: State) -> Bool {
     totals: after.treats,
     totals_before: before.treats,
     total: treat => treat.set_aside,
+  )
+}
+
+pub fn hand_outs_add_up(before: State, after: State) -> Bool {
+  after.rations.totals_match(
+    before.rations,
+    key: stored => inside(stored).treat_id,
+    amount: stored => inside(stored).handed_out,
+    totals: after.treats,
+    totals_before: before.treats,
+    total: treat => treat.handed_out,
   )
 }
 

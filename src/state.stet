@@ -16,7 +16,7 @@ pub type UserName = Text
 
 // `set_aside` is what has been ordered and not yet handed out. It's part of what's `on_shelf`,
 // unless a count has found too little.
-pub data Treat { details: Details, on_shelf: Size, set_aside: Size = 0 }
+pub data Treat { details: Details, on_shelf: Size, set_aside: Size = 0, handed_out: Size = 0 }
 
 // What nobody is waiting for.
 pub fn Treat.free(self) -> Size { max(0, @on_shelf - @set_aside) }
@@ -33,6 +33,8 @@ pub data Week { opened_on: Date, first_flight: Date }
 
 pub fn Week.weeks_left(self) -> Size { rationing.weeks_left(@opened_on, @first_flight) }
 
+pub data HandOut { at: Moment, quantity: Count }
+
 // One person's allowance of one treat in one week, and what has become of it.
 pub data Ration {
   week: Int,
@@ -40,12 +42,23 @@ pub data Ration {
   allowance: Size,
   ordered: Count = 0,
   handed_out: Count = 0,
+  last_hand_out: HandOut? = none,  // This is the part that can be undone.
 } where handed_out <= ordered <= allowance
 
 pub fn Ration.waiting(self) -> Count { @ordered - @handed_out }
 
 // A week, a person and a treat.
 pub type RationKey = (Int, Text, Text)
+
+pub data RationIndexes { waiting: store.Index<Int>, handed_out_at: store.Index<Moment> }
+
+pub RationIndexes is store.Indexes<RationKey, Private<Ration>> {
+  fn add_keys(edit self, _key: RationKey, stored: Private<Ration>) {
+    ration = stored.read_for_index(@waiting)
+    if ration.waiting() > 0 { @waiting.add(ration.week) }
+    if ration.last_hand_out is some(hand_out) { @handed_out_at.add(hand_out.at) }
+  }
+}
 
 pub type State {
   pub week: Int = 0,  // The week that's open. The first is 1.
@@ -55,7 +68,8 @@ pub type State {
   pub stocktakes: store.Table<(Text, Text), Stocktake> = store.Table(),  // by treat and id
   pub weeks: store.Table<Int, Week> = store.Table(),                     // by number
   pub shares: store.Table<(Text, Int), Share> = store.Table(),           // by treat and week
-  pub rations: store.Table<RationKey, Private<Ration>> = store.Table(),
+  pub rations: store.Table<RationKey, Private<Ration>, store.InMemory, RationIndexes> =
+    store.Table(),
   pub order_totals: store.Table<(Text, Int), Size> = store.Table(),  // by treat and week
 
   // When each person said that they never want a treat, by person and treat.
@@ -165,11 +179,21 @@ pub State is saved_state.Stored {
       rules.orders_are_own(before, after, tx),
     )
     proved require kept_orders
+
+    kept_hand_outs = tx.keeps_rule(
+      "only a storekeeper hands out orders",
+      rules.storekeeper_hands_out(before, after, tx),
+    )
+    proved require kept_hand_outs
   }
 
   // The totals let the crew see how the cupboard is doing, with no need to read anyone's ration.
   fn invariants(before: State, after: State, edit checks: saved_state.Checks) {
     checks.guard_rule("what's set aside is what's waiting", rules.set_aside_adds_up(before, after))
+    checks.guard_rule(
+      "what has left the shelf was handed out",
+      rules.hand_outs_add_up(before, after),
+    )
     checks.guard_rule("a week's total is the sum of its orders", rules.orders_add_up(before, after))
   }
 }

@@ -131,3 +131,16 @@ test "the totals follow the orders" {
     _ = db.treats.update("fudge", treat => { treat.set_aside = 1 })
   }) == "what's set aside is what's waiting"
 }
+
+test "only a storekeeper hands out orders, and they come off the shelf" {
+  helped_herself = Ration { week: 1, treat_id: "fudge", allowance: 3, ordered: 3, handed_out: 3 }
+  expect broken_by("ann", db => put_ration(edit db, "ann", helped_herself))
+    == "only a storekeeper hands out orders"
+  expect broken_by("kim", db => {
+    db.treats.put("fudge", Treat {
+      details: Details { name: "Fudge" },
+      on_shelf: 57,
+      handed_out: 3,
+    })
+  }) == "what has left the shelf was handed out"
+}

@@ -1,0 +1,154 @@
+// Handing out orders, undoing that, and canceling them.
+import calls { Seen }
+import server/backend { Now, Staff, Tx }
+import ../share/goods { Count, Details }
+import ./access { Viewer }
+import ./account
+import ./rations
+import ./state { HandOut, Ration, State }
+
+pub data OrderId { week: Int, person_id: Text }
+
+// `available` is less than `waiting` if a count has found too little.
+pub data ParcelLine { key treat_id: Text, details: Details, waiting: Int, available: Int }
+
+// The part of an order that hasn't been handed out.
+pub data Parcel { order: OrderId, lines: List<ParcelLine> }
+
+pub data ReceiptLine { key treat_id: Text, details: Details, quantity: Int }
+
+// An order's latest hand-out.
+pub data Receipt { order: OrderId, at: Moment, lines: List<ReceiptLine> }
+
+pub data NamedParcel { name: Text, parcel: Parcel }
+pub data NamedReceipt { name: Text, receipt: Receipt }
+
+const recent_period = 168h
+
+// Gives the oldest week's first, and then goes by name.
+export query waiting(staff: Staff, db: State) -> List<NamedParcel> {
+  orders = orders_with(db.rations.all_by(it => it.waiting).keys())
+  named = orders.map(order => NamedParcel {
+    name: account.name_of(db, order.person_id),
+    parcel: parcel_of(db, Viewer.storekeeper(staff), order),
+  })
+
+  named.sorted_by(it => (it.parcel.order.week, it.name[..]))
+}
+
+// Gives the last seven days' hand-outs, with the newest first.
+export query handed_out(staff: Staff, db: State, now: Now) -> List<NamedReceipt> {
+  recent = db.rations.all_by(it => it.handed_out_at).from(now - recent_period).reversed()
+  orders_with(recent.keys()).filter_map(order => NamedReceipt {
+    name: account.name_of(db, order.person_id),
+    receipt: try receipt_of(db, Viewer.storekeeper(staff), order),
+  })
+}
+
+// Hands out as much of the order as the shelf has. Any more goes on waiting.
+export mutation hand_out(_: Staff, edit db: State, edit tx: Tx, seen: Seen<Parcel>) {
+  viewer = Viewer.making(tx)
+  Parcel { order, lines } = unchanged_parcel(db, viewer, seen)
+  if lines.all(line => line.available == 0) {
+    fail calls.invalid("None of that order is on the shelf.")
+  }
+
+  for key in keys_of(db, order) {
+    ration = access.ration(db, viewer, key) else continue
+    quantity = available(db, ration)
+    last_hand_out: HandOut? = if quantity > 0 { HandOut { at: tx.now, quantity } } else { none }
+    rations.save(edit db, key, ration, Ration {
+      ..ration,
+      handed_out: ration.handed_out + quantity,
+      last_hand_out,
+    })
+  }
+}
+
+// For a hand-out that was marked by mistake. The order goes back to waiting.
+export mutation undo(_: Staff, edit db: State, edit tx: Tx, seen: Seen<Receipt>) {
+  viewer = Viewer.making(tx)
+  receipt = receipt_of(db, viewer, seen.value.order)
+    else fail calls.invalid("That has already been undone.")
+  seen.check_unchanged(receipt)
+  for line in receipt.lines { check_not_counted_since(db, line, receipt.at) }
+
+  for key in keys_of(db, receipt.order) {
+    ration = access.ration(db, viewer, key) else continue
+    mistake = ration.last_hand_out else continue
+    rations.save(edit db, key, ration, Ration {
+      ..ration,
+      handed_out: ration.handed_out - mistake.quantity,
+      last_hand_out: none,
+    })
+  }
+}
+
+// Gives what's waiting back to the store. The order's owner may do this, and so may a storekeeper.
+export mutation cancel(edit db: State, edit tx: Tx, seen: Seen<Parcel>) {
+  viewer = Viewer.making(tx)
+  for key in keys_of(db, unchanged_parcel(db, viewer, seen).order) {
+    ration = access.ration(db, viewer, key) else continue
+    rations.save(edit db, key, ration, Ration { ..ration, ordered: ration.handed_out })
+  }
+}
+
+// A count has already found whatever wasn't really handed out, so an undo would add that twice.
+fn check_not_counted_since(db: State, line: ReceiptLine, at: Moment) {
+  if db.stocktakes.all().under(line.treat_id).values().any(count => count.at > at) {
+    fail calls.invalid("That can't be undone, because {line.details.name} has been counted since.")
+  }
+}
+
+fn unchanged_parcel(db: State, viewer: Viewer, seen: Seen<Parcel>) -> Parcel {
+  parcel = parcel_of(db, viewer, seen.value.order)
+  if parcel.lines.is_empty() {
+    fail calls.not_found("That order has been handed out or canceled.")
+  }
+
+  seen.check_unchanged(parcel)
+  parcel
+}
+
+pub fn parcel_of(db: State, viewer: Viewer, order: OrderId) -> Parcel {
+  all_rations = access.rations_of(db, viewer, order.week, order.person_id)
+  lines = all_rations.filter(ration => ration.waiting() > 0).map(ration => ParcelLine {
+    treat_id: ration.treat_id,
+    details: db.details_of(ration),
+    waiting: ration.waiting(),
+    available: available(db, ration),
+  })
+
+  Parcel { order, lines }
+}
+
+fn receipt_of(db: State, viewer: Viewer, order: OrderId) -> Receipt? {
+  all_rations = access.rations_of(db, viewer, order.week, order.person_id)
+  at = try all_rations.filter_map(ration => ration.last_hand_out?.at).max()
+  lines = all_rations.filter_map(ration => ReceiptLine {
+    treat_id: ration.treat_id,
+    details: db.details_of(ration),
+    quantity: try ration.last_hand_out?.quantity,
+  })
+
+  Receipt { order, at, lines }
+}
+
+fn available(db: State, ration: Ration) -> Count {
+  min(ration.waiting(), access.treat(db, ration.treat_id).on_shelf)
+}
+
+fn keys_of(db: State, order: OrderId) -> List<state.RationKey> {
+  db.rations.all().under((order.week, order.person_id)).keys()
+}
+
+// Lists each order once, where its first ration comes.
+fn orders_with(keys: [state.RationKey]) -> List<OrderId> {
+  var found = Set<OrderId>(), orders = List<OrderId>()
+  for (week, person_id, _) in keys {
+    order = OrderId { week, person_id }
+    if found.add(order) { orders.push(order) }
+  }
+
+  orders
+}
