@@ -46,6 +46,10 @@
 .treat-link { display: inline-flex; align-items: center; gap: 0.6em; color: inherit; font-weight: 600; text-decoration: none; vertical-align: middle }
 .treat-link:hover { text-decoration: underline }
 
+.amounts { display: grid; grid-template-columns: repeat(auto-fill, minmax(17rem, 1fr)); gap: 0.5rem 1.5rem; padding: 0; list-style: none }
+.amounts li { display: flex; align-items: center; gap: 0.5rem; margin: 0 }
+.parcels { display: grid; grid-template-columns: repeat(auto-fill, minmax(18rem, 1fr)); gap: 1rem }
+
 .signed-out { visibility: hidden }
 .sign-in-again { width: 26rem; border: 0; background: none; box-shadow: none }
 .sign-in-again[open] { display: grid; gap: 1rem }

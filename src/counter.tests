@@ -1,7 +1,8 @@
-import server/scenarios { TestClient, wait }
+import test_tabs { css }
+import server/scenarios { TestClient, becomes_true, wait }
 import ./main { play }
 import ./orders { allowances, order_treat }
-import ./station { Station, open_station }
+import ./station { Station, open_station, open_week, wait_days }
 import ./stock { count_shelf, on_shelf }
 
 with scenarios
@@ -97,5 +98,67 @@ test "when a count finds too little, only what's there is handed out" {
     count_shelf(keeper, fudge, 2)
     expect hand_out_all(keeper) fails e and e.message == "None of that order is on the shelf."
     expect on_shelf(ann, fudge) == 0 and parcels(keeper)[0].lines[0].waiting == 1
+  })
+}
+
+// ## Through the page
+
+test "the storekeeper sees who is waiting for what, hands it out, and undoes that" with test_tabs {
+  play(() => {
+    Station { keeper, ann, bo, fudge, mocha } = open_station()
+    tab = keeper.open_tab("/counter")
+    expect tab.is_visible("Nobody is waiting. Orders appear here as they're placed.")
+    order_treat(bo, fudge, 3)
+    order_treat(ann, fudge, 2)
+    order_treat(ann, mocha, 1)
+    wait(5s)
+    expect tab.texts(css(".parcel strong")) == ["2 bars", "1 bar", "3 bars"]
+    tab.click("What to fetch from the store")
+    expect tab.texts(css(".pick-list li")) == ["Fudge: 5 bars", "Mocha: 1 bar"]
+
+    tab.click("Hand out Ann's order")
+    expect tab.is_visible("1 order to hand out") and tab.is_visible("2 × Fudge, 1 × Mocha")
+    tab.click("Undo Ann's hand-out")
+    expect tab.is_visible("2 orders to hand out") and on_shelf(ann, fudge) == 100
+    tab.type("Find a name", "bo")
+    expect tab.texts(css(".parcel strong")) == ["3 bars"]
+
+    count_shelf(keeper, fudge, 2)
+    expect becomes_true(5s, () => tab.is_visible("Only 2 left"))
+  })
+}
+
+test "an order is handed out once, whatever the network does" with test_tabs {
+  play(() => {
+    Station { keeper, ann, fudge, .. } = open_station()
+    order_treat(ann, fudge, 2)
+    tab = keeper.open_tab("/counter")
+    tab.set_network(each(:lost_request(1), :lost_reply(1), :repeat(5s)))
+    tab.click("Hand out Ann's order")
+    wait(45s)
+    expect on_shelf(ann, fudge) == 98 and tab.is_visible("2 × Fudge")
+  })
+}
+
+test "someone sees their past orders, and gives back one that they never collected" with test_tabs {
+  play(() => {
+    Station { keeper, ann, bo, fudge, mocha } = open_station()
+    order_treat(ann, mocha, 4)
+    order_treat(bo, fudge, 1)
+    hand_out_all(keeper)
+    for quantity in [2, 0] {
+      wait_days(7)
+      open_week(keeper)
+      order_treat(ann, fudge, quantity)
+    }
+
+    tab = ann.open_tab("/orders")
+    expect tab.texts(css("main h2")) == ["Week 2", "Week 1"]
+    expect tab.texts(css(".amounts li")) == ["Fudge: 2 bars", "Mocha: 4 bars"]
+    expect tab.texts(css(".badge")) == ["2 to collect", "Handed out"]
+    expect tab.has_text(css("hgroup"), "You've collected 4 treats this winter.")
+    tab.click("Cancel your order for week 2")
+    tab.click("Cancel it")
+    expect tab.texts(css("main h2")) == ["Week 1"] and parcels(keeper).is_empty()
   })
 }

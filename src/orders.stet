@@ -4,6 +4,7 @@ import time { Date }
 import server/backend { Tx, User }
 import ../share/goods { Count, Details }
 import ./access { Viewer }
+import ./counter { OrderId, Parcel }
 import ./rations
 import ./state { Ration, State }
 
@@ -18,9 +19,22 @@ pub data Line {
 pub data Order { key week: Int, monday: Date, lines: List<Line> }
 pub data Portion { key treat_id: Text, quantity: Count }
 
+// `parcel` is the part of it that's still waiting.
+pub data PastOrder { order: Order, parcel: Parcel }
+
 // The open week's order, with a line for each treat that the user may have. It's none before
 // week 1.
 export query current(user: User, db: State) -> Order? { order_of(db, Viewer.of(user), db.week) }
+
+// Gives the newest first, and leaves out the weeks in which the user ordered nothing.
+export query history(user: User, db: State) -> List<PastOrder> {
+  viewer = Viewer.of(user)
+  db.weeks.all().reversed().keys().filter_map(week => {
+    order = try order_of(db, viewer, week)
+    if order.lines.all(line => line.ordered == 0) { return none }
+    PastOrder { order, parcel: counter.parcel_of(db, viewer, OrderId { week, person_id: user.id }) }
+  })
+}
 
 // `week` is the one that the person was shown, so that a late order isn't taken for the next
 // week's.
@@ -33,11 +47,11 @@ export mutation place(
   if week != db.week { fail calls.invalid("Week {week} isn't open for orders.") }
 
   viewer = Viewer.making(tx)
-  for portion in change.over(portions(db, viewer)) { order(edit db, viewer, portion) }
+  for portion in change.over(portions(db, viewer)) { order_portion(edit db, viewer, portion) }
   portions(db, viewer)
 }
 
-fn order(edit db: State, viewer: Viewer, portion: Portion) {
+fn order_portion(edit db: State, viewer: Viewer, portion: Portion) {
   details = access.treat(db, portion.treat_id).details
   key = (db.week, viewer.id, portion.treat_id)
   ration = access.ration(db, viewer, key)

@@ -4,8 +4,10 @@ import calls { CallError }
 import site
 import ./layout { Layout, Porch }
 import ./account_screen
+import ./counter_screen
 import ./crew_screen
 import ./cupboard_screen
+import ./orders_screen
 import ./reset_screens
 import ./sign_in { SignInForm }
 import ./treat_screen

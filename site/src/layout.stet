@@ -53,7 +53,13 @@ pub view Shell(children: view()) in Layout {
         <a href="/cupboard" aria-current={current("cupboard")}>
           <Icon name={icons.chart_no_axes_gantt}/>"Cupboard"
         </a>
+        <a href="/orders" aria-current={current("orders")}>
+          <Icon name={icons.receipt_text}/>"Orders"
+        </a>
         if @me.keeps_store {
+          <a href="/counter" aria-current={current("counter")}>
+            <Icon name={icons.hand_platter}/>"Counter"
+          </a>
           <a href="/weeks" aria-current={current("weeks")}>
             <Icon name={icons.calendar_range}/>"Weeks"
           </a>

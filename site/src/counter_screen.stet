@@ -1,0 +1,85 @@
+// Where the storekeeper hands out orders.
+import calls
+import locale
+import text_search
+import ../../src/counter { NamedParcel, NamedReceipt, ParcelLine }
+import ../../src/season
+import ./layout { Shell }
+import ./parcel_card { ParcelCard }
+import ./treat_icon { TreatAmount }
+
+view CounterScreen(edit search: Text = "") at "/counter" in Shell {
+  live winter = await Server.season.get()
+  live parcels = await Server.counter.waiting()
+  live receipts = await Server.counter.handed_out()
+  live found = @parcels.filter(named => text_search.contains(named.name, @search))
+
+  <title>"The counter"</title>
+  <header>
+    <hgroup>
+      <h1>"The counter"</h1>
+      <p>"{@parcels.size.with_noun("order")} to hand out"</p>
+    </hgroup>
+    <input type="search" aria-label="Find a name" placeholder="Find a name" value={edit @search}/>
+  </header>
+  if @parcels.is_empty() {
+    <p class="empty">"Nobody is waiting. Orders appear here as they're placed."</p>
+  } else {
+    <details class="pick-list">
+      <summary>"What to fetch from the store"</summary>
+      <ul class="amounts">
+        for line in totals(@parcels) {
+          <TreatAmount details={line.details} quantity={line.waiting}/>
+        }
+      </ul>
+    </details>
+    if @found.is_empty() { <p class="empty">"Nobody with that name is waiting."</p> }
+    <div class="parcels">
+      for named in @found key "{named.parcel.order.week} {named.parcel.order.person_id}" {
+        <ParcelCard name={named.name} parcel={named.parcel} open_week={@winter.week}/>
+      }
+    </div>
+  }
+  if not @receipts.is_empty() {
+    <section>
+      <h2>"Handed out in the last seven days"</h2>
+      <ul class="list receipts">
+        for named in @receipts.filter(it => text_search.contains(it.name, @search))
+            key "{named.receipt.order.week} {named.receipt.order.person_id}" {
+          <ReceiptRow named={named}/>
+        }
+      </ul>
+    </section>
+  }
+}
+
+// Adds up what's waiting of each treat.
+fn totals(parcels: [NamedParcel]) -> List<ParcelLine> {
+  var by_treat = Map<Text, ParcelLine>()
+  for line in parcels.flat_map(named => named.parcel.lines) {
+    by_treat.get_or_insert(line.treat_id, ParcelLine { ..line, waiting: 0 }).waiting += line.waiting
+  }
+
+  by_treat.values().sorted_by(line => line.treat_id[..])
+}
+
+view ReceiptRow(named: NamedReceipt) {
+  live decision = calls.deciding_on(named.receipt)
+
+  <li>
+    <div>
+      {named.name}
+      <small>
+        {named.receipt.lines.map(line => "{line.quantity} × {line.details.name}").join(", ")}
+      </small>
+    </div>
+    <small class="muted wide-only">{locale.date_time(named.receipt.at)}</small>
+    <button
+      class="ghost small"
+      aria-label="Undo {named.name}'s hand-out"
+      on.click={await Server.counter.undo(@decision.seen)}
+    >
+      "Undo"
+    </button>
+  </li>
+}
