@@ -54,6 +54,8 @@ pub fn Share.new(stock: Size, weeks_left: Size, takers: Size) -> Share {
   Share { stock, weeks_left, takers, each: allowance(stock, weeks_left, takers) }
 }
 
+pub fn Share.total(self) -> Size { @each * @takers }
+
 // Nobody is worse off next week for what the others order, as long as the flight, the stock and the
 // people who want it stay as they are.
 pub proof fn orders_never_lower_the_next_allowance(

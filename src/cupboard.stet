@@ -1,37 +1,91 @@
 // What's in the cupboard, which the whole crew may see.
 import fields
-import server/backend { User }
+import time { Date }
+import server/backend { Now, ServerZone, User }
+import ../share/forecast { Outlook, Pace }
 import ../share/goods { Details }
 import ../share/rationing { Share }
 import ./access
 import ./account
-import ./state { State, Treat }
+import ./state { State }
+import ./tastes
 
-// `share` is how the treat was divided for the open week.
-pub data ListedTreat { key id: Text, details: Details, on_shelf: Int, share: Share? }
+// `share` is how the treat was divided for the open week. `short_by` is how much more has been
+// ordered, or still may be, than there is on the shelf.
+pub data ListedTreat {
+  key id: Text,
+  details: Details,
+  on_shelf: Int,
+  set_aside: Int,
+  short_by: Int,
+  share: Share?,
+  outlook: Outlook,
+}
 
 pub ListedTreat is fields.Fields
 
+pub data TreatWeek { key number: Int, monday: Date, share: Share, ordered: Int }
+
+pub TreatWeek is fields.Fields
+
 pub data ListedCount { at: Moment, counter: Text, expected: Int, found: Int, note: Text }
 
-// `counts` has the oldest first.
-pub data TreatStory { treat: ListedTreat, counts: List<ListedCount> }
+// Both lists have the oldest first.
+pub data TreatStory { treat: ListedTreat, weeks: List<TreatWeek>, counts: List<ListedCount> }
 
-export query list(_: User, db: State) -> List<ListedTreat> {
-  db.treats.all().to_list().map(((id, treat)) => listed(db, id, treat))
+const weeks_of_pace = 4
+
+export query list(_: User, db: State, now: Now, zone: ServerZone) -> List<ListedTreat> {
+  db.treats.all().keys().map(id => listed(db, id, zone.to_local(now).date))
 }
 
-export query story(_: User, db: State, id: Text) -> TreatStory {
-  TreatStory { treat: listed(db, id, access.treat(db, id)), counts: counts_of(db, id) }
+export query story(_: User, db: State, now: Now, zone: ServerZone, id: Text) -> TreatStory {
+  TreatStory {
+    treat: listed(db, id, zone.to_local(now).date),
+    weeks: weeks_of(db, id),
+    counts: counts_of(db, id),
+  }
 }
 
-fn listed(db: State, id: Str, treat: Treat) -> ListedTreat {
+fn listed(db: State, id: Str, today: Date) -> ListedTreat {
+  treat = access.treat(db, id)
+  share = db.shares.get((id, db.week))
+  unclaimed = (share?.total() else 0) - db.total_ordered(id, db.week)
+  opens_on = db.next_opening(today)
+  outlook = Outlook {
+    monday: opens_on.monday(),
+    stock: if opens_on > today { max(0, treat.free() - unclaimed) } else { treat.free() },
+    weeks_left: db.weeks_left(opens_on),
+    takers: tastes.takers(db, id).size,
+    recent: recent_pace(db, id),
+  }
+
   ListedTreat {
     id,
     details: treat.details,
     on_shelf: treat.on_shelf,
-    share: db.shares.get((id, db.week)),
+    set_aside: treat.set_aside,
+    short_by: max(0, treat.set_aside + unclaimed - treat.on_shelf),
+    share,
+    outlook,
   }
+}
+
+// A week with no allowance says nothing about the crew's appetite.
+fn recent_pace(db: State, id: Str) -> Pace? {
+  finished = weeks_of(db, id).filter(week => week.number < db.week and week.share.each > 0)
+  if finished.is_empty() { return none }
+  recent = finished[max(0, finished.size - weeks_of_pace)..]
+  Pace { ordered: recent.sum(week => week.ordered), weeks: recent.size }
+}
+
+fn weeks_of(db: State, id: Str) -> List<TreatWeek> {
+  db.weeks.all().to_list().filter_map(((number, week)) => TreatWeek {
+    number,
+    monday: week.opened_on.monday(),
+    share: try db.shares.get((id, number)),
+    ordered: db.total_ordered(id, number),
+  })
 }
 
 fn counts_of(db: State, id: Str) -> List<ListedCount> {

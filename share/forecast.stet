@@ -1,0 +1,62 @@
+// How long a treat will last. The page uses this too, to show what a late flight would do.
+import time { Date }
+import ./rationing { Share }
+
+// The crew has `ordered` this much in so many `weeks`.
+pub data Pace { ordered: Size, weeks: Size } where weeks > 0
+
+// Where a treat will stand when the next week opens. That's the week of `monday`.
+pub data Outlook { monday: Date, stock: Size, weeks_left: Size, takers: Size, recent: Pace? }
+
+pub type Verdict =
+  | spent
+  | no_weeks_left
+  | unwanted
+  | too_few                 // There isn't one each, even for the last week.
+  | saved_for(weeks: Size)  // It has no allowance until this many weeks have passed.
+  | untouched
+  | lasts(weeks: Size)
+  | falls_short(weeks: Size)  // At the crew's pace, that is. Its allowances will go down instead.
+
+pub fn Outlook.delayed_by(self, weeks: Size) -> Outlook {
+  Outlook { ..self, weeks_left: @weeks_left + weeks }
+}
+
+pub fn Outlook.next_share(self) -> Share { Share(@stock, @weeks_left, @takers) }
+
+// Until the crew has a pace, suppose that everyone takes their allowance.
+pub fn Outlook.pace(self) -> Pace {
+  @recent else Pace { ordered: @next_share().total(), weeks: 1 }
+}
+
+// Each remaining week's share, if everyone always takes their allowance.
+pub fn Outlook.full_shares(self) -> List<Share> {
+  var shares = List<Share>(), stock = @stock
+  for week in 0..@weeks_left {
+    share = Share(stock, @weeks_left - week, @takers)
+    stock -= share.total()
+    shares.push(share)
+  }
+
+  shares
+}
+
+pub fn Outlook.left_at_pace(self, weeks: Size) -> Size {
+  pace = @pace()
+  max(0, @stock - (pace.ordered * weeks).ceil_div(pace.weeks))
+}
+
+pub fn Outlook.verdict(self) -> Verdict {
+  if @stock == 0 { return :spent }
+  if @weeks_left == 0 { return :no_weeks_left }
+  if @takers == 0 { return :unwanted }
+
+  rounds = @stock / @takers
+  if rounds == 0 { return :too_few }
+  if rounds < @weeks_left { return :saved_for(@weeks_left - rounds) }
+
+  pace = @pace()
+  if pace.ordered == 0 { return :untouched }
+  weeks = @stock * pace.weeks / pace.ordered
+  if weeks < @weeks_left { :falls_short(weeks) } else { :lasts(weeks) }
+}
