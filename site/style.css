@@ -3,7 +3,7 @@
 /* The build works out the page's colors from this one, which is the blue of deep ice. */
 @palette { color: #17629b; gray: cool }
 
-:root { --radius: 0.625rem; --font-size: 0.9375rem }
+:root { --radius: 0.625rem; --font-size: 0.9375rem; --lasting: #1fa88a; --running-out: #e59a1f }
 
 .shell > header, .shell > header nav { background: #0a1730 }
 .shell > header .brand { white-space: normal; line-height: 1.2 }

@@ -1,9 +1,10 @@
+import test_tabs { css }
 import server/scenarios { TestClient }
 import ./account { signed_in }
 import ./main { play }
 import ./orders { order_treat }
 import ./station { Station, open_station, open_week, wait_days }
-import ./stock { count_shelf }
+import ./stock { add_treat, count_shelf }
 
 with scenarios
 
@@ -37,13 +38,66 @@ test "the crew's pace comes from the last four finished weeks" {
   })
 }
 
-test "a treat is short by what's been promised and isn't on the shelf" {
+test "a treat is short by what's been promised and isn't on the shelf" with test_tabs {
   play(() => {
     Station { keeper, ann, fudge, .. } = open_station()
     order_treat(ann, fudge, 2)
     count_shelf(keeper, fudge, 9)
     expect listing(ann, fudge).short_by == 0
     count_shelf(keeper, fudge, 1)
-    expect listing(ann, fudge).short_by == 8
+    expect ann.open_tab("/cupboard").has_text(css(".alert"), "Fudge is 8 bars short")
+  })
+}
+
+// From March 8 there are nine weeks. 91 bars of fudge at 9 a week, and 87 of mocha at 8, each last
+// for ten. Seven of toffee make two rounds. The bars' scale is 22 weeks.
+test "the cupboard shows how long each treat lasts, and what a late flight would do"
+    with test_tabs {
+  play(() => {
+    Station { keeper, ann, .. } = open_station()
+    _ = add_treat(keeper, "Toffee", 7)
+    tab = ann.open_tab("/cupboard")
+    expect tab.texts(css("td")) == [
+      "Fudge",
+      "100 bars",
+      "3",
+      "3",
+      "Lasts until May 17, with 1 week to spare",
+      "Mocha",
+      "95 bars",
+      "4",
+      "4",
+      "Lasts until May 17, with 1 week to spare",
+      "Toffee",
+      "7 bars",
+      "–",
+      "0",
+      "Saved until Apr 26, then one a week",
+    ]
+    expect tab.attribute(css("tr:first-child .bar"), "style") == "width: 45%;"
+    expect tab.attribute(css("tr:first-child .flight"), "style") == "left: 40%;"
+    expect tab.attribute(css(".bar.saved"), "style") == "width: 31%;"
+
+    tab.type("Weeks late", "2")
+    expect tab.is_visible("2 weeks late, on May 24")
+    expect tab.texts(css("td"))[2..4] == ["3", "2"]
+    expect tab.attribute(css("tr:first-child .flight"), "style") == "left: 50%;"
+  })
+}
+
+test "the cupboard warns when the crew's pace wouldn't reach the flight" with test_tabs {
+  play(() => {
+    Station { keeper, ann, bo, fudge, .. } = open_station()
+    for member in [copy keeper, copy ann, bo] { order_treat(member, fudge, 3) }
+    wait_days(7)
+    open_week(keeper)
+
+    // 82 bars will be left on March 15, which is nine weeks' worth.
+    tab = ann.open_tab("/cupboard")
+    tab.type("Weeks late", "1")
+    expect tab.texts(css(".runway"))
+      == ["Lasts just until the flight", "Nobody has ordered it lately"]
+    tab.type("Weeks late", "2")
+    expect tab.is_visible("Would run out May 17, so allowances will slow it")
   })
 }
