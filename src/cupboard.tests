@@ -3,6 +3,7 @@ import server/scenarios { TestClient }
 import ./account { signed_in }
 import ./main { play }
 import ./orders { order_treat }
+import ./season { move_flight }
 import ./station { Station, open_station, open_week, wait_days }
 import ./stock { add_treat, count_shelf }
 
@@ -99,5 +100,44 @@ test "the cupboard warns when the crew's pace wouldn't reach the flight" with te
       == ["Lasts just until the flight", "Nobody has ordered it lately"]
     tab.type("Weeks late", "2")
     expect tab.is_visible("Would run out May 17, so allowances will slow it")
+  })
+}
+
+// Week 2 divides 95 bars among three weeks and three people, which leaves 65 for the last two. The
+// chart runs for the 25 days from March 1, and up to 100 bars.
+test "a treat's page shows its figures, its weeks and its chart" with test_tabs {
+  play(() => {
+    Station { keeper, ann, bo, fudge, .. } = open_station()
+    order_treat(ann, fudge, 3)
+    order_treat(bo, fudge, 2)
+    move_flight(keeper, "2027-03-26")
+    wait_days(8)
+    open_week(keeper)
+    order_treat(bo, fudge, 7)
+
+    tab = ann.open_tab("/cupboard/{fudge}")
+    expect tab.texts(css(".stats dd")) == ["100 bars", "12 bars", "10 bars", "3 people"]
+    expect tab.texts(css("td"))[..6] == ["Week 2, Mar 8", "95", "3", "3", "10", "7 of 30"]
+    expect tab.texts(css("td"))[6..] == ["Week 1, Mar 1", "100", "10", "3", "3", "5 of 9"]
+
+    expect tab.attribute(css("polyline.past"), "points") == "0.0,0.0 28.0,5.0 56.0,35.0"
+    expect tab.attribute(css("polyline.paced"), "points") == "56.0,35.0 84.0,40.0 100.0,45.0"
+    expect tab.attribute(css("polyline.full"), "points") == "56.0,35.0 84.0,65.0 100.0,98.0"
+    expect tab.attribute(css(".full circle:last-child"), "data-tip") == "Mar 26: 2 bars"
+    expect tab.texts(css(".level")) == ["0", "20", "40", "60", "80", "100"]
+    expect tab.texts(css(".date")) == ["Mar 1", "Mar 8", "Mar 15", "Mar 22"]
+    expect tab.is_visible("At the crew's pace: 55 bars left over")
+    expect tab.is_visible("If every allowance is taken: 2 bars left over")
+  })
+}
+
+test "a treat's page still makes sense once the flight is overdue" with test_tabs {
+  play(() => {
+    Station { keeper, ann, fudge, .. } = open_station()
+    move_flight(keeper, "2027-03-03")
+    wait_days(20)
+    tab = ann.open_tab("/cupboard/{fudge}")
+    expect tab.is_visible("No weeks to divide it among")
+    expect tab.attribute(css("polyline.past"), "points") == "0.0,0.0 100.0,0.0"
   })
 }

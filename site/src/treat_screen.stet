@@ -2,17 +2,23 @@
 import calls
 import locale
 import router
+import extra/data_table
 import widgets/dialog
 import ../../src/account
-import ../../src/cupboard { ListedCount, ListedTreat }
+import ../../src/cupboard { ListedCount, ListedTreat, TreatWeek }
+import ../../src/season
 import ../../src/stock
 import ../../share/goods { Unit }
+import ./cupboard_screen { ShortageAlert }
 import ./layout { Shell }
+import ./runway { verdict_text }
+import ./stock_chart { StockChart }
 import ./stock_forms { CountDialog, EditDialog }
 import ./treat_icon { TreatIcon }
 
 view TreatScreen(id: Text) at "/cupboard/{id}" in Shell {
   live me = await Server.account.me()
+  live winter = await Server.season.get()
   live story = await Server.cupboard.story(id)
   live treat = @story.treat
   live unit = @treat.details.unit
@@ -22,13 +28,63 @@ view TreatScreen(id: Text) at "/cupboard/{id}" in Shell {
     <h1 class="row"><TreatIcon kind={@treat.details.kind}/>{@treat.details.name}</h1>
     if @me.keeps_store { <StorekeeperButtons treat={@treat}/> }
   </header>
-  <dl class="stats">
-    <div><dt>"On the shelf"</dt><dd>{@unit.amount(@treat.on_shelf)}</dd></div>
-  </dl>
+  <ShortageAlert treat={@treat}/>
+  <Figures treat={@treat}/>
+  if @winter.first_flight is some(first_flight) {
+    <section>
+      <hgroup>
+        <h2>"How long it will last"</h2>
+        <p>{verdict_text(@treat.outlook)}</p>
+      </hgroup>
+      <StockChart story={@story} first_flight={first_flight}/>
+    </section>
+  }
+  if not @story.weeks.is_empty() {
+    <section>
+      <h2>"Week by week"</h2>
+      <WeekTable weeks={@story.weeks}/>
+    </section>
+  }
   <section>
     <h2>"Counts"</h2>
     <Counts counts={@story.counts} unit={@unit}/>
   </section>
+}
+
+view Figures(treat: ListedTreat) {
+  live unit = treat.details.unit
+
+  <dl class="stats">
+    <div><dt>"On the shelf"</dt><dd>{@unit.amount(treat.on_shelf)}</dd></div>
+    <div><dt>"Set aside for orders"</dt><dd>{@unit.amount(treat.set_aside)}</dd></div>
+    if treat.share is some(share) {
+      <div><dt>"Each this week"</dt><dd>{@unit.amount(share.each)}</dd></div>
+    }
+    <div><dt>"Wanted by"</dt><dd>{treat.outlook.takers.with_noun("person", "people")}</dd></div>
+  </dl>
+}
+
+view WeekTable(weeks: List<TreatWeek>) {
+  live columns = [
+    data_table.column("monday", "Week"),
+    data_table.column("share.stock", "To divide"),
+    data_table.column("share.weeks_left", "÷ weeks"),
+    data_table.column("share.takers", "÷ people"),
+    data_table.column("share.each", "Allowance"),
+    data_table.column("ordered", "Ordered"),
+  ]
+  live table = data_table.table(weeks, week => "{week.number}", @columns, default_sort: "-monday")
+
+  <data_table.Table table={@table} label="Past weeks">
+    view cell(week, field) {
+      match field {
+        "monday" => "Week {week.number}, {locale.date(week.monday, :month_and_day)}"
+        "ordered" => "{week.ordered.with_commas()} of {week.share.total().with_commas()}"
+        else => "{@table.cell_text(week, field)}"
+      }
+    }
+  </data_table.Table>
+  if @table.page_count > 1 { <data_table.Footer table={@table}/> }
 }
 
 view StorekeeperButtons(treat: ListedTreat) {
@@ -37,21 +93,23 @@ view StorekeeperButtons(treat: ListedTreat) {
   var is_counting = false
 
   <div class="row">
-    <button
-      class="ghost"
-      on.click={
-        if await dialog.confirm(
-          "Remove {treat.details.name}?",
-          accept: "Remove it",
-          is_destructive: true,
-        ) {
-          await Server.stock.remove(treat.id, @decision.seen)
-          router.push("/cupboard")
+    if treat.share is none {
+      <button
+        class="ghost"
+        on.click={
+          if await dialog.confirm(
+            "Remove {treat.details.name}?",
+            accept: "Remove it",
+            is_destructive: true,
+          ) {
+            await Server.stock.remove(treat.id, @decision.seen)
+            router.push("/cupboard")
+          }
         }
-      }
-    >
-      "Remove"
-    </button>
+      >
+        "Remove"
+      </button>
+    }
     <button class="ghost" on.click={@is_editing = true}>"Edit"</button>
     <button on.click={@is_counting = true}>"Count the shelf"</button>
   </div>
