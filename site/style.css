@@ -7,6 +7,7 @@
 
 .shell > header, .shell > header nav { background: #0a1730 }
 .shell > header .brand { white-space: normal; line-height: 1.2 }
+.shell > header nav a:is(:hover, [aria-current]) { background: #ffffff14 }
 .account { max-width: 100% }
 .account .wide-only { overflow: hidden; text-overflow: ellipsis; white-space: nowrap }
 
@@ -21,6 +22,7 @@
 .porch { display: grid; place-items: start center; min-height: 100dvh; padding: 10vh 1rem 2rem }
 .porch main { width: min(100%, 26rem); --gap: 1.5rem }
 .porch hgroup { text-align: center; text-wrap: balance }
+.porch .card { border-color: #ffffff22; background: #0a1730e6 }
 
 .kind-chocolate { --kind: #a2603a }
 .kind-coffee { --kind: #8a6f55 }
@@ -49,6 +51,12 @@
 .amounts { display: grid; grid-template-columns: repeat(auto-fill, minmax(17rem, 1fr)); gap: 0.5rem 1.5rem; padding: 0; list-style: none }
 .amounts li { display: flex; align-items: center; gap: 0.5rem; margin: 0 }
 .parcels { display: grid; grid-template-columns: repeat(auto-fill, minmax(18rem, 1fr)); gap: 1rem }
+.receipts small { white-space: normal }
+header > input[type=search] { flex: 0 1 18rem }
+
+.what-if { padding-block: 0.75rem; --gap: 0.75rem }
+.what-if input { flex: 1 1 8rem; max-width: 22rem }
+.what-if output { min-width: 11rem }
 
 .signed-out { visibility: hidden }
 .sign-in-again { width: 26rem; border: 0; background: none; box-shadow: none }

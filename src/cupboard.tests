@@ -97,7 +97,7 @@ test "the cupboard warns when the crew's pace wouldn't reach the flight" with te
     tab = ann.open_tab("/cupboard")
     tab.type("Weeks late", "1")
     expect tab.texts(css(".runway"))
-      == ["Lasts just until the flight", "Nobody has ordered it lately"]
+      == ["Lasts just until the flight", "Nobody ordered it last week"]
     tab.type("Weeks late", "2")
     expect tab.is_visible("Would run out May 17, so allowances will slow it")
   })

@@ -9,6 +9,7 @@ import ../../src/cupboard { ListedTreat }
 import ../../src/season
 import ./layout { Shell }
 import ./runway { Runway }
+import ./shortage_alert { ShortageAlert }
 import ./stock_forms { AddDialog }
 import ./treat_icon { TreatLink }
 
@@ -45,14 +46,6 @@ view CupboardScreen() at "/cupboard" in Shell {
   if @is_adding { <AddDialog on.close={@is_adding = false}/> }
 }
 
-pub view ShortageAlert(treat: ListedTreat) {
-  if treat.short_by > 0 {
-    <p class="alert warning">
-      "{treat.details.name} is {treat.details.unit.amount(treat.short_by)} short of what's been promised, so some orders may not be filled."
-    </p>
-  }
-}
-
 view DelaySlider(first_flight: Date, edit delay: Delay) {
   <div class="card row what-if">
     <Icon name={icons.cloud_snow}/>
@@ -72,7 +65,7 @@ view TreatTable(treats: List<ListedTreat>, delay: Delay) {
     data_table.column("details.name", "Treat"),
     data_table.column("on_shelf", "On the shelf"),
     data_table.column("now", "Each this week", numeric: true, has_data: false),
-    data_table.column("next", "Likely next", numeric: true, has_data: false),
+    data_table.column("next", "Likely next week", numeric: true, has_data: false),
     data_table.column("runway", "How long it lasts", has_data: false),
   ]
   live table = data_table.table(treats, treat => treat.id, @columns, default_sort: "details.name")

@@ -16,7 +16,7 @@
 .stepper input { width: 100%; min-width: 0; font-weight: 600; text-align: center }
 
 .basket { position: sticky; bottom: 0.75rem; justify-content: end; padding: 0.6rem 1rem; box-shadow: 0 4px 20px #0a173022 }
-.basket p { flex: 1 1 15rem }
+.basket p { flex: 1 1 15rem; max-width: none }
 
 /* On a phone, the navigation takes the bottom of the window. */
 @media (width < 48rem) { .basket { bottom: 4.5rem } }

@@ -32,7 +32,7 @@ pub view ParcelCard(name: Str, parcel: Parcel, open_week: Int) {
     <div class="row">
       <CancelButton parcel={parcel} whose="{name}'s"/>
       <button
-        class="end"
+        class="primary end"
         aria-label="Hand out {name}'s order"
         on.click={await Server.counter.hand_out(@decision.seen)}
       >

@@ -40,7 +40,7 @@ pub fn verdict_text(outlook: Outlook) -> Text {
     :no_weeks_left => "No weeks to divide it among"
     :unwanted => "Nobody wants it"
     :too_few => "Too few for one each"
-    :untouched => "Nobody has ordered it lately"
+    :untouched => "Nobody ordered it last week"
     :saved_for(weeks) => "Saved until {date_after(outlook, weeks)}, then one a week"
     :falls_short(weeks) => "Would run out {date_after(outlook, weeks)}, so allowances will slow it"
     :lasts(weeks) if weeks == outlook.weeks_left => "Lasts just until the flight"

@@ -2,9 +2,9 @@ figure { margin: 0 }
 svg { overflow: visible }
 .chart { display: block; width: calc(100% - 4.5rem); height: 16rem; margin: 2rem 1rem 2.5rem 3.5rem }
 
-.past { color: var(--primary-text) }
-.paced { color: var(--lasting) }
-.full { color: var(--running-out) }
+svg .past { color: var(--primary-text) }
+svg .paced { color: var(--lasting) }
+svg .full { color: var(--running-out) }
 
 polygon { fill: var(--primary-text); opacity: 0.12 }
 polyline { fill: none; stroke: currentColor; stroke-width: 2; vector-effect: non-scaling-stroke }

@@ -9,9 +9,9 @@ import ../../src/cupboard { ListedCount, ListedTreat, TreatWeek }
 import ../../src/season
 import ../../src/stock
 import ../../share/goods { Unit }
-import ./cupboard_screen { ShortageAlert }
 import ./layout { Shell }
 import ./runway { verdict_text }
+import ./shortage_alert { ShortageAlert }
 import ./stock_chart { StockChart }
 import ./stock_forms { CountDialog, EditDialog }
 import ./treat_icon { TreatIcon }

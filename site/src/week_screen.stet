@@ -7,6 +7,7 @@ import ../../src/tastes
 import ./countdown { Countdown }
 import ./layout { Shell }
 import ./order_form { OrderForm }
+import ./shortage_alert { ShortageAlert }
 import ./tastes_list { TastesList }
 
 view WeekScreen() at "/" in Shell {
@@ -18,12 +19,11 @@ view WeekScreen() at "/" in Shell {
 
   <Countdown winter={@winter}/>
   <Notices me={@me} winter={@winter}/>
+  for treat in @treats { <ShortageAlert treat={treat}/> }
   if @order is some(order) {
     <hgroup>
       <h2>"Your allowance for week {order.week}"</h2>
-      <p>
-        "There's no need to hurry. It's yours until the next week opens, when what you leave goes back to everyone."
-      </p>
+      <p>"It's yours until the next week opens. Whatever you leave is then shared out again."</p>
     </hgroup>
     if order.lines.is_empty() {
       <p class="empty">"You have no allowances this week. They're worked out when a week opens."</p>

@@ -16,7 +16,7 @@ view WeeksScreen() at "/weeks" in Shell {
 
   <title>"Weeks"</title>
   <h1>"Weeks"</h1>
-  <div class="columns planning">
+  <div class="columns">
     <OpeningCard plan={@plan}/>
     <FlightForm first_flight={@winter.first_flight}/>
   </div>
