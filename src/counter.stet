@@ -4,8 +4,9 @@ import server/backend { Now, Staff, Tx }
 import ../share/goods { Count, Details }
 import ./access { Viewer }
 import ./account
+import ./loop_proofs
 import ./rations
-import ./state { HandOut, Ration, State }
+import ./state { HandOut, Ration, RationKey, State }
 
 pub data OrderId { week: Int, person_id: Text }
 
@@ -54,6 +55,8 @@ export mutation hand_out(_: Staff, edit db: State, edit tx: Tx, seen: Seen<Parce
   }
 
   for key in keys_of(db, order) {
+    invariant loop_proofs.only_changes_hand_outs(old db, db)
+
     ration = access.ration(db, viewer, key) else continue
     quantity = available(db, ration)
     last_hand_out: HandOut? = if quantity > 0 { HandOut { at: tx.now, quantity } } else { none }
@@ -74,6 +77,8 @@ export mutation undo(_: Staff, edit db: State, edit tx: Tx, seen: Seen<Receipt>)
   for line in receipt.lines { check_not_counted_since(db, line, receipt.at) }
 
   for key in keys_of(db, receipt.order) {
+    invariant loop_proofs.only_changes_hand_outs(old db, db)
+
     ration = access.ration(db, viewer, key) else continue
     mistake = ration.last_hand_out else continue
     rations.save(edit db, key, ration, Ration {
@@ -86,8 +91,15 @@ export mutation undo(_: Staff, edit db: State, edit tx: Tx, seen: Seen<Receipt>)
 
 // Gives what's waiting back to the store. The order's owner may do this, and so may a storekeeper.
 export mutation cancel(edit db: State, edit tx: Tx, seen: Seen<Parcel>) {
+  order = unchanged_parcel(db, Viewer.making(tx), seen).order
+  give_back(edit db, tx, keys_of(db, order))
+}
+
+fn give_back(edit db: State, tx: Tx, keys: [RationKey]) {
   viewer = Viewer.making(tx)
-  for key in keys_of(db, unchanged_parcel(db, viewer, seen).order) {
+  for key in keys {
+    invariant loop_proofs.only_changes_orders(old db, db, tx)
+
     ration = access.ration(db, viewer, key) else continue
     rations.save(edit db, key, ration, Ration { ..ration, ordered: ration.handed_out })
   }
@@ -138,12 +150,12 @@ fn available(db: State, ration: Ration) -> Count {
   min(ration.waiting(), access.treat(db, ration.treat_id).on_shelf)
 }
 
-fn keys_of(db: State, order: OrderId) -> List<state.RationKey> {
+fn keys_of(db: State, order: OrderId) -> List<RationKey> {
   db.rations.all().under((order.week, order.person_id)).keys()
 }
 
 // Lists each order once, where its first ration comes.
-fn orders_with(keys: [state.RationKey]) -> List<OrderId> {
+fn orders_with(keys: [RationKey]) -> List<OrderId> {
   var found = Set<OrderId>(), orders = List<OrderId>()
   for (week, person_id, _) in keys {
     order = OrderId { week, person_id }

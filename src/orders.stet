@@ -5,6 +5,7 @@ import server/backend { Tx, User }
 import ../share/goods { Count, Details }
 import ./access { Viewer }
 import ./counter { OrderId, Parcel }
+import ./loop_proofs
 import ./rations
 import ./state { Ration, State }
 
@@ -47,7 +48,12 @@ export mutation place(
   if week != db.week { fail calls.invalid("Week {week} isn't open for orders.") }
 
   viewer = Viewer.making(tx)
-  for portion in change.over(portions(db, viewer)) { order_portion(edit db, viewer, portion) }
+  for portion in change.over(portions(db, viewer)) {
+    invariant loop_proofs.only_changes_orders(old db, db, tx)
+
+    order_portion(edit db, viewer, portion)
+  }
+
   portions(db, viewer)
 }
 

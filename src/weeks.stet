@@ -6,6 +6,7 @@ import server/backend { Now, ServerZone, Staff, Tx }
 import server/private_rows { Private }
 import ../share/goods { Details }
 import ../share/rationing { Share }
+import ./loop_proofs
 import ./state { Ration, RationKey, State, Treat, Week }
 import ./tastes
 
@@ -33,29 +34,16 @@ export mutation open(_: Staff, edit db: State, edit tx: Tx, zone: ServerZone, se
   db.week = number
   db.weeks.insert(number, week)
   for planned in shares {
-    invariant only_adds_shares(old db, db, number) and only_adds_rations(old db, db, number)
+    invariant loop_proofs.only_adds_shares(old db, db, number)
+    invariant loop_proofs.only_adds_rations(old db, db, number)
 
     db.shares.insert((planned.id, number), planned.share)
     ration = Ration { week: number, treat_id: planned.id, allowance: planned.share.each }
     for person_id in tastes.takers(db, planned.id) {
-      invariant only_adds_rations(old db, db, number)
+      invariant loop_proofs.only_adds_rations(old db, db, number)
 
       db.rations.insert((number, person_id, planned.id), Private(person_id, ration))
     }
-  }
-}
-
-spec fn only_adds_shares(before: State, after: State, week: Int) -> Bool {
-  every key: (Text, Int) {
-    identical(after.shares.row(key), before.shares.row(key))
-      or (before.shares.row(key) is none and key.1 == week)
-  }
-}
-
-spec fn only_adds_rations(before: State, after: State, week: Int) -> Bool {
-  every key: RationKey {
-    identical(after.rations.row(key), before.rations.row(key))
-      or (before.rations.row(key) is none and key.0 == week)
   }
 }
 

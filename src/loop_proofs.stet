@@ -1,0 +1,100 @@
+// What each loop that edits rations keeps true, from which the prover gets `State.rules`. None of
+// this runs.
+import server/backend { Tx }
+import server/private_rows { Private }
+import ./roles { Role }
+import ./state { Ration, RationKey, State }
+
+spec fn contents(stored: Private<Ration>) -> Ration? {
+  stored.read(private_rows.read_as(stored.owner))
+}
+
+spec fn have_same_terms(a: Ration, b: Ration) -> Bool {
+  a.week == b.week and a.treat_id == b.treat_id and a.allowance == b.allowance
+}
+
+// ## Opening a week
+
+pub spec fn only_adds_shares(before: State, after: State, week: Int) -> Bool {
+  every key: (Text, Int) {
+    identical(after.shares.row(key), before.shares.row(key))
+      or (before.shares.row(key) is none and key.1 == week)
+  }
+}
+
+pub spec fn only_adds_rations(before: State, after: State, week: Int) -> Bool {
+  every key: RationKey {
+    identical(after.rations.row(key), before.rations.row(key))
+      or (before.rations.row(key) is none
+        and key.0 == week
+        and after.rations.row(key) is some(added)
+        and contents(added)?.ordered == 0)
+  }
+}
+
+// ## Placing and canceling an order
+
+pub spec fn only_changes_orders(before: State, after: State, tx: Tx) -> Bool {
+  shelves_stay = every id: Text {
+    identical(after.treats.row(id), before.treats.row(id))
+      or (before.treats.row(id) is some(was)
+        and after.treats.row(id) is some(now)
+        and now.details == was.details
+        and now.on_shelf == was.on_shelf
+        and now.handed_out == was.handed_out)
+  }
+
+  orders_are_allowed = every key: RationKey {
+    identical(after.rations.row(key), before.rations.row(key))
+      or (before.rations.row(key) is some(was)
+        and after.rations.row(key) is some(now)
+        and is_allowed_order(was, now, key.0 == before.week, tx))
+  }
+
+  shelves_stay and orders_are_allowed
+}
+
+spec fn is_allowed_order(
+  before: Private<Ration>,
+  after: Private<Ration>,
+  is_open: Bool,
+  tx: Tx,
+) -> Bool {
+  (some(was), some(now)) = (contents(before), contents(after)) else return false
+  is_own = after.owner == tx.user_id
+  is_allowed = if now.ordered > was.ordered {
+    is_own and is_open
+  } else {
+    is_own or tx.role >= Role.storekeeper.rank()
+  }
+
+  is_allowed
+    and after.owner == before.owner
+    and have_same_terms(was, now)
+    and now.handed_out == was.handed_out
+}
+
+// ## Handing out, and undoing that
+
+pub spec fn only_changes_hand_outs(before: State, after: State) -> Bool {
+  stock_is_kept = every id: Text {
+    identical(after.treats.row(id), before.treats.row(id))
+      or (before.treats.row(id) is some(was)
+        and after.treats.row(id) is some(now)
+        and now.on_shelf + now.handed_out == was.on_shelf + was.handed_out)
+  }
+
+  orders_stay = every key: RationKey {
+    identical(after.rations.row(key), before.rations.row(key))
+      or (before.rations.row(key) is some(was)
+        and after.rations.row(key) is some(now)
+        and is_same_order(was, now))
+  }
+
+  stock_is_kept and orders_stay
+}
+
+spec fn is_same_order(before: Private<Ration>, after: Private<Ration>) -> Bool {
+  (some(was), some(now)) = (contents(before), contents(after)) else return false
+  after.owner == before.owner and have_same_terms(was, now) and now.ordered == was.ordered
+}
