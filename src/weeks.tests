@@ -3,6 +3,8 @@ import test_tabs { css }
 import server/scenarios { wait }
 import ./account { signed_in }
 import ./main { play, play_in_zone }
+import ./orders { allowances }
+import ./people
 import ./season { move_flight }
 import ./station { Station, open_station, open_week, stocked_station, wait_days }
 import ./stock { add_treat }
@@ -73,5 +75,35 @@ test "a treat that has been part of a week keeps its place and its unit" {
     in_boxes = Edit.of(details, Details { ..details, unit: :box })
     expect keeper.send(Server.stock.describe(fudge, in_boxes)) fails e
       and e.message == "Its allowances are in bars, so that can't change."
+  })
+}
+
+test "a week opens for a full station of 60 people and 60 treats" {
+  set_time_limit(5m)
+  play(() => {
+    keeper = signed_in("admin")
+    for n in 1..60 {
+      keeper.send(Server.people.invite("Person {n}", "p{n}@example.com", :crew))
+    }
+
+    for n in 1..=60 { _ = add_treat(keeper, "Treat {n}", 60 * 35 * n + 2099) }
+    move_flight(keeper, "2027-11-01")
+    open_week(keeper)
+    expect allowances(keeper) == List.filled_by(60, i => Text("{i + 1} Treat {i + 1}"))
+  })
+}
+
+test "no week opens while nobody gets a share" {
+  play(() => {
+    keeper = stocked_station().keeper
+    for person in keeper.send(Server.people.list()) {
+      keeper.send(Server.people.set_share(person.id, false))
+    }
+
+    expect open_week(keeper) fails e and e.message == "Nobody on the crew list gets a share."
+
+    keeper.send(Server.people.set_share(people.id_of(keeper, "ann"), true))
+    open_week(keeper)
+    expect allowances(signed_in("ann")) == ["10 Fudge", "9 Mocha"] and allowances(keeper).is_empty()
   })
 }
