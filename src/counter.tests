@@ -162,3 +162,24 @@ test "someone sees their past orders, and gives back one that they never collect
     expect tab.texts(css("main h2")) == ["Week 1"] and parcels(keeper).is_empty()
   })
 }
+
+test "the counter lists the oldest week first, and a week of hand-outs with the newest first"
+    with test_tabs {
+  play(() => {
+    Station { keeper, ann, bo, fudge, .. } = open_station()
+    order_treat(keeper, fudge, 3)
+    hand_out_all(keeper)
+    order_treat(bo, fudge, 2)
+    wait_days(8)
+    open_week(keeper)
+    order_treat(ann, fudge, 1)
+
+    tab = keeper.open_tab("/counter")
+    expect tab.texts(css(".parcel strong")) == ["2 bars", "1 bar"]
+    expect tab.texts(css(".parcel .badge")) == ["Week 1"]
+    tab.click("Hand out Ann's order")
+    wait(1m)
+    tab.click("Hand out Bo's order")
+    expect tab.texts(css(".receipts div small")) == ["2 × Fudge", "1 × Fudge"]
+  })
+}

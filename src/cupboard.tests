@@ -4,7 +4,7 @@ import ./account { signed_in }
 import ./main { play }
 import ./orders { order_treat }
 import ./season { move_flight }
-import ./station { Station, open_station, open_week, wait_days }
+import ./station { Station, open_station, open_week, stocked_station, wait_days }
 import ./stock { add_treat, count_shelf }
 
 with scenarios
@@ -36,6 +36,18 @@ test "the crew's pace comes from the last four finished weeks" {
 
     order_treat(signed_in("ann"), fudge, 3)
     expect listing(signed_in("bo"), fudge).outlook.recent == Pace { ordered: 5, weeks: 4 }
+  })
+}
+
+test "a week with no allowance doesn't count toward the pace" {
+  play(() => {
+    keeper = stocked_station().keeper
+    toffee = add_treat(keeper, "Toffee", 27)
+    open_week(keeper)
+    wait_days(7)
+    open_week(keeper)
+    expect listing(keeper, toffee).share?.each == 1
+      and listing(keeper, toffee).outlook.recent is none
   })
 }
 
@@ -139,5 +151,6 @@ test "a treat's page still makes sense once the flight is overdue" with test_tab
     tab = ann.open_tab("/cupboard/{fudge}")
     expect tab.is_visible("No weeks to divide it among")
     expect tab.attribute(css("polyline.past"), "points") == "0.0,0.0 100.0,0.0"
+    expect tab.attribute(css("line.flight"), each("x1", "x2")) == "14.3%"
   })
 }

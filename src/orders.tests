@@ -3,7 +3,7 @@ import server/scenarios { TestClient, becomes_true, wait }
 import ./account { joined }
 import ./main { play }
 import ./season { move_flight }
-import ./station { Station, open_station, open_week, wait_days }
+import ./station { Station, open_station, open_week, stocked_station, wait_days }
 import ./stock { add_treat, count_shelf }
 import ./tastes
 
@@ -151,5 +151,32 @@ test "someone opts out, keeps this week's allowance, and leaves more for the oth
     expect tab.texts(css(".allowance")) == ["Up to 3 bars", "Up to 4 bars"]
     open_week(keeper)
     expect allowances(ann) == ["5 Mocha"] and allowances(bo) == ["5 Fudge"]
+  })
+}
+
+test "the order form shows what has been collected, and doesn't go below it" with test_tabs {
+  play(() => {
+    Station { keeper, ann, fudge, .. } = open_station()
+    order_treat(ann, fudge, 2)
+    counter.hand_out_all(keeper)
+    tab = ann.open_tab("/")
+    expect tab.is_visible("Your order has been handed out.") and tab.is_disabled("Less Fudge")
+    expect tab.texts(css(".allowance")) == ["Up to 3 bars, 2 collected", "Up to 4 bars"]
+    tab.click("More Fudge")
+    tab.click("Save order")
+    expect tab.is_visible("Your order is in, with 1 treat to collect.")
+  })
+}
+
+test "someone is told why a treat isn't on offer" with test_tabs {
+  play(() => {
+    Station { keeper, bo, .. } = stocked_station()
+    _ = (add_treat(keeper, "Toffee", 29), add_treat(keeper, "Nougat", 0))
+    open_week(keeper)
+    _ = add_treat(keeper, "Halva", 500)
+    tab = bo.open_tab("/")
+    expect tab.texts(css(".shelf a")) == ["Fudge"]
+    expect tab.texts(css(".tastes small"))
+      == ["Opted out", "Too few for one each yet", "All gone", "Not divided yet"]
   })
 }

@@ -4,7 +4,7 @@ import server/scenarios { TestClient }
 import ../share/rationing { day }
 import ./account { signed_in }
 import ./main { play }
-import ./station { Station, open_station, wait_days }
+import ./station { Station, open_station, open_week, wait_days }
 
 with scenarios
 
@@ -47,14 +47,16 @@ test "the banner counts down, and only a storekeeper is asked to open the week" 
     wait_days(7)
     tab = ann.open_tab("/")
     expect tab.texts(css("h1")) == ["63 days until first flight"]
-    expect tab.attribute(css(".route"), "aria-label") == "10% of the winter has gone"
     expect not tab.is_visible("Get week 2 ready")
+    open_week(keeper)
+    tab.reload()
+    expect tab.attribute(css(".route"), "aria-label") == "10% of the winter has gone"
     tab.close()
 
     move_flight(keeper, "2027-03-09")
-    wait_days(2)
+    wait_days(7)
     office = keeper.open_tab("/")
     expect office.is_visible("The first flight is overdue")
-      and office.is_visible("Get week 2 ready")
+      and office.is_visible("Get week 3 ready")
   })
 }

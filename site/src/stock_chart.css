@@ -19,6 +19,7 @@ text { fill: var(--muted-foreground); font-size: 0.75rem }
 .level { text-anchor: end; dominant-baseline: middle }
 .date { text-anchor: middle }
 .flight-label { fill: var(--foreground); font-weight: 600; text-anchor: end }
+.flight-label.early { text-anchor: start }
 
 figcaption { display: flex; flex-wrap: wrap; gap: 0.25rem 1.5rem }
 figcaption span { display: flex; align-items: center; gap: 0.5rem; color: var(--foreground) }

@@ -14,7 +14,7 @@ pub view StockChart(story: TreatStory, first_flight: Date) {
   live paced = points_ahead(@outlook, first_flight, left_at_pace(@outlook))
   live past =
     story.weeks.map(week => Point { date: week.monday, stock: week.share.stock }) + @full[..1]
-  live axes = Axes.around(@past + @full)
+  live axes = Axes.around(@past + @full + [Point { date: first_flight, stock: 0 }])
 
   <figure>
     <svg
@@ -30,7 +30,12 @@ pub view StockChart(story: TreatStory, first_flight: Date) {
         y1="-4"
         y2="100%"
       />
-      <text class="flight-label" x="{@axes.x(first_flight)}%" y="-12">
+      <text
+        class="flight-label"
+        class.early={@axes.x(first_flight) < 50.0}
+        x="{@axes.x(first_flight)}%"
+        y="-12"
+      >
         "First flight, {locale.date(first_flight, :month_and_day)}"
       </text>
 
@@ -99,6 +104,7 @@ fn left_at_full_shares(outlook: Outlook) -> List<Int> {
 fn points_ahead(outlook: Outlook, first_flight: Date, stocks: [Int]) -> List<Point> {
   List.filled_by(stocks.size, weeks => {
     monday = rationing.monday_after(outlook.monday, weeks)
-    Point { date: if monday < first_flight { monday } else { first_flight }, stock: stocks[weeks] }
+    date = if weeks > 0 and monday > first_flight { first_flight } else { monday }
+    Point { date, stock: stocks[weeks] }
   })
 }
