@@ -14,9 +14,8 @@ import ./stock { add_treat }
 import ./tastes
 import ./weeks
 
-// This fails if a user can see or change what's another's, or use what's only for staff. It finds
-// each export by itself, so keep it when you replace the example. If the app is meant to share
-// something, list that here.
+// This fails if a user can see or change what's another's, or use what's only for storekeepers. It
+// finds each export by itself, and the list is what the crew is meant to share.
 test "each route keeps users apart" with scenarios {
   set_time_limit(5m)
   access_test.run(play_in_week_1, set_up_users, [

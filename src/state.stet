@@ -31,8 +31,6 @@ pub data Person { name: UserName, has_share: Bool = true }
 pub data Week { opened_on: Date, first_flight: Date }
   where opened_on.day_number() < first_flight.day_number()
 
-pub fn Week.weeks_left(self) -> Size { rationing.weeks_left(@opened_on, @first_flight) }
-
 pub data HandOut { at: Moment, quantity: Count }
 
 // One person's allowance of one treat in one week, and what has become of it.
@@ -110,8 +108,7 @@ pub const store_options: saved_state.Options = saved_state.Options {
   members: members.Options {
     token_transport: :cookie,
     names: :confirmed_emails,
-    // So that an admin who leaves can be removed by another. Any admin can then demote or disable
-    // the rest, so say that in your README.
+    // So that an admin who leaves can be removed by another.
     top_role: Role.admin.rank(),
   },
 }
