@@ -19,7 +19,7 @@ Run `stet prove --thorough` and `stet test --thorough --scripts`.
 - Once a week has opened, its allowances never change. No calendar week opens twice.
 - Only you can add to your order, and only in the open week. Only you can opt yourself out.
 - Only a storekeeper changes what's on the shelf, the first flight or who gets a share, opens a week, or marks an order handed out.
-- A treat's stock changes only along with its total handed out, or with a new count on record. Counts are never erased.
+- A treat's stock changes only along with its total handed out, or with a new count on record. No count is erased, and nor is a treat that has been part of a week.
 
 **Proved of the functions that decide,** whose callers are only tested:
 - An allowance is the largest whole number that lets the stock last, if everyone takes it every week. The weeks left are the fewest that reach the flight.
