@@ -60,8 +60,10 @@ export mutation place(
 fn order_portion(edit db: State, viewer: Viewer, portion: Portion) {
   details = access.treat(db, portion.treat_id).details
   key = (db.week, viewer.id, portion.treat_id)
-  ration = access.ration(db, viewer, key)
-    else fail calls.invalid("You have no allowance of {details.name} this week.")
+  ration = access.ration(db, viewer, key) else {
+    if portion.quantity == 0 { return }
+    fail calls.invalid("You have no allowance of {details.name} this week.")
+  }
 
   rations.save(edit db, key, ration, with_order(ration, portion.quantity, details))
 }

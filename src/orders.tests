@@ -44,6 +44,14 @@ test "someone can order up to their allowance, and no more" {
   })
 }
 
+test "an order may ask for none of a treat that its owner has opted out of" {
+  play(() => {
+    Station { bo, mocha, .. } = open_station()
+    order_treat(bo, mocha, 0)
+    expect allowances(bo) == ["3 Fudge"]
+  })
+}
+
 test "nothing that happens in a week changes its allowances, and all of it counts in the next" {
   play(() => {
     Station { keeper, ann, bo, fudge, mocha } = open_station()
