@@ -1,4 +1,4 @@
-.runway { display: grid; gap: 0.3rem; width: 100%; min-width: min(21rem, 50vw); padding-top: 0.4rem; text-align: start }
+.runway { display: grid; gap: 0.3rem; width: 100%; min-width: clamp(10rem, 24vw, 22rem); padding-top: 0.4rem; text-align: start }
 .track { position: relative; display: flex; height: 0.65rem; border-radius: 0.2rem; background: var(--muted) }
 .bar { border-radius: inherit; background: var(--lasting) }
 .bar.short { background: var(--running-out) }
