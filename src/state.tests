@@ -45,6 +45,7 @@ test "only a storekeeper says who gets a share" {
   expect broken_by(each("ann", "bo"), db => db.people.put("ann", left)) == rule
   expect broken_by("bo", db => db.people.put("ann", renamed)) == rule
   expect broken_by("cy", db => db.people.put("cy", renamed)) == rule
+  expect broken_by("ann", db => db.people.remove(each("ann", "bo"))) == rule
 }
 
 test "only a storekeeper runs the store" {
@@ -52,6 +53,15 @@ test "only a storekeeper runs the store" {
   expect broken_by("kim", db => { db.first_flight = Date.of(2027, 3, 2) }) is none
   expect broken_by("ann", db => db.treats.remove("fudge")) == rule
   expect broken_by("ann", db => { db.first_flight = Date.of(2027, 3, 2) }) == rule
+  expect broken_by("ann", db => force_week(edit db, 2, "2027-03-08", Share(60, 9, 2))) == rule
+  expect broken_by("ann", db => db.stocktakes.insert(("fudge", "2"), stocktake(60))) == rule
+  expect broken_by("ann", db => set_shelf(edit db, 59)) == rule
+  expect broken_by("ann", db => describe(edit db, Details { name: "Toffee" })) == rule
+  expect broken_by("kim", db => describe(edit db, Details { name: "Toffee" })) is none
+}
+
+fn describe(edit db: State, details: Details) {
+  _ = db.treats.update("fudge", treat => { treat.details = details })
 }
 
 fn set_shelf(edit db: State, on_shelf: Size) {
@@ -78,6 +88,12 @@ test "only you can opt yourself out" {
   expect broken_by("ann", db => db.opt_outs.put(("ann", "fudge"), Moment.epoch())) is none
   expect broken_by(each("bo", "kim"), db => db.opt_outs.put(("ann", "fudge"), Moment.epoch()))
     == rule
+
+  var before = sample_state()
+  before.opt_outs.put(("ann", "fudge"), Moment.epoch())
+  expect broken_by("ann", before: before, db => db.opt_outs.remove(("ann", "fudge"))) is none
+  expect broken_by(each("bo", "kim"), before: before, db => db.opt_outs.remove(("ann", "fudge")))
+    == rule
 }
 
 test "a week opens only once" {
@@ -87,6 +103,10 @@ test "a week opens only once" {
   expect broken_by("kim", db => force_week(edit db, each(1, 3), "2027-03-08", Share(60, 9, 2)))
     == rule
   expect broken_by("kim", db => { db.week = each(0, 2) }) == rule
+  expect broken_by("kim", db => db.weeks.remove(1)) == rule
+
+  next = Week { opened_on: day("2027-03-08"), first_flight: day("2027-05-10") }
+  expect broken_by("kim", db => db.weeks.put(2, next)) == rule
 }
 
 test "allowances are fixed when a week opens" {
@@ -95,6 +115,17 @@ test "allowances are fixed when a week opens" {
   expect broken_by("kim", db => put_ration(edit db, each("ann", "cy"), changed)) == rule
   expect broken_by("kim", db => db.rations.remove((1, "ann", "fudge"))) == rule
   expect broken_by("kim", db => db.shares.put(("fudge", 1), Share(60, 15, 2))) == rule
+  expect broken_by("kim", db => db.shares.remove(("fudge", 1))) == rule
+  expect broken_by("kim", db => db.shares.put(("mocha", each(1, 2)), Share(60, 10, 2))) == rule
+
+  anns = Ration { week: 1, treat_id: "fudge", allowance: 3 }
+  for moved in [
+    Private("bo", anns),
+    Private("ann", Ration { ..anns, week: 2 }),
+    Private("ann", Ration { ..anns, treat_id: "mocha" }),
+  ] {
+    expect broken_by("kim", db => db.rations.put((1, "ann", "fudge"), moved)) == rule
+  }
 }
 
 test "everyone who wants a treat gets an equal share of it" {
@@ -109,19 +140,36 @@ test "everyone who wants a treat gets an equal share of it" {
   }) == rule
 }
 
-fn force_order(edit db: State, owner: Str, ordered: Count) {
-  unused = Ration { week: 1, treat_id: "fudge", allowance: 3 }
-  rations.save(edit db, (1, owner, "fudge"), unused, Ration { ..unused, ordered })
+// Sets what Ann has ordered and been handed in week 1, and keeps the totals.
+fn force_order(edit db: State, ordered: Count, handed_out: Count = 0) {
+  stored = db.rations.get((1, "ann", "fudge")) else panic("she has a ration")
+  was = stored.read(private_rows.read_as("ann")) else panic("it's hers")
+  rations.save(edit db, (1, "ann", "fudge"), was, Ration { ..was, ordered, handed_out })
+}
+
+fn state_with_order(ordered: Count, handed_out: Count = 0) -> State {
+  var sample = sample_state()
+  force_order(edit sample, ordered, handed_out: handed_out)
+  sample
 }
 
 test "only you can add to your order, and only in its week" {
   rule = "only you can add to your order, and only in its week"
-  expect broken_by("ann", db => force_order(edit db, "ann", 3)) is none
-  expect broken_by(each("bo", "kim"), db => force_order(edit db, "ann", 3)) == rule
+  expect broken_by("ann", db => force_order(edit db, 3)) is none
+  expect broken_by(each("bo", "kim"), db => force_order(edit db, 3)) == rule
 
   var in_week_2 = sample_state()
   force_week(edit in_week_2, 2, "2027-03-08", Share(60, 9, 2))
-  expect broken_by("ann", before: in_week_2, db => force_order(edit db, "ann", 3)) == rule
+  expect broken_by("ann", before: in_week_2, db => force_order(edit db, 3)) == rule
+}
+
+test "only its owner or a storekeeper can lower an order, in its week or later" {
+  var before = state_with_order(3)
+  if each(false, true) { force_week(edit before, 2, "2027-03-08", Share(57, 9, 2)) }
+  lower: Count = each(0, 2)
+  expect broken_by(each("ann", "kim"), before: before, db => force_order(edit db, lower)) is none
+  expect broken_by("bo", before: before, db => force_order(edit db, lower))
+    == "only you can add to your order, and only in its week"
 }
 
 test "the totals follow the orders" {
@@ -143,4 +191,15 @@ test "only a storekeeper hands out orders, and they come off the shelf" {
       handed_out: 3,
     })
   }) == "what has left the shelf was handed out"
+}
+
+test "only a storekeeper hands out more of an order, or undoes a hand-out" {
+  before = state_with_order(3, handed_out: 2)
+  handed: Count = each(0, 3)
+  expect broken_by("kim", before: before, db => force_order(edit db, 3, handed_out: handed)) is none
+
+  // She leaves the shelf alone, since an earlier rule would stop her there.
+  changed = Ration { week: 1, treat_id: "fudge", allowance: 3, ordered: 3, handed_out: handed }
+  expect broken_by("ann", before: before, db => put_ration(edit db, "ann", changed))
+    == "only a storekeeper hands out orders"
 }
