@@ -57,12 +57,12 @@ pub fn opt_outs_are_own(before: State, after: State, tx: Tx) -> Bool {
 // ## Allowances
 
 pub fn weeks_open_once(before: State, after: State) -> Bool {
-  is_counted = after.week == before.week
+  is_in_turn = after.week == before.week
     or (after.week - 1 == before.week
       and after.weeks.has(after.week)
       and not before.weeks.has(after.week))
 
-  is_counted and after.weeks.all_changes(before.weeks, (number, was, now) => {
+  is_in_turn and after.weeks.all_changes(before.weeks, (number, was, now) => {
     was is none
       and is_opening(before, after, number)
       and now is some(week)
@@ -117,10 +117,24 @@ pub fn shelf_is_accounted_for(before: State, after: State) -> Bool {
     treat = now else return not before.has_been_shared(id)
     (was is some(earlier)
         and earlier.on_shelf + earlier.handed_out == treat.on_shelf + treat.handed_out)
-      or after.stocktakes.count_under(id) > before.stocktakes.count_under(id)
+      or is_counted(before, after, id)
   })
 
   is_recorded and after.stocktakes.all_old_rows(before.stocktakes, _ => false)
+}
+
+fn is_counted(before: State, after: State, treat_id: Str) -> Bool {
+  after.stocktakes.count_under(treat_id) > before.stocktakes.count_under(treat_id)
+}
+
+pub fn counts_are_true(before: State, after: State, tx: Tx) -> Bool {
+  after.stocktakes.all_changes(before.stocktakes, (key, _, now) => {
+    count = now else return false
+    after.treats.get(key.0)?.on_shelf == count.found
+      and count.expected == (before.treats.get(key.0)?.on_shelf else 0)
+      and count.counter_id == tx.user_id
+      and count.at == tx.now
+  })
 }
 
 pub fn set_aside_adds_up(before: State, after: State) -> Bool {

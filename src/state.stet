@@ -153,6 +153,12 @@ pub State is saved_state.Stored {
     )
     proved require kept_shelf
 
+    kept_counts = tx.keeps_rule(
+      "a count records what the shelf had and has, and who counted it when",
+      rules.counts_are_true(before, after, tx),
+    )
+    proved require kept_counts
+
     kept_opt_outs =
       tx.keeps_rule("only you can opt yourself out", rules.opt_outs_are_own(before, after, tx))
     proved require kept_opt_outs

@@ -69,7 +69,7 @@ fn set_shelf(edit db: State, on_shelf: Size) {
 }
 
 fn stocktake(found: Count) -> Stocktake {
-  Stocktake { at: Moment.epoch(), counter_id: "kim", expected: 0, found, note: "" }
+  Stocktake { at: Moment.epoch(), counter_id: "kim", expected: 60, found, note: "" }
 }
 
 test "the shelf changes only by a hand-out or a count that's on record" {
@@ -81,6 +81,35 @@ test "the shelf changes only by a hand-out or a count that's on record" {
     set_shelf(edit db, 59)
     db.stocktakes.insert(("fudge", "2"), stocktake(59))
   }) is none
+}
+
+fn force_count(edit db: State, on_shelf: Size, count: Stocktake) {
+  set_shelf(edit db, on_shelf)
+  db.stocktakes.insert(("fudge", "2"), count)
+}
+
+test "a count records what the shelf had and has, and who counted it when" {
+  rule = "a count records what the shelf had and has, and who counted it when"
+  count = stocktake(59)
+  expect broken_by("kim", db => force_count(edit db, each(0, 60, 500), count)) == rule
+  expect broken_by("kim", db => db.stocktakes.insert(("mocha", "2"), count)) == rule
+  for wrong in [
+    Stocktake { ..count, expected: 59 },
+    Stocktake { ..count, counter_id: "ann" },
+    Stocktake { ..count, at: Moment.epoch() + 1ms },
+  ] {
+    expect broken_by("kim", db => force_count(edit db, 59, wrong)) == rule
+  }
+}
+
+test "a new treat starts with what its first count found" {
+  on_shelf: Size = each(20, 21)
+  broken = broken_by("kim", db => {
+    db.treats.insert("mocha", Treat { details: Details { name: "Mocha" }, on_shelf })
+    db.stocktakes.insert(("mocha", "2"), Stocktake { ..stocktake(20), expected: 0 })
+  })
+
+  expect (broken is none) == (on_shelf == 20)
 }
 
 test "only you can opt yourself out" {
