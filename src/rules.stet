@@ -1,4 +1,5 @@
 // The tests behind `State.rules`. Each compares the State before a change with the one after it.
+import time
 import server/private_rows { Private }
 import server/saved_state { Tx }
 import ../share/rationing { Share }
@@ -68,6 +69,24 @@ pub fn weeks_open_once(before: State, after: State) -> Bool {
       and now is some(week)
       and not before.has_opened_week_of(week.opened_on)
   })
+}
+
+pub fn weeks_open_before_flight(before: State, after: State) -> Bool {
+  after.weeks.all_changes(before.weeks, (_, _, now) => {
+    (some(week), some(flight)) = (now, before.first_flight) else return false
+    week.first_flight == flight
+      and after.first_flight == flight
+      and week.opened_on.day_number() < flight.day_number()
+  })
+}
+
+// A rule doesn't know the station's zone, so this allows for any on Earth.
+pub fn weeks_open_today(before: State, after: State, tx: Tx) -> Bool {
+  after.weeks.all_new_values(
+    before.weeks,
+    week => week.opened_on,
+    day => (day.day_number() - time.date(tx.now).day_number()).abs() <= 1,
+  )
 }
 
 pub fn allowances_are_fixed(before: State, after: State) -> Bool {

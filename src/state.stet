@@ -166,6 +166,15 @@ pub State is saved_state.Stored {
     kept_weeks = tx.keeps_rule("a week opens only once", rules.weeks_open_once(before, after))
     proved require kept_weeks
 
+    kept_flight = tx.keeps_rule(
+      "a week opens only before the first flight",
+      rules.weeks_open_before_flight(before, after),
+    )
+    proved require kept_flight
+
+    // This can't be proved, since TZ may be set days from UTC. `weeks.open` claims the exact day.
+    tx.guard_rule("a week records the day that it opens", rules.weeks_open_today(before, after, tx))
+
     kept_fixed = tx.keeps_rule(
       "allowances are fixed when a week opens",
       rules.allowances_are_fixed(before, after),

@@ -28,13 +28,17 @@ fn put_ration(edit db: State, owner: Str, ration: Ration) {
   db.rations.put((ration.week, owner, ration.treat_id), Private(owner, ration))
 }
 
-// Returns the name of the first rule that `user_id` breaks by making this edit, if any.
+// Returns the name of the first rule that `user_id` breaks by making this edit on March 8, if any.
 fn broken_by(user_id: Str, before: State = sample_state(), make_edit: fn(edit State)) -> Text? {
   role: Role = if user_id == "kim" { :storekeeper } else { :crew }
-  var after = copy before, tx = saved_state.fake_tx(user_id, Moment.epoch(), role.rank())
+  var after = copy before, tx = saved_state.fake_tx(user_id, march_8(), role.rank())
   make_edit(edit after)
   saved_state.run_rules(before, after, edit tx)
   tx.broken_rule.map(rule => Text("{rule.text()}"))
+}
+
+fn march_8() -> Moment {
+  time.parse("2027-03-08T12:00:00Z") else panic("that's a time")
 }
 
 test "only a storekeeper says who gets a share" {
@@ -69,7 +73,7 @@ fn set_shelf(edit db: State, on_shelf: Size) {
 }
 
 fn stocktake(found: Count) -> Stocktake {
-  Stocktake { at: Moment.epoch(), counter_id: "kim", expected: 60, found, note: "" }
+  Stocktake { at: march_8(), counter_id: "kim", expected: 60, found, note: "" }
 }
 
 test "the shelf changes only by a hand-out or a count that's on record" {
@@ -96,7 +100,7 @@ test "a count records what the shelf had and has, and who counted it when" {
   for wrong in [
     Stocktake { ..count, expected: 59 },
     Stocktake { ..count, counter_id: "ann" },
-    Stocktake { ..count, at: Moment.epoch() + 1ms },
+    Stocktake { ..count, at: march_8() - 1ms },
   ] {
     expect broken_by("kim", db => force_count(edit db, 59, wrong)) == rule
   }
@@ -136,6 +140,43 @@ test "a week opens only once" {
 
   next = Week { opened_on: day("2027-03-08"), first_flight: day("2027-05-10") }
   expect broken_by("kim", db => db.weeks.put(2, next)) == rule
+}
+
+test "a week opens only before the first flight" {
+  rule = "a week opens only before the first flight"
+
+  // The week records a flight of May 10, which isn't the one that's expected.
+  var before = sample_state()
+  before.first_flight = each(none, Date.of(2027, 3, 5), Date.of(2027, 3, 8), Date.of(2027, 5, 9))
+  share = Share(60, before.weeks_left(day("2027-03-08")), 2)
+  expect broken_by("kim", before: before, db => force_week(edit db, 2, "2027-03-08", share)) == rule
+
+  // Nor can the flight be moved in the same change, in either direction.
+  expect broken_by("kim", before: before, db => {
+    db.first_flight = day("2027-05-10")
+    force_week(edit db, 2, "2027-03-08", Share(60, 9, 2))
+  }) == rule
+
+  expect broken_by("kim", db => {
+    force_week(edit db, 2, "2027-03-08", Share(60, 9, 2))
+    db.first_flight = before.first_flight
+  }) == rule
+}
+
+test "a week can't get round the flight by giving another day as today" {
+  before = State { first_flight: day("2027-05-10") }
+  (date, is_today_somewhere) =
+    each(("2027-03-06", false), ("2027-03-07", true), ("2027-03-09", true), ("2027-03-10", false))
+  broken = broken_by("kim", before: before, db => {
+    db.week = 1
+    db.weeks.put(1, Week { opened_on: day(date), first_flight: day("2027-05-10") })
+  })
+
+  expect if is_today_somewhere {
+    broken is none
+  } else {
+    broken == "a week records the day that it opens"
+  }
 }
 
 test "allowances are fixed when a week opens" {

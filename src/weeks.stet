@@ -25,6 +25,10 @@ export query plan(_: Staff, db: State, now: Now, zone: ServerZone) -> Plan {
 }
 
 export mutation open(_: Staff, edit db: State, edit tx: Tx, zone: ServerZone, seen: Seen<Opening>) {
+  claim if succeeds {
+    db.week == old db.week + 1 and db.weeks.row(db.week)?.opened_on == zone.to_local(tx.now).date
+  }
+
   today = zone.to_local(tx.now).date
   week = new_week(db, today)
   Plan { opening, shares, .. } = plan_for(db, today)
