@@ -3,7 +3,9 @@
 import server/backend { Tx }
 import server/private_rows { Private }
 import ./roles { Role }
+import ./rules
 import ./state { Ration, RationKey, State }
+import ./weeks { PlannedShare }
 
 spec fn contents(stored: Private<Ration>) -> Ration? {
   stored.read(private_rows.read_as(stored.owner))
@@ -15,20 +17,46 @@ spec fn have_same_terms(a: Ration, b: Ration) -> Bool {
 
 // ## Opening a week
 
-pub spec fn only_adds_shares(before: State, after: State, week: Int) -> Bool {
-  every key: (Text, Int) {
+pub spec fn is_divided(before: State, after: State) -> Bool {
+  week = after.weeks.row(after.week) else return false
+  shares_are_fair = every key: (Text, Int) {
     identical(after.shares.row(key), before.shares.row(key))
-      or (before.shares.row(key) is none and key.1 == week)
+      or (after.shares.row(key) is some(share) and rules.is_fair_share(before, week, key.0, share))
+  }
+
+  shares_are_fair and only_adds_rations(before, after) and every id: Text {
+    if before.treats.row(id) is not none { is_dealt(before, after, id) }
   }
 }
 
-pub spec fn only_adds_rations(before: State, after: State, week: Int) -> Bool {
+pub spec fn only_adds_shares(before: State, after: State, plan: [PlannedShare]) -> Bool {
+  every key: (Text, Int) {
+    identical(after.shares.row(key), before.shares.row(key))
+      or (before.shares.row(key) is none and key.1 == after.week and any planned in plan {
+        planned.id == key.0 and after.shares.row(key) == planned.share
+      })
+  }
+}
+
+pub spec fn only_adds_rations(before: State, after: State) -> Bool {
   every key: RationKey {
     identical(after.rations.row(key), before.rations.row(key))
       or (before.rations.row(key) is none
-        and key.0 == week
+        and key.0 == after.week
+        and rules.is_taker(before, key.1, key.2)
         and after.rations.row(key) is some(added)
-        and contents(added)?.ordered == 0)
+        and after.shares.row((key.2, key.0)) is some(share)
+        and added.owner == key.1
+        and contents(added) == Ration { week: key.0, treat_id: key.2, allowance: share.each })
+  }
+}
+
+// The treat has a share in the new week, and everyone who wants it has a ration.
+pub spec fn is_dealt(before: State, after: State, treat_id: Text) -> Bool {
+  after.shares.row((treat_id, after.week)) is not none and every person_id: Text {
+    if rules.is_taker(before, person_id, treat_id) {
+      after.rations.row((after.week, person_id, treat_id)) is not none
+    }
   }
 }
 

@@ -4,8 +4,7 @@ import server/private_rows { Private }
 import server/saved_state { Tx }
 import ../share/rationing { Share }
 import ./roles { Role }
-import ./state { Ration, State }
-import ./tastes
+import ./state { Ration, State, Week }
 
 fn is_storekeeper(tx: Tx) -> Bool { tx.role >= Role.storekeeper.rank() }
 
@@ -109,24 +108,44 @@ fn terms(stored: Private<Ration>) -> (Text, Int, Text, Size) {
 
 fn is_opening(before: State, after: State, week: Int) -> Bool { before.week < week <= after.week }
 
-// A Share's type sees to the division, and this sees that the right numbers go into it.
+// A Share's type sees to the division, and this sees that the right numbers go into it. It works
+// them out for itself, since a mistake in one of the plan's helpers would otherwise be in both.
 pub fn shares_are_fair(before: State, after: State) -> Bool {
   if after.week == before.week { return true }
   week = after.weeks.get(after.week) else return false
-  var ration_count = 0
-  for (treat_id, treat) in before.treats.all().to_list() {
-    takers = tastes.takers(before, treat_id)
-    share = Share(treat.free(), before.weeks_left(week.opened_on), takers.size)
-    if after.shares.get((treat_id, after.week)) != share { return false }
-    for person_id in takers {
-      stored = after.rations.get((after.week, person_id, treat_id)) else return false
-      if terms(stored) != (person_id, after.week, treat_id, share.each) { return false }
-    }
+  crew = before.people.all().keys()
 
-    ration_count += takers.size
-  }
+  shares_are_right = after.shares.all_changes(before.shares, (key, _, now) => {
+    now is some(share) and is_fair_share(before, week, key.0, share)
+  })
 
-  after.rations.count_under(after.week) == ration_count
+  rations_are_right = after.rations.all_changes(before.rations, (key, was, now) => {
+    if was is not none { return true }
+    (number, person_id, treat_id) = key
+    (some(stored), some(share)) = (now, after.shares.get((treat_id, number))) else return false
+    is_taker(before, person_id, treat_id)
+      and terms(stored) == (person_id, number, treat_id, share.each)
+  })
+
+  shares_are_right and rations_are_right and before.treats.all().keys().all(treat_id => {
+    after.shares.has((treat_id, after.week)) and crew.all(person_id => {
+      after.rations.has((after.week, person_id, treat_id))
+        or not is_taker(before, person_id, treat_id)
+    })
+  })
+}
+
+pub fn is_fair_share(db: State, week: Week, treat_id: Str, share: Share) -> Bool {
+  db.treats.get(treat_id) is some(treat)
+    and share.stock == max(0, treat.on_shelf - treat.set_aside)
+    and share.weeks_left == rationing.weeks_left(week.opened_on, week.first_flight)
+    and share.takers == db.people.all().keys().count(id => is_taker(db, id, treat_id))
+}
+
+pub fn is_taker(db: State, person_id: Str, treat_id: Str) -> Bool {
+  db.people.get(person_id) is some(person)
+    and person.has_share
+    and not db.opt_outs.has((person_id, treat_id))
 }
 
 // ## Stock

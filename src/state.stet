@@ -181,10 +181,11 @@ pub State is saved_state.Stored {
     )
     proved require kept_fixed
 
-    tx.guard_rule(
+    kept_fair = tx.keeps_rule(
       "everyone who wants a treat gets an equal share of it",
       rules.shares_are_fair(before, after),
     )
+    proved require kept_fair
 
     kept_orders = tx.keeps_rule(
       "only you can add to your order, and only in its week",

@@ -210,6 +210,50 @@ test "everyone who wants a treat gets an equal share of it" {
   }) == rule
 }
 
+test "a division leaves out what's set aside, and those who have opted out or have no share" {
+  rule = "everyone who wants a treat gets an equal share of it"
+  var before = state_with_order(3)
+  if each(true, false) {
+    before.opt_outs.put(("bo", "fudge"), Moment.epoch())
+  } else {
+    before.people.put("bo", Person { name: "Someone", has_share: false })
+  }
+
+  for share in [Share(57, 9, 1), Share(60, 9, 1), Share(57, 9, 2)] {
+    broken = broken_by("kim", before: before, db => {
+      force_week(edit db, 2, "2027-03-08", share)
+      db.rations.remove((2, "bo", "fudge"))
+    })
+
+    expect if share == Share(57, 9, 1) { broken is none } else { broken == rule }
+  }
+
+  // The right number of people get a ration, but not the right ones.
+  expect broken_by("kim", before: before, db => {
+    force_week(edit db, 2, "2027-03-08", Share(57, 9, 1))
+    db.rations.remove((2, "ann", "fudge"))
+  }) == rule
+}
+
+test "a week leaves out no treat or person, and makes up none" {
+  mistake = each(0..4)
+  expect broken_by("kim", db => {
+    force_week(edit db, 2, "2027-03-08", Share(60, 9, 2))
+    match mistake {
+      0 => db.rations.remove((2, "bo", "fudge"))
+      1 => {
+        db.shares.remove(("fudge", 2))
+        for id in ["ann", "bo"] { db.rations.remove((2, id, "fudge")) }
+      }
+      2 => db.shares.put(("mocha", 2), Share(0, 9, 2))
+      else => {
+        ration = Ration { week: 2, treat_id: "fudge", allowance: 3 }
+        db.rations.put((2, "bo", "fudge"), Private("ann", ration))
+      }
+    }
+  }) == "everyone who wants a treat gets an equal share of it"
+}
+
 // Sets what Ann has ordered and been handed in week 1, and keeps the totals.
 fn force_order(edit db: State, ordered: Count, handed_out: Count = 0) {
   stored = db.rations.get((1, "ann", "fudge")) else panic("she has a ration")

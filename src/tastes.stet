@@ -1,6 +1,7 @@
 // Opting out of treats.
 import server/backend { Tx, User }
 import ./access
+import ./rules
 import ./state { State }
 
 // The ids of the treats that the user never wants.
@@ -17,6 +18,9 @@ export mutation set_wanted(edit db: State, edit tx: Tx, id: Text, is_wanted: Boo
 
 // The ids of the people among whom a treat would be divided now.
 pub fn takers(db: State, treat_id: Str) -> List<Text> {
+  claim every id: Text { result.has(id) == rules.is_taker(db, id, treat_id) }
+  claim result.size == db.people.all().keys().count(id => rules.is_taker(db, id, treat_id))
+
   db.people.all().keys().filter(id => wants(db, id, treat_id))
 }
 

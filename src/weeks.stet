@@ -7,6 +7,7 @@ import server/private_rows { Private }
 import ../share/goods { Details }
 import ../share/rationing { Share }
 import ./loop_proofs
+import ./rules
 import ./state { Ration, RationKey, State, Treat, Week }
 import ./tastes
 
@@ -29,6 +30,8 @@ export mutation open(_: Staff, edit db: State, edit tx: Tx, zone: ServerZone, se
     db.week == old db.week + 1 and db.weeks.row(db.week)?.opened_on == zone.to_local(tx.now).date
   }
 
+  claim if succeeds { loop_proofs.is_divided(old db, db) }
+
   today = zone.to_local(tx.now).date
   week = new_week(db, today)
   Plan { opening, shares, .. } = plan_for(db, today)
@@ -37,16 +40,30 @@ export mutation open(_: Staff, edit db: State, edit tx: Tx, zone: ServerZone, se
   number = db.week + 1
   db.week = number
   db.weeks.insert(number, week)
-  for planned in shares {
-    invariant loop_proofs.only_adds_shares(old db, db, number)
-    invariant loop_proofs.only_adds_rations(old db, db, number)
+  deal(edit db, shares)
+}
 
-    db.shares.insert((planned.id, number), planned.share)
-    ration = Ration { week: number, treat_id: planned.id, allowance: planned.share.each }
-    for person_id in tastes.takers(db, planned.id) {
-      invariant loop_proofs.only_adds_rations(old db, db, number)
+fn deal(edit db: State, shares: [PlannedShare]) {
+  claim loop_proofs.only_adds_shares(old db, db, shares)
+  claim loop_proofs.only_adds_rations(old db, db)
+  claim every planned in shares { loop_proofs.is_dealt(old db, db, planned.id) }
 
-      db.rations.insert((number, person_id, planned.id), Private(person_id, ration))
+  for done, planned in shares {
+    invariant loop_proofs.only_adds_shares(old db, db, shares)
+    invariant loop_proofs.only_adds_rations(old db, db)
+    invariant every i in 0..done { loop_proofs.is_dealt(old db, db, shares[i].id) }
+
+    db.shares.insert((planned.id, db.week), planned.share)
+    ration = Ration { week: db.week, treat_id: planned.id, allowance: planned.share.each }
+    takers = tastes.takers(db, planned.id)
+    for served, person_id in takers {
+      invariant loop_proofs.only_adds_rations(old db, db)
+      invariant every i in 0..done { loop_proofs.is_dealt(old db, db, shares[i].id) }
+      invariant every i in 0..served {
+        db.rations.row((db.week, takers[i], planned.id)) is not none
+      }
+
+      db.rations.insert((db.week, person_id, planned.id), Private(person_id, ration))
     }
   }
 }
@@ -71,6 +88,20 @@ fn new_week(db: State, today: Date) -> Week {
 }
 
 fn plan_for(db: State, today: Date) -> Plan {
+  claim every id: Text {
+    if db.treats.row(id) is not none {
+      any planned in result.shares { planned.id == id }
+    }
+  }
+
+  claim every planned in result.shares {
+    db.treats.row(planned.id) is some(treat)
+      and planned.share.stock == max(0, treat.on_shelf - treat.set_aside)
+      and planned.share.weeks_left == db.weeks_left(result.opens_on)
+      and planned.share.takers
+        == db.people.all().keys().count(id => rules.is_taker(db, id, planned.id))
+  }
+
   opens_on = db.next_opening(today)
   shares = db.treats.all().to_list().map(((id, treat)) => PlannedShare {
     id,
