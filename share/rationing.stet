@@ -54,7 +54,11 @@ pub fn Share.new(stock: Size, weeks_left: Size, takers: Size) -> Share {
   Share { stock, weeks_left, takers, each: allowance(stock, weeks_left, takers) }
 }
 
-pub fn Share.total(self) -> Size { @each * @takers }
+pub fn Share.total(self) -> Size {
+  claim result <= @stock
+
+  @each * @takers
+}
 
 // Nobody is worse off next week for what the others order, as long as the flight, the stock and the
 // people who want it stay as they are.

@@ -56,6 +56,7 @@ export mutation hand_out(_: Staff, edit db: State, edit tx: Tx, seen: Seen<Parce
 
   for key in keys_of(db, order) {
     invariant loop_proofs.only_changes_hand_outs(old db, db)
+    invariant loop_proofs.adds_no_shortfall(old db, db)
 
     ration = access.ration(db, viewer, key) else continue
     quantity = available(db, ration)
@@ -78,6 +79,7 @@ export mutation undo(_: Staff, edit db: State, edit tx: Tx, seen: Seen<Receipt>)
 
   for key in keys_of(db, receipt.order) {
     invariant loop_proofs.only_changes_hand_outs(old db, db)
+    invariant loop_proofs.adds_no_shortfall(old db, db)
 
     ration = access.ration(db, viewer, key) else continue
     mistake = ration.last_hand_out else continue
@@ -99,6 +101,7 @@ fn give_back(edit db: State, tx: Tx, keys: [RationKey]) {
   viewer = Viewer.making(tx)
   for key in keys {
     invariant loop_proofs.only_changes_orders(old db, db, tx)
+    invariant loop_proofs.adds_no_shortfall(old db, db)
 
     ration = access.ration(db, viewer, key) else continue
     rations.save(edit db, key, ration, Ration { ..ration, ordered: ration.handed_out })

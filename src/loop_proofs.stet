@@ -15,6 +15,36 @@ spec fn have_same_terms(a: Ration, b: Ration) -> Bool {
   a.week == b.week and a.treat_id == b.treat_id and a.allowance == b.allowance
 }
 
+// ## Saving one ration
+
+pub spec fn saves_ration(
+  before: State,
+  after: State,
+  key: RationKey,
+  was: Ration,
+  now: Ration,
+) -> Bool {
+  (id, total_key) = (was.treat_id, (was.treat_id, was.week))
+  after.rations.differs_only_at(before.rations, key)
+    and after.rations.row(key) is some(saved)
+    and saved.owner == key.1
+    and identical(contents(saved), some(now))
+    and after.treats.differs_only_at(before.treats, id)
+    and before.treats.row(id) is some(earlier)
+    and after.treats.row(id) is some(treat)
+    and treat.details == earlier.details
+    and treat.on_shelf == earlier.on_shelf + was.handed_out - now.handed_out
+    and treat.set_aside == earlier.set_aside + now.waiting() - was.waiting()
+    and treat.handed_out == earlier.handed_out + now.handed_out - was.handed_out
+    and after.order_totals.differs_only_at(before.order_totals, total_key)
+    and after.total_ordered(id, was.week)
+      == before.total_ordered(id, was.week) + now.ordered - was.ordered
+}
+
+pub spec fn adds_no_shortfall(before: State, after: State) -> Bool {
+  every id: Text { rules.shortfall(after, id) <= rules.shortfall(before, id) }
+}
+
 // ## Opening a week
 
 pub spec fn is_divided(before: State, after: State) -> Bool {
@@ -51,13 +81,15 @@ pub spec fn only_adds_rations(before: State, after: State) -> Bool {
   }
 }
 
-// The treat has a share in the new week, and everyone who wants it has a ration.
+// The treat has a new share, and everyone who wants it has a ration.
 pub spec fn is_dealt(before: State, after: State, treat_id: Text) -> Bool {
-  after.shares.row((treat_id, after.week)) is not none and every person_id: Text {
-    if rules.is_taker(before, person_id, treat_id) {
-      after.rations.row((after.week, person_id, treat_id)) is not none
+  before.shares.row((treat_id, after.week)) is none
+    and after.shares.row((treat_id, after.week)) is not none
+    and every person_id: Text {
+      if rules.is_taker(before, person_id, treat_id) {
+        after.rations.row((after.week, person_id, treat_id)) is not none
+      }
     }
-  }
 }
 
 // ## Placing and canceling an order

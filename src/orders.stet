@@ -50,6 +50,7 @@ export mutation place(
   viewer = Viewer.making(tx)
   for portion in change.over(portions(db, viewer)) {
     invariant loop_proofs.only_changes_orders(old db, db, tx)
+    invariant loop_proofs.adds_no_shortfall(old db, db)
 
     order_portion(edit db, viewer, portion)
   }

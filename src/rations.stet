@@ -1,10 +1,19 @@
 // Changing a ration, together with the totals that it's part of.
 import server/private_rows { Private }
 import ./access
+import ./loop_proofs
 import ./state { Ration, RationKey, State }
 
 // `was` has to be the ration that's saved now.
 pub fn save(edit db: State, key: RationKey, was: Ration, now: Ration) {
+  require key.0 == was.week and key.2 == was.treat_id
+  claim if succeeds { loop_proofs.saves_ration(old db, db, key, was, now) }
+
+  // Only adding to an earlier week's order would promise more.
+  claim if succeeds and (was.week == db.week or now.ordered <= was.ordered) {
+    loop_proofs.adds_no_shortfall(old db, db)
+  }
+
   var treat = access.treat(db, was.treat_id)
   treat.set_aside = treat.set_aside + now.waiting() - was.waiting()
   treat.on_shelf = treat.on_shelf + was.handed_out - now.handed_out

@@ -9,6 +9,8 @@ import ./state { Ration, State, Week }
 fn is_storekeeper(tx: Tx) -> Bool { tx.role >= Role.storekeeper.rank() }
 
 fn inside(stored: Private<Ration>) -> Ration {
+  claim never panics
+
   stored.read(private_rows.read_as(stored.owner)) else panic("its owner can read it")
 }
 
@@ -169,11 +171,58 @@ pub fn counts_are_true(before: State, after: State, tx: Tx) -> Bool {
   after.stocktakes.all_changes(before.stocktakes, (key, _, now) => {
     count = now else return false
     after.treats.get(key.0)?.on_shelf == count.found
-      and count.expected == (before.treats.get(key.0)?.on_shelf else 0)
+      and count.expected == on_shelf(before, key.0)
       and count.counter_id == tx.user_id
       and count.at == tx.now
   })
 }
+
+// This is about the harm, and doesn't depend on how an allowance is worked out. A treat starts with
+// no shortfall, so it has none until a count finds too little.
+pub fn shelf_covers_promises(before: State, after: State) -> Bool {
+  if after.week != before.week {
+    return after.treats.all().keys().all(id => opens_covered(before, after, id))
+  }
+
+  after.treats.all_changes(before.treats, (id, _, _) => stays_covered(before, after, id))
+    and after.order_totals.all_changes(
+      before.order_totals,
+      (key, _, _) => stays_covered(before, after, key.0),
+    )
+}
+
+// A new week is only short of what earlier orders are still waiting for.
+pub fn opens_covered(before: State, after: State, treat_id: Str) -> Bool {
+  owed = if before.treats.get(treat_id) is some(treat) {
+    treat.set_aside - treat.on_shelf
+  } else {
+    0
+  }
+
+  shortfall(after, treat_id) <= max(0, owed)
+}
+
+fn stays_covered(before: State, after: State, treat_id: Str) -> Bool {
+  lost = if is_counted(before, after, treat_id) {
+    on_shelf(before, treat_id) - on_shelf(after, treat_id)
+  } else {
+    0
+  }
+
+  shortfall(after, treat_id) <= max(0, shortfall(before, treat_id) + lost)
+}
+
+// What's waiting, plus what may still be ordered, less what's on the shelf. It's negative if
+// there's some to spare.
+pub fn shortfall(db: State, treat_id: Str) -> Int {
+  waiting = db.treats.get(treat_id)?.set_aside else 0
+  allowed = db.shares.get((treat_id, db.week))?.total() else 0
+  waiting + allowed - db.total_ordered(treat_id, db.week) - on_shelf(db, treat_id)
+}
+
+fn on_shelf(db: State, treat_id: Str) -> Size { db.treats.get(treat_id)?.on_shelf else 0 }
+
+// ## Totals
 
 pub fn set_aside_adds_up(before: State, after: State) -> Bool {
   after.rations.totals_match(
@@ -205,5 +254,16 @@ pub fn orders_add_up(before: State, after: State) -> Bool {
     totals: after.order_totals,
     totals_before: before.order_totals,
     total: total => total,
+  )
+}
+
+pub fn allowances_add_up(before: State, after: State) -> Bool {
+  after.rations.totals_match(
+    before.rations,
+    key: stored => (inside(stored).treat_id, inside(stored).week),
+    amount: stored => inside(stored).allowance,
+    totals: after.shares,
+    totals_before: before.shares,
+    total: share => share.total(),
   )
 }

@@ -181,6 +181,12 @@ pub State is saved_state.Stored {
     )
     proved require kept_fixed
 
+    kept_covered = tx.keeps_rule(
+      "the shelf covers what's promised, unless a count finds too little",
+      rules.shelf_covers_promises(before, after),
+    )
+    proved require kept_covered
+
     kept_fair = tx.keeps_rule(
       "everyone who wants a treat gets an equal share of it",
       rules.shares_are_fair(before, after),
@@ -208,5 +214,9 @@ pub State is saved_state.Stored {
       rules.hand_outs_add_up(before, after),
     )
     checks.guard_rule("a week's total is the sum of its orders", rules.orders_add_up(before, after))
+    checks.guard_rule(
+      "a share is the sum of its allowances",
+      rules.allowances_add_up(before, after),
+    )
   }
 }

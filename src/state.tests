@@ -286,12 +286,58 @@ test "only its owner or a storekeeper can lower an order, in its week or later" 
     == "only you can add to your order, and only in its week"
 }
 
+test "a week can't promise more than the shelf has" {
+  rule = "the shelf covers what's promised, unless a count finds too little"
+  expect broken_by("kim", db => force_week(edit db, 2, "2027-03-08", Share(62, 1, 2))) == rule
+
+  // Ann is waiting for 2 of the 60 bars. So 29 each would just fit, though it wouldn't be fair.
+  before = state_with_order(2)
+  expect broken_by(
+    "kim",
+    before: before,
+    db => force_week(edit db, 2, "2027-03-08", Share(60, 1, 2)),
+  ) == rule
+  expect broken_by(
+    "kim",
+    before: before,
+    db => force_week(edit db, 2, "2027-03-08", Share(58, 1, 2)),
+  ) == "everyone who wants a treat gets an equal share of it"
+}
+
+fn set_aside(edit db: State, quantity: Size) {
+  _ = db.treats.update("fudge", treat => { treat.set_aside = quantity })
+}
+
+test "only a count can leave the shelf short, and only by what it found missing" {
+  rule = "the shelf covers what's promised, unless a count finds too little"
+  expect broken_by("kim", db => set_aside(edit db, 55)) == rule
+  expect broken_by("kim", db => force_count(edit db, 4, stocktake(4))) is none
+  expect broken_by("kim", db => {
+    force_count(edit db, 4, stocktake(4))
+    set_aside(edit db, 1)
+  }) == rule
+
+  // Once it's short, allowances are still good, but nothing more may be promised.
+  var short = state_with_order(1)
+  force_count(edit short, 4, stocktake(4))
+  expect broken_by("ann", before: short, db => force_order(edit db, 3)) is none
+  expect broken_by("kim", before: short, db => db.order_totals.put(("fudge", 1), 0)) == rule
+}
+
+test "a share is the sum of its allowances" {
+  // The rules stop such a change first, so it's only a start on bad rows that would come to this.
+  before = sample_state()
+  var after = copy before
+  force_week(edit after, 2, "2027-03-08", Share(60, 9, 2))
+  expect rules.allowances_add_up(before, after)
+  after.rations.remove((2, "bo", "fudge"))
+  expect not rules.allowances_add_up(before, after)
+}
+
 test "the totals follow the orders" {
   expect broken_by("ann", db => db.order_totals.put(("fudge", 1), 1))
     == "a week's total is the sum of its orders"
-  expect broken_by("ann", db => {
-    _ = db.treats.update("fudge", treat => { treat.set_aside = 1 })
-  }) == "what's set aside is what's waiting"
+  expect broken_by("ann", db => set_aside(edit db, 1)) == "what's set aside is what's waiting"
 }
 
 test "only a storekeeper hands out orders, and they come off the shelf" {

@@ -31,6 +31,11 @@ export mutation open(_: Staff, edit db: State, edit tx: Tx, zone: ServerZone, se
   }
 
   claim if succeeds { loop_proofs.is_divided(old db, db) }
+  claim if succeeds {
+    every id: Text {
+      if db.treats.row(id) is not none { rules.opens_covered(old db, db, id) }
+    }
+  }
 
   today = zone.to_local(tx.now).date
   week = new_week(db, today)
