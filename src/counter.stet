@@ -7,6 +7,7 @@ import ./account
 import ./loop_proofs
 import ./rations
 import ./state { HandOut, Ration, RationKey, State }
+import ./totals
 
 pub data OrderId { week: Int, person_id: Text }
 
@@ -57,6 +58,7 @@ export mutation hand_out(_: Staff, edit db: State, edit tx: Tx, seen: Seen<Parce
   for key in keys_of(db, order) {
     invariant loop_proofs.only_changes_hand_outs(old db, db)
     invariant loop_proofs.adds_no_shortfall(old db, db)
+    invariant if totals.add_up(old db) { totals.add_up(db) }
 
     ration = access.ration(db, viewer, key) else continue
     quantity = available(db, ration)
@@ -80,6 +82,7 @@ export mutation undo(_: Staff, edit db: State, edit tx: Tx, seen: Seen<Receipt>)
   for key in keys_of(db, receipt.order) {
     invariant loop_proofs.only_changes_hand_outs(old db, db)
     invariant loop_proofs.adds_no_shortfall(old db, db)
+    invariant if totals.add_up(old db) { totals.add_up(db) }
 
     ration = access.ration(db, viewer, key) else continue
     mistake = ration.last_hand_out else continue
@@ -102,6 +105,7 @@ fn give_back(edit db: State, tx: Tx, keys: [RationKey]) {
   for key in keys {
     invariant loop_proofs.only_changes_orders(old db, db, tx)
     invariant loop_proofs.adds_no_shortfall(old db, db)
+    invariant if totals.add_up(old db) { totals.add_up(db) }
 
     ration = access.ration(db, viewer, key) else continue
     rations.save(edit db, key, ration, Ration { ..ration, ordered: ration.handed_out })

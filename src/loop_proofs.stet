@@ -7,11 +7,11 @@ import ./rules
 import ./state { Ration, RationKey, State }
 import ./weeks { PlannedShare }
 
-spec fn contents(stored: Private<Ration>) -> Ration? {
+pub spec fn contents(stored: Private<Ration>) -> Ration? {
   stored.read(private_rows.read_as(stored.owner))
 }
 
-spec fn have_same_terms(a: Ration, b: Ration) -> Bool {
+pub spec fn have_same_terms(a: Ration, b: Ration) -> Bool {
   a.week == b.week and a.treat_id == b.treat_id and a.allowance == b.allowance
 }
 

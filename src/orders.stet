@@ -8,6 +8,7 @@ import ./counter { OrderId, Parcel }
 import ./loop_proofs
 import ./rations
 import ./state { Ration, State }
+import ./totals
 
 pub data Line {
   key treat_id: Text,
@@ -51,6 +52,7 @@ export mutation place(
   for portion in change.over(portions(db, viewer)) {
     invariant loop_proofs.only_changes_orders(old db, db, tx)
     invariant loop_proofs.adds_no_shortfall(old db, db)
+    invariant if totals.add_up(old db) { totals.add_up(db) }
 
     order_portion(edit db, viewer, portion)
   }

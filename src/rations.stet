@@ -3,10 +3,15 @@ import server/private_rows { Private }
 import ./access
 import ./loop_proofs
 import ./state { Ration, RationKey, State }
+import ./totals
 
-// `was` has to be the ration that's saved now.
 pub fn save(edit db: State, key: RationKey, was: Ration, now: Ration) {
   require key.0 == was.week and key.2 == was.treat_id
+  proved require db.rations.row(key) is some(saved)
+    and identical(loop_proofs.contents(saved), some(was))
+  proved require loop_proofs.have_same_terms(was, now)
+  claim if succeeds and totals.orders_add_up(old db) { totals.orders_add_up(db) }
+  claim if succeeds and totals.shares_add_up(old db) { totals.shares_add_up(db) }
   claim if succeeds { loop_proofs.saves_ration(old db, db, key, was, now) }
 
   // Only adding to an earlier week's order would promise more.

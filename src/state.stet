@@ -9,6 +9,7 @@ import ../share/goods { Count, Details, Note }
 import ../share/rationing { Share }
 import ./roles { Role }
 import ./rules
+import ./totals
 
 // A form shows the message that follows each `where`.
 pub type UserName = Text
@@ -204,6 +205,11 @@ pub State is saved_state.Stored {
       rules.storekeeper_hands_out(before, after, tx),
     )
     proved require kept_hand_outs
+
+    // `invariants` tests this after each change, and on the rows that a release starts with.
+    if not tx.skips_proof {
+      proved require if totals.add_up(before) { totals.add_up(after) }
+    }
   }
 
   // The totals let the crew see how the cupboard is doing, with no need to read anyone's ration.

@@ -45,11 +45,13 @@ export mutation recount(
 
 // For a treat that was entered by mistake. Its counts stay on record.
 export mutation remove(_: Staff, edit db: State, id: Text, seen: Seen<Details>) {
-  seen.check_unchanged(access.treat(db, id).details)
+  treat = access.treat(db, id)
+  seen.check_unchanged(treat.details)
   if db.has_been_shared(id) {
     fail calls.invalid("It has been part of a week, so it stays. If it's all gone, count it as 0.")
   }
 
+  if treat.set_aside > 0 or treat.handed_out > 0 { panic("only a shared treat can be ordered") }
   db.treats.remove(id)
 }
 

@@ -10,6 +10,7 @@ import ./loop_proofs
 import ./rules
 import ./state { Ration, RationKey, State, Treat, Week }
 import ./tastes
+import ./totals
 
 pub data PlannedShare { key id: Text, details: Details, share: Share }
 
@@ -31,6 +32,7 @@ export mutation open(_: Staff, edit db: State, edit tx: Tx, zone: ServerZone, se
   }
 
   claim if succeeds { loop_proofs.is_divided(old db, db) }
+  claim if succeeds and totals.add_up(old db) { totals.add_up(db) }
   claim if succeeds {
     every id: Text {
       if db.treats.row(id) is not none { rules.opens_covered(old db, db, id) }
@@ -49,11 +51,17 @@ export mutation open(_: Staff, edit db: State, edit tx: Tx, zone: ServerZone, se
 }
 
 fn deal(edit db: State, shares: [PlannedShare]) {
+  proved require every planned in shares {
+    planned.share.takers == db.people.all().keys().count(id => rules.is_taker(db, id, planned.id))
+  }
+
+  claim if totals.add_up(old db) { totals.add_up(db) }
   claim loop_proofs.only_adds_shares(old db, db, shares)
   claim loop_proofs.only_adds_rations(old db, db)
   claim every planned in shares { loop_proofs.is_dealt(old db, db, planned.id) }
 
   for done, planned in shares {
+    invariant if totals.add_up(old db) { totals.add_up(db) }
     invariant loop_proofs.only_adds_shares(old db, db, shares)
     invariant loop_proofs.only_adds_rations(old db, db)
     invariant every i in 0..done { loop_proofs.is_dealt(old db, db, shares[i].id) }
@@ -62,6 +70,18 @@ fn deal(edit db: State, shares: [PlannedShare]) {
     ration = Ration { week: db.week, treat_id: planned.id, allowance: planned.share.each }
     takers = tastes.takers(db, planned.id)
     for served, person_id in takers {
+      invariant if totals.add_up(old db) { totals.orders_add_up(db) }
+      invariant if totals.add_up(old db) {
+        every key: (Text, Int) {
+          totals.undealt(db, key)
+            == if key == (planned.id, db.week) {
+              planned.share.each * (takers.size - served)
+            } else {
+              0
+            }
+        }
+      }
+
       invariant loop_proofs.only_adds_rations(old db, db)
       invariant every i in 0..done { loop_proofs.is_dealt(old db, db, shares[i].id) }
       invariant every i in 0..served {
