@@ -57,12 +57,19 @@ export mutation hand_out(_: Staff, edit db: State, edit tx: Tx, seen: Seen<Parce
 
   for key in keys_of(db, order) {
     invariant loop_proofs.only_changes_hand_outs(old db, db)
+    invariant loop_proofs.unsettles_nothing(old db, db)
     invariant loop_proofs.adds_no_shortfall(old db, db)
     invariant if totals.add_up(old db) { totals.add_up(db) }
 
     ration = access.ration(db, viewer, key) else continue
     quantity = available(db, ration)
-    last_hand_out: HandOut? = if quantity > 0 { HandOut { at: tx.now, quantity } } else { none }
+    counts = db.stocktakes.count_under(ration.treat_id)
+    last_hand_out: HandOut? = if quantity > 0 {
+      HandOut { at: tx.now, quantity, counts }
+    } else {
+      none
+    }
+
     rations.save(edit db, key, ration, Ration {
       ..ration,
       handed_out: ration.handed_out + quantity,
@@ -77,15 +84,16 @@ export mutation undo(_: Staff, edit db: State, edit tx: Tx, seen: Seen<Receipt>)
   receipt = receipt_of(db, viewer, seen.value.order)
     else fail calls.invalid("That has already been undone.")
   seen.check_unchanged(receipt)
-  for line in receipt.lines { check_not_counted_since(db, line, receipt.at) }
 
   for key in keys_of(db, receipt.order) {
     invariant loop_proofs.only_changes_hand_outs(old db, db)
+    invariant loop_proofs.unsettles_nothing(old db, db)
     invariant loop_proofs.adds_no_shortfall(old db, db)
     invariant if totals.add_up(old db) { totals.add_up(db) }
 
     ration = access.ration(db, viewer, key) else continue
     mistake = ration.last_hand_out else continue
+    check_not_counted_since(db, ration, mistake)
     rations.save(edit db, key, ration, Ration {
       ..ration,
       handed_out: ration.handed_out - mistake.quantity,
@@ -113,9 +121,20 @@ fn give_back(edit db: State, tx: Tx, keys: [RationKey]) {
 }
 
 // A count has already found whatever wasn't really handed out, so an undo would add that twice.
-fn check_not_counted_since(db: State, line: ReceiptLine, at: Moment) {
-  if db.stocktakes.all().under(line.treat_id).values().any(count => count.at > at) {
-    fail calls.invalid("That can't be undone, because {line.details.name} has been counted since.")
+fn check_not_counted_since(db: State, ration: Ration, mistake: HandOut) {
+  claim if mistake.counts is some(counts) {
+    succeeds == (db.stocktakes.count_in(:under(ration.treat_id)) <= counts)
+  }
+
+  is_counted_since = if mistake.counts is some(counts) {
+    db.stocktakes.count_under(ration.treat_id) > counts
+  } else {
+    db.stocktakes.all().under(ration.treat_id).values().any(count => count.at >= mistake.at)
+  }
+
+  if is_counted_since {
+    name = db.details_of(ration).name
+    fail calls.invalid("That can't be undone, because {name} has been counted since.")
   }
 }
 

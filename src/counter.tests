@@ -91,6 +91,47 @@ test "a hand-out can't be undone once the shelf has been counted" {
   })
 }
 
+test "a count stops an undo even if the clock says that it came first" {
+  play(() => {
+    Station { keeper, ann, fudge, .. } = open_station()
+    wait(2h)
+    order_treat(ann, fudge, 3)
+    hand_out_all(keeper)
+
+    // After a small step back, the store's clock stands still, so the two times are equal.
+    scenarios.move_clock(each(-30s, -1h))
+    count_shelf(keeper, fudge, 100)
+    expect keeper.send(Server.counter.undo(latest_receipt(keeper))) fails e
+      and e.message.ends_with("Fudge has been counted since.")
+    expect on_shelf(ann, fudge) == 100
+  })
+}
+
+test "an earlier count doesn't stop an undo, even if the clock says that it came later" {
+  play(() => {
+    Station { keeper, ann, fudge, .. } = open_station()
+    wait(2h)
+    count_shelf(keeper, fudge, 90)
+    scenarios.move_clock(each(-30s, -1h))
+    order_treat(ann, fudge, 3)
+    hand_out_all(keeper)
+    keeper.send(Server.counter.undo(latest_receipt(keeper)))
+    expect on_shelf(ann, fudge) == 90
+  })
+}
+
+test "a hand-out that the first release saved goes by the clock, and a tie stops its undo" {
+  (noon, delay) = (Moment.epoch() + 12h, each(-1ms, 0ms, 1ms))
+  var db = State {}
+  db.treats.put("fudge", state.Treat { details: Details { name: "Fudge" }, on_shelf: 9 })
+  count = state.Stocktake { at: noon + delay, counter_id: "kim", expected: 9, found: 9, note: "" }
+  db.stocktakes.put(("fudge", "1"), count)
+
+  ration = Ration { week: 1, treat_id: "fudge", allowance: 1, ordered: 1, handed_out: 1 }
+  is_refused = check_not_counted_since(db, ration, HandOut { at: noon, quantity: 1 }) fails _
+  expect is_refused == (delay >= 0ms)
+}
+
 test "when a count finds too little, only what's there is handed out" {
   play(() => {
     Station { keeper, ann, fudge, .. } = open_station()

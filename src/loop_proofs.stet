@@ -11,6 +11,8 @@ pub spec fn contents(stored: Private<Ration>) -> Ration? {
   stored.read(private_rows.read_as(stored.owner))
 }
 
+pub spec fn ration_at(db: State, key: RationKey) -> Ration? { contents(try db.rations.row(key)) }
+
 pub spec fn have_same_terms(a: Ration, b: Ration) -> Bool {
   a.week == b.week and a.treat_id == b.treat_id and a.allowance == b.allowance
 }
@@ -132,6 +134,7 @@ spec fn is_allowed_order(
     and after.owner == before.owner
     and have_same_terms(was, now)
     and now.handed_out == was.handed_out
+    and now.last_hand_out == was.last_hand_out
 }
 
 // ## Handing out, and undoing that
@@ -157,4 +160,13 @@ pub spec fn only_changes_hand_outs(before: State, after: State) -> Bool {
 spec fn is_same_order(before: Private<Ration>, after: Private<Ration>) -> Bool {
   (some(was), some(now)) = (contents(before), contents(after)) else return false
   after.owner == before.owner and have_same_terms(was, now) and now.ordered == was.ordered
+}
+
+pub spec fn unsettles_nothing(before: State, after: State) -> Bool {
+  every key: RationKey {
+    if ration_at(before, key) is some(was) and ration_at(after, key) is some(now) {
+      counts = before.stocktakes.count_in(:under(key.2))
+      if counts <= Int.max_value() { rules.stays_settled(was, now, counts) }
+    }
+  }
 }

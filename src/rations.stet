@@ -7,8 +7,7 @@ import ./totals
 
 pub fn save(edit db: State, key: RationKey, was: Ration, now: Ration) {
   require key.0 == was.week and key.2 == was.treat_id
-  proved require db.rations.row(key) is some(saved)
-    and identical(loop_proofs.contents(saved), some(was))
+  proved require identical(loop_proofs.ration_at(db, key), some(was))
   proved require loop_proofs.have_same_terms(was, now)
   claim if succeeds and totals.orders_add_up(old db) { totals.orders_add_up(db) }
   claim if succeeds and totals.shares_add_up(old db) { totals.shares_add_up(db) }

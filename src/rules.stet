@@ -177,6 +177,29 @@ pub fn counts_are_true(before: State, after: State, tx: Tx) -> Bool {
   })
 }
 
+// What a count has already found can't be put back on the shelf a second time.
+pub fn hand_outs_stay_settled(before: State, after: State) -> Bool {
+  after.rations.all_changes(before.rations, (key, was, now) => {
+    (some(earlier), some(stored)) = (was, now) else return true
+    stays_settled(inside(earlier), inside(stored), before.stocktakes.count_under(key.2))
+  })
+}
+
+pub fn stays_settled(was: Ration, now: Ration, counts: Int) -> Bool {
+  is_recorded = now.last_hand_out is none
+    or now.last_hand_out == was.last_hand_out
+    or now.last_hand_out?.counts == counts
+
+  is_recorded and settled(now, counts) >= settled(was, counts)
+}
+
+// How much has been handed out for good, once its treat has been counted this many times.
+fn settled(ration: Ration, counts: Int) -> Int {
+  latest = ration.last_hand_out else return ration.handed_out
+  if latest.counts is some(earlier) and earlier < counts { return ration.handed_out }
+  ration.handed_out - latest.quantity
+}
+
 // This is about the harm, and doesn't depend on how an allowance is worked out. A treat starts with
 // no shortfall, so it has none until a count finds too little.
 pub fn shelf_covers_promises(before: State, after: State) -> Bool {

@@ -32,7 +32,9 @@ pub data Person { name: UserName, has_share: Bool = true }
 pub data Week { opened_on: Date, first_flight: Date }
   where opened_on.day_number() < first_flight.day_number()
 
-pub data HandOut { at: Moment, quantity: Count }
+// `counts` is how often the treat had been counted by then. Unlike `at`, that still shows which
+// came first if the clock is set back. It's none in a hand-out that the first release saved.
+pub data HandOut { at: Moment, quantity: Count, counts: Int? = none }
 
 // One person's allowance of one treat in one week, and what has become of it.
 pub data Ration {
@@ -205,6 +207,12 @@ pub State is saved_state.Stored {
       rules.storekeeper_hands_out(before, after, tx),
     )
     proved require kept_hand_outs
+
+    kept_settled = tx.keeps_rule(
+      "only the latest hand-out is undone, and not after a count",
+      rules.hand_outs_stay_settled(before, after),
+    )
+    proved require kept_settled
 
     // `invariants` tests this after each change, and on the rows that a release starts with.
     if not tx.skips_proof {

@@ -255,10 +255,15 @@ test "a week leaves out no treat or person, and makes up none" {
 }
 
 // Sets what Ann has ordered and been handed in week 1, and keeps the totals.
-fn force_order(edit db: State, ordered: Count, handed_out: Count = 0) {
+fn force_order(edit db: State, ordered: Count, handed_out: Count = 0, counts: Int? = 1) {
   stored = db.rations.get((1, "ann", "fudge")) else panic("she has a ration")
   was = stored.read(private_rows.read_as("ann")) else panic("it's hers")
-  rations.save(edit db, (1, "ann", "fudge"), was, Ration { ..was, ordered, handed_out })
+  var now = Ration { ..was, ordered, handed_out, last_hand_out: none }
+  if handed_out > was.handed_out {
+    now.last_hand_out = HandOut { at: march_8(), quantity: handed_out - was.handed_out, counts }
+  }
+
+  rations.save(edit db, (1, "ann", "fudge"), was, now)
 }
 
 fn state_with_order(ordered: Count, handed_out: Count = 0) -> State {
@@ -362,4 +367,24 @@ test "only a storekeeper hands out more of an order, or undoes a hand-out" {
   changed = Ration { week: 1, treat_id: "fudge", allowance: 3, ordered: 3, handed_out: handed }
   expect broken_by("ann", before: before, db => put_ration(edit db, "ann", changed))
     == "only a storekeeper hands out orders"
+}
+
+test "only the latest hand-out is undone, and not after a count" {
+  rule = "only the latest hand-out is undone, and not after a count"
+  var before = state_with_order(3, handed_out: 1)
+  force_order(edit before, 3, handed_out: 2)
+  expect broken_by("kim", before: before, db => force_order(edit db, 3, handed_out: 1)) is none
+  expect broken_by("kim", before: before, db => force_order(edit db, 3, handed_out: 0)) == rule
+
+  // A hand-out that doesn't say how many counts there have been could be undone after the next.
+  for counts in [none, some(2)] {
+    expect broken_by(
+      "kim",
+      before: before,
+      db => force_order(edit db, 3, handed_out: 3, counts: counts),
+    ) == rule
+  }
+
+  force_count(edit before, 59, stocktake(59))
+  expect broken_by("kim", before: before, db => force_order(edit db, 3, handed_out: 1)) == rule
 }
