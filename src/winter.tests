@@ -1,98 +1,156 @@
-// Plays random winters on the real server and on a plain model, and compares the two after each
-// step.
-import calls { Seen }
-import server/scenarios { TestClient, kill, start }
+// Plays random winters on the real server and on the model in plain_winter.tests, and compares the
+// two after each step.
+import calls { CallError, Edit, ExportCall, Seen }
+import server/scenarios { TestClient, kill, start, wait }
 import ../share/rationing { day }
-import ./counter { hand_out_all, parcels }
+import ./account { signed_in }
+import ./counter { OrderId, Parcel, parcels }
 import ./cupboard
 import ./main { play }
-import ./orders { lines_of, order_treat }
+import ./orders { Portion, lines_of }
+import ./people { id_of, invited }
+import ./plain_winter { Member, Model, OrderKey, Shelf }
 import ./season { move_flight }
-import ./station { Station, open_station, open_week, wait_days }
-import ./stock { count_shelf }
+import ./station { Station, open_station }
+import ./stock { add_treat, count_shelf }
 import ./tastes
+import ./weeks
 
-type Member = Int where 0 <= it < 3
 type Few = Int where 0 <= it <= 9
 
+// One of the people, treats or orders that there are at the time, counting round.
+type Pick = Int where 0 <= it < 60
+
+type Wish = all | few(Few) | one_more | one_too_many | unchanged
+type Finding = spare(u8) | short_by(Few) | only(Few)
+
 type Step =
-  | order(Member, Few)
-  | order_all(Member)
-  | set_wanted(Member, Bool)
-  | hand_out
+  | order(who: Pick, wishes: [Wish; 4])
+  | order_all(who: Pick)
+  | hand_out(order: Pick)
+  | hand_out_all
+  | undo(order: Pick)
+  | cancel(order: Pick, who: Pick)
   | cancel_all
-  | recount(spare: u8)
-  | move_flight(Few)
+  | recount(treat: Pick, finding: Finding)
+  | add_treat(stock: u8)
+  | set_wanted(who: Pick, treat: Pick, is_wanted: Bool)
+  | join
+  | set_share(who: Pick, has_share: Bool)
+  | set_disabled(who: Pick, is_disabled: Bool)
+  | move_flight(days: u8)
   | open_after(days: Few)
   | restart
 
-// This follows the fudge. Days are counted from the first Monday.
-data Model {
-  today: Int = 0,
-  flight: Int = 70,
-  opened: Int = 0,
-  shelf: Int = 100,
-  waiting: Int = 0,
-  wants: List<Bool> = [true, true, true],
-  allowance: List<Int> = [3, 3, 3],
-  ordered: List<Int> = [0, 0, 0],
-  collected: List<Int> = [0, 0, 0],
-}
+const crew_names: List<Text> = ["admin", "Ann", "Bo", "Cy", "Dee"]
+const treat_names: List<Text> = ["Fudge", "Mocha", "Toffee", "Halva"]
 
-// Everyone would have to sign in again after this.
-const last_day = 29
+// The lists are in the model's order.
+data Winter {
+  model: Model,
+  clients: List<TestClient>,
+  person_ids: List<Text>,
+  treat_ids: List<Text>,
+  signed_in_on: Int = 0,
+}
 
 test "the server agrees with a plain model of the winter" (steps: [Step; 24]) with scenarios {
   set_time_limit(10m)
   play(() => {
-    Station { keeper, ann, bo, fudge, .. } = open_station()
-    crew = [keeper, ann, bo]
-    var model = Model {}
-    for step in steps {
-      model.take_step(step, crew, fudge)
-      model.compare(crew, fudge)
-    }
+    var winter = Winter.begin()
+    for step in steps { winter.play(step) }
   })
 }
 
-fn Model.compare(self, crew: [TestClient], fudge: Str) {
-  treat = crew[1].send(Server.cupboard.story(fudge)).treat
-  expect treat.on_shelf == @shelf and treat.set_aside == @waiting
+fn Winter.begin() -> Winter {
+  Station { keeper, ann, bo, fudge, mocha } = open_station()
+  var model = Model {
+    flight: 70,
+    crew: [Member {}, Member {}, Member { dislikes: [1] }],
+    shelves: [Shelf { stock: 100 }, Shelf { stock: 95 }],
+  }
 
-  // No count here finds too little, so the shelf always covers what's been promised.
-  expect treat.short_by == 0
-  for i, member in crew {
-    line = lines_of(member).first_where(it => it.treat_id == fudge)
-    expect (line?.allowance else 0) == @allowance[i] and (line?.ordered else 0) == @ordered[i]
+  expect model.open_week()
+  person_ids = crew_names[..3].map(name => id_of(keeper, name))
+  Winter { model, clients: [keeper, ann, bo], person_ids, treat_ids: [fudge, mocha] }
+}
+
+fn Winter.play(edit self, step: Step) {
+  @take_step(step)
+  @compare_cupboard()
+  @compare_orders()
+  @compare_counter()
+}
+
+// ## Comparing
+
+fn Winter.compare_cupboard(self) {
+  listed = @keeper().send(Server.cupboard.list())
+  expect listed.map(it => it.id) == @treat_ids
+  for treat, shelf in @model.shelves {
+    expect listed[treat].on_shelf == shelf.stock
+    expect listed[treat].set_aside == @model.waiting(treat)
+    expect listed[treat].short_by == max(0, @model.promised(treat) - shelf.stock)
+    expect listed[treat].short_by == 0 or shelf.was_found_short
   }
 }
 
-fn Model.take_step(edit self, step: Step, crew: [TestClient], fudge: Str) {
-  keeper = crew[0]
+fn Winter.compare_orders(self) {
+  for who in @enabled() {
+    entries = @model.entries.filter(it => it.order() == (@model.week, who) and it.allowance > 0)
+    expect lines_of(@clients[who])
+        .map(it => (it.treat_id, it.allowance, Int(it.ordered), it.handed_out))
+      == entries.map(it => (@treat_ids[it.treat], it.allowance, it.ordered, it.collected))
+  }
+}
+
+fn Winter.compare_counter(self) {
+  waiting = parcels(@keeper()).flat_map(parcel => {
+    parcel.lines.map(line => (@key_of(parcel.order), line.treat_id, line.waiting))
+  })
+
+  unfilled = @model.entries.filter(it => it.waiting() > 0)
+  expect waiting.sorted()
+    == unfilled.map(it => (it.order(), @treat_ids[it.treat], it.waiting())).sorted()
+
+  handed_out = @keeper().send(Server.counter.handed_out()).flat_map(named => {
+    named.receipt.lines.map(line => (@key_of(named.receipt.order), line.treat_id, line.quantity))
+  })
+
+  recent = @model.entries.filter(it => it.latest > 0 and @model.today - it.latest_on < 7)
+  expect handed_out.sorted()
+    == recent.map(it => (it.order(), @treat_ids[it.treat], it.latest)).sorted()
+}
+
+// ## Taking a step in both
+
+fn Winter.take_step(edit self, step: Step) {
+  keeper = @keeper()
   match step {
-    :order(who, quantity) => @order(crew[who], who, fudge, quantity)
-    :order_all(who) => @order(crew[who], who, fudge, @allowance[who])
-    :set_wanted(who, is_wanted) => {
-      crew[who].send(Server.tastes.set_wanted(fudge, is_wanted))
-      @wants[who] = is_wanted
+    :order(who, wishes) => @order(@someone(who), wishes)
+    :order_all(who) => @order(@someone(who), [Wish.all; 4])
+    :hand_out(order) => if picked(parcels(keeper), order) is some(parcel) { @hand_out(parcel) }
+    :hand_out_all => @hand_out_all()
+    :undo(order) => @undo(order)
+    :cancel(order, who) => if picked(parcels(keeper), order) is some(parcel) {
+      @cancel(parcel, @someone(who))
     }
-    :hand_out => {
-      hand_out_all(keeper)
-      (@shelf, @waiting, @collected) = (@shelf - @waiting, 0, @ordered)
+    :cancel_all => for parcel in parcels(keeper) { @cancel(parcel, 0) }
+    :recount(treat, finding) => @recount(treat % @treat_ids.size, finding)
+    :add_treat(stock) => if treat_names.get(@treat_ids.size) is some(name) {
+      @treat_ids.push(add_treat(keeper, name, stock))
+      @model.shelves.push(Shelf { stock })
     }
-    :cancel_all => {
-      for parcel in parcels(keeper) { keeper.send(Server.counter.cancel(Seen.of(parcel))) }
-      (@waiting, @ordered) = (0, @collected)
+    :set_wanted(who, treat, is_wanted) =>
+      @set_wanted(@someone(who), treat % @treat_ids.size, is_wanted)
+    :join => @join()
+    :set_share(who, has_share) => @set_share(who % @clients.size, has_share)
+    :set_disabled(who, is_disabled) => @set_disabled(1 + who % (@clients.size - 1), is_disabled)
+    :move_flight(days) => {
+      @model.flight = @model.today + 1 + days
+      move_flight(keeper, "{day("2027-03-01").plus_days(@model.flight) else panic("that's soon")}")
     }
-    :recount(spare) => {
-      @shelf = @waiting + @allowance.sum() - @ordered.sum() + spare
-      count_shelf(keeper, fudge, @shelf)
-    }
-    :move_flight(few) => {
-      @flight = @today + 1 + few * 3
-      move_flight(keeper, "{day("2027-03-01").plus_days(@flight) else panic("that's this year")}")
-    }
-    :open_after(days) => @open_after(keeper, min(days, last_day - @today))
+    :open_after(days) => @open_after(days)
     :restart => {
       kill()
       start([])
@@ -100,25 +158,126 @@ fn Model.take_step(edit self, step: Step, crew: [TestClient], fudge: Str) {
   }
 }
 
-fn Model.order(edit self, member: TestClient, who: Member, fudge: Str, quantity: Int) {
-  is_refused = order_treat(member, fudge, quantity) fails _
-  expect is_refused == (quantity > @allowance[who] or quantity < @collected[who])
-  if is_refused { return }
-  @waiting += quantity - @ordered[who]
-  @ordered[who] = quantity
+fn Winter.order(edit self, who: Size, wishes: [Wish]) {
+  var portions = List<(Size, Int)>()
+  for treat, wish in wishes[..@treat_ids.size] {
+    entry = @model.open_entry(who, treat)
+    portions.push(
+      (
+        treat,
+        match wish {
+          :all => entry.allowance
+          :few(quantity) => quantity % (entry.allowance + 1)
+          :one_more => entry.ordered + 1
+          :one_too_many => entry.allowance + 1
+          :unchanged => continue
+        },
+      )
+    )
+  }
+
+  saved = lines_of(@clients[who]).map(it => Portion { treat_id: it.treat_id, quantity: it.ordered })
+  wanted = portions.map(((treat, quantity)) => Portion { treat_id: @treat_ids[treat], quantity })
+  ordering = Server.orders.place(@model.week, Edit.of(saved, wanted))
+  expect is_accepted(@clients[who], ordering) == @model.order(who, portions)
 }
 
-fn Model.open_after(edit self, keeper: TestClient, days: Int) {
-  wait_days(days)
-  @today += days
-  is_refused = open_week(keeper) fails _
-  expect is_refused == (@today / 7 == @opened / 7 or @today >= @flight)
-  if is_refused { return }
+fn Winter.hand_out(edit self, parcel: Parcel) {
+  expect is_accepted(@keeper(), Server.counter.hand_out(Seen.of(parcel)))
+    == @model.hand_out(@key_of(parcel.order))
+}
 
-  // Deal one to each person for each week, for as long as there's enough to go round.
-  round = ((@flight - 1) / 7 - @today / 7 + 1) * @wants.count(it => it)
-  var dealt = 0
-  while round > 0 and (dealt + 1) * round <= @shelf - @waiting { dealt += 1 }
-  @allowance = @wants.map(wants_it => if wants_it { dealt } else { 0 })
-  (@opened, @ordered, @collected) = (@today, [0, 0, 0], [0, 0, 0])
+// One hand-out may leave less for the next, so this looks again each time, as the page does.
+fn Winter.hand_out_all(edit self) {
+  for order in parcels(@keeper()).map(it => it.order) {
+    @hand_out(parcels(@keeper()).first_where(it => it.order == order) else panic("it's waiting"))
+  }
+}
+
+fn Winter.undo(edit self, order: Pick) {
+  receipt = picked(@keeper().send(Server.counter.handed_out()), order)?.receipt else return
+  expect is_accepted(@keeper(), Server.counter.undo(Seen.of(receipt)))
+    == @model.undo(@key_of(receipt.order))
+}
+
+fn Winter.cancel(edit self, parcel: Parcel, who: Size) {
+  expect is_accepted(@clients[who], Server.counter.cancel(Seen.of(parcel)))
+    == @model.cancel(@key_of(parcel.order), who)
+}
+
+fn Winter.recount(edit self, treat: Size, finding: Finding) {
+  found = match finding {
+    :spare(extra) => @model.promised(treat) + extra
+    :short_by(missing) => max(0, @model.promised(treat) - missing)
+    :only(left) => left
+  }
+
+  count_shelf(@keeper(), @treat_ids[treat], found)
+  @model.count(treat, found)
+}
+
+fn Winter.set_wanted(edit self, who: Size, treat: Size, is_wanted: Bool) {
+  @clients[who].send(Server.tastes.set_wanted(@treat_ids[treat], is_wanted))
+  @model.set_wanted(who, treat, is_wanted)
+}
+
+fn Winter.join(edit self) {
+  (client, id) = invited(crew_names.get(@clients.size) else return)
+  @clients.push(client)
+  @person_ids.push(id)
+  @model.crew.push(Member {})
+}
+
+fn Winter.set_share(edit self, who: Size, has_share: Bool) {
+  expect is_accepted(@keeper(), Server.people.set_share(@person_ids[who], has_share))
+    == @model.set_share(who, has_share)
+}
+
+fn Winter.set_disabled(edit self, who: Size, is_disabled: Bool) {
+  if is_disabled == @model.crew[who].is_disabled { return }
+  @keeper().send(Server.people.set_disabled(@person_ids[who], is_disabled))
+  @model.set_disabled(who, is_disabled)
+  if not is_disabled { @clients[who] = signed_in(crew_names[who]) }
+}
+
+fn Winter.open_after(edit self, days: Int) {
+  wait(24h * days, jumps: 2)
+  @model.today += days
+
+  // A session lasts for 30 days.
+  if @model.today - @signed_in_on >= 30 {
+    for who in @enabled() { @clients[who] = signed_in(crew_names[who]) }
+    @signed_in_on = @model.today
+  }
+
+  opening = Server.weeks.open(Seen.of(@keeper().send(Server.weeks.plan()).opening))
+  expect is_accepted(@keeper(), opening) == @model.open_week()
+}
+
+// A refusal has to be the mutation's own, and not a panic or a broken rule.
+fn is_accepted<T: Owned>(client: TestClient, call: ExportCall<T>) -> Bool {
+  _ = client.send(call) catch refusal {
+    expect refusal.kind is :invalid | :not_found
+    return false
+  }
+
+  true
+}
+
+fn Winter.keeper(self) -> TestClient { @clients[0] }
+
+fn Winter.enabled(self) -> List<Size> {
+  List.filled_by(@clients.size, who => Size(who)).filter(who => not @model.crew[who].is_disabled)
+}
+
+fn Winter.someone(self, who: Pick) -> Size {
+  picked(@enabled(), who) else panic("the storekeeper is never disabled")
+}
+
+fn Winter.key_of(self, order: OrderId) -> OrderKey {
+  (order.week, @person_ids.find(order.person_id) else panic("they're in the crew"))
+}
+
+fn picked<T: Copy + Owned>(choices: [T], pick: Pick) -> T? {
+  if choices.is_empty() { none } else { choices[pick % choices.size] }
 }

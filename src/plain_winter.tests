@@ -1,0 +1,151 @@
+// A slow and obvious winter, written from SPEC.md and NOTES.md, which shares no code with the server.
+// People and treats are numbered in the order that they came, and days from the first Monday. A
+// method that returns a Bool says whether the change is accepted.
+
+pub data Member { has_share: Bool = true, is_disabled: Bool = false, dislikes: List<Size> = [] }
+
+pub data Shelf { stock: Int, was_found_short: Bool = false }
+
+// One person's allowance of one treat in one week. `latest` is its part in the order's last
+// hand-out, unless that was undone.
+pub data Entry {
+  week: Int,
+  who: Size,
+  treat: Size,
+  allowance: Int,
+  ordered: Int = 0,
+  collected: Int = 0,
+  latest: Int = 0,
+  latest_on: Int = 0,
+  is_counted_since: Bool = false,
+}
+
+// A week and a person.
+pub type OrderKey = (Int, Size)
+
+pub fn Entry.order(self) -> OrderKey { (@week, @who) }
+
+pub fn Entry.waiting(self) -> Int { @ordered - @collected }
+
+pub data Model {
+  today: Int = 0,
+  flight: Int,
+  week: Int = 0,
+  opened_on: Int? = none,
+  crew: List<Member>,
+  shelves: List<Shelf>,
+  entries: List<Entry> = [],
+}
+
+pub fn Model.waiting(self, treat: Size) -> Int {
+  @entries.filter(entry => entry.treat == treat).sum(entry => entry.waiting())
+}
+
+// What's waiting, plus what may still be ordered.
+pub fn Model.promised(self, treat: Size) -> Int {
+  open = @entries.filter(entry => entry.treat == treat and entry.week == @week)
+  @waiting(treat) + open.sum(entry => entry.allowance - entry.ordered)
+}
+
+pub fn Model.open_entry(self, who: Size, treat: Size) -> Entry {
+  @entries.first_where(entry => entry.order() == (@week, who) and entry.treat == treat)
+    else Entry { week: @week, who, treat, allowance: 0 }
+}
+
+pub fn Model.open_week(edit self) -> Bool {
+  if @opened_on is some(day) and day / 7 == @today / 7 { return false }
+  if @today >= @flight or not @crew.any(member => member.has_share) { return false }
+
+  (@week, @opened_on) = (@week + 1, @today)
+  weeks_left = (@flight - 1) / 7 - @today / 7 + 1
+  for treat in 0..@shelves.size {
+    var takers = List<Size>()
+    for who, member in @crew {
+      if member.has_share and not member.dislikes.has(treat) { takers.push(who) }
+    }
+
+    // Deal one to each person for each week, for as long as there's enough to go round.
+    (round, free) = (weeks_left * takers.size, @shelves[treat].stock - @waiting(treat))
+    var allowance = 0
+    while round > 0 and (allowance + 1) * round <= free { allowance += 1 }
+    for who in takers { @entries.push(Entry { week: @week, who, treat, allowance }) }
+  }
+
+  true
+}
+
+// Each portion is a treat and a quantity. If one is refused, they all are.
+pub fn Model.order(edit self, who: Size, portions: [(Size, Int)]) -> Bool {
+  for (treat, quantity) in portions {
+    entry = @open_entry(who, treat)
+    if quantity > entry.allowance or quantity < entry.collected { return false }
+  }
+
+  order = (@week, who)
+  for (treat, quantity) in portions {
+    for edit entry in @entries {
+      if entry.order() == order and entry.treat == treat { entry.ordered = quantity }
+    }
+  }
+
+  true
+}
+
+pub fn Model.hand_out(edit self, order: OrderKey) -> Bool {
+  lines = @entries.filter(entry => entry.order() == order and entry.waiting() > 0)
+  if lines.all(entry => @shelves[entry.treat].stock == 0) { return false }
+  for edit entry in @entries {
+    if entry.order() != order { continue }
+    entry.latest = min(entry.waiting(), @shelves[entry.treat].stock)
+    (entry.latest_on, entry.is_counted_since) = (@today, false)
+    entry.collected += entry.latest
+    @shelves[entry.treat].stock -= entry.latest
+  }
+
+  true
+}
+
+pub fn Model.undo(edit self, order: OrderKey) -> Bool {
+  lines = @entries.filter(entry => entry.order() == order and entry.latest > 0)
+  if lines.any(entry => entry.is_counted_since) { return false }
+  for edit entry in @entries {
+    if entry.order() != order { continue }
+    entry.collected -= entry.latest
+    @shelves[entry.treat].stock += entry.latest
+    entry.latest = 0
+  }
+
+  true
+}
+
+// Person 0 is the storekeeper.
+pub fn Model.cancel(edit self, order: OrderKey, who: Size) -> Bool {
+  if who != 0 and who != order.1 { return false }
+  for edit entry in @entries {
+    if entry.order() == order { entry.ordered = entry.collected }
+  }
+
+  true
+}
+
+pub fn Model.count(edit self, treat: Size, found: Int) {
+  @shelves[treat] = Shelf { stock: found, was_found_short: found < @promised(treat) }
+  for edit entry in @entries {
+    if entry.treat == treat { entry.is_counted_since = true }
+  }
+}
+
+pub fn Model.set_wanted(edit self, who: Size, treat: Size, is_wanted: Bool) {
+  @crew[who].dislikes.retain(other => other != treat)
+  if not is_wanted { @crew[who].dislikes.push(treat) }
+}
+
+pub fn Model.set_share(edit self, who: Size, has_share: Bool) -> Bool {
+  if has_share and @crew[who].is_disabled { return false }
+  @crew[who].has_share = has_share
+  true
+}
+
+pub fn Model.set_disabled(edit self, who: Size, is_disabled: Bool) {
+  @crew[who] = Member { ..@crew[who], is_disabled, has_share: not is_disabled }
+}
