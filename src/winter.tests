@@ -16,15 +16,15 @@ import ./stock { add_treat, count_shelf }
 import ./tastes
 import ./weeks
 
-type Few = Int where 0 <= it <= 9
+pub type Few = Int where 0 <= it <= 9
 
 // One of the people, treats or orders that there are at the time, counting round.
-type Pick = Int where 0 <= it < 60
+pub type Pick = Int where 0 <= it < 60
 
-type Wish = all | few(Few) | one_more | one_too_many | unchanged
-type Finding = spare(u8) | short_by(Few) | only(Few)
+pub type Wish = all | few(Few) | one_more | one_too_many | unchanged
+pub type Finding = spare(u8) | short_by(Few) | only(Few)
 
-type Step =
+pub type Step =
   | order(who: Pick, wishes: [Wish; 4])
   | order_all(who: Pick)
   | hand_out(order: Pick)
@@ -46,7 +46,7 @@ const crew_names: List<Text> = ["admin", "Ann", "Bo", "Cy", "Dee"]
 const treat_names: List<Text> = ["Fudge", "Mocha", "Toffee", "Halva"]
 
 // The lists are in the model's order.
-data Winter {
+pub data Winter {
   model: Model,
   clients: List<TestClient>,
   person_ids: List<Text>,
@@ -62,7 +62,7 @@ test "the server agrees with a plain model of the winter" (steps: [Step; 24]) wi
   })
 }
 
-fn Winter.begin() -> Winter {
+pub fn Winter.begin() -> Winter {
   Station { keeper, ann, bo, fudge, mocha } = open_station()
   var model = Model {
     flight: 70,
@@ -75,7 +75,7 @@ fn Winter.begin() -> Winter {
   Winter { model, clients: [keeper, ann, bo], person_ids, treat_ids: [fudge, mocha] }
 }
 
-fn Winter.play(edit self, step: Step) {
+pub fn Winter.play(edit self, step: Step) {
   @take_step(step)
   @compare_cupboard()
   @compare_orders()

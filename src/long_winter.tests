@@ -1,0 +1,115 @@
+// Whole winters, for what a few generated steps don't reach. Each has busy weeks from March until
+// the flight is overdue, and is compared with the model after every step.
+import random { Rng }
+import server/scenarios
+import ./main { play }
+import ./plain_winter { Model }
+import ./winter { Finding, Step, Winter, Wish }
+
+with scenarios
+
+// A winter takes some seconds. For a longer search, raise this limit.
+type Seed = Int where 0 <= it < 16
+
+test "the server agrees with the model for a whole winter" (seed: Seed) {
+  set_time_limit(10m)
+  play(() => { _ = play_winter(seed) })
+}
+
+test "a winter meets each situation that it's meant to" {
+  set_time_limit(5m)
+  play(() => {
+    met = play_winter(1)
+    expect Situation.all.filter(situation => not met.has(situation)) == []
+  })
+}
+
+// Returns the situations that came up.
+fn play_winter(seed: Seed) -> Set<Situation> {
+  var rng = random.new(seed), winter = Winter.begin(), met = Set<Situation>()
+  winter.play(:move_flight(244))
+  while winter.model.today < winter.model.flight + 7 {
+    before = copy winter.model
+    step = draw_step(edit rng, before)
+    winter.play(step)
+    for situation in Situation.all {
+      if situation.is_in(step, before, winter.model) { _ = met.add(situation) }
+    }
+  }
+
+  met
+}
+
+fn draw_step(edit rng: Rng, model: Model) -> Step {
+  (pick, other_pick, few) = (rng.below(60), rng.below(60), rng.below(10))
+  match rng.below(100) {
+    0..=29 => :order(pick, [
+      draw_wish(edit rng),
+      draw_wish(edit rng),
+      draw_wish(edit rng),
+      draw_wish(edit rng),
+    ])
+    30..=35 => :order_all(pick)
+    36..=50 => :hand_out(pick)
+    51..=52 => :hand_out_all
+    53..=58 => :undo(pick)
+    59..=62 => :cancel(pick, other_pick)
+    63 => :cancel_all
+    64..=68 => :recount(pick, :spare(u8(rng.between(150, 255))))
+    69..=70 => :recount(pick, :short_by(few))
+    71 => :recount(pick, :only(few % 3))
+    72 => :add_treat(u8(rng.below(256)))
+    73..=77 => :set_wanted(pick, other_pick, few < 5)
+    78 => :join
+    79..=80 => :set_share(pick, few < 6)
+    81..=82 => :set_disabled(pick, few < 3)
+    83..=84 => :move_flight(u8((model.flight - model.today + few - 6).clamp(0, 255)))
+    85 => :restart
+    else => :open_after(few)
+  }
+}
+
+fn draw_wish(edit rng: Rng) -> Wish {
+  match rng.below(20) {
+    0..=7 => :all
+    8..=13 => :few(rng.below(10))
+    14..=15 => :one_more
+    16 => :one_too_many
+    else => :unchanged
+  }
+}
+
+type Situation =
+  | order_for_several_treats
+  | hand_out_while_another_waits
+  | hand_out_from_an_earlier_week
+  | hand_out_of_only_a_part
+  | undo
+  | short_count
+  | week_opens_while_short
+  | newcomer_orders
+  | week_opens_without_someone
+  | thirtieth_week
+  | flight_is_overdue
+
+fn Situation.is_in(self, step: Step, before: Model, after: Model) -> Bool {
+  changes = List.filled_by(before.entries.size, i => (before.entries[i], after.entries[i]))
+  handed = changes.filter(((was, now)) => now.collected > was.collected).map(change => change.1)
+  has_opened = after.week > before.week
+  match self {
+    :order_for_several_treats => changes.count(((was, now)) => now.ordered > was.ordered) > 1
+    :hand_out_while_another_waits => handed.any(one => {
+      after.entries.any(it => it.who != one.who and it.treat == one.treat and it.waiting() > 0)
+    })
+    :hand_out_from_an_earlier_week => handed.any(entry => entry.week < after.week)
+    :hand_out_of_only_a_part => handed.any(entry => entry.waiting() > 0)
+    :undo => changes.any(((was, now)) => now.collected < was.collected)
+    :short_count => after.shelves.any(shelf => shelf.was_found_short)
+    :week_opens_while_short =>
+      has_opened and after.entries.any(entry => entry.waiting() > after.shelves[entry.treat].stock)
+    :newcomer_orders => after.entries.any(entry => entry.who > 2 and entry.ordered > 0)
+    :week_opens_without_someone => has_opened and after.crew.any(member => not member.has_share)
+    :thirtieth_week => after.week == 30
+    :flight_is_overdue => step is :open_after(_) and after.today >= after.flight
+  }
+}
