@@ -45,5 +45,7 @@ pub fn ration(db: State, viewer: Viewer, key: RationKey) -> Ration? {
 }
 
 pub fn rations_of(db: State, viewer: Viewer, week: Int, person_id: Str) -> List<Ration> {
+  claim if person_id != viewer.id and not viewer.keeps_store { result.is_empty() }
+
   db.rations.all().under((week, person_id)).keys().filter_map(key => ration(db, viewer, key))
 }

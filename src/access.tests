@@ -52,6 +52,23 @@ test "a crew member isn't told who placed an order" with scenarios {
       () => ann.post_call(ordering(ann, fudge, 2)),
       () => keeper.post_call(ordering(keeper, fudge, 2)),
     )
+
+    // He tries to cancel her order, with a wrong guess at it and then with the right one.
+    order = counter.OrderId { week: 1, person_id: id_of(keeper, "ann") }
+    for waiting in [1, 2] {
+      line = counter.ParcelLine {
+        treat_id: fudge,
+        details: Details { name: "Fudge" },
+        waiting,
+        available: waiting,
+      }
+
+      expect bo.send(Server.counter.cancel(Seen.of(counter.Parcel {
+        order,
+        lines: [line],
+      }))) fails _
+    }
+
     snoop(bo, fudge)
   })
 }

@@ -1,6 +1,6 @@
-// A slow and obvious winter, written from SPEC.md and NOTES.md, which shares no code with the server.
-// People and treats are numbered in the order that they came, and days from the first Monday. A
-// method that returns a Bool says whether the change is accepted.
+// A slow and obvious winter, written from SPEC.md and NOTES.md, which shares no code with the
+// server. People and treats are numbered in the order that they came, and days from the first
+// Monday. A method that returns a Bool says whether the change is accepted.
 
 pub data Member { has_share: Bool = true, is_disabled: Bool = false, dislikes: List<Size> = [] }
 
