@@ -55,7 +55,7 @@ pub fn Share.new(stock: Size, weeks_left: Size, takers: Size) -> Share {
 }
 
 pub fn Share.total(self) -> Size {
-  claim result <= @stock
+  claim result == @each * @takers and result <= @stock
 
   @each * @takers
 }

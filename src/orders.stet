@@ -61,6 +61,15 @@ export mutation place(
 }
 
 fn order_portion(edit db: State, viewer: Viewer, portion: Portion) {
+  // An allowance is good whatever the shelf, the flight, the opt-outs and others' orders now are.
+  spec own_key = (old db.week, viewer.id, portion.treat_id)
+  claim if (old db).treats.row(portion.treat_id) is not none
+      and (old db).rations.row(own_key)?.owner == viewer.id
+      and loop_proofs.ration_at(old db, own_key) is some(was) {
+    succeeds == (was.handed_out <= portion.quantity <= was.allowance)
+      and (fails or loop_proofs.ration_at(db, own_key)?.ordered == portion.quantity)
+  }
+
   details = access.treat(db, portion.treat_id).details
   key = (db.week, viewer.id, portion.treat_id)
   ration = access.ration(db, viewer, key) else {

@@ -9,6 +9,7 @@ pub fn save(edit db: State, key: RationKey, was: Ration, now: Ration) {
   require key.0 == was.week and key.2 == was.treat_id
   proved require identical(loop_proofs.ration_at(db, key), some(was))
   proved require loop_proofs.have_same_terms(was, now)
+  claim succeeds == ((old db).treats.row(was.treat_id) is not none)
   claim if succeeds and totals.orders_add_up(old db) { totals.orders_add_up(db) }
   claim if succeeds and totals.shares_add_up(old db) { totals.shares_add_up(db) }
   claim if succeeds { loop_proofs.saves_ration(old db, db, key, was, now) }

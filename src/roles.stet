@@ -11,6 +11,9 @@ pub table Role.rank(self) -> Int {
   :admin       => 5
 }
 
+// The rules and the code both compare ranks, so neither would notice two that were swapped.
+claim Role.crew.rank() < Role.storekeeper.rank() < Role.admin.rank()
+
 pub fn with_rank(rank: Int) -> Role {
   Role.all.filter(role => role.rank() <= rank).max_by(role => role.rank()) else :crew
 }

@@ -85,6 +85,11 @@ pub fn State.weeks_left(self, today: Date) -> Size {
 
 // This is also true of an earlier day, in case the clock has been set back.
 pub fn State.has_opened_week_of(self, day: Date) -> Bool {
+  // A rule calls this too, so it wouldn't notice a mistake here.
+  claim result
+    == (@weeks.row(@week) is some(week)
+      and day.day_number() < rationing.week_start(week.opened_on) + 7)
+
   @weeks.get(@week) is some(open)
     and rationing.week_start(day) <= rationing.week_start(open.opened_on)
 }

@@ -95,6 +95,12 @@ fn deal(edit db: State, shares: [PlannedShare]) {
 
 // Returns the week that would open today, or fails with the reason that none can.
 fn new_week(db: State, today: Date) -> Week {
+  claim succeeds
+    == (not db.has_opened_week_of(today)
+      and db.weeks_left(today) > 0
+      and db.treats.size() > 0
+      and any (_, person) in db.people.entries() { person.has_share })
+
   if db.has_opened_week_of(today) {
     fail calls.invalid("Week {db.week} is already open. The next can open on Monday.")
   }
