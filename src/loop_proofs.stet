@@ -144,6 +144,7 @@ pub spec fn only_changes_hand_outs(before: State, after: State) -> Bool {
     identical(after.treats.row(id), before.treats.row(id))
       or (before.treats.row(id) is some(was)
         and after.treats.row(id) is some(now)
+        and now.details == was.details
         and now.on_shelf + now.handed_out == was.on_shelf + was.handed_out)
   }
 

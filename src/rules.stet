@@ -96,7 +96,13 @@ pub fn allowances_are_fixed(before: State, after: State) -> Bool {
     (key, was, _) => was is none and is_opening(before, after, key.1),
   )
 
-  shares_are_fixed and after.rations.all_changes(before.rations, (key, was, now) => {
+  // Three bars mustn't become three pieces either.
+  units_are_fixed = after.treats.all_changes(before.treats, (id, was, now) => {
+    (some(earlier), some(treat)) = (was, now) else return true
+    treat.details.unit == earlier.details.unit or not before.has_been_shared(id)
+  })
+
+  shares_are_fixed and units_are_fixed and after.rations.all_changes(before.rations, (key, was, now) => {
     stored = now else return false
     earlier = was else return is_opening(before, after, key.0)
     terms(stored) == terms(earlier)

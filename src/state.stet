@@ -99,7 +99,11 @@ pub fn State.next_opening(self, today: Date) -> Date {
   if @has_opened_week_of(today) { rationing.monday_after(today, 1) } else { today }
 }
 
-pub fn State.has_been_shared(self, treat_id: Str) -> Bool { @shares.count_under(treat_id) > 0 }
+pub fn State.has_been_shared(self, treat_id: Str) -> Bool {
+  claim every week: Int { result or @shares.row((treat_id, week)) is none }
+
+  @shares.count_under(treat_id) > 0
+}
 
 pub fn State.total_ordered(self, treat_id: Str, week: Int) -> Size {
   @order_totals.get((treat_id, week)) else 0

@@ -187,6 +187,7 @@ test "allowances are fixed when a week opens" {
   expect broken_by("kim", db => db.shares.put(("fudge", 1), Share(60, 15, 2))) == rule
   expect broken_by("kim", db => db.shares.remove(("fudge", 1))) == rule
   expect broken_by("kim", db => db.shares.put(("mocha", each(1, 2)), Share(60, 10, 2))) == rule
+  expect broken_by("kim", db => describe(edit db, Details { name: "Fudge", unit: :piece })) == rule
 
   anns = Ration { week: 1, treat_id: "fudge", allowance: 3 }
   for moved in [
