@@ -86,3 +86,13 @@ test "someone has a share from their invitation until they're disabled" with sce
     expect with_shares(keeper) == ["Ann"]
   })
 }
+
+test "sending an invitation again doesn't give back a share" with scenarios {
+  play(() => {
+    keeper = signed_in("admin")
+    keeper.send(Server.people.invite("Bo", "bo@example.com", :crew))
+    keeper.send(Server.people.set_share(id_of(keeper, "bo"), false))
+    keeper.send(Server.people.invite("Bo", "bo@example.com", :crew))
+    expect with_shares(keeper) == ["Admin"]
+  })
+}

@@ -32,6 +32,14 @@ test "the flight has to be after today, and within two years" with test_tabs {
   })
 }
 
+test "the flight can be two years away to the day, and no more" {
+  play(() => {
+    keeper = signed_in("admin")
+    move_flight(keeper, "2029-03-01")
+    expect move_flight(keeper, "2029-03-02") fails e and e.message.ends_with("Check the year.")
+  })
+}
+
 test "a form that's out of date doesn't overwrite a newer flight" {
   play(() => {
     keeper = signed_in("admin")

@@ -140,6 +140,10 @@ test "a week opens only once" {
 
   next = Week { opened_on: day("2027-03-08"), first_flight: day("2027-05-10") }
   expect broken_by("kim", db => db.weeks.put(2, next)) == rule
+
+  var before = sample_state()
+  before.weeks.put(2, next)
+  expect broken_by("kim", before: before, db => { db.week = 2 }) == rule
 }
 
 test "a week opens only before the first flight" {
@@ -229,6 +233,13 @@ test "a division leaves out what's set aside, and those who have opted out or ha
     expect if share == Share(57, 9, 1) { broken is none } else { broken == rule }
   }
 
+  // Bo isn't counted, but gets a ration anyway.
+  expect broken_by(
+    "kim",
+    before: before,
+    db => force_week(edit db, 2, "2027-03-08", Share(57, 9, 1)),
+  ) == rule
+
   // The right number of people get a ration, but not the right ones.
   expect broken_by("kim", before: before, db => {
     force_week(edit db, 2, "2027-03-08", Share(57, 9, 1))
@@ -253,6 +264,19 @@ test "a week leaves out no treat or person, and makes up none" {
       }
     }
   }) == "everyone who wants a treat gets an equal share of it"
+}
+
+test "a treat that nobody wants still gets its share of nothing" {
+  var before = sample_state()
+  for id in ["ann", "bo"] { before.opt_outs.put((id, "fudge"), Moment.epoch()) }
+  is_left_out = each(false, true)
+  broken = broken_by("kim", before: before, db => {
+    force_week(edit db, 2, "2027-03-08", Share(60, 9, 0))
+    for id in ["ann", "bo"] { db.rations.remove((2, id, "fudge")) }
+    if is_left_out { db.shares.remove(("fudge", 2)) }
+  })
+
+  expect (broken is not none) == is_left_out
 }
 
 // Sets what Ann has ordered and been handed in week 1, and keeps the totals.

@@ -85,3 +85,16 @@ test "a storekeeper renames a treat, and then removes it" with test_tabs {
     expect tab.is_visible("No treats have been entered yet.")
   })
 }
+
+test "a treat that hasn't been shared can change its unit, but not take another's name" {
+  play(() => {
+    keeper = signed_in("admin")
+    (id, _) = (add_treat(keeper, "Fudge", 90), add_treat(keeper, "Mocha", 90))
+    (fudge, in_boxes) = (Details { name: "Fudge" }, Details { name: "Fudge", unit: :box })
+    expect keeper.send(Server.stock.describe(id, Edit.of(fudge, Details {
+      name: "mocha ",
+    }))) fails e and e.message == "The cupboard already has a treat with that name."
+
+    expect keeper.send(Server.stock.describe(id, Edit.of(fudge, in_boxes))) == in_boxes
+  })
+}
