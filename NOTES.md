@@ -26,7 +26,9 @@ Orders and stock:
 - Nobody orders more than their allowance, or is handed more than they ordered.
 - Nobody adds to an order once its week is over.
 - Nothing is handed out that isn't on the shelf.
-- The shelf changes only by what's handed out, or by a count that's on record.
+- What's waiting, plus what may still be ordered, fits on the shelf unless a count has found too little.
+- The shelf changes only by what's handed out, or by a count that's on record. That record has what the shelf had and now has, and who counted it when.
+- An undo never puts back what a later count has already found.
 
 ## Other rules
 - A week takes orders until the next one opens. Allowance that wasn't ordered then goes back to be divided among everyone.
@@ -36,7 +38,7 @@ Orders and stock:
 - Someone gets a share from the moment they're invited. Disabling an account ends its share, and enabling it gives that back.
 - The first flight has to be after today, and at most two years away, which catches a mistyped year. If it passes with no plane, no week opens until there's a new date.
 - A week doesn't open with no treats or no crew, or if its allowances are no longer those that the storekeeper was shown.
-- An order's latest hand-out can be undone, unless one of its treats has been counted since.
+- An order's latest hand-out can be undone, unless one of its treats has been counted since. That goes by the order in which they were saved, even if the clock was set back.
 - A count includes what's set aside for waiting orders, and is at most 1,000,000.
 - No two treats have the same name. Once a treat has been part of a week, it can't be removed and its unit can't change.
 - A forecast supposes that the rest of this week's allowances will be ordered. The crew's pace is the average ordered in the last four finished weeks in which the treat had an allowance. Until there is one, it's a full allowance for everyone.

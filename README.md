@@ -10,28 +10,41 @@ Sign in at http://127.0.0.1:8081, enter the stock, invite the crew, set the firs
 - **A storekeeper** also counts the stock, opens each week, hands out orders, and invites or disables crew.
 - **An admin** also gives out roles, and can demote or disable another admin.
 
-NOTES.md has the rules. In the code, start at share/rationing.stet for the arithmetic, and src/state.stet for what's saved. The screens are in site/src/.
+NOTES.md has the rules. In the code, start at share/rationing.stet for the arithmetic, and src/state.stet for what's saved and the rules on it. The screens are in site/src/.
 
 ## What's proved, and what's tested
 Run `stet prove --thorough` and `stet test --thorough --scripts`.
 
 **Proved for every change that the server can make:**
-- Once a week has opened, its allowances never change. No calendar week opens twice.
-- Only you can add to your order, and only in the open week. Only you can opt yourself out.
-- Only a storekeeper changes what's on the shelf, the first flight or who gets a share, opens a week, or marks an order handed out.
-- A treat's stock changes only along with its total handed out, or with a new count on record. No count is erased, and nor is a treat that has been part of a week.
-
-**Proved of the functions that decide,** whose callers are only tested:
+- When a week opens, each treat is divided from the stock that nobody is waiting for, the weeks until the expected flight, and the people who have a share and haven't opted out. Each of them gets the same allowance, and nobody else gets one.
 - An allowance is the largest whole number that lets the stock last, if everyone takes it every week. The weeks left are the fewest that reach the flight.
+- Once a week has opened, its allowances and their units never change. No calendar week opens twice, and none opens on or after the day of the flight.
+- What's waiting, plus what may still be ordered, fits on the shelf unless a count has found too little. A count makes it short by no more than it found missing, and nothing else adds to a shortage.
+- A treat's stock changes only by a hand-out or its undo, or with a new count. A count records what the shelf had, what it now has, who counted and when. No count is altered or erased, and a treat that has been part of a week isn't removed.
+- The saved totals of what's allowed, ordered, set aside and handed out are the sums of people's own.
+- An undo puts back no more than the latest hand-out, and nothing once the treat has been counted since.
+- Only you can add to your order, and only in the open week. Only you or a storekeeper can lower it. Only you can opt yourself out, or back in.
+- Only a storekeeper changes what's on the shelf, the first flight or who gets a share, records a count, opens a week, or marks or undoes a hand-out.
+
+**Proved of single functions,** whose callers are only tested:
 - With the same flight and people, and no stock lost, orders never make the next allowance smaller.
-- A quantity is accepted exactly when it's within the allowance, and no less than what has been collected.
+- A quantity is accepted and saved exactly when it's within the allowance, and no less than what has been collected, whatever else has happened that week.
+- The check before a week opens passes exactly when it's a new calendar week before the flight, with a treat and someone who has a share. The week records that day by the station's clock.
 - The one function through which a query or mutation can read an order gives it only to its owner or a storekeeper.
+- A crew member who tries to cancel another's order gets the same refusal, whatever is saved.
 
-**Checked on every change, and tested:**
-- Everyone who wants a treat gets the same allowance, worked out from the right stock, weeks and people. No week opens once the flight is due.
-- Nobody has ordered more than their allowance or been handed more than they ordered, no shelf goes below zero, and the totals match the orders.
+**Where the proofs stop:**
+- They're about what's saved, and not what a reply or a screen shows. They trust Stet's store, its sign-in and the machine's clock.
+- They cover this build's changes. Of the rows that an earlier one saved, a start only checks the totals and each row's own limits.
+- A hand-out that the first release saved doesn't say how many counts came before it. Its undo goes by the clock, which is only tested.
 
-**Only tested:** the screens, forecasts and charts, undoing a hand-out, accounts, and that no reply says whose an order or an opt-out is. The crew does see totals change, so in a small crew they may guess. The tests also compare random months with a plain model, and cover stale screens, races, lost replies and crashes.
+**Checked on every change,** as the rules above are too:
+- Nobody has ordered more than their allowance or been handed more than they ordered, and no shelf goes below zero.
+- A week's opening day is within a day of the date in UTC, whichever code opens it.
+
+**Only tested:** the screens, forecasts and charts, accounts, the limits on names and on the flight's date, and that a hand-out, an undo, a cancellation or a count is accepted when it should be and does all that was asked. So is that no other reply says whose an order or an opt-out is. The crew does see totals change, so in a small crew they may guess.
+
+The tests break each rule on purpose, and cover stale screens, races, lost replies and crashes. They also compare the server with a plain model, over short random runs and 16 whole winters, with up to five people and four treats. Those have short counts, undos, and people who join or lose their share.
 
 ## Stet's parts
 The page uses the starter's look, data_table, dialog, menus, toasts, tooltips, avatar and icons. Stet has no part for charts, so those are drawn here. Tabs are left out because each screen has its own address, and the combobox because the longest list to pick from has 11 fixed choices.

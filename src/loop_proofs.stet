@@ -1,5 +1,5 @@
-// What each loop that edits rations keeps true, from which the prover gets `State.rules`. None of
-// this runs.
+// What the functions and loops that edit rations keep true, from which the prover gets
+// `State.rules`. None of this runs.
 import server/backend { Tx }
 import server/private_rows { Private }
 import ./roles { Role }

@@ -102,11 +102,13 @@ pub fn allowances_are_fixed(before: State, after: State) -> Bool {
     treat.details.unit == earlier.details.unit or not before.has_been_shared(id)
   })
 
-  shares_are_fixed and units_are_fixed and after.rations.all_changes(before.rations, (key, was, now) => {
-    stored = now else return false
-    earlier = was else return is_opening(before, after, key.0)
-    terms(stored) == terms(earlier)
-  })
+  shares_are_fixed
+    and units_are_fixed
+    and after.rations.all_changes(before.rations, (key, was, now) => {
+      stored = now else return false
+      earlier = was else return is_opening(before, after, key.0)
+      terms(stored) == terms(earlier)
+    })
 }
 
 fn terms(stored: Private<Ration>) -> (Text, Int, Text, Size) {
