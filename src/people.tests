@@ -96,3 +96,15 @@ test "sending an invitation again doesn't give back a share" with scenarios {
     expect with_shares(keeper) == ["Admin"]
   })
 }
+
+test "enabling an account gives no share to someone who had none" with scenarios {
+  play(() => {
+    (keeper, (_, ann_id)) = (signed_in("admin"), invited("Ann"))
+    keeper.send(Server.people.set_share(ann_id, false))
+
+    // A screen that's out of date can enable an account that's already enabled.
+    if each(true, false) { keeper.send(Server.people.set_disabled(ann_id, true)) }
+    keeper.send(Server.people.set_disabled(ann_id, false))
+    expect with_shares(keeper) == ["Admin"]
+  })
+}
