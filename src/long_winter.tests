@@ -108,7 +108,7 @@ fn Situation.is_in(self, step: Step, before: Model, after: Model) -> Bool {
     :week_opens_while_short =>
       has_opened and after.entries.any(entry => entry.waiting() > after.shelves[entry.treat].stock)
     :newcomer_orders => after.entries.any(entry => entry.who > 2 and entry.ordered > 0)
-    :week_opens_without_someone => has_opened and after.crew.any(member => not member.has_share)
+    :week_opens_without_someone => has_opened and after.crew.any(member => not member.has_share())
     :thirtieth_week => after.week == 30
     :flight_is_overdue => step is :open_after(_) and after.today >= after.flight
   }

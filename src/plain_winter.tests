@@ -2,7 +2,9 @@
 // server. People and treats are numbered in the order that they came, and days from the first
 // Monday. A method that returns a Bool says whether the change is accepted.
 
-pub data Member { has_share: Bool = true, is_disabled: Bool = false, dislikes: List<Size> = [] }
+pub data Member { is_wintering: Bool = true, is_disabled: Bool = false, dislikes: List<Size> = [] }
+
+pub fn Member.has_share(self) -> Bool { @is_wintering and not @is_disabled }
 
 pub data Shelf { stock: Int, was_found_short: Bool = false }
 
@@ -54,14 +56,14 @@ pub fn Model.open_entry(self, who: Size, treat: Size) -> Entry {
 
 pub fn Model.open_week(edit self) -> Bool {
   if @opened_on is some(day) and day / 7 == @today / 7 { return false }
-  if @today >= @flight or not @crew.any(member => member.has_share) { return false }
+  if @today >= @flight or not @crew.any(member => member.has_share()) { return false }
 
   (@week, @opened_on) = (@week + 1, @today)
   weeks_left = (@flight - 1) / 7 - @today / 7 + 1
   for treat in 0..@shelves.size {
     var takers = List<Size>()
     for who, member in @crew {
-      if member.has_share and not member.dislikes.has(treat) { takers.push(who) }
+      if member.has_share() and not member.dislikes.has(treat) { takers.push(who) }
     }
 
     // Deal one to each person for each week, for as long as there's enough to go round.
@@ -142,10 +144,10 @@ pub fn Model.set_wanted(edit self, who: Size, treat: Size, is_wanted: Bool) {
 
 pub fn Model.set_share(edit self, who: Size, has_share: Bool) -> Bool {
   if has_share and @crew[who].is_disabled { return false }
-  @crew[who].has_share = has_share
+  @crew[who].is_wintering = has_share
   true
 }
 
 pub fn Model.set_disabled(edit self, who: Size, is_disabled: Bool) {
-  @crew[who] = Member { ..@crew[who], is_disabled, has_share: not is_disabled }
+  @crew[who].is_disabled = is_disabled
 }

@@ -77,12 +77,18 @@ pub fn Winter.begin() -> Winter {
 
 pub fn Winter.play(edit self, step: Step) {
   @take_step(step)
+  @compare_crew()
   @compare_cupboard()
   @compare_orders()
   @compare_counter()
 }
 
 // ## Comparing
+
+fn Winter.compare_crew(self) {
+  expect @keeper().send(Server.people.list()).map(it => (it.has_share, it.is_disabled))
+    == @model.crew.map(it => (it.has_share(), it.is_disabled))
+}
 
 fn Winter.compare_cupboard(self) {
   listed = @keeper().send(Server.cupboard.list())
@@ -234,7 +240,6 @@ fn Winter.set_share(edit self, who: Size, has_share: Bool) {
 }
 
 fn Winter.set_disabled(edit self, who: Size, is_disabled: Bool) {
-  if is_disabled == @model.crew[who].is_disabled { return }
   @keeper().send(Server.people.set_disabled(@person_ids[who], is_disabled))
   @model.set_disabled(who, is_disabled)
   if not is_disabled { @clients[who] = signed_in(crew_names[who]) }
