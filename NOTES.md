@@ -35,7 +35,7 @@ Orders and stock:
 - An order that's still waiting when its week ends stays set aside. Its owner or a storekeeper can cancel it.
 - You can change your order until it's handed out, and afterward still order the rest of your allowance.
 - A new treat, a new crew member, an opt-out and opting back in all count from the next week that opens.
-- Someone gets a share from the moment they're invited. Disabling an account ends its share, and enabling it gives that back.
+- Someone gets a share from the moment they're invited. Disabling an account ends its share. Enabling it gives that back, but gives none to someone who had none.
 - The first flight has to be after today, and at most two years away, which catches a mistyped year. If it passes with no plane, no week opens until there's a new date.
 - A week doesn't open with no treats or no crew, or if its allowances are no longer those that the storekeeper was shown.
 - An order's latest hand-out can be undone, unless one of its treats has been counted since. That goes by the order in which they were saved, even if the clock was set back.

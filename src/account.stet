@@ -13,7 +13,7 @@ pub fn name_of(db: State, user_id: Str) -> Text { db.people.get(user_id)?.name e
 pub data Me { name: UserName, has_share: Bool, role: Role, keeps_store: Bool }
 
 export query me(user: User, db: State) -> Me {
-  state.Person { name, has_share } = access.person(db, user.id)
+  state.Person { name, has_share, .. } = access.person(db, user.id)
   Me { name, has_share, role: roles.with_rank(user.role), keeps_store: access.keeps_store(user) }
 }
 

@@ -89,7 +89,8 @@ export mutation set_role(staff: Staff, edit _db: State, edit tx: Tx, id: Text, r
   members.set_role(edit tx, id, role.rank(), members.as_staff(staff), database)
 }
 
-// For someone who has left. They're signed out and can't sign in, and their share ends.
+// For someone who has left. They're signed out and can't sign in, and any share that they have ends
+// until they're enabled.
 export mutation set_disabled(
   staff: Staff,
   edit db: State,
@@ -97,13 +98,20 @@ export mutation set_disabled(
   id: Text,
   is_disabled: Bool,
 ) {
+  person = access.person(db, id)
+  was_disabled = tx.members.get(id)?.disabled == true
+  is_wintering = if was_disabled { person.regains_share } else { person.has_share }
   if is_disabled {
     members.disable(edit tx, id, members.as_staff(staff), database)
   } else {
     members.enable(edit tx, id, members.as_staff(staff), database)
   }
 
-  db.people.put(id, state.Person { ..access.person(db, id), has_share: not is_disabled })
+  db.people.put(id, state.Person {
+    ..person,
+    has_share: is_wintering and not is_disabled,
+    regains_share: is_wintering,
+  })
 }
 
 export mutation set_share(_: Staff, edit db: State, edit tx: Tx, id: Text, has_share: Bool) {
@@ -112,5 +120,5 @@ export mutation set_share(_: Staff, edit db: State, edit tx: Tx, id: Text, has_s
     fail calls.invalid("Their account is disabled, so they couldn't order. Enable it first.")
   }
 
-  db.people.put(id, state.Person { ..person, has_share })
+  db.people.put(id, state.Person { ..person, has_share, regains_share: has_share })
 }

@@ -108,3 +108,13 @@ test "enabling an account gives no share to someone who had none" with scenarios
     expect with_shares(keeper) == ["Admin"]
   })
 }
+
+test "a share outlasts being disabled twice, but not being switched off meanwhile" with scenarios {
+  play(() => {
+    (keeper, (_, ann_id), (_, bo_id)) = (signed_in("admin"), invited("Ann"), invited("Bo"))
+    for id in [ann_id, ann_id, bo_id] { keeper.send(Server.people.set_disabled(id, true)) }
+    keeper.send(Server.people.set_share(bo_id, false))
+    for id in [ann_id, bo_id] { keeper.send(Server.people.set_disabled(id, false)) }
+    expect with_shares(keeper) == ["Admin", "Ann"]
+  })
+}

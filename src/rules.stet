@@ -4,7 +4,7 @@ import server/private_rows { Private }
 import server/saved_state { Tx }
 import ../share/rationing { Share }
 import ./roles { Role }
-import ./state { Ration, State, Week }
+import ./state { Person, Ration, State, Week }
 
 fn is_storekeeper(tx: Tx) -> Bool { tx.role >= Role.storekeeper.rank() }
 
@@ -18,7 +18,8 @@ fn inside(stored: Private<Ration>) -> Ration {
 
 pub fn storekeeper_keeps_crew_list(before: State, after: State, tx: Tx) -> Bool {
   is_storekeeper(tx) or after.people.all_changes(before.people, (id, was, now) => {
-    id == tx.user_id and was?.has_share == now?.has_share
+    (some(earlier), some(person)) = (was, now) else return false
+    id == tx.user_id and person == Person { ..earlier, name: person.name }
   })
 }
 

@@ -26,7 +26,8 @@ pub fn Treat.free(self) -> Size { max(0, @on_shelf - @set_aside) }
 pub data Stocktake { at: Moment, counter_id: Text, expected: Size, found: Count, note: Note }
 
 // Treats are only divided among those who have a share. Someone who isn't wintering has none.
-pub data Person { name: UserName, has_share: Bool = true }
+// While their account is disabled, `regains_share` says whether there's one to give back.
+pub data Person { name: UserName, has_share: Bool = true, regains_share: Bool = true }
 
 // `first_flight` is the one that was expected when the week opened.
 pub data Week { opened_on: Date, first_flight: Date }

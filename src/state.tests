@@ -50,6 +50,8 @@ test "only a storekeeper says who gets a share" {
   expect broken_by("bo", db => db.people.put("ann", renamed)) == rule
   expect broken_by("cy", db => db.people.put("cy", renamed)) == rule
   expect broken_by("ann", db => db.people.remove(each("ann", "bo"))) == rule
+  leaving = Person { name: "Someone", regains_share: false }
+  expect broken_by("ann", db => db.people.put("ann", leaving)) == rule
 }
 
 test "only a storekeeper runs the store" {
