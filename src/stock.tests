@@ -1,5 +1,5 @@
 import test_tabs { css }
-import server/scenarios { TestClient }
+import server/scenarios { TestClient, wait }
 import ./account { joined, signed_in }
 import ./cupboard
 import ./main { play }
@@ -16,6 +16,11 @@ pub fn on_shelf(member: TestClient, id: Str) -> Int {
 
 pub fn count_shelf(keeper: TestClient, id: Str, found: Int) {
   keeper.send(Server.stock.recount(id, Seen.of(on_shelf(keeper, id)), found, ""))
+}
+
+pub fn set_unit(keeper: TestClient, id: Str, unit: goods.Unit) {
+  details = keeper.send(Server.cupboard.story(id)).treat.details
+  _ = keeper.send(Server.stock.describe(id, Edit.of(details, Details { ..details, unit })))
 }
 
 test "a storekeeper enters treats, is told of mistakes, and the crew sees the stock"
@@ -69,6 +74,20 @@ test "a count is refused if the shelf has changed since it began" {
     expect keeper.send(Server.stock.recount(fudge, Seen.of(90), 70, "")) fails e
       and e.code == "changed_elsewhere"
     expect on_shelf(keeper, fudge) == 80
+  })
+}
+
+test "a count of bars isn't saved as one of boxes" with test_tabs {
+  play(() => {
+    keeper = signed_in("admin")
+    fudge = add_treat(keeper, "Fudge", 90)
+    tab = keeper.open_tab("/cupboard/{fudge}")
+    tab.click("Count the shelf")
+    tab.type("How many there are", "1080")
+    set_unit(keeper, fudge, :box)
+    wait(5s)
+    tab.click("Save count")
+    expect on_shelf(keeper, fudge) == 90
   })
 }
 

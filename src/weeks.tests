@@ -7,7 +7,7 @@ import ./orders { allowances }
 import ./people
 import ./season { move_flight }
 import ./station { Station, open_station, open_week, stocked_station, wait_days }
-import ./stock { add_treat }
+import ./stock { add_treat, set_unit }
 
 with scenarios
 
@@ -63,6 +63,18 @@ test "a week doesn't open with allowances that the storekeeper hasn't seen" {
     seen = Seen.of(keeper.send(Server.weeks.plan()).opening)
     ann.send(Server.tastes.set_wanted(fudge, false))
     expect keeper.send(Server.weeks.open(seen)) fails e and e.code == "changed_elsewhere"
+  })
+}
+
+test "a week doesn't open in boxes if the storekeeper agreed to bars" with test_tabs {
+  play(() => {
+    Station { keeper, ann, fudge, .. } = stocked_station()
+    tab = keeper.open_tab("/weeks")
+    tab.click("Open week 1")
+    set_unit(keeper, fudge, :box)
+    wait(5s)
+    tab.click("Open it")
+    expect allowances(ann) == []
   })
 }
 
