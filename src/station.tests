@@ -27,8 +27,11 @@ pub fn open_station() -> Station {
   station
 }
 
-pub fn open_week(keeper: TestClient) {
-  keeper.send(Server.weeks.open(Seen.of(keeper.send(Server.weeks.plan()).opening)))
+// The call that opens the next week with its allowances as they now stand.
+pub fn opening(keeper: TestClient) -> calls.ExportCall<()> {
+  Server.weeks.open(Seen.of(keeper.send(Server.weeks.plan()).opening))
 }
+
+pub fn open_week(keeper: TestClient) { keeper.send(opening(keeper)) }
 
 pub fn wait_days(days: Int) { wait(24h * days) }

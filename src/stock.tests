@@ -14,8 +14,13 @@ pub fn on_shelf(member: TestClient, id: Str) -> Int {
   member.send(Server.cupboard.story(id)).treat.on_shelf
 }
 
+// The call that saves a count which began now.
+pub fn counting(keeper: TestClient, id: Str, found: Int) -> calls.ExportCall<()> {
+  Server.stock.recount(id, Seen.of(on_shelf(keeper, id)), found, "")
+}
+
 pub fn count_shelf(keeper: TestClient, id: Str, found: Int) {
-  keeper.send(Server.stock.recount(id, Seen.of(on_shelf(keeper, id)), found, ""))
+  keeper.send(counting(keeper, id, found))
 }
 
 pub fn set_unit(keeper: TestClient, id: Str, unit: goods.Unit) {
