@@ -34,6 +34,9 @@ pub table Unit | plural: Str {
 
 pub fn Unit.amount(self, count: Int) -> Text { count.with_noun(@name, @plural) }
 
+// A treat's unit can change until it has been part of a week, so a storekeeper decides on both.
+pub data Amount { count: Int, unit: Unit }
+
 pub data Details { name: TreatName, kind: Kind = :chocolate, unit: Unit = :bar }
 
 expect Unit.box.amount(1) == "1 box" and Unit.box.amount(1200) == "1,200 boxes"

@@ -2,7 +2,7 @@
 import calls { Edit, Seen }
 import unicode
 import server/backend { Staff, Tx }
-import ../share/goods { Count, Details, Note }
+import ../share/goods { Amount, Count, Details, Note }
 import ./access
 import ./state { State, Stocktake, Treat }
 
@@ -33,12 +33,12 @@ export mutation recount(
   edit db: State,
   edit tx: Tx,
   id: Text,
-  expected: Seen<Int>,
+  expected: Seen<Amount>,
   count: Count,
   note: Note,
 ) {
   treat = access.treat(db, id)
-  expected.check_unchanged(treat.on_shelf)
+  expected.check_unchanged(Amount { count: treat.on_shelf, unit: treat.details.unit })
   db.treats.put(id, Treat { ..treat, on_shelf: count })
   record_count(edit db, edit tx, id, treat.on_shelf, count, note)
 }

@@ -16,7 +16,9 @@ pub fn on_shelf(member: TestClient, id: Str) -> Int {
 
 // The call that saves a count which began now.
 pub fn counting(keeper: TestClient, id: Str, found: Int) -> calls.ExportCall<()> {
-  Server.stock.recount(id, Seen.of(on_shelf(keeper, id)), found, "")
+  treat = keeper.send(Server.cupboard.story(id)).treat
+  expected = Amount { count: treat.on_shelf, unit: treat.details.unit }
+  Server.stock.recount(id, Seen.of(expected), found, "")
 }
 
 pub fn count_shelf(keeper: TestClient, id: Str, found: Int) {
@@ -75,9 +77,9 @@ test "a count is refused if the shelf has changed since it began" {
   play(() => {
     keeper = signed_in("admin")
     fudge = add_treat(keeper, "Fudge", 90)
+    late = counting(keeper, fudge, 70)
     count_shelf(keeper, fudge, 80)
-    expect keeper.send(Server.stock.recount(fudge, Seen.of(90), 70, "")) fails e
-      and e.code == "changed_elsewhere"
+    expect keeper.send(late) fails e and e.code == "changed_elsewhere"
     expect on_shelf(keeper, fudge) == 80
   })
 }

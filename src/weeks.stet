@@ -4,7 +4,7 @@ import fields
 import time { Date }
 import server/backend { Now, ServerZone, Staff, Tx }
 import server/private_rows { Private }
-import ../share/goods { Details }
+import ../share/goods { Amount, Details }
 import ../share/rationing { Share }
 import ./loop_proofs
 import ./rules
@@ -17,7 +17,7 @@ pub data PlannedShare { key id: Text, details: Details, share: Share }
 pub PlannedShare is fields.Fields
 
 // What the storekeeper agrees to by opening a week. `allowances` has each treat's id and allowance.
-pub data Opening { week: Int, allowances: List<(Text, Int)> }
+pub data Opening { week: Int, allowances: List<(Text, Amount)> }
 
 // What the next week would give everyone, as things stand. `obstacle` says why it can't open today.
 pub data Plan { opening: Opening, opens_on: Date, shares: List<PlannedShare>, obstacle: Text? }
@@ -140,7 +140,10 @@ fn plan_for(db: State, today: Date) -> Plan {
     share: Share(treat.free(), db.weeks_left(opens_on), tastes.takers(db, id).size),
   })
 
-  allowances = shares.map(planned => (planned.id, Int(planned.share.each)))
+  allowances = shares.map(planned => {
+    (planned.id, Amount { count: planned.share.each, unit: planned.details.unit })
+  })
+
   Plan {
     opening: Opening { week: db.week + 1, allowances },
     opens_on,

@@ -3,7 +3,7 @@ import calls
 import editing { Draft }
 import widgets/dialog
 import widgets/toasts
-import ../../share/goods { Details, Kind, Unit }
+import ../../share/goods { Amount, Details, Kind, Unit }
 import ../../src/cupboard { ListedTreat }
 import ../../src/stock
 import ./layout { Field }
@@ -78,7 +78,7 @@ view DetailsFields(edit details: Draft<Details>) {
 }
 
 pub view CountDialog(treat: ListedTreat, on.close) {
-  live decision = calls.deciding_on(treat.on_shelf)
+  live decision = calls.deciding_on(Amount { count: treat.on_shelf, unit: treat.details.unit })
 
   <dialog.Dialog aria-label="Count a treat" on.close={on.close()}>
     <form
