@@ -120,16 +120,20 @@ test "an earlier count doesn't stop an undo, even if the clock says that it came
   })
 }
 
-test "a hand-out that the first release saved goes by the clock, and a tie stops its undo" {
-  (noon, delay) = (Moment.epoch() + 12h, each(-1ms, 0ms, 1ms))
+test "a recount stops the undo of a hand-out that the first release saved, whatever the clock said" {
+  noon = Moment.epoch() + 12h
   var db = State {}
   db.treats.put("fudge", state.Treat { details: Details { name: "Fudge" }, on_shelf: 9 })
-  count = state.Stocktake { at: noon + delay, counter_id: "kim", expected: 9, found: 9, note: "" }
-  db.stocktakes.put(("fudge", "1"), count)
+  entered = state.Stocktake { at: noon - 2h, counter_id: "kim", expected: 0, found: 10, note: "" }
+  db.stocktakes.put(("fudge", "1"), entered)
 
   ration = Ration { week: 1, treat_id: "fudge", allowance: 1, ordered: 1, handed_out: 1 }
-  is_refused = check_not_counted_since(db, ration, HandOut { at: noon, quantity: 1 }) fails _
-  expect is_refused == (delay >= 0ms)
+  mistake = HandOut { at: noon, quantity: 1 }
+  check_not_counted_since(db, ration, mistake)
+
+  at = noon + each(-1h, -1ms, 0ms, 1ms)
+  db.stocktakes.put(("fudge", "2"), state.Stocktake { ..entered, at, expected: 9 })
+  expect check_not_counted_since(db, ration, mistake) fails _
 }
 
 test "when a count finds too little, only what's there is handed out" {
