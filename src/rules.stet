@@ -205,7 +205,9 @@ pub fn stays_settled(was: Ration, now: Ration, counts: Int) -> Bool {
 // How much has been handed out for good, once its treat has been counted this many times.
 fn settled(ration: Ration, counts: Int) -> Int {
   latest = ration.last_hand_out else return ration.handed_out
-  if latest.counts is some(earlier) and earlier < counts { return ration.handed_out }
+
+  // If it doesn't say, then only the count that entered the treat is known to have come first.
+  if (latest.counts else 1) < counts { return ration.handed_out }
   ration.handed_out - latest.quantity
 }
 

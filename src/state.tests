@@ -403,7 +403,7 @@ test "only the latest hand-out is undone, and not after a count" {
   expect broken_by("kim", before: before, db => force_order(edit db, 3, handed_out: 1)) is none
   expect broken_by("kim", before: before, db => force_order(edit db, 3, handed_out: 0)) == rule
 
-  // A hand-out that doesn't say how many counts there have been could be undone after the next.
+  // A new hand-out has to say how many counts there have been.
   for counts in [none, some(2)] {
     expect broken_by(
       "kim",
@@ -414,4 +414,13 @@ test "only the latest hand-out is undone, and not after a count" {
 
   force_count(edit before, 59, stocktake(59))
   expect broken_by("kim", before: before, db => force_order(edit db, 3, handed_out: 1)) == rule
+}
+
+test "a hand-out that doesn't say how many counts came first isn't undone after a second one" {
+  var before = sample_state()
+  force_order(edit before, 3, handed_out: 3, counts: none)
+  expect broken_by("kim", before: before, db => force_order(edit db, 3)) is none
+  force_count(edit before, 60, stocktake(60))
+  expect broken_by("kim", before: before, db => force_order(edit db, 3))
+    == "only the latest hand-out is undone, and not after a count"
 }
