@@ -38,7 +38,7 @@ Orders and stock:
 - Someone gets a share from the moment they're invited. Disabling an account ends its share. Enabling it gives that back, but gives none to someone who had none.
 - The first flight has to be after today, and at most two years away, which catches a mistyped year. If it passes with no plane, no week opens until there's a new date.
 - A week doesn't open with no treats or no crew, or if its allowances are no longer those that the storekeeper was shown.
-- An order's latest hand-out can be undone, unless one of its treats has been counted since. That goes by the order in which they were saved, even if the clock was set back.
+- An order's latest hand-out can be undone, unless one of its treats has been counted since. That goes by the order in which they were saved, even if the clock was set back. The first release didn't save that order, so one of its hand-outs can't be undone if the treat has ever been counted again.
 - A count includes what's set aside for waiting orders, and is at most 1,000,000.
 - No two treats have the same name. Once a treat has been part of a week, it can't be removed and its unit can't change.
 - A forecast supposes that the rest of this week's allowances will be ordered. The crew's pace is the average ordered in the last four finished weeks in which the treat had an allowance. Until there is one, it's a full allowance for everyone.

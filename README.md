@@ -36,7 +36,6 @@ Run `stet prove --thorough` and `stet test --thorough --scripts`.
 **Where the proofs stop:**
 - They're about what's saved, and not what a reply or a screen shows. They trust Stet's store, its sign-in and the machine's clock.
 - They cover this build's changes. Of the rows that an earlier one saved, a start only checks the totals and each row's own limits.
-- A hand-out that the first release saved doesn't say how many counts came before it. Its undo goes by the clock, which is only tested.
 
 **Checked on every change,** as the rules above are too:
 - Nobody has ordered more than their allowance or been handed more than they ordered, and no shelf goes below zero.

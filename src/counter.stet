@@ -122,17 +122,9 @@ fn give_back(edit db: State, tx: Tx, keys: [RationKey]) {
 
 // A count has already found whatever wasn't really handed out, so an undo would add that twice.
 fn check_not_counted_since(db: State, ration: Ration, mistake: HandOut) {
-  claim if mistake.counts is some(counts) {
-    succeeds == (db.stocktakes.count_in(:under(ration.treat_id)) <= counts)
-  }
+  claim succeeds == (db.stocktakes.count_in(:under(ration.treat_id)) <= (mistake.counts else 1))
 
-  is_counted_since = if mistake.counts is some(counts) {
-    db.stocktakes.count_under(ration.treat_id) > counts
-  } else {
-    db.stocktakes.all().under(ration.treat_id).values().any(count => count.at >= mistake.at)
-  }
-
-  if is_counted_since {
+  if db.stocktakes.count_under(ration.treat_id) > (mistake.counts else 1) {
     name = db.details_of(ration).name
     fail calls.invalid("That can't be undone, because {name} has been counted since.")
   }

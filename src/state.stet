@@ -34,7 +34,8 @@ pub data Week { opened_on: Date, first_flight: Date }
   where opened_on.day_number() < first_flight.day_number()
 
 // `counts` is how often the treat had been counted by then. Unlike `at`, that still shows which
-// came first if the clock is set back. It's none in a hand-out that the first release saved.
+// came first if the clock is set back. It's none in a hand-out that the first release saved, which
+// is only known to have followed the count that entered the treat.
 pub data HandOut { at: Moment, quantity: Count, counts: Int? = none }
 
 // One person's allowance of one treat in one week, and what has become of it.
