@@ -6,6 +6,7 @@ import ./orders { order_treat }
 import ./season { move_flight }
 import ./station { Station, open_station, open_week, stocked_station, wait_days }
 import ./stock { add_treat, count_shelf }
+import ./weeks
 
 with scenarios
 
@@ -22,6 +23,18 @@ test "a forecast leaves out the week's allowances until that week is over" {
 
     wait_days(9)
     expect listing(ann, fudge).outlook == Outlook { ..during, stock: 98 }
+  })
+}
+
+test "a forecast doesn't count the open week again if the clock is set back before it" {
+  play(() => {
+    Station { keeper, ann, fudge, .. } = open_station()
+    wait_days(7)
+    open_week(keeper)
+    on_monday = listing(ann, fudge).outlook
+    scenarios.move_clock(each(-10h, -240h))
+    expect listing(ann, fudge).outlook == on_monday
+    expect "{keeper.send(Server.weeks.plan()).opens_on}" == "2027-03-15"
   })
 }
 
