@@ -98,6 +98,11 @@ pub fn State.has_opened_week_of(self, day: Date) -> Bool {
 
 // The first day on which the next week could open.
 pub fn State.next_opening(self, today: Date) -> Date {
+  claim every day: Date {
+    (day.day_number() >= result.day_number())
+      == (day.day_number() >= today.day_number() and not @has_opened_week_of(day))
+  }
+
   if @has_opened_week_of(today) { rationing.monday_after(today, 1) } else { today }
 }
 
