@@ -103,7 +103,8 @@ pub fn State.next_opening(self, today: Date) -> Date {
       == (day.day_number() >= today.day_number() and not @has_opened_week_of(day))
   }
 
-  if @has_opened_week_of(today) { rationing.monday_after(today, 1) } else { today }
+  open = @weeks.get(@week) else return today
+  if @has_opened_week_of(today) { rationing.monday_after(open.opened_on, 1) } else { today }
 }
 
 pub fn State.has_been_shared(self, treat_id: Str) -> Bool {
