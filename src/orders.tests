@@ -134,6 +134,35 @@ test "an order is saved whatever the network does" with test_tabs {
   })
 }
 
+test "an unsaved order is still there after a look at another screen, or a reload" with test_tabs {
+  play(() => {
+    ann = open_station().ann
+    tab = ann.open_tab("/")
+    match each(0..3) {
+      0 => tab.click("Choose it all")
+      1 => for _ in 0..4 { tab.click("More Mocha") }
+      else => tab.type("How much Mocha", "4")
+    }
+
+    match each(0..3) {
+      0 => {
+        tab.click("Mocha")
+        tab.back()
+      }
+      1 => {
+        tab.click("Cupboard")
+        tab.click("This week")
+      }
+      else => tab.reload()
+    }
+
+    expect tab.value("How much Mocha") == "4"
+    expect tab.is_visible("You have changes that aren't saved.") and lines_of(ann)[1].ordered == 0
+    tab.click("Save order")
+    expect lines_of(ann)[1].ordered == 4
+  })
+}
+
 test "a page that was left open moves on to the new week, with a blank order" with test_tabs {
   play(() => {
     Station { keeper, ann, .. } = open_station()
