@@ -34,6 +34,7 @@ Orders and stock:
 - A week takes orders until the next one opens. Allowance that wasn't ordered then goes back to be divided among everyone.
 - An order that's still waiting when its week ends stays set aside. Its owner or a storekeeper can cancel it.
 - You can change your order until it's handed out, and afterward still order the rest of your allowance.
+- An order that you haven't saved stays on that device, for your account alone, until you save or discard it. It isn't carried into the next week's order.
 - A new treat, a new crew member, an opt-out and opting back in all count from the next week that opens.
 - Someone gets a share from the moment they're invited. Disabling an account ends its share. Enabling it gives that back, but gives none to someone who had none.
 - The first flight has to be after today, and at most two years away, which catches a mistyped year. If it passes with no plane, no week opens until there's a new date.

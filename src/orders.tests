@@ -1,6 +1,6 @@
 import test_tabs { css }
 import server/scenarios { TestClient, becomes_true, wait }
-import ./account { joined }
+import ./account { joined, sign_in_by_form }
 import ./main { play }
 import ./season { move_flight }
 import ./station { Station, open_station, open_week, stocked_station, wait_days }
@@ -160,6 +160,15 @@ test "an unsaved order is still there after a look at another screen, or a reloa
     expect tab.is_visible("You have changes that aren't saved.") and lines_of(ann)[1].ordered == 0
     tab.click("Save order")
     expect lines_of(ann)[1].ordered == 4
+  })
+}
+
+test "the next person at a computer isn't shown someone's unsaved order" with test_tabs {
+  play(() => {
+    tab = open_station().ann.open_tab("/")
+    for button in ["Choose it all", "Account menu", "Sign out"] { tab.click(button) }
+    sign_in_by_form(tab, "bo", "a-password")
+    expect tab.value("How much Fudge") == "0" and not tab.is_visible("Discard")
   })
 }
 

@@ -1,4 +1,5 @@
 // The form in which someone orders their week's treats.
+import drafts
 import editing { Draft }
 import icons { Icon }
 import ../../share/goods { Count }
@@ -32,6 +33,7 @@ pub view OrderForm(order: Order) {
         <TreatCard line={line} quantity={edit @draft[i].quantity}/>
       }
     </div>
+    <drafts.Autosave name="order {order.week}"/>
     <div class="basket card row">
       <p role="status" class.warning={@is_changed}>
         if @is_changed { "You have changes that aren't saved." } else { {progress(order)} }
