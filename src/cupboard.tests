@@ -156,6 +156,23 @@ test "a treat's page shows its figures, its weeks and its chart" with test_tabs 
   })
 }
 
+// This is the chart above.
+test "someone with only a keyboard can read the chart's forecast" with test_tabs {
+  play(() => {
+    Station { keeper, ann, bo, fudge, .. } = open_station()
+    order_treat(ann, fudge, 3)
+    order_treat(bo, fudge, 2)
+    move_flight(keeper, "2027-03-26")
+    wait_days(8)
+    open_week(keeper)
+
+    tab = ann.open_tab("/cupboard/{fudge}")
+    tab.press_in("The forecast in figures", "enter")
+    expect tab.texts(css("details td"))
+      == ["Mar 15", "65", "65", "Mar 22", "60", "35", "Mar 26", "55", "2"]
+  })
+}
+
 test "a treat's page still makes sense once the flight is overdue" with test_tabs {
   play(() => {
     Station { keeper, ann, fudge, .. } = open_station()
