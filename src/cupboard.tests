@@ -1,4 +1,4 @@
-import test_tabs { css }
+import test_tabs { BrowserTab, css }
 import server/scenarios { TestClient }
 import ./account { signed_in }
 import ./main { play }
@@ -171,6 +171,41 @@ test "someone with only a keyboard can read the chart's forecast" with test_tabs
     expect tab.texts(css("details td"))
       == ["Mar 15", "65", "65", "Mar 22", "60", "35", "Mar 26", "55", "2"]
   })
+}
+
+test "whatever a treat's page says in a tooltip is in a table too" with test_tabs {
+  set_time_limit(2m)
+  play(() => {
+    Station { keeper, ann, fudge, .. } = stocked_station()
+    move_flight(keeper, each("2027-03-10", "2027-04-05", "2027-11-03"))
+    for _ in 0..each(0..3) {
+      open_week(keeper)
+      order_treat(ann, fudge, min(1, listing(ann, fudge).share?.each else 0))
+      wait_days(7)
+    }
+
+    tab = ann.open_tab("/cupboard/{fudge}")
+    for summary in tab.texts(css("summary")) { tab.press_in(summary, "enter") }
+    (cells, tips) = (tab.texts(css("td")), chart_tips(tab))
+    expect tips.size == tab.count(css("[data-tip]"))
+    expect tips.filter(tip => not is_in_a_row(tip, cells)) == []
+  })
+}
+
+fn chart_tips(tab: BrowserTab) -> List<Text> {
+  ["past", "paced", "full"].flat_map(line => {
+    List.filled_by(tab.count(css("g.{line} circle")), i => {
+      tab.attribute(css("g.{line} circle:nth-child({i + 1})"), "data-tip")
+        else panic("it has a tip")
+    })
+  })
+}
+
+// A tip such as "Mar 8: 95 bars" needs a cell with its date, and its number in one of the next two.
+fn is_in_a_row(tip: Str, cells: [Text]) -> Bool {
+  (date, some(amount)) = tip.cut_text(": ") else return false
+  row = cells.find_where(cell => cell.ends_with(date)) else return false
+  cells[row + 1..min(row + 3, cells.size)].has(amount.cut(' ').0)
 }
 
 test "a treat's page still makes sense once the flight is overdue" with test_tabs {
