@@ -186,7 +186,13 @@ test "whatever a treat's page says in a tooltip is in a table too" with test_tab
 
     tab = ann.open_tab("/cupboard/{fudge}")
     for summary in tab.texts(css("summary")) { tab.press_in(summary, "enter") }
-    (cells, tips) = (tab.texts(css("td")), chart_tips(tab))
+    var cells = tab.texts(css("td"))
+    if tab.is_visible("Next page") {
+      tab.press_in("Next page", "enter")
+      cells += tab.texts(css("td"))
+    }
+
+    tips = chart_tips(tab)
     expect tips.size == tab.count(css("[data-tip]"))
     expect tips.filter(tip => not is_in_a_row(tip, cells)) == []
   })

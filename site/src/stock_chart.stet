@@ -6,6 +6,7 @@ import ../../share/goods { Unit }
 import ../../share/rationing
 import ../../src/cupboard { TreatStory }
 import ./chart_axes { Axes, Point }
+import ./forecast_table { ForecastTable }
 
 pub view StockChart(story: TreatStory, first_flight: Date) {
   live outlook = story.treat.outlook
@@ -62,6 +63,7 @@ pub view StockChart(story: TreatStory, first_flight: Date) {
       }
     </figcaption>
   </figure>
+  <ForecastTable paced={@paced} full={@full} has_pace={@outlook.recent is not none}/>
 }
 
 view Grid(axes: Axes) {
