@@ -228,3 +228,14 @@ test "the counter lists the oldest week first, and a week of hand-outs with the 
     expect tab.texts(css(".receipts div small")) == ["2 × Fudge", "1 × Fudge"]
   })
 }
+
+test "a long name doesn't push an order's quantities off its card" with test_tabs {
+  set_time_limit(2m)
+  play(() => {
+    Station { keeper, ann, fudge, .. } = open_station()
+    order_treat(ann, fudge, 2)
+    name = "Annastiina.Aaltonen@neutrino.observatory.example"
+    _ = ann.send(Server.account.rename(calls.Edit.of("Ann", name)))
+    expect not keeper.open_tab("/counter").overflows_horizontally(css(".parcel"))
+  })
+}
