@@ -1,0 +1,46 @@
+// This needs a real layout, so it runs in Chromium.
+import calls { Edit, Seen }
+import test_tabs { css }
+import server/scenarios
+import ../share/goods { Amount }
+import ./account
+import ./counter { hand_out_all }
+import ./main { play }
+import ./orders { order_treat }
+import ./station { open_week, stocked_station }
+import ./stock { add_treat }
+
+test "the longest names and notes fit on every screen" with scenarios, test_tabs {
+  set_time_limit(5m)
+  play(() => {
+    keeper = stocked_station().keeper
+    _ = keeper.send(Server.account.rename(Edit.of("Admin", "W".repeat(100))))
+    treat = add_treat(keeper, "W".repeat(60), 1_000_000)
+    open_week(keeper)
+    order_treat(keeper, treat, 10_000)
+    hand_out_all(keeper)
+    order_treat(keeper, treat, 30_000)
+    expected = Seen.of(Amount { count: 990_000, unit: :bar })
+    keeper.send(Server.stock.recount(treat, expected, 10_000, "W".repeat(200)))
+
+    tab = keeper.open_tab("/")
+    tab.resize(each(1280, 390), 800)
+    screens: List<Text> = [
+      "/",
+      "/cupboard",
+      "/cupboard/{treat}",
+      "/orders",
+      "/counter",
+      "/weeks",
+      "/crew",
+      "/account",
+    ]
+    spilling = screens.filter(screen => {
+      tab.visit(screen)
+      for summary in tab.texts(css("summary")) { tab.click(summary) }
+      tab.overflows_horizontally(css("html, main, .card, .alert"))
+    })
+
+    expect spilling == []
+  })
+}
