@@ -11,6 +11,10 @@
 .account { max-width: 100% }
 .account .wide-only { overflow: hidden; text-overflow: ellipsis; white-space: nowrap }
 
+/* A name or a note may be one long word. A table scrolls instead, which keeps its numbers whole. */
+main { overflow-wrap: anywhere }
+main table { overflow-wrap: normal }
+
 .night {
   position: relative;
   isolation: isolate;
@@ -51,7 +55,7 @@
 .amounts { display: grid; grid-template-columns: repeat(auto-fill, minmax(17rem, 1fr)); gap: 0.5rem 1.5rem; padding: 0; list-style: none }
 .amounts li { display: flex; align-items: center; gap: 0.5rem; margin: 0 }
 .parcels { display: grid; grid-template-columns: repeat(auto-fill, minmax(18rem, 1fr)); gap: 1rem }
-.receipts small { white-space: normal }
+.receipts small, .counts small { white-space: normal }
 header > input[type=search] { flex: 0 1 18rem }
 
 .what-if { padding-block: 0.75rem; --gap: 0.75rem }

@@ -38,7 +38,7 @@ test "the longest names and notes fit on every screen" with scenarios, test_tabs
     spilling = screens.filter(screen => {
       tab.visit(screen)
       for summary in tab.texts(css("summary")) { tab.click(summary) }
-      tab.overflows_horizontally(css("html, main, .card, .alert"))
+      tab.overflows_horizontally(css("html, main, .card, .alert, .list small"))
     })
 
     expect spilling == []

@@ -1,7 +1,7 @@
 .order { max-width: none }
 .shelf { display: grid; grid-template-columns: repeat(auto-fill, minmax(min(13rem, 45%), 1fr)); gap: 0.75rem }
 
-.treat { display: grid; grid-template: 1fr auto auto auto / minmax(0, 1fr); gap: 0.6rem; align-items: start; padding: 0.9rem; overflow-wrap: anywhere }
+.treat { display: grid; grid-template: 1fr auto auto auto / minmax(0, 1fr); gap: 0.6rem; align-items: start; padding: 0.9rem }
 .treat.chosen { border-color: var(--kind); background: color-mix(in oklab, var(--kind) 6%, var(--card)) }
 .allowance { color: var(--muted-foreground); font-size: 0.9em }
 .allowance strong { color: var(--foreground) }
