@@ -173,6 +173,16 @@ test "the storekeeper sees who is waiting for what, hands it out, and undoes tha
   })
 }
 
+test "the counter warns of a shortage before one order takes all that's left" with test_tabs {
+  play(() => {
+    Station { keeper, ann, bo, fudge, .. } = open_station()
+    for member in [ann, bo] { order_treat(member, fudge, 3) }
+    count_shelf(keeper, fudge, 3)
+    expect keeper.open_tab("/counter").texts(css(".alert"))
+      == ["Fudge is 6 bars short of what's been promised, so some orders may not be filled."]
+  })
+}
+
 test "an order is handed out once, whatever the network does" with test_tabs {
   play(() => {
     Station { keeper, ann, fudge, .. } = open_station()
