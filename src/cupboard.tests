@@ -75,6 +75,27 @@ test "a treat is short by what's been promised and isn't on the shelf" with test
   })
 }
 
+// Nine bars are promised, however many have been ordered so far.
+test "each screen that offers, lists or hands out a treat warns exactly when it's short"
+    with test_tabs {
+  set_time_limit(2m)
+  play(() => {
+    Station { keeper, ann, fudge, .. } = open_station()
+    order_treat(ann, fudge, each(0, 3))
+    found = each(0, 3, 8, 9, 10)
+    count_shelf(keeper, fudge, found)
+
+    tab = keeper.open_tab("/")
+    screens: List<Text> = ["/", "/cupboard", "/cupboard/{fudge}", "/counter"]
+    wrong = screens.filter(screen => {
+      tab.visit(screen)
+      tab.is_visible(css(".alert.warning")) != (found < 9)
+    })
+
+    expect wrong == []
+  })
+}
+
 // From March 8 there are nine weeks. 91 bars of fudge at 9 a week, and 87 of mocha at 8, each last
 // for ten. Seven of toffee make two rounds. The bars' scale is 22 weeks.
 test "the cupboard shows how long each treat lasts, and what a late flight would do"
