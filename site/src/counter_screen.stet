@@ -3,15 +3,18 @@ import calls
 import locale
 import text_search
 import ../../src/counter { NamedParcel, NamedReceipt, ParcelLine }
+import ../../src/cupboard
 import ../../src/season
 import ./layout { Shell }
 import ./parcel_card { ParcelCard }
+import ./shortage_alert { ShortageAlert }
 import ./treat_icon { TreatAmount }
 
 view CounterScreen(edit search: Text = "") at "/counter" in Shell {
   live winter = await Server.season.get()
   live parcels = await Server.counter.waiting()
   live receipts = await Server.counter.handed_out()
+  live treats = await Server.cupboard.list()
   live found = @parcels.filter(named => text_search.contains(named.name, @search))
 
   <title>"The counter"</title>
@@ -22,6 +25,7 @@ view CounterScreen(edit search: Text = "") at "/counter" in Shell {
     </hgroup>
     <input type="search" aria-label="Find a name" placeholder="Find a name" value={edit @search}/>
   </header>
+  for treat in @treats { <ShortageAlert treat={treat}/> }
   if @parcels.is_empty() {
     <p class="empty">"Nobody is waiting. Orders appear here as they're placed."</p>
   } else {
