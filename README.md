@@ -13,7 +13,7 @@ Sign in at http://127.0.0.1:8081, enter the stock, invite the crew, set the firs
 NOTES.md has the rules. In the code, start at share/rationing.stet for the arithmetic, and src/state.stet for what's saved and the rules on it. The screens are in site/src/.
 
 ## What's proved, and what's tested
-Run `stet prove --thorough` and `stet test --thorough --scripts`.
+Run `stet prove --thorough` and `stet test --thorough --scripts`. Two tests of the layout need Chromium, and `--skip-without-chromium` leaves them out.
 
 **Proved for every change that the server can make:**
 - When a week opens, each treat is divided from the stock that nobody is waiting for, the weeks until the expected flight, and the people who have a share and haven't opted out. Each of them gets the same allowance, and nobody else gets one.
@@ -22,26 +22,29 @@ Run `stet prove --thorough` and `stet test --thorough --scripts`.
 - What's waiting, plus what may still be ordered, fits on the shelf unless a count has found too little. A count makes it short by no more than it found missing, and nothing else adds to a shortage.
 - A treat's stock changes only by a hand-out or its undo, or with a new count. A count records what the shelf had, what it now has, who counted and when. No count is altered or erased, and a treat that has been part of a week isn't removed.
 - The saved totals of what's allowed, ordered, set aside and handed out are the sums of people's own.
-- An undo puts back no more than the latest hand-out, and nothing once the treat has been counted since.
+- An undo puts back no more of a treat than is on record as its latest hand-out in that order, and nothing once the treat has been counted since. That the record leaves out earlier hand-outs is only tested.
 - Only you can add to your order, and only in the open week. Only you or a storekeeper can lower it. Only you can opt yourself out, or back in.
 - Only a storekeeper changes what's on the shelf, the first flight or who gets a share, records a count, opens a week, or marks or undoes a hand-out.
 
 **Proved of single functions,** whose callers are only tested:
-- With the same flight and people, and no stock lost, orders never make the next allowance smaller.
+- With the same flight and people, and no stock lost, next week's allowance is at least this week's, whatever is ordered.
 - A quantity is accepted and saved exactly when it's within the allowance, and no less than what has been collected, whatever else has happened that week.
 - The check before a week opens passes exactly when it's a new calendar week before the flight, with a treat and someone who has a share. The week records that day by the station's clock.
+- Plans and forecasts start from the first day, from today on, that's past the open week, even if the clock has been set back.
 - The one function through which a query or mutation can read an order gives it only to its owner or a storekeeper.
 - A crew member who tries to cancel another's order gets the same refusal, whatever is saved.
 
 **Where the proofs stop:**
 - They're about what's saved, and not what a reply or a screen shows. They trust Stet's store, its sign-in and the machine's clock.
+- They trust the storekeeper, who can record any count, rename any treat, and cancel or hand out any order, including their own.
+- They don't say who goes without when a count has found too little.
 - They cover this build's changes. Of the rows that an earlier one saved, a start only checks the totals and each row's own limits.
 
 **Checked on every change,** as the rules above are too:
 - Nobody has ordered more than their allowance or been handed more than they ordered, and no shelf goes below zero.
 - A week's opening day is within a day of the date in UTC, whichever code opens it.
 
-**Only tested:** the screens, forecasts and charts, accounts, the limits on names and on the flight's date, and that a hand-out, an undo, a cancellation or a count is accepted when it should be and does all that was asked. So is that no other reply says whose an order or an opt-out is. The crew does see totals change, so in a small crew they may guess.
+**Only tested:** the screens, forecasts and charts, accounts and how they affect a share, that a decision from a stale screen is refused, the limits on names and on the flight's date, and that a hand-out, an undo, a cancellation or a count is accepted when it should be and does all that was asked. So is that no other reply says whose an order or an opt-out is. The crew does see totals change, so in a small crew they may guess.
 
 The tests break each rule on purpose, and cover stale screens, races, lost replies and crashes. They also compare the server with a plain model, over short random runs and 16 whole winters, with up to five people and four treats. Those have short counts, undos, and people who join or lose their share.
 
@@ -53,6 +56,6 @@ For a hosting service, run `stet release --verify --target x86_64-linux-gnu` and
 - HOST=0.0.0.0 serves other machines, and PORT is 8080 by default. HOSTS lists the names that people call it by, separated by commas, such as notes.example.com or a router's nas.lan or nas.fritz.box. The server refuses any other, apart from an address or a local name such as localhost.
 - STET_BEHIND_PROXY=https says that a proxy in front of it handles TLS. With no proxy, as on a local network, set it to `none`. Passwords and cookies then travel unencrypted.
 - TZ is the station's time zone, such as Antarctica/McMurdo, which decides when Monday begins. The default is the machine's.
-- DATA is the folder that it saves in, which has to be on a disk that lasts. After the first start, set DATA_THERE=1, so that it won't start empty if that disk is missing. Back it up with `out/backup --from FOLDER --to NEW_FOLDER`, and never with cp. Use a new folder for each winter.
+- DATA is the folder that it saves in, which has to be on a disk that lasts. After the first start, set DATA_THERE=1, so that it won't start empty if that disk is missing. Back it up with `out/backup --from FOLDER --to NEW_FOLDER`, and never with cp. Do that before each upgrade, since an earlier build won't start on data that it would lose. Use a new folder for each winter.
 - ADMIN_EMAIL and ADMIN_PASSWORD add an admin. Use an address that's yours, since its mail can reset the password. If no admin can sign in, a new address adds another.
 - SMTP is the mail relay's HOST:PORT, and SMTP_LOGIN is user:password@HOST if it needs a login. MAIL_FROM is the sender's address, and SITE_URL is where a mail's links lead.
