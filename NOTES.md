@@ -4,9 +4,12 @@
 The brief is silent on these. Each has the answer that the app gives today.
 
 - **What is a week?** Monday to Sunday, by the station's clock. The weeks left are this one and each later one that begins before the first flight, so a flight on a Tuesday makes its week count in full.
-- **What if a count finds less than has been promised?** The count is saved, since the shelf is the truth, and no allowance shrinks. The storekeeper is warned, hands out what there is, and cancels the rest.
-- **What if there's too little for one each?** Rounding down gives nothing, so the treat waits until few enough weeks are left. There's no raffle.
+- **What if a count finds less than has been promised?** The count is saved, since the shelf is the truth, and no allowance shrinks. The storekeeper is warned, hands out what there is, and cancels the rest. So whoever is served first can take it all, even from an order that has waited since an earlier week. The alternative is to cut everyone's allowance equally.
+- **What if there's too little for one each?** Rounding down gives nothing, so the treat waits until few enough weeks are left. If there are fewer than the people who want it, such as 59 bars for 60, it's never offered. There's no raffle.
 - **Does opting out give up this week's allowance?** No. "Never shrinks anyone's allowance" is taken to include your own.
+- **Should anything be held back for a late flight?** Nothing is. The last week divides all that's left, even if the flight is due on its Tuesday. A storekeeper who wants a reserve has to enter a later date.
+- **May two people have the same name?** Yes, and anyone can change theirs to another's. The counter shows only names, so an order could go to the wrong person. The alternatives are to refuse a name that's taken, or to show addresses there.
+- **Can a week that was opened by mistake be taken back?** No. If the clock was three weeks fast, no other opens until that week is really over. The alternative is to let a storekeeper withdraw a week in which nobody has ordered.
 
 ## Rules that must always hold
 Who may see and do what:
@@ -37,9 +40,10 @@ Orders and stock:
 - An order that you haven't saved stays on that device, for your account alone, until you save or discard it. It isn't carried into the next week's order.
 - A new treat, a new crew member, an opt-out and opting back in all count from the next week that opens.
 - Someone gets a share from the moment they're invited. Disabling an account ends its share. Enabling it gives that back, but gives none to someone who had none.
+- Someone who loses their share, or whose invitation is withdrawn, keeps their part of the open week. It counts as promised in forecasts and shortage warnings until the next week opens.
 - The first flight has to be after today, and at most two years away, which catches a mistyped year. If it passes with no plane, no week opens until there's a new date.
-- A week doesn't open with no treats or no crew, or if its allowances are no longer those that the storekeeper was shown.
+- A week doesn't open with no treats or no crew, or if its allowances or their units are no longer those that the storekeeper was shown.
 - An order's latest hand-out can be undone, unless one of its treats has been counted since. That goes by the order in which they were saved, even if the clock was set back. The first release didn't save that order, so one of its hand-outs can't be undone if the treat has ever been counted again.
-- A count includes what's set aside for waiting orders, and is at most 1,000,000.
-- No two treats have the same name. Once a treat has been part of a week, it can't be removed and its unit can't change.
-- A forecast supposes that the rest of this week's allowances will be ordered. The crew's pace is the average ordered in the last four finished weeks in which the treat had an allowance. Until there is one, it's a full allowance for everyone.
+- A count includes what's set aside for waiting orders, and is at most 1,000,000. It's refused if the expected number or the unit changed while it was being made.
+- No two treats have the same name, ignoring case and spaces at either end. Once a treat has been part of a week, it can't be removed and its unit can't change.
+- Until the next week is due, a forecast supposes that the rest of this week's allowances will be ordered. The crew's pace is the average ordered in the last four finished weeks in which the treat had an allowance. Until there is one, it's a full allowance for everyone.
