@@ -1,15 +1,7 @@
 # Notes
 
 ## Open questions
-The brief is silent on these. Each has the answer that the app gives today.
-
-- **What is a week?** Monday to Sunday, by the station's clock. The weeks left are this one and each later one that begins before the first flight, so a flight on a Tuesday makes its week count in full.
-- **What if a count finds less than has been promised?** The count is saved, since the shelf is the truth, and no allowance shrinks. The storekeeper is warned, hands out what there is, and cancels the rest. So whoever is served first can take it all, even from an order that has waited since an earlier week. The alternative is to cut everyone's allowance equally.
-- **What if there's too little for one each?** Rounding down gives nothing, so the treat waits until few enough weeks are left. If there are fewer than the people who want it, such as 59 bars for 60, it's never offered. There's no raffle.
-- **Does opting out give up this week's allowance?** No. "Never shrinks anyone's allowance" is taken to include your own.
-- **Should anything be held back for a late flight?** Nothing is. The last week divides all that's left, even if the flight is due on its Tuesday. A storekeeper who wants a reserve has to enter a later date.
-- **May two people have the same name?** Yes, and anyone can change theirs to another's. The counter shows only names, so an order could go to the wrong person. The alternatives are to refuse a name that's taken, or to show addresses there.
-- **Can a week that was opened by mistake be taken back?** No. If the clock was three weeks fast, no other opens until that week is really over. The alternative is to let a storekeeper withdraw a week in which nobody has ordered.
+None.
 
 ## Rules that must always hold
 Who may see and do what:
@@ -34,6 +26,13 @@ Orders and stock:
 - An undo never puts back what a later count has already found.
 
 ## Other rules
+- A week is Monday to Sunday, by the station's clock. The weeks left are this one and each later one that begins before the first flight, so a flight on a Tuesday makes its week count in full.
+- A week that has opened can't be withdrawn, even if the clock was fast. No other opens until that week is really over.
+- Nothing is held back for a late flight. The last week divides all that's left, so a storekeeper who wants a reserve has to enter a later date.
+- A treat with too little for one each has no allowance, and waits until few enough weeks are left. If there are fewer than the people who want it, such as 59 bars for 60, it's never offered.
+- A count that finds less than has been promised is saved, and no allowance is cut. The storekeeper is warned, chooses whom to serve first, and can cancel what can't be filled.
+- Opting out leaves your own allowance for the open week.
+- Two people may have the same name, and anyone can change theirs to another's.
 - A week takes orders until the next one opens. Allowance that wasn't ordered then goes back to be divided among everyone.
 - An order that's still waiting when its week ends stays set aside. Its owner or a storekeeper can cancel it.
 - You can change your order until it's handed out, and afterward still order the rest of your allowance.

@@ -10,6 +10,8 @@ Sign in at http://127.0.0.1:8081, enter the stock, invite the crew, set the firs
 - **A storekeeper** also counts the stock, opens each week, hands out orders, and invites or disables crew.
 - **An admin** also gives out roles, and can demote or disable another admin.
 
+**Before you open a week, check its date** on the Weeks screen. It comes from the server's clock, and an opened week can't be withdrawn, even if that clock was fast.
+
 NOTES.md has the rules. In the code, start at share/rationing.stet for the arithmetic, and src/state.stet for what's saved and the rules on it. The screens are in site/src/.
 
 ## What's proved, and what's tested
@@ -59,3 +61,5 @@ For a hosting service, run `stet release --verify --target x86_64-linux-gnu` and
 - DATA is the folder that it saves in, which has to be on a disk that lasts. After the first start, set DATA_THERE=1, so that it won't start empty if that disk is missing. Back it up with `out/backup --from FOLDER --to NEW_FOLDER`, and never with cp. Do that before each upgrade, since an earlier build won't start on data that it would lose. Use a new folder for each winter.
 - ADMIN_EMAIL and ADMIN_PASSWORD add an admin. Use an address that's yours, since its mail can reset the password. If no admin can sign in, a new address adds another.
 - SMTP is the mail relay's HOST:PORT, and SMTP_LOGIN is user:password@HOST if it needs a login. MAIL_FROM is the sender's address, and SITE_URL is where a mail's links lead.
+
+The server's log shows which account switched which treat on or off. So let only people who may know the crew's opt-outs read it.
