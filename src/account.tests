@@ -1,6 +1,6 @@
 // Scenes get their users from `joined` and `signed_in`, and from people.tests.
 import test_tabs { BrowserTab, css, open_tab }
-import server/scenarios { Checkpoint, TestClient, anonymous, as_user, becomes_true, last_as_reply }
+import server/scenarios { Checkpoint, TestClient, anonymous, as_user, becomes_true, checkpoint, last_as_reply }
 import ./main { play }
 import ./people { invited }
 import ./reset
@@ -8,10 +8,22 @@ import ./reset
 // Returns a crew member who has accepted their invitation.
 pub fn joined(name: Str) -> TestClient { invited(name).0 }
 
+// The same, for someone whose address isn't made from their name.
+pub fn joined_at(name: Str, address: Str) -> TestClient {
+  (admin, since) = (signed_in("admin"), checkpoint())
+  admin.send(Server.people.invite(name, address, :crew))
+  anonymous().send(Server.reset.set_password(code_mailed_to(address, since), "a-password"))
+  as_user(name).with_login(anonymous().post_call(Server.account.sign_in(address, "a-password")))
+}
+
+pub fn mailed_code(name: Str, since: Checkpoint) -> Text {
+  code_mailed_to("{name.lower_ascii()}@example.com", since)
+}
+
 // Returns the code in the newest mail to them, which starts with that or with a link that ends in
 // it.
-pub fn mailed_code(name: Str, since: Checkpoint) -> Text {
-  to_them: Text = "MAIL {name.lower_ascii()}@example.com"
+fn code_mailed_to(address: Str, since: Checkpoint) -> Text {
+  to_them: Text = "MAIL {address}"
   expect becomes_true(20s, () => not since.outgoing_calls(to_them).is_empty())
   line = copy last_as_reply(since.outgoing_calls(to_them)).body.lines()[0]
   Text(line.cut('#').1 else line)
