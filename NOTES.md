@@ -7,6 +7,8 @@ None.
 Who may see and do what:
 - A visitor sees nothing, and nobody gets an account without an invitation.
 - A crew member sees the stock, the forecasts, the crew's totals, and their own orders and opt-outs. They aren't told whose the other orders and opt-outs are.
+- A crew member is never told another's email address.
+- At the counter, no two people look the same, whatever they call themselves.
 - Only you can place your order, or opt yourself out.
 - Only a storekeeper enters stock, sets the first flight, says who gets a share, opens a week and hands out orders. A storekeeper sees everyone's orders, and orders like anyone else.
 - An admin is a storekeeper who also gives out roles.
@@ -32,7 +34,7 @@ Orders and stock:
 - A treat with too little for one each has no allowance, and waits until few enough weeks are left. If there are fewer than the people who want it, such as 59 bars for 60, it's never offered.
 - A count that finds less than has been promised is saved, and no allowance is cut. The storekeeper is warned, chooses whom to serve first, and can cancel what can't be filled.
 - Opting out leaves your own allowance for the open week.
-- Two people may have the same name, and anyone can change theirs to another's.
+- Two people may have the same name, and anyone can change theirs to another's. So the counter shows the person's email address with their name, on each waiting order, on each listed hand-out and in the question before canceling. Its search finds either.
 - A week takes orders until the next one opens. Allowance that wasn't ordered then goes back to be divided among everyone.
 - An order that's still waiting when its week ends stays set aside. Its owner or a storekeeper can cancel it.
 - You can change your order until it's handed out, and afterward still order the rest of your allowance.

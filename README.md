@@ -15,7 +15,7 @@ Sign in at http://127.0.0.1:8081, enter the stock, invite the crew, set the firs
 NOTES.md has the rules. In the code, start at share/rationing.stet for the arithmetic, and src/state.stet for what's saved and the rules on it. The screens are in site/src/.
 
 ## What's proved, and what's tested
-Run `stet prove --thorough` and `stet test --thorough --scripts`. Two tests of the layout need Chromium, and `--skip-without-chromium` leaves them out.
+Run `stet prove --thorough` and `stet test --thorough --scripts`. Three tests of the layout need Chromium, and `--skip-without-chromium` leaves them out.
 
 **Proved for every change that the server can make:**
 - When a week opens, each treat is divided from the stock that nobody is waiting for, the weeks until the expected flight, and the people who have a share and haven't opted out. Each of them gets the same allowance, and nobody else gets one.

@@ -11,8 +11,8 @@
 .account { max-width: 100% }
 .account .wide-only { overflow: hidden; text-overflow: ellipsis; white-space: nowrap }
 
-/* A name or a note may be one long word. A table scrolls instead, which keeps its numbers whole. */
-main { overflow-wrap: anywhere }
+/* A name, an address or a note may be one long word. A table scrolls instead, which keeps its numbers whole. */
+main, dialog { overflow-wrap: anywhere }
 main table { overflow-wrap: normal }
 
 .night {

@@ -6,7 +6,7 @@ import ./access { Viewer }
 import ./account
 import ./loop_proofs
 import ./rations
-import ./state { HandOut, Ration, RationKey, State }
+import ./state { database, HandOut, Ration, RationKey, State }
 import ./totals
 
 pub data OrderId { week: Int, person_id: Text }
@@ -22,16 +22,19 @@ pub data ReceiptLine { key treat_id: Text, details: Details, quantity: Int }
 // An order's latest hand-out.
 pub data Receipt { order: OrderId, at: Moment, lines: List<ReceiptLine> }
 
-pub data NamedParcel { name: Text, parcel: Parcel }
-pub data NamedReceipt { name: Text, receipt: Receipt }
+// Names may repeat, but addresses don't. These are only for storekeepers.
+pub data NamedParcel { name: Text, email: Text, parcel: Parcel }
+pub data NamedReceipt { name: Text, email: Text, receipt: Receipt }
 
 const recent_period = 168h
 
 // Gives the oldest week's first, and then goes by name.
-export query waiting(staff: Staff, db: State) -> List<NamedParcel> {
+export query waiting(staff: Staff) -> List<NamedParcel> {
+  db = database.state()
   orders = orders_with(db.rations.all_by(it => it.waiting).keys())
   named = orders.map(order => NamedParcel {
     name: account.name_of(db, order.person_id),
+    email: email_of(order),
     parcel: parcel_of(db, Viewer.storekeeper(staff), order),
   })
 
@@ -39,12 +42,20 @@ export query waiting(staff: Staff, db: State) -> List<NamedParcel> {
 }
 
 // Gives the last seven days' hand-outs, with the newest first.
-export query handed_out(staff: Staff, db: State, now: Now) -> List<NamedReceipt> {
+export query handed_out(staff: Staff, now: Now) -> List<NamedReceipt> {
+  db = database.state()
   recent = db.rations.all_by(it => it.handed_out_at).from(now - recent_period).reversed()
   orders_with(recent.keys()).filter_map(order => NamedReceipt {
     name: account.name_of(db, order.person_id),
+    email: email_of(order),
     receipt: try receipt_of(db, Viewer.storekeeper(staff), order),
   })
+}
+
+// A query can only read the accounts if it doesn't take `db`.
+fn email_of(order: OrderId) -> Text {
+  database.members().get(order.person_id)?.name
+    else panic("an account that has been used is never removed")
 }
 
 // Hands out as much of the order as the shelf has. Any more goes on waiting.

@@ -161,11 +161,11 @@ test "the storekeeper sees who is waiting for what, hands it out, and undoes tha
     tab.click("What to fetch from the store")
     expect tab.texts(css(".pick-list li")) == ["Fudge: 5 bars", "Mocha: 1 bar"]
 
-    tab.click("Hand out Ann's order")
+    tab.click("Hand out the order from ann@example.com (Ann)")
     expect tab.is_visible("1 order to hand out") and tab.is_visible("2 × Fudge, 1 × Mocha")
-    tab.click("Undo Ann's hand-out")
+    tab.click("Undo the hand-out to ann@example.com (Ann)")
     expect tab.is_visible("2 orders to hand out") and on_shelf(ann, fudge) == 100
-    tab.type("Find a name", "bo")
+    tab.type("Find a name or address", "bo")
     expect tab.texts(css(".parcel strong")) == ["3 bars"]
 
     count_shelf(keeper, fudge, 2)
@@ -189,7 +189,7 @@ test "an order is handed out once, whatever the network does" with test_tabs {
     order_treat(ann, fudge, 2)
     tab = keeper.open_tab("/counter")
     tab.set_network(each(:lost_request(1), :lost_reply(1), :repeat(5s)))
-    tab.click("Hand out Ann's order")
+    tab.click("Hand out the order from ann@example.com (Ann)")
     wait(45s)
     expect on_shelf(ann, fudge) == 98 and tab.is_visible("2 × Fudge")
   })
@@ -232,10 +232,10 @@ test "the counter lists the oldest week first, and a week of hand-outs with the 
     tab = keeper.open_tab("/counter")
     expect tab.texts(css(".parcel strong")) == ["2 bars", "1 bar"]
     expect tab.texts(css(".parcel .badge")) == ["Week 1"]
-    tab.click("Hand out Ann's order")
+    tab.click("Hand out the order from ann@example.com (Ann)")
     wait(1m)
-    tab.click("Hand out Bo's order")
-    expect tab.texts(css(".receipts div small")) == ["2 × Fudge", "1 × Fudge"]
+    tab.click("Hand out the order from bo@example.com (Bo)")
+    expect tab.texts(css(".receipts div > small")) == ["2 × Fudge", "1 × Fudge"]
   })
 }
 

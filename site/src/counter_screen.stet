@@ -7,6 +7,7 @@ import ../../src/cupboard
 import ../../src/season
 import ./layout { Shell }
 import ./parcel_card { ParcelCard }
+import ./person_label { PersonLabel, person_text }
 import ./shortage_alert { ShortageAlert }
 import ./treat_icon { TreatAmount }
 
@@ -15,7 +16,7 @@ view CounterScreen(edit search: Text = "") at "/counter" in Shell {
   live parcels = await Server.counter.waiting()
   live receipts = await Server.counter.handed_out()
   live treats = await Server.cupboard.list()
-  live found = @parcels.filter(named => text_search.contains(named.name, @search))
+  live found = @parcels.filter(named => is_match(named.name, named.email, @search))
 
   <title>"The counter"</title>
   <header>
@@ -23,7 +24,7 @@ view CounterScreen(edit search: Text = "") at "/counter" in Shell {
       <h1>"The counter"</h1>
       <p>"{@parcels.size.with_noun("order")} to hand out"</p>
     </hgroup>
-    <input type="search" aria-label="Find a name" placeholder="Find a name" value={edit @search}/>
+    <input type="search" aria-label="Find a name or address" placeholder="Find a name or address" value={edit @search}/>
   </header>
   for treat in @treats { <ShortageAlert treat={treat}/> }
   if @parcels.is_empty() {
@@ -37,10 +38,10 @@ view CounterScreen(edit search: Text = "") at "/counter" in Shell {
         }
       </ul>
     </details>
-    if @found.is_empty() { <p class="empty">"Nobody with that name is waiting."</p> }
+    if @found.is_empty() { <p class="empty">"Nobody with that name or address is waiting."</p> }
     <div class="parcels">
       for named in @found key "{named.parcel.order.week} {named.parcel.order.person_id}" {
-        <ParcelCard name={named.name} parcel={named.parcel} open_week={@winter.week}/>
+        <ParcelCard name={named.name} email={named.email} parcel={named.parcel} open_week={@winter.week}/>
       }
     </div>
   }
@@ -48,13 +49,17 @@ view CounterScreen(edit search: Text = "") at "/counter" in Shell {
     <section>
       <h2>"Handed out in the last seven days"</h2>
       <ul class="list receipts">
-        for named in @receipts.filter(it => text_search.contains(it.name, @search))
+        for named in @receipts.filter(it => is_match(it.name, it.email, @search))
             key "{named.receipt.order.week} {named.receipt.order.person_id}" {
           <ReceiptRow named={named}/>
         }
       </ul>
     </section>
   }
+}
+
+fn is_match(name: Str, email: Str, search: Str) -> Bool {
+  text_search.contains(name, search) or text_search.contains(email, search)
 }
 
 // Adds up what's waiting of each treat.
@@ -72,7 +77,7 @@ view ReceiptRow(named: NamedReceipt) {
 
   <li>
     <div>
-      {named.name}
+      <PersonLabel name={named.name} email={named.email}/>
       <small>
         {named.receipt.lines.map(line => "{line.quantity} × {line.details.name}").join(", ")}
       </small>
@@ -80,7 +85,7 @@ view ReceiptRow(named: NamedReceipt) {
     <small class="muted wide-only">{locale.date_time(named.receipt.at)}</small>
     <button
       class="ghost small"
-      aria-label="Undo {named.name}'s hand-out"
+      aria-label="Undo the hand-out to {person_text(named.name, named.email)}"
       on.click={await Server.counter.undo(@decision.seen)}
     >
       "Undo"

@@ -4,15 +4,17 @@ import calls
 import icons { Icon }
 import widgets/dialog
 import ../../src/counter { Parcel }
+import ./person_label { PersonLabel, person_text }
 import ./treat_icon { TreatIcon }
 
-pub view ParcelCard(name: Str, parcel: Parcel, open_week: Int) {
+pub view ParcelCard(name: Str, email: Str, parcel: Parcel, open_week: Int) {
   live decision = calls.deciding_on(parcel)
+  live person = person_text(name, email)
 
   <article class="card parcel">
     <h3 class="row">
       <Avatar name={name}/>
-      <span>{name}</span>
+      <PersonLabel name={name} email={email}/>
       if parcel.order.week != open_week {
         <span class="badge warning end">"Week {parcel.order.week}"</span>
       }
@@ -30,10 +32,10 @@ pub view ParcelCard(name: Str, parcel: Parcel, open_week: Int) {
       }
     </ul>
     <div class="row">
-      <CancelButton parcel={parcel} whose="{name}'s"/>
+      <CancelButton parcel={parcel} label="Cancel the week {parcel.order.week} order from {@person}"/>
       <button
         class="primary end"
-        aria-label="Hand out {name}'s order"
+        aria-label="Hand out the order from {@person}"
         on.click={await Server.counter.hand_out(@decision.seen)}
       >
         <Icon name={icons.check}/>"Hand out"
@@ -42,17 +44,16 @@ pub view ParcelCard(name: Str, parcel: Parcel, open_week: Int) {
   </article>
 }
 
-pub view CancelButton(parcel: Parcel, whose: Str) {
+pub view CancelButton(parcel: Parcel, label: Str) {
   live decision = calls.deciding_on(parcel)
-  live label = "Cancel {whose} order for week {parcel.order.week}"
 
   <button
     class="ghost"
-    aria-label={@label}
+    aria-label={label}
     on.click={
       detail = "What hasn't been handed out goes back to the store."
       if await dialog.confirm(
-        "{@label}?",
+        "{label}?",
         detail: detail,
         accept: "Cancel it",
         decline: "Keep it",
