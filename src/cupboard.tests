@@ -1,4 +1,4 @@
-import test_tabs { BrowserTab, css }
+import test_tabs { BrowserTab, css, in_row }
 import server/scenarios { TestClient }
 import ./account { signed_in }
 import ./main { play }
@@ -147,6 +147,38 @@ test "the cupboard warns when the crew's pace wouldn't reach the flight" with te
     tab.type("Weeks late", "2")
     expect tab.is_visible("Would run out May 17, so allowances will slow it")
   })
+}
+
+// From March 8 there are 34 weeks. 167 bars of ginger at 3 a week last for 55, and seven of toffee
+// make two rounds.
+test "a forecast's date has its year, in the cupboard and on a treat's page" with test_tabs {
+  play(() => {
+    Station { keeper, ann, .. } = stocked_station()
+    move_flight(keeper, "2027-11-01")
+    (ginger, toffee) = (add_treat(keeper, "Ginger", 170), add_treat(keeper, "Toffee", 7))
+    open_week(keeper)
+    expect_forecast(ann, ginger, "Lasts until Mar 27, 2028, with 21 weeks to spare")
+    expect_forecast(ann, toffee, "Saved until Oct 18, 2027, then one a week")
+  })
+}
+
+// 82 bars will be left on March 15, which is nine weeks' worth at the crew's pace.
+test "the date on which a treat would run out has its year" with test_tabs {
+  play(() => {
+    Station { keeper, ann, bo, fudge, .. } = open_station()
+    for member in [copy keeper, copy ann, bo] { order_treat(member, fudge, 3) }
+    wait_days(7)
+    open_week(keeper)
+    move_flight(keeper, "2027-05-24")
+    expect_forecast(ann, fudge, "Would run out May 17, 2027, so allowances will slow it")
+  })
+}
+
+fn expect_forecast(member: TestClient, treat_id: Str, sentence: Str) {
+  tab = member.open_tab("/cupboard")
+  expect tab.texts(in_row(listing(member, treat_id).details.name, css(".runway"))) == [sentence]
+  tab.visit("/cupboard/{treat_id}")
+  expect tab.is_visible(sentence)
 }
 
 // Week 2 divides 95 bars among three weeks and three people, which leaves 65 for the last two. The
