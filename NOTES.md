@@ -47,4 +47,5 @@ Orders and stock:
 - An order's latest hand-out can be undone, unless one of its treats has been counted since. That goes by the order in which they were saved, even if the clock was set back. The first release didn't save that order, so one of its hand-outs can't be undone if the treat has ever been counted again.
 - A count includes what's set aside for waiting orders, and is at most 1,000,000. It's refused if the expected number or the unit changed while it was being made.
 - No two treats have the same name, ignoring case and spaces at either end. Once a treat has been part of a week, it can't be removed and its unit can't change.
+- The date in "Lasts until", "Saved until" and "Would run out" always has its year.
 - Until the next week is due, a forecast supposes that the rest of this week's allowances will be ordered. The crew's pace is the average ordered in the last four finished weeks in which the treat had an allowance. Until there is one, it's a full allowance for everyone.

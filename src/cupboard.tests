@@ -109,17 +109,17 @@ test "the cupboard shows how long each treat lasts, and what a late flight would
       "100 bars",
       "3",
       "3",
-      "Lasts until May 17, with 1 week to spare",
+      "Lasts until May 17, 2027, with 1 week to spare",
       "Mocha",
       "95 bars",
       "4",
       "4",
-      "Lasts until May 17, with 1 week to spare",
+      "Lasts until May 17, 2027, with 1 week to spare",
       "Toffee",
       "7 bars",
       "–",
       "0",
-      "Saved until Apr 26, then one a week",
+      "Saved until Apr 26, 2027, then one a week",
     ]
     expect tab.attribute(css("tr:first-child .bar"), "style") == "width: 45%;"
     expect tab.attribute(css("tr:first-child .flight"), "style") == "left: 40%;"
@@ -145,7 +145,7 @@ test "the cupboard warns when the crew's pace wouldn't reach the flight" with te
     expect tab.texts(css(".runway"))
       == ["Lasts just until the flight", "Nobody ordered it last week"]
     tab.type("Weeks late", "2")
-    expect tab.is_visible("Would run out May 17, so allowances will slow it")
+    expect tab.is_visible("Would run out May 17, 2027, so allowances will slow it")
   })
 }
 

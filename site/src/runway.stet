@@ -53,6 +53,7 @@ pub fn verdict_text(outlook: Outlook) -> Text {
   }
 }
 
+// This has the year, since a treat can last into the next one.
 fn date_after(outlook: Outlook, weeks: Int) -> Text {
-  locale.date(rationing.monday_after(outlook.monday, weeks), :month_and_day)
+  locale.date(rationing.monday_after(outlook.monday, weeks))
 }
