@@ -1,5 +1,6 @@
 // One treat mustn't be entered twice, since each entry is divided separately.
 import calls { Edit }
+import unicode
 import server/scenarios { TestClient }
 import ../share/goods { Details }
 import ./account { signed_in }
@@ -29,5 +30,103 @@ test "Tim Tams can't be entered again with other spaces, or with characters that
     rename_treat(keeper, tim_tams, "TIM TAMS")
     expect keeper.send(Server.cupboard.list()).map(treat => Text(treat.details.name))
       == ["Fudge", "TIM TAMS", "TimTams", "Tim Tams 2"]
+  })
+}
+
+// Someone who reads these can tell each from the others.
+table Reading   | words: Str {
+  tim_tams      | "tim tams"
+  timtams       | "timtams"
+  tim_tam_s     | "tim tam s"
+  pate          | "pate"
+  accented_pate | "pâté"
+}
+
+table Space      | text: Str {
+  plain          | " "
+  tab            | "\t"
+  line_feed      | "\n"
+  next_line      | "\u{85}"
+  no_break       | "\u{A0}"
+  thin           | "\u{2009}"
+  line_separator | "\u{2028}"
+  braille_blank  | "\u{2800}"
+  ideographic    | "\u{3000}"
+}
+
+table Invisible      | text: Str {
+  null               | "\u{0}"
+  delete             | "\u{7F}"
+  soft_hyphen        | "\u{AD}"
+  grapheme_joiner    | "\u{34F}"
+  zero_width_space   | "\u{200B}"
+  joiner             | "\u{200D}"
+  left_to_right_mark | "\u{200E}"
+  word_joiner        | "\u{2060}"
+  hangul_filler      | "\u{3164}"
+  variation_selector | "\u{FE0F}"
+  byte_order_mark    | "\u{FEFF}"
+  annotation_anchor  | "\u{FFF9}"
+  object_placeholder | "\u{FFFC}"
+  tag                | "\u{E0041}"
+}
+
+// A way to type a name that doesn't change how it reads. `at` picks one of its characters.
+type Quirk =
+  | space_before(Space)
+  | space_after(Space)
+  | other_spaces(Space)
+  | doubled_spaces(Space)
+  | capital(at: u8)
+  | accents_apart
+  | invisible(at: u8, which: Invisible)
+
+type Attempt { reading: Reading, quirks: [Quirk; 3], is_rename: Bool }
+
+fn Attempt.name(self) -> Text {
+  var name = Text(@reading.words)
+  for quirk in @quirks {
+    var letters = name.chars.map(letter => Text("{letter}"))
+    match quirk {
+      :space_before(space) => letters.insert(0, space.text)
+      :space_after(space) => letters.push(space.text)
+      :other_spaces(space) => letters = letters.map(it => it.replace(" ", space.text))
+      :doubled_spaces(space) => letters = letters.map(it => it.replace(" ", " {space.text}"))
+      :capital(at) =>
+        letters[Int(at) % letters.size] = unicode.upper(letters[Int(at) % letters.size])
+      :accents_apart => letters = letters.map(it => unicode.nfd(it))
+      :invisible(at, which) => letters.insert(Int(at) % (letters.size + 1), which.text)
+    }
+
+    name = letters.join("")
+  }
+
+  name
+}
+
+// Each attempt adds a treat, or renames the one that began as Fudge.
+test "a name is refused exactly when it reads the same as another treat's" (
+  attempts: [Attempt; 12],
+) {
+  set_time_limit(2m)
+  play(() => {
+    keeper = signed_in("admin")
+    fudge = add_treat(keeper, "Fudge", 100)
+    var added = List<Reading>()
+    var renamed_to: Reading? = none
+    for attempt in attempts {
+      Attempt { reading, is_rename, .. } = attempt
+      if is_rename and added.has(reading) {
+        expect rename_treat(keeper, fudge, attempt.name()) fails e and e.message == taken
+      } else if is_rename {
+        rename_treat(keeper, fudge, attempt.name())
+        renamed_to = reading
+      } else if added.has(reading) or renamed_to == reading {
+        expect add_treat(keeper, attempt.name(), 5) fails e and e.message == taken
+      } else {
+        _ = add_treat(keeper, attempt.name(), 5)
+        added.push(reading)
+      }
+    }
   })
 }
