@@ -46,6 +46,7 @@ Orders and stock:
 - A week doesn't open with no treats or no crew, or if its allowances or their units are no longer those that the storekeeper was shown.
 - An order's latest hand-out can be undone, unless one of its treats has been counted since. That goes by the order in which they were saved, even if the clock was set back. The first release didn't save that order, so one of its hand-outs can't be undone if the treat has ever been counted again.
 - A count includes what's set aside for waiting orders, and is at most 1,000,000. It's refused if the expected number or the unit changed while it was being made.
-- No two treats have the same name, ignoring case and spaces at either end. Once a treat has been part of a week, it can't be removed and its unit can't change.
+- A treat can't be added or renamed with another's name. Names are the same if they match after ignoring case, dropping characters that show nothing and spaces at either end, and taking each run of white space as one space. Treats that are already saved under such names stay, and an edit that leaves the name alone is accepted.
+- Once a treat has been part of a week, it can't be removed and its unit can't change.
 - The date in "Lasts until", "Saved until" and "Would run out" always has its year.
 - Until the next week is due, a forecast supposes that the rest of this week's allowances will be ordered. The crew's pace is the average ordered in the last four finished weeks in which the treat had an allowance. Until there is one, it's a full allowance for everyone.

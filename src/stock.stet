@@ -17,7 +17,9 @@ export mutation add(_: Staff, edit db: State, edit tx: Tx, details: Details, cou
 export mutation describe(_: Staff, edit db: State, id: Text, change: Edit<Details>) -> Details {
   treat = access.treat(db, id)
   details = change.over(treat.details)
-  check_name_is_free(db, id, details.name)
+
+  // An earlier build may have saved two treats under one name, and both can still be edited.
+  if details.name != treat.details.name { check_name_is_free(db, id, details.name) }
   if details.unit != treat.details.unit and db.has_been_shared(id) {
     fail calls.invalid("Its allowances are in {treat.details.unit.plural}, so that can't change.")
   }
@@ -66,9 +68,30 @@ fn record_count(edit db: State, edit tx: Tx, id: Str, expected: Size, found: Cou
 }
 
 fn check_name_is_free(db: State, id: Str, name: Str) {
+  wanted = name_key(name)
   for row in db.treats.all() {
-    if row.key() != id and unicode.name_key(row.value().details.name) == unicode.name_key(name) {
+    if row.key() != id and name_key(row.value().details.name) == wanted {
       fail calls.invalid("The cupboard already has a treat with that name.")
     }
   }
+}
+
+// Unicode doesn't call this white space, but it looks like one.
+const braille_blank = "\u{2800}"
+
+// Names have the same key if they differ only in case, in spacing, or in what shows nothing.
+fn name_key(name: Str) -> Text {
+  var shown = ""
+  for letter in name.chars {
+    if not shows_nothing(letter) { shown.push_char(letter) }
+  }
+
+  unicode.name_key(unicode.words(shown.replace(braille_blank, " ")).join(" "))
+}
+
+// Unicode's own list leaves out the control codes, and the marks for annotations and objects.
+fn shows_nothing(letter: Char) -> Bool {
+  unicode.is_default_ignorable(letter)
+    or (unicode.category(letter) is :control and not letter.is_space())
+    or letter is '\u{FFF9}'..='\u{FFFC}'
 }

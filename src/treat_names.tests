@@ -1,12 +1,17 @@
 // One treat mustn't be entered twice, since each entry is divided separately.
 import calls { Edit }
+import test_tabs
 import unicode
+import server/members
+import server/saved_state
 import server/scenarios { TestClient }
 import ../share/goods { Details }
 import ./account { signed_in }
 import ./cupboard
 import ./main { play }
-import ./stock { add_treat }
+import ./roles { Role }
+import ./state { database, Person, Stocktake, Treat }
+import ./stock { add_treat, on_shelf }
 
 with scenarios
 
@@ -30,6 +35,53 @@ test "Tim Tams can't be entered again with other spaces, or with characters that
     rename_treat(keeper, tim_tams, "TIM TAMS")
     expect keeper.send(Server.cupboard.list()).map(treat => Text(treat.details.name))
       == ["Fudge", "TIM TAMS", "TimTams", "Tim Tams 2"]
+  })
+}
+
+// Saves what an earlier build would have accepted, and stops.
+fn save_tim_tams_twice() {
+  with saved_state.Store = database.open(state.store_options) {
+    members.add_admin_from_env_with(
+      "ADMIN_EMAIL",
+      "ADMIN_PASSWORD",
+      database,
+      Role.admin.rank(),
+      (draft, admin) => {
+        draft.state.people.insert(admin.id, Person { name: "Admin" })
+        for (id, name, found) in [("one", "Tim Tams", 40), ("two", "Tim  Tams", 25)] {
+          draft.state.treats.insert(id, Treat { details: Details { name }, on_shelf: found })
+          count = Stocktake { at: draft.tx.now, counter_id: admin.id, expected: 0, found, note: "" }
+          draft.state.stocktakes.insert((id, "1"), count)
+        }
+      },
+    )
+  }
+}
+
+fn start_on_earlier_data() -> u8 {
+  save_tim_tams_twice() catch _ { return 1 }
+  main.main()
+}
+
+test "treats that were already saved under one name stay, and can be edited" with test_tabs {
+  settings: [Str] = ["TZ=UTC0", "ADMIN_EMAIL=admin@example.com", "ADMIN_PASSWORD=a-password"]
+  scenarios.run(start_on_earlier_data, settings: settings, () => {
+    keeper = signed_in("admin")
+    expect on_shelf(keeper, "one") == 40 and on_shelf(keeper, "two") == 25
+    for id in ["one", "two"] {
+      tab = keeper.open_tab("/cupboard/{id}")
+      tab.click("Edit")
+      tab.type("Kind", "Biscuits")
+      tab.click("Save")
+    }
+
+    expect keeper.send(Server.cupboard.list()).map(treat => treat.details) == [
+      Details { name: "Tim Tams", kind: :biscuits },
+      Details { name: "Tim  Tams", kind: :biscuits },
+    ]
+    expect add_treat(keeper, "Tim   Tams", 5) fails e and e.message == taken
+    expect rename_treat(keeper, "two", "TIM  TAMS") fails e and e.message == taken
+    rename_treat(keeper, "two", "Dark Tim Tams")
   })
 }
 
