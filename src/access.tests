@@ -4,12 +4,12 @@ import server/scenarios { TestClient, anonymous }
 import server/two_worlds
 import ../share/goods { Details }
 import ./account { joined, signed_in }
-import ./counter { latest_receipt }
+import ./counter { hand_out_all, latest_receipt }
 import ./main { play }
 import ./orders { lines_of, order_treat, ordering }
 import ./people { id_of, invited }
 import ./season { move_flight }
-import ./station { Station, open_station, open_week, stocked_station }
+import ./station { Station, open_station, open_week, stocked_station, wait_days }
 import ./stock { add_treat }
 import ./tastes
 import ./weeks
@@ -71,6 +71,95 @@ test "a crew member isn't told who placed an order" with scenarios {
 
     snoop(bo, fudge)
   })
+}
+
+type Step = hand_out | undo | owner_cancels | keeper_cancels | open_next_week
+
+// Every route is only compared at the end of a scene, so each stage of an order has its own.
+test "a crew member isn't told who has been handed an order" with scenarios {
+  set_time_limit(5m)
+  expect_owner_is_hidden([:hand_out])
+}
+
+test "a crew member isn't told whose hand-out was undone" with scenarios {
+  set_time_limit(5m)
+  expect_owner_is_hidden([:hand_out, :undo])
+}
+
+test "a crew member isn't told whose order is waiting from an earlier week" with scenarios {
+  set_time_limit(5m)
+  expect_owner_is_hidden([:hand_out, :undo, :open_next_week])
+}
+
+test "a crew member isn't told whose order a storekeeper canceled" with scenarios {
+  set_time_limit(5m)
+  expect_owner_is_hidden([:hand_out, :undo, :open_next_week, :keeper_cancels])
+}
+
+test "a crew member isn't told who canceled their own order" with scenarios {
+  set_time_limit(5m)
+  expect_owner_is_hidden([:owner_cancels])
+}
+
+test "a crew member isn't told who was handed an order in an earlier week" with scenarios {
+  set_time_limit(5m)
+  expect_owner_is_hidden([:hand_out, :open_next_week])
+}
+
+// An order for 2 bars is either Ann's or the storekeeper's, and then goes through these steps.
+fn expect_owner_is_hidden(steps: [Step]) {
+  has_own_order = each(false, true)
+  two_worlds.run(play, worlds => {
+    Station { keeper, ann, bo, fudge, .. } = open_station()
+
+    // Bo's history only has a week if he ordered in it. He collects one bar, and waits for another.
+    if has_own_order {
+      order_treat(bo, fudge, 1)
+      hand_out_all(keeper)
+      order_treat(bo, fudge, 2)
+    }
+
+    _ = worlds.secretly_either(
+      owner: ann,
+      outsiders: [bo, anonymous()],
+      () => ann.post_call(ordering(ann, fudge, 2)),
+      () => keeper.post_call(ordering(keeper, fudge, 2)),
+    )
+
+    // Ann can tell which it was, though nothing may show that once it's canceled.
+    (owner, name) = if lines_of(ann)[0].ordered == 2 {
+      (ann, "Ann")
+    } else {
+      (copy keeper, "Admin")
+    }
+
+    for step in steps {
+      match step {
+        :hand_out => keeper.send(Server.counter.hand_out(parcel_for(keeper, name)))
+        :undo => keeper.send(Server.counter.undo(latest_receipt(keeper)))
+        :owner_cancels => owner.send(Server.counter.cancel(parcel_for(keeper, name)))
+        :keeper_cancels => keeper.send(Server.counter.cancel(parcel_for(keeper, name)))
+        :open_next_week => {
+          wait_days(7)
+          open_week(keeper)
+        }
+      }
+    }
+
+    expect order_treat(bo, fudge, 99) fails _
+    if not has_own_order { order_and_cancel(bo, fudge) }
+  })
+}
+
+// Gets each reply that a cancellation can have, and leaves them with nothing ordered.
+fn order_and_cancel(member: TestClient, treat_id: Str) {
+  snoop(member, treat_id)
+  stale = Seen.of(member.send(Server.orders.history())[0].parcel)
+  order_treat(member, treat_id, 2)
+  expect member.send(Server.counter.cancel(stale)) fails e and e.code == "changed_elsewhere"
+  canceling = Server.counter.cancel(Seen.of(member.send(Server.orders.history())[0].parcel))
+  member.send(canceling)
+  expect member.send(canceling) fails e and e.kind is :not_found
 }
 
 test "a crew member isn't told who opted out" with scenarios {
