@@ -1,16 +1,16 @@
 import calls { Edit, Seen }
 import server/access_test { Customer }
-import server/scenarios { TestClient, anonymous }
+import server/scenarios { Reply, TestClient, anonymous }
 import server/two_worlds
 import ../share/goods { Details }
-import ./account { joined, signed_in }
+import ./account { joined, joined_at, signed_in }
 import ./counter { hand_out_all, latest_receipt }
 import ./main { play }
 import ./orders { lines_of, order_treat, ordering }
 import ./people { id_of, invited }
 import ./season { move_flight }
 import ./station { Station, open_station, open_week, stocked_station, wait_days }
-import ./stock { add_treat }
+import ./stock { add_treat, count_shelf }
 import ./tastes
 import ./weeks
 
@@ -40,6 +40,34 @@ test "only a storekeeper can tell what someone's email address is" with scenario
     )
     snoop(bo, fudge)
   })
+}
+
+test "a crew member isn't told the address of someone who is at the counter" with scenarios {
+  set_time_limit(5m)
+  two_worlds.run(play, worlds => {
+    Station { keeper, bo, fudge, .. } = stocked_station()
+    _ = worlds.secretly_either(
+      owner: keeper,
+      outsiders: [bo, anonymous()],
+      () => join_and_order(keeper, "cy@example.com", fudge),
+      () => join_and_order(keeper, "sy@example.com", fudge),
+    )
+    snoop(bo, fudge)
+  })
+}
+
+// Cy becomes a storekeeper, counts the shelf, collects one bar and waits for another.
+fn join_and_order(keeper: TestClient, address: Str, treat_id: Str) -> Reply {
+  cy = joined_at("Cy", address)
+  keeper.send(Server.people.set_role(id_of(keeper, address.cut('@').0), :storekeeper))
+  count_shelf(cy, treat_id, 100)
+  open_week(keeper)
+  order_treat(cy, treat_id, 1)
+  hand_out_all(keeper)
+  order_treat(cy, treat_id, 2)
+
+  // Everyone in a scene starts with the same password, with which Bo could sign in as Cy.
+  cy.post_call(Server.account.change_password("a-password", "known-only-to-cy"))
 }
 
 test "a crew member isn't told who placed an order" with scenarios {
