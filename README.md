@@ -48,7 +48,7 @@ Run `stet prove --thorough` and `stet test --thorough --scripts`. Three tests of
 - Nobody has ordered more than their allowance or been handed more than they ordered, and no shelf goes below zero.
 - A week's opening day is within a day of the date in UTC, whichever code opens it.
 
-**Only tested:** the screens, forecasts and charts, accounts and how they affect a share, that a decision from a stale screen is refused, the limits on names and on the flight's date, and that a hand-out, an undo, a cancellation or a count is accepted when it should be and does all that was asked. So is that no other reply says whose an order or an opt-out is. The crew does see totals change, so in a small crew they may guess.
+**Only tested:** the screens, forecasts and charts, accounts and how they affect a share, that a decision from a stale screen is refused, that the counter shows each person's address, the limits on names and on the flight's date, that no treat is entered twice, and that a hand-out, an undo, a cancellation or a count is accepted when it should be and does all that was asked. So is that no reply to a crew member has another's address, and that no other reply says whose an order or an opt-out is. That's tried with an order that's waiting, handed out, undone, canceled or left from an earlier week. The crew does see totals change, so in a small crew they may guess.
 
 The tests break each rule on purpose, and cover stale screens, races, lost replies and crashes. They also compare the server with a plain model, over short random runs and 16 whole winters, with up to five people and four treats. Those have short counts, undos, and people who join or lose their share.
 
@@ -64,4 +64,4 @@ For a hosting service, run `stet release --verify --target x86_64-linux-gnu` and
 - ADMIN_EMAIL and ADMIN_PASSWORD add an admin. Use an address that's yours, since its mail can reset the password. If no admin can sign in, a new address adds another.
 - SMTP is the mail relay's HOST:PORT, and SMTP_LOGIN is user:password@HOST if it needs a login. MAIL_FROM is the sender's address, and SITE_URL is where a mail's links lead.
 
-The server's log shows which account switched which treat on or off. So let only people who may know the crew's opt-outs read it.
+The server's log shows which account switched which treat, by opting out or back in. So keep it from anyone who shouldn't know that.
