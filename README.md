@@ -12,7 +12,7 @@ Sign in at http://127.0.0.1:8081, enter the stock, invite the crew, set the firs
 
 **Before you open a week, check its date** on the Weeks screen. It comes from the server's clock, and an opened week can't be withdrawn, even if that clock was fast.
 
-A treat's name is refused if it differs from another's only in case, in spacing or in characters that show nothing. Letters that only look alike, such as a Latin and a Cyrillic "a", aren't caught.
+A treat's name is refused if it differs from another's only in case, in the kind or length of its spaces, or in characters that show nothing. Letters that only look alike, such as a Latin and a Cyrillic "a", aren't caught.
 
 NOTES.md has the rules. In the code, start at share/rationing.stet for the arithmetic, and src/state.stet for what's saved and the rules on it. The screens are in site/src/.
 
