@@ -24,7 +24,12 @@ view CounterScreen(edit search: Text = "") at "/counter" in Shell {
       <h1>"The counter"</h1>
       <p>"{@parcels.size.with_noun("order")} to hand out"</p>
     </hgroup>
-    <input type="search" aria-label="Find a name or address" placeholder="Find a name or address" value={edit @search}/>
+    <input
+      type="search"
+      aria-label="Find a name or address"
+      placeholder="Find a name or address"
+      value={edit @search}
+    />
   </header>
   for treat in @treats { <ShortageAlert treat={treat}/> }
   if @parcels.is_empty() {
@@ -38,10 +43,17 @@ view CounterScreen(edit search: Text = "") at "/counter" in Shell {
         }
       </ul>
     </details>
-    if @found.is_empty() { <p class="empty">"Nobody with that name or address is waiting."</p> }
+    if @found.is_empty() {
+      <p class="empty">"Nobody with that name or address is waiting."</p>
+    }
     <div class="parcels">
       for named in @found key "{named.parcel.order.week} {named.parcel.order.person_id}" {
-        <ParcelCard name={named.name} email={named.email} parcel={named.parcel} open_week={@winter.week}/>
+        <ParcelCard
+          name={named.name}
+          email={named.email}
+          parcel={named.parcel}
+          open_week={@winter.week}
+        />
       }
     </div>
   }

@@ -31,7 +31,9 @@ view OrderSection(past: PastOrder) {
         <span class="badge success">"Handed out"</span>
       } else {
         <span class="badge warning">"{@waiting} to collect"</span>
-        <div class="end"><CancelButton parcel={past.parcel} label="Cancel your order for week {past.order.week}"/></div>
+        <div class="end">
+          <CancelButton parcel={past.parcel} label="Cancel your order for week {past.order.week}"/>
+        </div>
       }
     </div>
     <ul class="amounts">

@@ -32,7 +32,10 @@ pub view ParcelCard(name: Str, email: Str, parcel: Parcel, open_week: Int) {
       }
     </ul>
     <div class="row">
-      <CancelButton parcel={parcel} label="Cancel the week {parcel.order.week} order from {@person}"/>
+      <CancelButton
+        parcel={parcel}
+        label="Cancel the week {parcel.order.week} order from {@person}"
+      />
       <button
         class="primary end"
         aria-label="Hand out the order from {@person}"
