@@ -6,17 +6,21 @@ None.
 ## Rules that must always hold
 Who may see and do what:
 - A visitor sees nothing, and nobody gets an account without an invitation.
-- A crew member sees the stock, the forecasts, the crew's totals, and their own orders and opt-outs. They aren't told whose the other orders and opt-outs are.
+- A crew member sees the stock, the forecasts, the crew's totals, and their own orders, opt-outs and turns. They aren't told whose the other orders, opt-outs and turns are.
 - A crew member is never told another's email address.
 - At the counter, no two people look the same, whatever they call themselves.
 - Only you can place your order, or opt yourself out.
-- Only a storekeeper enters stock, sets the first flight, says who gets a share, opens a week and hands out orders. A storekeeper sees everyone's orders, and orders like anyone else.
+- Only a storekeeper enters stock, says which treats go by turns, sets the first flight, says who gets a share, opens a week and hands out orders. A storekeeper sees everyone's orders and turns, and orders like anyone else.
 - An admin is a storekeeper who also gives out roles.
 
 Allowances:
 - An allowance is the stock that nobody is waiting for, divided by the weeks left and the people who want it, in whole units, rounded down. The remainder stays in the store.
-- Everyone who wants a treat gets the same allowance of it.
-- Allowances are fixed when a week opens. No order, opt-out, count or change of flight alters one.
+- Everyone who wants a treat gets the same allowance of it. Turns are the only exception.
+- A treat goes by turns only if it's set to, someone wants it, and its usual allowance is 0. The number of turns is the stock that nobody is waiting for, divided by the weeks left, rounded down. So the stock lasts until the expected flight even if every turn is taken.
+- A turn is an allowance of one unit for one person who has a share and wants the treat, and the others get none. Every other rule about allowances, orders, hand-outs and shortages applies to it.
+- Nobody gets a turn ahead of someone who has a share, wants the treat and has gone longer without an allowance of it, by turn or otherwise. Never having had one is longest. A tie goes to whoever has had the fewest turns at it, and then by a lot that's drawn separately for each treat and favors nobody.
+- A turn is spent even if it isn't ordered, or the order is canceled. Opting out and back in, or losing and regaining a share, erases none of that history.
+- Allowances and turns are fixed when a week opens. No order, opt-out, count, setting or change of flight alters one.
 - A week opens only once, and only before the first flight.
 
 Orders and stock:
@@ -31,7 +35,10 @@ Orders and stock:
 - A week is Monday to Sunday, by the station's clock. The weeks left are this one and each later one that begins before the first flight, so a flight on a Tuesday makes its week count in full.
 - A week that has opened can't be withdrawn, even if the clock was fast. No other opens until that week is really over.
 - Nothing is held back for a late flight. The last week divides all that's left, so a storekeeper who wants a reserve has to enter a later date.
-- A treat with too little for one each has no allowance, and waits until few enough weeks are left. If there are fewer than the people who want it, such as 59 bars for 60, it's never offered.
+- Unless it's set to go by turns, a treat with too little for one each has no allowance, and waits until few enough weeks are left. If there are fewer than the people who want it, such as 59 bars for 60, it's never offered. The first screen then says "Too few for one each" with no "yet", going by the stock and the people as they now are.
+- The setting for turns starts off. A forecast follows it at once, but the first screen goes by the setting that the open week began with. "Opted out" and "All gone" come before any remark about turns.
+- A treat that's set to go by turns has none while there are fewer units than weeks. Its allowance then shows as 0, and its forecast is "Saved until …, then one turn a week", even if only one person wants it.
+- Someone who hasn't accepted their invitation gets turns like anyone else. If it's withdrawn, the turn isn't passed on, and shows as "Invitation withdrawn". Inviting that address again makes a new person, who has never had an allowance.
 - A count that finds less than has been promised is saved, and no allowance is cut. The storekeeper is warned, chooses whom to serve first, and can cancel what can't be filled.
 - Opting out leaves your own allowance for the open week.
 - Two people may have the same name, and anyone can change theirs to another's. So the counter shows the person's email address with their name, on each waiting order, on each listed hand-out and in the question before canceling. Its search finds either.
@@ -43,10 +50,10 @@ Orders and stock:
 - Someone gets a share from the moment they're invited. Disabling an account ends its share. Enabling it gives that back, but gives none to someone who had none.
 - Someone who loses their share, or whose invitation is withdrawn, keeps their part of the open week. It counts as promised in forecasts and shortage warnings until the next week opens.
 - The first flight has to be after today, and at most two years away, which catches a mistyped year. If it passes with no plane, no week opens until there's a new date.
-- A week doesn't open with no treats or no crew, or if its allowances or their units are no longer those that the storekeeper was shown.
+- A week doesn't open with no treats or no crew, or if its allowances, their units or its numbers of turns are no longer those that the storekeeper was shown.
 - An order's latest hand-out can be undone, unless one of its treats has been counted since. That goes by the order in which they were saved, even if the clock was set back. The first release didn't save that order, so one of its hand-outs can't be undone if the treat has ever been counted again.
 - A count includes what's set aside for waiting orders, and is at most 1,000,000. It's refused if the expected number or the unit changed while it was being made.
 - A treat can't be added or renamed with another's name. Names are the same if they match after ignoring case, dropping characters that show nothing and spaces at either end, and taking each run of white space as one space. Treats that are already saved under such names stay, and an edit that leaves the name alone is accepted.
 - Once a treat has been part of a week, it can't be removed and its unit can't change.
 - The date in "Lasts until", "Saved until" and "Would run out" always has its year.
-- Until the next week is due, a forecast supposes that the rest of this week's allowances will be ordered. The crew's pace is the average ordered in the last four finished weeks in which the treat had an allowance. Until there is one, it's a full allowance for everyone.
+- Until the next week is due, a forecast supposes that the rest of this week's allowances will be ordered. The crew's pace is the average ordered in the last four finished weeks in which the treat had an allowance or turns. Until there is one, it's every allowance taken in full.
