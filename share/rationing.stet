@@ -44,20 +44,39 @@ pub fn allowance(stock: Size, weeks: Size, takers: Size) -> Size {
   stock / weeks / takers
 }
 
-// How one treat is divided in one week.
-pub data Share { stock: Size, weeks_left: Size, takers: Size, each: Size }
+// How one treat is divided in one week. `by_turns` is the treat's setting as that week opened.
+pub data Share { stock: Size, weeks_left: Size, takers: Size, each: Size, by_turns: Bool = false }
   where each == allowance(stock, weeks_left, takers)
 
 pub Share is Json  // The whole crew may see all of it.
 
-pub fn Share.new(stock: Size, weeks_left: Size, takers: Size) -> Share {
-  Share { stock, weeks_left, takers, each: allowance(stock, weeks_left, takers) }
+pub fn Share.new(stock: Size, weeks_left: Size, takers: Size, by_turns: Bool = false) -> Share {
+  Share { stock, weeks_left, takers, each: allowance(stock, weeks_left, takers), by_turns }
+}
+
+// How many of the takers get one unit, while the others get none.
+pub fn Share.turns(self) -> Size {
+  // There are as many as can be given in every week, if the setting is on and that's not one each.
+  claim if @by_turns and @weeks_left > 0 and @stock < @takers * @weeks_left {
+    result * @weeks_left <= @stock < (result + 1) * @weeks_left
+  } else {
+    result == 0
+  }
+
+  // Every turn has someone to take it, and never comes on top of an equal allowance.
+  claim result == 0 or (result < @takers and @each == 0)
+
+  if not @by_turns or @each > 0 or @takers == 0 or @weeks_left == 0 { return 0 }
+  @stock / @weeks_left
 }
 
 pub fn Share.total(self) -> Size {
-  claim result == @each * @takers and result <= @stock
+  claim result == @each * @takers + @turns() and result <= @stock
 
-  @each * @takers
+  // The stock lasts even if every allowance and every turn is taken, in every week.
+  claim result * @weeks_left <= @stock
+
+  @each * @takers + @turns()
 }
 
 // Nobody is worse off next week for what the others order, as long as the flight, the stock and the

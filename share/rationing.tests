@@ -7,6 +7,20 @@ test "an allowance is rounded down" {
   expect allowance(100, 10, 0) == 0 and allowance(100, 0, 3) == 0
 }
 
+test "the turns are the stock divided by the weeks left, rounded down" {
+  turns = [9, 10, 19, 20, 29].map(stock => Share(stock, 10, 3, by_turns: true).turns())
+  expect turns == [0, 1, 1, 2, 2]
+  expect Share(500, 37, 45, by_turns: true).total() == 13
+}
+
+test "there are no turns with one each, no takers, no weeks or the setting off" {
+  expect Share(30, 10, 3, by_turns: true).turns() == 0
+  expect Share(59, 10, 3, by_turns: true).total() == 3
+  expect Share(25, 10, 0, by_turns: true).total() == 0
+  expect Share(25, 0, 3, by_turns: true).total() == 0
+  expect Share(25, 10, 3).total() == 0
+}
+
 // March 1, 2027 is a Monday.
 test "a week counts if it begins before the flight" {
   today = day(each("2027-03-01", "2027-03-04", "2027-03-07"))
