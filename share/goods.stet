@@ -37,6 +37,12 @@ pub fn Unit.amount(self, count: Int) -> Text { count.with_noun(@name, @plural) }
 // A treat's unit can change until it has been part of a week, so a storekeeper decides on both.
 pub data Amount { count: Int, unit: Unit }
 
-pub data Details { name: TreatName, kind: Kind = :chocolate, unit: Unit = :bar }
+// `by_turns` shares it by turns in the weeks when there's too little for one each.
+pub data Details {
+  name: TreatName,
+  kind: Kind = :chocolate,
+  unit: Unit = :bar,
+  by_turns: Bool = false,
+}
 
 expect Unit.box.amount(1) == "1 box" and Unit.box.amount(1200) == "1,200 boxes"

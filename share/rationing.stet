@@ -70,6 +70,11 @@ pub fn Share.turns(self) -> Size {
   @stock / @weeks_left
 }
 
+// The allowance of whoever has this place in the queue for turns. The first place is 0.
+pub fn Share.allowance_at(self, place: Size) -> Size {
+  if place < @turns() { 1 } else { @each }
+}
+
 pub fn Share.total(self) -> Size {
   claim result == @each * @takers + @turns() and result <= @stock
 

@@ -5,7 +5,7 @@ import server/private_rows { Private }
 import ./roles { Role }
 import ./rules
 import ./state { Ration, RationKey, State }
-import ./weeks { PlannedShare }
+import ./weeks { Deal }
 
 pub spec fn contents(stored: Private<Ration>) -> Ration? {
   stored.read(private_rows.read_as(stored.owner))
@@ -61,7 +61,7 @@ pub spec fn is_divided(before: State, after: State) -> Bool {
   }
 }
 
-pub spec fn only_adds_shares(before: State, after: State, plan: [PlannedShare]) -> Bool {
+pub spec fn only_adds_shares(before: State, after: State, plan: [Deal]) -> Bool {
   every key: (Text, Int) {
     identical(after.shares.row(key), before.shares.row(key))
       or (before.shares.row(key) is none and key.1 == after.week and any planned in plan {

@@ -134,8 +134,10 @@ pub fn shares_are_fair(before: State, after: State) -> Bool {
     if was is not none { return true }
     (number, person_id, treat_id) = key
     (some(stored), some(share)) = (now, after.shares.get((treat_id, number))) else return false
+    allowance = inside(stored).allowance
     is_taker(before, person_id, treat_id)
-      and terms(stored) == (person_id, number, treat_id, share.each)
+      and terms(stored) == (person_id, number, treat_id, allowance)
+      and is_fair_allowance(share, allowance)
   })
 
   shares_are_right and rations_are_right and before.treats.all().keys().all(treat_id => {
@@ -148,9 +150,15 @@ pub fn shares_are_fair(before: State, after: State) -> Bool {
 
 pub fn is_fair_share(db: State, week: Week, treat_id: Str, share: Share) -> Bool {
   db.treats.get(treat_id) is some(treat)
+    and share.by_turns == treat.details.by_turns
     and share.stock == max(0, treat.on_shelf - treat.set_aside)
     and share.weeks_left == rationing.weeks_left(week.opened_on, week.first_flight)
     and share.takers == db.people.all().keys().count(id => is_taker(db, id, treat_id))
+}
+
+// `allowances_add_up` sees that just as many people get a turn as the share has.
+pub fn is_fair_allowance(share: Share, allowance: Size) -> Bool {
+  allowance == share.each or (share.turns() > 0 and allowance == 1)
 }
 
 pub fn is_taker(db: State, person_id: Str, treat_id: Str) -> Bool {

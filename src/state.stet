@@ -117,6 +117,10 @@ pub fn State.total_ordered(self, treat_id: Str, week: Int) -> Size {
   @order_totals.get((treat_id, week)) else 0
 }
 
+pub fn State.turns_in(self, treat_id: Str, week: Int) -> Size {
+  @shares.get((treat_id, week))?.turns() else 0
+}
+
 pub fn State.details_of(self, ration: Ration) -> Details {
   @treats.get(ration.treat_id)?.details else panic("a treat that has been shared is never removed")
 }

@@ -30,6 +30,11 @@ pub fn set_unit(keeper: TestClient, id: Str, unit: goods.Unit) {
   _ = keeper.send(Server.stock.describe(id, Edit.of(details, Details { ..details, unit })))
 }
 
+pub fn set_by_turns(member: TestClient, id: Str, by_turns: Bool) {
+  details = member.send(Server.cupboard.story(id)).treat.details
+  _ = member.send(Server.stock.describe(id, Edit.of(details, Details { ..details, by_turns })))
+}
+
 test "a storekeeper enters treats, is told of mistakes, and the crew sees the stock"
     with test_tabs {
   play(() => {

@@ -1,6 +1,7 @@
 // Dividing the cupboard, and opening a week with those allowances.
 import calls { Seen }
 import fields
+import random { Rng }
 import time { Date }
 import server/backend { Now, ServerZone, Staff, Tx }
 import server/private_rows { Private }
@@ -11,22 +12,33 @@ import ./rules
 import ./state { Ration, RationKey, State, Treat, Week }
 import ./tastes
 import ./totals
+import ./turns
 
 pub data PlannedShare { key id: Text, details: Details, share: Share }
 
 pub PlannedShare is fields.Fields
 
-// What the storekeeper agrees to by opening a week. `allowances` has each treat's id and allowance.
-pub data Opening { week: Int, allowances: List<(Text, Amount)> }
+// What the storekeeper agrees to by opening a week. `allowances` has each treat's id, its
+// allowance and its number of turns.
+pub data Opening { week: Int, allowances: List<(Text, Amount, Int)> }
 
 // What the next week would give everyone, as things stand. `obstacle` says why it can't open today.
 pub data Plan { opening: Opening, opens_on: Date, shares: List<PlannedShare>, obstacle: Text? }
+
+// A treat's share, and the people who want it. Any turns go to the front of the `queue`.
+pub data Deal { id: Text, share: Share, queue: List<Text> }
 
 export query plan(_: Staff, db: State, now: Now, zone: ServerZone) -> Plan {
   plan_for(db, zone.to_local(now).date)
 }
 
-export mutation open(_: Staff, edit db: State, edit tx: Tx, zone: ServerZone, seen: Seen<Opening>) {
+export mutation open(
+  staff: Staff,
+  edit db: State,
+  edit tx: Tx,
+  zone: ServerZone,
+  seen: Seen<Opening>,
+) {
   claim if succeeds {
     db.week == old db.week + 1 and db.weeks.row(db.week)?.opened_on == zone.to_local(tx.now).date
   }
@@ -44,13 +56,29 @@ export mutation open(_: Staff, edit db: State, edit tx: Tx, zone: ServerZone, se
   Plan { opening, shares, .. } = plan_for(db, today)
   seen.check_unchanged(opening)
 
+  var lots = turns.draw_lots(edit tx)
+  deals = line_up(db, staff, shares, edit lots)
+
   number = db.week + 1
   db.week = number
   db.weeks.insert(number, week)
-  deal(edit db, shares)
+  deal(edit db, deals)
 }
 
-fn deal(edit db: State, shares: [PlannedShare]) {
+fn line_up(db: State, staff: Staff, shares: [PlannedShare], edit lots: Rng) -> List<Deal> {
+  shares.map(planned => {
+    PlannedShare { id, share, .. } = planned
+    queue = if share.turns() > 0 {
+      turns.queue(db, staff, id, edit lots)
+    } else {
+      tastes.takers(db, id)
+    }
+
+    Deal { id, share, queue }
+  })
+}
+
+fn deal(edit db: State, shares: [Deal]) {
   proved require every planned in shares {
     planned.share.takers == db.people.all().keys().count(id => rules.is_taker(db, id, planned.id))
   }
@@ -67,8 +95,7 @@ fn deal(edit db: State, shares: [PlannedShare]) {
     invariant every i in 0..done { loop_proofs.is_dealt(old db, db, shares[i].id) }
 
     db.shares.insert((planned.id, db.week), planned.share)
-    ration = Ration { week: db.week, treat_id: planned.id, allowance: planned.share.each }
-    takers = tastes.takers(db, planned.id)
+    takers = planned.queue
     for served, person_id in takers {
       invariant if totals.add_up(old db) { totals.orders_add_up(db) }
       invariant if totals.add_up(old db) {
@@ -86,6 +113,12 @@ fn deal(edit db: State, shares: [PlannedShare]) {
       invariant every i in 0..done { loop_proofs.is_dealt(old db, db, shares[i].id) }
       invariant every i in 0..served {
         db.rations.row((db.week, takers[i], planned.id)) is not none
+      }
+
+      ration = Ration {
+        week: db.week,
+        treat_id: planned.id,
+        allowance: planned.share.allowance_at(served),
       }
 
       db.rations.insert((db.week, person_id, planned.id), Private(person_id, ration))
@@ -137,11 +170,20 @@ fn plan_for(db: State, today: Date) -> Plan {
   shares = db.treats.all().to_list().map(((id, treat)) => PlannedShare {
     id,
     details: treat.details,
-    share: Share(treat.free(), db.weeks_left(opens_on), tastes.takers(db, id).size),
+    share: Share(
+      treat.free(),
+      db.weeks_left(opens_on),
+      tastes.takers(db, id).size,
+      by_turns: treat.details.by_turns,
+    ),
   })
 
   allowances = shares.map(planned => {
-    (planned.id, Amount { count: planned.share.each, unit: planned.details.unit })
+    (
+      planned.id,
+      Amount { count: planned.share.each, unit: planned.details.unit },
+      Int(planned.share.turns()),
+    )
   })
 
   Plan {

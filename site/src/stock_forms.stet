@@ -75,6 +75,10 @@ view DetailsFields(edit details: Draft<Details>) {
   <small class="muted">
     "Allowances are whole units, so pick the smallest that you'd hand out."
   </small>
+  <label>
+    <input type="checkbox" checked={edit @details.by_turns}/>
+    "Share by turns when there's too little for one each"
+  </label>
 }
 
 pub view CountDialog(treat: ListedTreat, on.close) {

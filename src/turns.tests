@@ -1,0 +1,244 @@
+// Who gets the turns at a scarce treat.
+import calls { Seen }
+import test_tabs { css }
+import server/scenarios { TestClient, kill, start }
+import ../share/goods { Details }
+import ./account { joined, signed_in }
+import ./counter { hand_out_all, parcels }
+import ./cupboard
+import ./main { play }
+import ./orders { lines_of, order_treat }
+import ./people { id_of }
+import ./season { move_flight }
+import ./station { open_week, opening, wait_days }
+import ./stock { count_shelf, on_shelf, set_by_turns }
+
+with scenarios
+
+pub const crew: List<Text> = ["admin", "Ann", "Bo"]
+
+// There are ten weeks to go, and all three people want the toffee. Returns its id.
+pub fn stock_toffee(count: Int, by_turns: Bool = true) -> Text {
+  _ = (joined("Ann"), joined("Bo"))
+  move_flight(keeper(), "2027-05-10")
+  keeper().send(Server.stock.add(Details { name: "Toffee", by_turns }, count))
+}
+
+// A session lasts for 30 days, and these scenes for longer.
+pub fn keeper() -> TestClient { signed_in("admin") }
+
+pub fn open_next_week() {
+  if keeper().send(Server.season.get()).week > 0 { wait_days(7) }
+  open_week(keeper())
+}
+
+// Those who have an allowance of the treat this week, each named once for each unit.
+pub fn holders(treat_id: Str) -> List<Text> {
+  disabled = keeper().send(Server.people.list()).filter(it => it.is_disabled).map(it => it.name)
+  crew.filter(name => not disabled.has(name)).flat_map(name => {
+    line = lines_of(signed_in(name)).first_where(it => it.treat_id == treat_id)
+    List.filled(line?.allowance else 0, name)
+  })
+}
+
+// Opens the next week, in which every allowance is ordered and handed out. Returns its `holders`.
+pub fn take_next_week(treat_id: Str) -> List<Text> {
+  open_next_week()
+  names = holders(treat_id)
+  for name in names {
+    order_treat(signed_in(name), treat_id, names.count(it => it == name))
+  }
+
+  hand_out_all(keeper())
+  names
+}
+
+fn totals(weeks: [List<Text>]) -> List<Int> {
+  crew.map(name => weeks.flat_map(names => names).count(it => it == name)).sorted()
+}
+
+pub fn set_wanted(name: Str, treat_id: Str, is_wanted: Bool) {
+  signed_in(name).send(Server.tastes.set_wanted(treat_id, is_wanted))
+}
+
+test "25 bars go by turns until there's one each, and none is left" {
+  set_time_limit(2m)
+  play(() => {
+    toffee = stock_toffee(25)
+    weeks = List.filled_by(10, _ => take_next_week(toffee))
+    expect weeks[..5].all(names => names.size == 2 and names[0] != names[1])
+    expect totals(weeks[..3]) == [2, 2, 2]
+    expect weeks[5..].all(names => names == crew)
+    expect totals(weeks) == [8, 8, 9] and on_shelf(keeper(), toffee) == 0
+  })
+}
+
+test "with the setting off, 25 bars wait for two weeks, and one is left" {
+  set_time_limit(2m)
+  play(() => {
+    toffee = stock_toffee(25, by_turns: false)
+    weeks = List.filled_by(10, _ => take_next_week(toffee))
+    expect weeks[..2].all(names => names.is_empty()) and weeks[2..].all(names => names == crew)
+    expect on_shelf(keeper(), toffee) == 1
+  })
+}
+
+test "a turn is for one unit, and is spent even if it isn't ordered or is canceled" {
+  set_time_limit(2m)
+  play(() => {
+    toffee = stock_toffee(10)
+    open_next_week()
+    [first] = holders(toffee) else panic("there's one turn")
+    expect order_treat(signed_in(first), toffee, 2) fails e
+      and e.message == "Your allowance of Toffee is 1 bar."
+    order_treat(signed_in(first), toffee, 1)
+    for other in crew.filter(name => name != first) {
+      expect order_treat(signed_in(other), toffee, 1) fails e
+        and e.message == "Your allowance of Toffee is 0 bars."
+    }
+
+    open_next_week()
+    hand_out_all(keeper())
+    [second] = holders(toffee) else panic("there's one turn")
+    expect second != first
+    if each(false, true) {
+      order_treat(signed_in(second), toffee, 1)
+      signed_in(second).send(Server.counter.cancel(Seen.of(parcels(keeper())[0])))
+    }
+
+    expect take_next_week(toffee) == crew.filter(name => name != first and name != second)
+    kill()
+    start([])
+    expect take_next_week(toffee) == [first]
+    expect take_next_week(toffee) == [second]
+  })
+}
+
+test "opting out and back in, or losing and regaining a share, erases no history" {
+  set_time_limit(2m)
+  way = each(0..3)
+  play(() => {
+    toffee = stock_toffee(10)
+    set_bo_in(way, toffee, false)
+    early = List.filled_by(3, _ => take_next_week(toffee))
+    expect [early[0][0], early[1][0]].sorted() == ["Ann", "admin"] and early[2] == early[0]
+    set_bo_in(way, toffee, true)
+    expect take_next_week(toffee) == ["Bo"]
+    set_bo_in(way, toffee, false)
+    set_bo_in(way, toffee, true)
+    expect take_next_week(toffee) == early[1]
+    expect take_next_week(toffee) == early[2]
+    expect take_next_week(toffee) == ["Bo"]
+  })
+}
+
+fn set_bo_in(way: Int, treat_id: Str, is_in: Bool) {
+  match way {
+    0 => set_wanted("Bo", treat_id, is_in)
+    1 => keeper().send(Server.people.set_share(id_of(keeper(), "Bo"), is_in))
+    else => keeper().send(Server.people.set_disabled(id_of(keeper(), "Bo"), not is_in))
+  }
+}
+
+test "an equal allowance counts as having had the treat, but not as a turn" {
+  set_time_limit(2m)
+  play(() => {
+    toffee = stock_toffee(10)
+    set_wanted("admin", toffee, false)
+    set_wanted("Ann", toffee, false)
+    expect take_next_week(toffee) == ["Bo"]
+
+    // Bo was the only taker, so that was an equal allowance. This is Ann's turn.
+    set_wanted("Ann", toffee, true)
+    expect take_next_week(toffee) == ["Ann"]
+
+    // Both then have one each, which leaves only her turn to tell them apart.
+    count_shelf(keeper(), toffee, 16)
+    expect take_next_week(toffee) == ["Ann", "Bo"]
+    count_shelf(keeper(), toffee, 7)
+    expect take_next_week(toffee) == ["Bo"]
+  })
+}
+
+test "turns are fixed when the week opens, and a stale plan opens none" with test_tabs {
+  play(() => {
+    toffee = stock_toffee(25)
+    stale = opening(keeper())
+    count_shelf(keeper(), toffee, 19)
+    expect keeper().send(stale) fails e and e.code == "changed_elsewhere"
+    count_shelf(keeper(), toffee, 25)
+    keeper().send(stale)
+
+    lucky = holders(toffee)
+    set_by_turns(keeper(), toffee, false)
+    move_flight(keeper(), "2027-06-07")
+    set_wanted(lucky[0], toffee, false)
+    expect lucky.size == 2 and holders(toffee) == lucky
+    for name in crew {
+      is_refused = order_treat(signed_in(name), toffee, 1) fails _
+      expect is_refused != lucky.has(name)
+    }
+
+    count_shelf(keeper(), toffee, 1)
+    expect keeper().open_tab("/").has_text(css(".alert"), "Toffee is 1 bar short")
+  })
+}
+
+test "over 30 fresh starts, everyone has the first turn at least once" {
+  set_time_limit(5m)
+  var winners = Set<Text>()
+  for _ in 0..30 {
+    play(() => {
+      toffee = stock_toffee(10)
+      open_next_week()
+      for name in holders(toffee) { _ = winners.add(name) }
+    })
+  }
+
+  expect winners.size == 3
+}
+
+// If the lot is fair, each has 30 give or take 4.5, and fewer than 5 once in billions of runs.
+test "each treat has its own lot" {
+  set_time_limit(2m)
+  play(() => {
+    _ = stock_toffee(10)
+    office = keeper()
+    for n in 1..90 {
+      _ = office.send(Server.stock.add(Details { name: "Treat {n}", by_turns: true }, 10))
+    }
+
+    open_next_week()
+    won = crew.map(name => lines_of(signed_in(name)).size)
+    expect won.sum() == 90 and won.all(count => count >= 5)
+  })
+}
+
+test "the setting starts off, and a storekeeper sets it when adding or editing" with test_tabs {
+  play(() => {
+    setting = "Share by turns when there's too little for one each"
+    tab = keeper().open_tab("/cupboard")
+    tab.click("Add treats")
+    for name in ["Syrup", "Toffee"] {
+      expect not tab.is_checked(setting)
+      tab.type("Name", name)
+      tab.type("How many there are", "2")
+      if name == "Syrup" { tab.click(setting) }
+      tab.click("Add")
+    }
+
+    treats = keeper().send(Server.cupboard.list())
+    expect treats.map(it => it.details.by_turns) == [true, false]
+    expect set_by_turns(joined("Ann"), treats[1].id, true) fails e and e.kind is :forbidden
+
+    for treat in treats {
+      tab.visit("/cupboard/{treat.id}")
+      tab.click("Edit")
+      expect tab.is_checked(setting) == treat.details.by_turns
+      tab.click(setting)
+      tab.click("Save")
+    }
+
+    expect keeper().send(Server.cupboard.list()).map(it => it.details.by_turns) == [false, true]
+  })
+}
