@@ -4,7 +4,7 @@ import server/private_rows { Private }
 import server/saved_state { Tx }
 import ../share/rationing { Share }
 import ./roles { Role }
-import ./state { Person, Ration, State, Week }
+import ./state { Person, Ration, RationKey, State, Week }
 
 fn is_storekeeper(tx: Tx) -> Bool { tx.role >= Role.storekeeper.rank() }
 
@@ -165,6 +165,37 @@ pub fn is_taker(db: State, person_id: Str, treat_id: Str) -> Bool {
   db.people.get(person_id) is some(person)
     and person.has_share
     and not db.opt_outs.has((person_id, treat_id))
+}
+
+// ## Turns
+
+// Nobody gets a turn ahead of someone who has a share, wants the treat and has a better standing.
+pub fn turns_go_in_order(before: State, after: State) -> Bool {
+  after.week == before.week or before.treats.all().keys().all(treat_id => {
+    after.shares.get((treat_id, after.week))?.turns() == 0 or passes_over_nobody(before, after, treat_id)
+  })
+}
+
+fn passes_over_nobody(before: State, after: State, treat_id: Str) -> Bool {
+  takers = before.people.all().keys().filter(id => is_taker(before, id, treat_id))
+  served = takers.filter(id => has_allowance(after, (after.week, id, treat_id)))
+  waiting = takers.filter(id => not has_allowance(after, (after.week, id, treat_id)))
+  passed_over = waiting.map(id => standing(before, id, treat_id))
+  served.all(id => {
+    own = standing(before, id, treat_id)
+    passed_over.all(other => own <= other)
+  })
+}
+
+// Lower comes first. It's the last week in which they had an allowance of the treat, or 0 for
+// never, and then how many of their allowances were turns.
+pub fn standing(db: State, person_id: Str, treat_id: Str) -> (Int, Int) {
+  had = db.weeks.all().keys().filter(week => has_allowance(db, (week, person_id, treat_id)))
+  (had.max() else 0, had.count(week => db.shares.get((treat_id, week)) is some(share) and share.turns() > 0))
+}
+
+pub fn has_allowance(db: State, key: RationKey) -> Bool {
+  db.rations.get(key) is some(stored) and stored.owner == key.1 and inside(stored).allowance > 0
 }
 
 // ## Stock

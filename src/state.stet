@@ -217,6 +217,12 @@ pub State is saved_state.Stored {
     )
     proved require kept_fair
 
+    kept_turns = tx.keeps_rule(
+      "turns go to whoever has gone longest without, and then has had the fewest",
+      rules.turns_go_in_order(before, after),
+    )
+    proved require kept_turns
+
     kept_orders = tx.keeps_rule(
       "only you can add to your order, and only in its week",
       rules.orders_are_own(before, after, tx),

@@ -281,6 +281,85 @@ test "a treat that nobody wants still gets its share of nothing" {
   expect (broken is not none) == is_left_out
 }
 
+const turn_rule = "turns go to whoever has gone longest without, and then has had the fewest"
+
+// There are 10 bars, which go by turns, and Ann and Bo had these allowances in the weeks up to
+// March 1. A week in which only one of them had any was that one's turn.
+fn scarce_state(history: [(Size, Size)]) -> State {
+  var sample = State { first_flight: day("2027-05-10") }
+  for id in ["ann", "bo"] { sample.people.insert(id, Person { name: "Someone" }) }
+  details = Details { name: "Fudge", by_turns: true }
+  sample.treats.insert("fudge", Treat { details, on_shelf: 10 })
+  for allowances in history {
+    share = Share(10 * (allowances.0 + allowances.1), 10, 2, by_turns: true)
+    force_turns(edit sample, "2027-03-01", share, allowances)
+  }
+
+  sample
+}
+
+fn force_turns(edit db: State, date: Str, share: Share, allowances: (Size, Size)) {
+  week = db.week + 1
+  force_week(edit db, week, date, share)
+  put_ration(edit db, "ann", Ration { week, treat_id: "fudge", allowance: allowances.0 })
+  put_ration(edit db, "bo", Ration { week, treat_id: "fudge", allowance: allowances.1 })
+}
+
+// The rule that's broken by opening a week of one turn with these allowances for Ann and Bo.
+fn broken_by_turn(before: State, allowances: (Size, Size)) -> Text? {
+  broken_by("kim", before: before, db => {
+    force_turns(edit db, "2027-03-08", Share(10, 9, 2, by_turns: true), allowances)
+  })
+}
+
+test "turns go to whoever has gone longest without, and then has had the fewest" {
+  histories: List<List<(Size, Size)>> = [
+    [(1, 0)],                  // Bo has never had any.
+    [(0, 1), (1, 0), (0, 0)],  // He has gone longer without.
+    [(0, 1), (0, 1), (1, 0)],  // That comes before his having had more turns.
+    [(1, 0), (1, 1)],          // They last had it together, and he has had fewer turns.
+  ]
+
+  for history in histories {
+    expect broken_by_turn(scarce_state(history), (0, 1)) is none
+    expect broken_by_turn(scarce_state(history), (1, 0)) == turn_rule
+  }
+
+  // A tie may go either way.
+  for tied in [scarce_state([]), scarce_state([(1, 0), (0, 1), (1, 1)])] {
+    expect broken_by_turn(tied, (0, 1)) is none and broken_by_turn(tied, (1, 0)) is none
+  }
+}
+
+test "a week has just its number of turns, each of one unit" {
+  before = scarce_state([])
+  expect broken_by_turn(before, (2, 0)) == "everyone who wants a treat gets an equal share of it"
+  for wrong in [(0, 0), (1, 1)] {
+    expect broken_by_turn(before, (wrong.0, wrong.1)) == "a share is the sum of its allowances"
+  }
+}
+
+test "a treat goes by turns exactly when a storekeeper has set it to" {
+  rule = "everyone who wants a treat gets an equal share of it"
+  var before = scarce_state([])
+  expect broken_by(
+    "kim",
+    before: before,
+    db => force_week(edit db, 1, "2027-03-08", Share(10, 9, 2)),
+  ) == rule
+  expect broken_by("ann", before: before, db => describe(edit db, Details { name: "Fudge" }))
+    == "only a storekeeper runs the store"
+  describe(edit before, Details { name: "Fudge" })
+  expect broken_by_turn(before, (1, 0)) == rule
+}
+
+test "a turn isn't moved to someone else once its week has opened" {
+  expect broken_by("kim", before: scarce_state([(1, 0)]), db => {
+    put_ration(edit db, "ann", Ration { week: 1, treat_id: "fudge", allowance: 0 })
+    put_ration(edit db, "bo", Ration { week: 1, treat_id: "fudge", allowance: 1 })
+  }) == "allowances are fixed when a week opens"
+}
+
 // Sets what Ann has ordered and been handed in week 1, and keeps the totals.
 fn force_order(edit db: State, ordered: Count, handed_out: Count = 0, counts: Int? = 1) {
   stored = db.rations.get((1, "ann", "fudge")) else panic("she has a ration")
