@@ -14,6 +14,7 @@ pub data Line {
   key treat_id: Text,
   details: Details,
   allowance: Int,
+  is_turn: Bool,
   ordered: Count,
   handed_out: Int,
 }
@@ -109,6 +110,7 @@ fn order_of(db: State, viewer: Viewer, week: Int) -> Order? {
     treat_id: ration.treat_id,
     details: db.details_of(ration),
     allowance: ration.allowance,
+    is_turn: db.turns_in(ration.treat_id, week) > 0,
     ordered: ration.ordered,
     handed_out: ration.handed_out,
   })

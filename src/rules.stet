@@ -172,7 +172,8 @@ pub fn is_taker(db: State, person_id: Str, treat_id: Str) -> Bool {
 // Nobody gets a turn ahead of someone who has a share, wants the treat and has a better standing.
 pub fn turns_go_in_order(before: State, after: State) -> Bool {
   after.week == before.week or before.treats.all().keys().all(treat_id => {
-    after.shares.get((treat_id, after.week))?.turns() == 0 or passes_over_nobody(before, after, treat_id)
+    after.shares.get((treat_id, after.week))?.turns() == 0
+      or passes_over_nobody(before, after, treat_id)
   })
 }
 
@@ -191,7 +192,10 @@ fn passes_over_nobody(before: State, after: State, treat_id: Str) -> Bool {
 // never, and then how many of their allowances were turns.
 pub fn standing(db: State, person_id: Str, treat_id: Str) -> (Int, Int) {
   had = db.weeks.all().keys().filter(week => has_allowance(db, (week, person_id, treat_id)))
-  (had.max() else 0, had.count(week => db.shares.get((treat_id, week)) is some(share) and share.turns() > 0))
+  (
+    had.max() else 0,
+    had.count(week => db.shares.get((treat_id, week)) is some(share) and share.turns() > 0),
+  )
 }
 
 pub fn has_allowance(db: State, key: RationKey) -> Bool {

@@ -2,6 +2,7 @@
 import extra/data_table
 import ../../src/weeks { PlannedShare }
 import ./treat_icon { TreatLink }
+import ./turns_text { turns_text }
 
 pub view PlanTable(shares: List<PlannedShare>) {
   live columns = [
@@ -22,8 +23,8 @@ pub view PlanTable(shares: List<PlannedShare>) {
     view cell(row, field) {
       match field {
         "details.name" => <TreatLink id={row.id} details={row.details}/>
-        "share.each" => <strong class.muted={row.share.each == 0}>
-          {row.details.unit.amount(row.share.each)}
+        "share.each" => <strong class.muted={row.share.total() == 0}>
+          {turns_text(row.share) else row.details.unit.amount(row.share.each)}
         </strong>
         else => "{@table.cell_text(row, field)}"
       }

@@ -15,6 +15,7 @@ import ./shortage_alert { ShortageAlert }
 import ./stock_chart { StockChart }
 import ./stock_forms { CountDialog, EditDialog }
 import ./treat_icon { TreatIcon }
+import ./turns_text { turns_text }
 
 view TreatScreen(id: Text) at "/cupboard/{id}" in Shell {
   live me = await Server.account.me()
@@ -58,7 +59,7 @@ view Figures(treat: ListedTreat) {
     <div><dt>"On the shelf"</dt><dd>{@unit.amount(treat.on_shelf)}</dd></div>
     <div><dt>"Set aside for orders"</dt><dd>{@unit.amount(treat.set_aside)}</dd></div>
     if treat.share is some(share) {
-      <div><dt>"Each this week"</dt><dd>{@unit.amount(share.each)}</dd></div>
+      <div><dt>"Each this week"</dt><dd>{turns_text(share) else @unit.amount(share.each)}</dd></div>
     }
     <div><dt>"Wanted by"</dt><dd>{treat.outlook.takers.with_noun("person", "people")}</dd></div>
   </dl>
@@ -79,6 +80,7 @@ view WeekTable(weeks: List<TreatWeek>) {
     view cell(week, field) {
       match field {
         "monday" => "Week {week.number}, {locale.date(week.monday, :month_and_day)}"
+        "share.each" => "{turns_text(week.share) else @table.cell_text(week, field)}"
         "ordered" => "{week.ordered.with_commas()} of {week.share.total().with_commas()}"
         else => "{@table.cell_text(week, field)}"
       }

@@ -16,6 +16,7 @@ view WeekScreen() at "/" in Shell {
   live order = await Server.orders.current()
   live treats = await Server.cupboard.list()
   live opted_out = await Server.tastes.opted_out()
+  live own_turns = (@order?.lines else []).filter(line => line.is_turn).map(line => line.treat_id)
 
   <Countdown winter={@winter}/>
   <Notices me={@me} winter={@winter}/>
@@ -35,7 +36,9 @@ view WeekScreen() at "/" in Shell {
   } else {
     <p class="empty">"The storekeeper hasn't opened the first week yet."</p>
   }
-  if not @treats.is_empty() { <TastesList treats={@treats} opted_out={@opted_out}/> }
+  if not @treats.is_empty() {
+    <TastesList treats={@treats} opted_out={@opted_out} own_turns={@own_turns}/>
+  }
 }
 
 view Notices(me: Me, winter: Season) {
