@@ -6,7 +6,14 @@ import ./rationing { Share }
 pub data Pace { ordered: Size, weeks: Size } where weeks > 0
 
 // Where a treat will stand when the next week opens. That's the week of `monday`.
-pub data Outlook { monday: Date, stock: Size, weeks_left: Size, takers: Size, recent: Pace? }
+pub data Outlook {
+  monday: Date,
+  stock: Size,
+  weeks_left: Size,
+  takers: Size,
+  recent: Pace?,
+  by_turns: Bool = false,
+}
 
 pub type Verdict =
   | spent
@@ -14,6 +21,8 @@ pub type Verdict =
   | unwanted
   | too_few                 // There isn't one each, even for the last week.
   | saved_for(weeks: Size)  // It has no allowance until this many weeks have passed.
+  | by_turns(turns: Size)
+  | saved_for_turns(weeks: Size)  // It has no turns until this many weeks have passed.
   | untouched
   | lasts(weeks: Size)
   | falls_short(weeks: Size)  // At the crew's pace, that is. Its allowances will go down instead.
@@ -22,7 +31,9 @@ pub fn Outlook.delayed_by(self, weeks: Size) -> Outlook {
   Outlook { ..self, weeks_left: @weeks_left + weeks }
 }
 
-pub fn Outlook.next_share(self) -> Share { Share(@stock, @weeks_left, @takers) }
+pub fn Outlook.next_share(self) -> Share {
+  Share(@stock, @weeks_left, @takers, by_turns: @by_turns)
+}
 
 // Until the crew has a pace, suppose that everyone takes their allowance.
 pub fn Outlook.pace(self) -> Pace {
@@ -33,7 +44,7 @@ pub fn Outlook.pace(self) -> Pace {
 pub fn Outlook.full_shares(self) -> List<Share> {
   var shares = List<Share>(), stock = @stock
   for week in 0..@weeks_left {
-    share = Share(stock, @weeks_left - week, @takers)
+    share = Share(stock, @weeks_left - week, @takers, by_turns: @by_turns)
     stock -= share.total()
     shares.push(share)
   }
@@ -50,6 +61,10 @@ pub fn Outlook.verdict(self) -> Verdict {
   if @stock == 0 { return :spent }
   if @weeks_left == 0 { return :no_weeks_left }
   if @takers == 0 { return :unwanted }
+
+  turns = @next_share().turns()
+  if turns > 0 { return :by_turns(turns) }
+  if @by_turns and @stock < @weeks_left { return :saved_for_turns(@weeks_left - @stock) }
 
   rounds = @stock / @takers
   if rounds == 0 { return :too_few }

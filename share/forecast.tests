@@ -50,3 +50,37 @@ test "full allowances never go down, and leave less than one each" (
   expect allowances == allowances.sorted()
   expect 0 <= Int(stock) - shares.sum(share => share.total()) <= takers
 }
+
+fn by_turns(stock: Size, weeks_left: Size, takers: Size) -> Outlook {
+  Outlook { ..outlook(stock, weeks_left, takers), by_turns: true }
+}
+
+test "turns are forecast once there's a unit for each week, until there's one each" {
+  expect by_turns(2, 9, 3).verdict() == :saved_for_turns(7)
+  expect by_turns(9, 9, 3).verdict() == :by_turns(1)
+  expect by_turns(26, 9, 3).verdict() == :by_turns(2)
+  expect by_turns(27, 9, 3).verdict() == :lasts(9)
+  expect by_turns(27, 9, 3).delayed_by(1).verdict() == :by_turns(2)
+  expect by_turns(0, 9, 3).verdict() is :spent
+  expect by_turns(2, 0, 3).verdict() is :no_weeks_left
+  expect by_turns(2, 9, 0).verdict() is :unwanted
+}
+
+test "a treat that goes by turns is saved until the first week in which there's any" (
+  stock: u8,
+  weeks: u8,
+  takers: u8,
+) {
+  scarce = by_turns(stock, weeks, takers)
+  shares = scarce.full_shares()
+  first = shares.find_where(share => share.total() > 0)
+  match scarce.verdict() {
+    :saved_for_turns(wait) => {
+      expect wait > 0 and first == wait and shares[wait..].all(share => share.total() == 1)
+    }
+    :by_turns(turns) => expect first == 0 and shares[0].total() == turns and shares[0].each == 0
+    :spent | :no_weeks_left | :unwanted => expect first is none
+    :lasts(_) => expect shares[0].each > 0
+    else => expect false
+  }
+}

@@ -58,6 +58,7 @@ fn listed(db: State, id: Str, today: Date) -> ListedTreat {
     weeks_left: db.weeks_left(opens_on),
     takers: tastes.takers(db, id).size,
     recent: recent_pace(db, id),
+    by_turns: treat.details.by_turns,
   }
 
   ListedTreat {
@@ -71,9 +72,9 @@ fn listed(db: State, id: Str, today: Date) -> ListedTreat {
   }
 }
 
-// A week with no allowance says nothing about the crew's appetite.
+// A week with no allowance and no turns says nothing about the crew's appetite.
 fn recent_pace(db: State, id: Str) -> Pace? {
-  finished = weeks_of(db, id).filter(week => week.number < db.week and week.share.each > 0)
+  finished = weeks_of(db, id).filter(week => week.number < db.week and week.share.total() > 0)
   if finished.is_empty() { return none }
   recent = finished[max(0, finished.size - weeks_of_pace)..]
   Pace { ordered: recent.sum(week => week.ordered), weeks: recent.size }

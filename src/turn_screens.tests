@@ -1,14 +1,23 @@
 // What the screens say about turns.
 import test_tabs { css, in_row }
 import server/scenarios { wait }
+import ../share/forecast { Pace }
+import ../share/goods { Details }
 import ./account { signed_in }
+import ./cupboard
 import ./main { play }
 import ./stock { add_treat, count_shelf, set_by_turns }
 import ./turns { crew, holders, keeper, open_next_week, set_wanted, stock_toffee, take_next_week }
 
 with scenarios, test_tabs
 
-fn remarks(name: Str) -> List<Text> { signed_in(name).open_tab("/").texts(css(".tastes small")) }
+// The tab is closed, since it would follow changes through all the weeks that a scene then waits.
+fn remarks(name: Str) -> List<Text> {
+  tab = signed_in(name).open_tab("/")
+  texts = tab.texts(css(".tastes small"))
+  tab.close()
+  texts
+}
 
 test "the plan shows the number of turns, and a week doesn't open with another number" {
   play(() => {
@@ -74,5 +83,70 @@ test "the cupboard and a treat's page show turns in place of an allowance, for p
     expect tab.texts(css(".stats dd")) == ["18 bars", "0 bars", "2 turns", "3 people"]
     expect tab.texts(css("td"))[..6] == ["Week 2, Mar 8", "18", "9", "3", "2 turns", "0 of 2"]
     expect tab.texts(css("td"))[6..12] == ["Week 1, Mar 1", "19", "10", "3", "1 turn", "1 of 1"]
+  })
+}
+
+test "two bottles are saved for the last two weeks, once a storekeeper sets them to go by turns" {
+  set_time_limit(2m)
+  play(() => {
+    _ = stock_toffee(7, by_turns: false)
+    syrup = keeper().send(Server.stock.add(Details { name: "Syrup", unit: :bottle }, 2))
+    open_next_week()
+    without_turns: List<Text> = ["Too few for one each yet", "Too few for one each"]
+    expect remarks("Ann") == without_turns
+    expect set_by_turns(signed_in("Ann"), syrup, true) fails e and e.kind is :forbidden
+
+    set_by_turns(keeper(), syrup, true)
+    tab = signed_in("Ann").open_tab("/cupboard")
+    expect tab.texts(in_row("Syrup", css(".runway")))
+      == ["Saved until Apr 26, 2027, then one turn a week"]
+    tab.close()
+    expect remarks("Ann") == without_turns
+
+    expect take_next_week(syrup) == []
+    expect remarks("Ann") == ["Too few for one each yet", "No turns yet"]
+    for _ in 3..=8 { expect take_next_week(syrup) == [] }
+    (ninth, tenth) = (take_next_week(syrup), take_next_week(syrup))
+    expect ninth.size == 1 and tenth.size == 1 and ninth != tenth
+  })
+}
+
+// From March 8 there are 23 bars of toffee for nine weeks. The bars' scale is 22 weeks.
+test "the forecast, the slider and the chart follow the setting" {
+  play(() => {
+    toffee = stock_toffee(25)
+    _ = keeper().send(Server.stock.add(Details { name: "Fudge", by_turns: true }, 100))
+    open_next_week()
+    tab = signed_in("Ann").open_tab("/cupboard")
+    expect tab.texts(css("td"))[..5]
+      == ["Fudge", "100 bars", "3", "3", "Lasts until May 17, 2027, with 1 week to spare"]
+    expect tab.texts(css("td"))[5..]
+      == ["Toffee", "25 bars", "2 turns", "2 turns", "By turns, 2 a week"]
+    expect tab.attribute(css("tr:last-child .bar"), "style") == "width: 40%;"
+    tab.type("Weeks late", "3")
+    expect tab.texts(css("td"))[7..] == ["2 turns", "1 turn", "By turns, 1 a week"]
+
+    tab.visit("/cupboard/{toffee}")
+    expect tab.is_visible("By turns, 2 a week")
+    expect tab.is_visible("If every allowance is taken: 0 bars left over")
+    tab.click("The forecast in figures")
+    expect tab.texts(css("details td:last-child"))
+      == ["23", "21", "19", "17", "15", "12", "9", "6", "3", "0"]
+
+    set_by_turns(keeper(), toffee, false)
+    tab.reload()
+    expect tab.is_visible("Saved until Mar 22, 2027, then one a week")
+    expect tab.is_visible("If every allowance is taken: 2 bars left over")
+  })
+}
+
+test "a week that had turns counts toward the pace, and one that had none doesn't" {
+  play(() => {
+    toffee = stock_toffee(9)
+    expect take_next_week(toffee) == [] and take_next_week(toffee).size == 1
+    open_next_week()
+    open_next_week()
+    expect keeper().send(Server.cupboard.story(toffee)).treat.outlook.recent
+      == Pace { ordered: 1, weeks: 2 }
   })
 }

@@ -19,7 +19,8 @@ pub view Runway(outlook: Outlook, scale: Int) {
         ></span>
         :falls_short(weeks) => <span class="bar short" style.width="{percent(weeks)}%"></span>
         :untouched => <span class="bar runs-on" style.width="100%"></span>
-        :saved_for(weeks) => {
+        :by_turns(_) => <span class="bar" style.width="{percent(outlook.weeks_left)}%"></span>
+        :saved_for(weeks) | :saved_for_turns(weeks) => {
           <span class="bar saved" style.width="{percent(weeks)}%"></span>
           <span class="bar" style.width="{percent(outlook.weeks_left) - percent(weeks)}%"></span>
         }
@@ -42,6 +43,8 @@ pub fn verdict_text(outlook: Outlook) -> Text {
     :too_few => "Too few for one each"
     :untouched => "Nobody ordered it last week"
     :saved_for(weeks) => "Saved until {date_after(outlook, weeks)}, then one a week"
+    :by_turns(turns) => "By turns, {turns.with_commas()} a week"
+    :saved_for_turns(weeks) => "Saved until {date_after(outlook, weeks)}, then one turn a week"
     :falls_short(weeks) => "Would run out {date_after(outlook, weeks)}, so allowances will slow it"
     :lasts(weeks) if weeks == outlook.weeks_left => "Lasts just until the flight"
     :lasts(weeks) if weeks > outlook.weeks_left + max_weeks_to_spare =>
