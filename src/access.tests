@@ -240,6 +240,7 @@ fn set_up_users(name: Str) -> Customer {
       "/_calls/weeks/*",
       "/_calls/counter/* except /_calls/counter/cancel",
       "/_calls/season/set_flight",
+      "/_calls/turns/list",
     ],
     refused: [(signed_out, "/_calls/account/me"), (clerk, only_for_admins)],
     leavers: [(leaver, admin.new_call(Server.people.set_disabled(leaver_id, true)))],

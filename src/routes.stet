@@ -12,6 +12,7 @@ import ./season
 import ./state { database }
 import ./stock
 import ./tastes
+import ./turns
 import ./weeks
 
 pub fn config() -> http.Config {
@@ -31,6 +32,7 @@ pub fn add(edit router: backend.Router) {
   season.add_routes(edit router)
   stock.add_routes(edit router)
   tastes.add_routes(edit router)
+  turns.add_routes(edit router)
   weeks.add_routes(edit router)
   backend.add_sign_out(edit router, database)
   router.background(() => account_mail.send_links(database))

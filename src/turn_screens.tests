@@ -1,4 +1,5 @@
 // What the screens say about turns.
+import calls { Edit }
 import test_tabs { css, in_row }
 import server/scenarios { wait }
 import ../share/forecast { Pace }
@@ -6,6 +7,7 @@ import ../share/goods { Details }
 import ./account { signed_in }
 import ./cupboard
 import ./main { play }
+import ./people { id_of }
 import ./stock { add_treat, count_shelf, set_by_turns }
 import ./turns { crew, holders, keeper, open_next_week, set_wanted, stock_toffee, take_next_week }
 
@@ -148,5 +150,52 @@ test "a week that had turns counts toward the pace, and one that had none doesn'
     open_next_week()
     expect keeper().send(Server.cupboard.story(toffee)).treat.outlook.recent
       == Pace { ordered: 1, weeks: 2 }
+  })
+}
+
+// Bo calls himself Ann. Only she wants the toffee in week 1, so that's an allowance and not a turn.
+test "a storekeeper sees who had each week's turns, and a crew member only their own" {
+  play(() => {
+    toffee = stock_toffee(10)
+    _ = signed_in("Bo").send(Server.account.rename(Edit.of("Bo", "Ann")))
+    set_wanted("admin", toffee, false)
+    set_wanted("Bo", toffee, false)
+    expect take_next_week(toffee) == ["Ann"]
+    set_wanted("Bo", toffee, true)
+    expect take_next_week(toffee) == ["Bo"]
+    set_wanted("admin", toffee, true)
+    count_shelf(keeper(), toffee, 16)
+    expect take_next_week(toffee) == ["admin", "Ann"]
+
+    tab = keeper().open_tab("/cupboard/{toffee}")
+    expect tab.texts(css(".turns td:first-child"))
+      == ["Week 3, Mar 15", "Week 3, Mar 15", "Week 2, Mar 8"]
+    expect tab.texts(css(".turns .person > span")) == ["Admin", "Ann", "Ann"]
+    expect tab.texts(css(".turns small"))
+      == ["admin@example.com", "ann@example.com", "bo@example.com"]
+
+    for (name, week) in [("Ann", "Week 3, Mar 15"), ("Bo", "Week 2, Mar 8")] {
+      own = signed_in(name).open_tab("/cupboard/{toffee}")
+      expect own.texts(css(".turns li")) == [week] and not own.screen().contains("@example.com")
+      expect signed_in(name).send(Server.turns.list(toffee)) fails e and e.kind is :forbidden
+    }
+  })
+}
+
+test "someone who never accepts has a turn, which shows once their invitation is withdrawn" {
+  play(() => {
+    toffee = stock_toffee(10)
+    keeper().send(Server.people.invite("Cy", "cy@example.com", :crew))
+    weeks = List.filled_by(4, _ => take_next_week(toffee))
+    expect weeks.count(names => names.is_empty()) == 1
+    row = 3 - (weeks.find_where(names => names.is_empty()) else panic("one is Cy's"))
+
+    tab = keeper().open_tab("/cupboard/{toffee}")
+    var cells = tab.texts(css(".turns td:last-child"))
+    expect cells.size == 4 and cells[row].ends_with("cy@example.com")
+    keeper().send(Server.people.withdraw(id_of(keeper(), "cy")))
+    tab.reload()
+    cells[row] = "Invitation withdrawn"
+    expect tab.texts(css(".turns td:last-child")) == cells
   })
 }

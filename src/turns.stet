@@ -1,9 +1,56 @@
 // Whose turn it is at a treat that has too little for one each.
+import fields
 import random { Rng }
-import server/backend { Staff, Tx }
+import time { Date }
+import server/backend { Staff, Tx, User }
 import ./access { Viewer }
-import ./state { RationKey, State }
+import ./state { database, RationKey, State }
 import ./tastes
+
+pub data OwnTurn { key week: Int, monday: Date }
+
+// `place` only tells a week's turns apart. There's no name or `email` if the invitation has been
+// withdrawn. These are only for storekeepers.
+pub data NamedTurn { week: Int, monday: Date, place: Int, name: Text, email: Text? }
+
+pub NamedTurn is fields.Fields
+
+// The user's turns at a treat, with the oldest first.
+export query own(user: User, db: State, id: Text) -> List<OwnTurn> {
+  weeks_with_turns(db, id)
+    .filter(((week, _)) => has_allowance(db, Viewer.of(user), (week, user.id, id)))
+    .map(((week, monday)) => OwnTurn { week, monday })
+}
+
+// Gives the oldest week's first, and then goes by name.
+export query list(staff: Staff, id: Text) -> List<NamedTurn> {
+  db = database.state()
+  crew = db.people.all().to_list().sorted_by(((_, person)) => person.name[..])
+  var named = List<NamedTurn>()
+  for (week, monday) in weeks_with_turns(db, id) {
+    served = crew.filter(
+      ((person_id, _)) => has_allowance(db, Viewer.storekeeper(staff), (week, person_id, id))
+    )
+
+    for place, (person_id, person) in served {
+      email = database.members().get(person_id)?.name else panic("the whole crew has accounts")
+      named.push(NamedTurn { week, monday, place, name: person.name, email })
+    }
+
+    // Withdrawing an invitation is the only way off the crew list, so that accounts for the rest.
+    for place in served.size..db.turns_in(id, week) {
+      named.push(NamedTurn { week, monday, place, name: "", email: none })
+    }
+  }
+
+  named
+}
+
+// Each week's number and Monday.
+fn weeks_with_turns(db: State, treat_id: Str) -> List<(Int, Date)> {
+  weeks = db.weeks.all().to_list().filter(((number, _)) => db.turns_in(treat_id, number) > 0)
+  weeks.map(((number, week)) => (number, week.opened_on.monday()))
+}
 
 // The lots for one week's turns. The end of a new id can't be guessed, and this one is never shown.
 pub fn draw_lots(edit tx: Tx) -> Rng {

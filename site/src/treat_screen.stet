@@ -15,6 +15,7 @@ import ./shortage_alert { ShortageAlert }
 import ./stock_chart { StockChart }
 import ./stock_forms { CountDialog, EditDialog }
 import ./treat_icon { TreatIcon }
+import ./turn_lists { AllTurns, OwnTurns, week_text }
 import ./turns_text { turns_text }
 
 view TreatScreen(id: Text) at "/cupboard/{id}" in Shell {
@@ -45,6 +46,9 @@ view TreatScreen(id: Text) at "/cupboard/{id}" in Shell {
       <h2>"Week by week"</h2>
       <WeekTable weeks={@story.weeks}/>
     </section>
+  }
+  if @story.weeks.any(week => week.share.turns() > 0) {
+    if @me.keeps_store { <AllTurns treat_id={id}/> } else { <OwnTurns treat_id={id}/> }
   }
   <section>
     <h2>"Counts"</h2>
@@ -79,7 +83,7 @@ view WeekTable(weeks: List<TreatWeek>) {
   <data_table.Table table={@table} label="Past weeks">
     view cell(week, field) {
       match field {
-        "monday" => "Week {week.number}, {locale.date(week.monday, :month_and_day)}"
+        "monday" => "{week_text(week.number, week.monday)}"
         "share.each" => "{turns_text(week.share) else @table.cell_text(week, field)}"
         "ordered" => "{week.ordered.with_commas()} of {week.share.total().with_commas()}"
         else => "{@table.cell_text(week, field)}"
