@@ -205,6 +205,73 @@ test "a crew member isn't told who opted out" with scenarios {
   })
 }
 
+type TurnStep = order | hand_out | open_next_week
+
+test "a crew member isn't told whose turn it is" with scenarios {
+  set_time_limit(5m)
+  expect_turn_is_hidden([])
+}
+
+test "a crew member isn't told whose turn has been ordered" with scenarios {
+  set_time_limit(5m)
+  expect_turn_is_hidden([:order])
+}
+
+test "a crew member isn't told whose turn has been handed out" with scenarios {
+  set_time_limit(5m)
+  expect_turn_is_hidden([:order, :hand_out])
+}
+
+test "a crew member isn't told whose turn it was in an earlier week" with scenarios {
+  set_time_limit(5m)
+  expect_turn_is_hidden([:order, :hand_out, :open_next_week])
+}
+
+// Bo has week 2's turn at the toffee. Week 3's is either Ann's or the storekeeper's, and then goes
+// through these steps.
+fn expect_turn_is_hidden(steps: [TurnStep]) {
+  two_worlds.run(play, worlds => {
+    Station { keeper, ann, bo, fudge, .. } = stocked_station()
+    toffee = keeper.send(Server.stock.add(Details { name: "Toffee", by_turns: true }, 20))
+    bo.send(Server.tastes.set_wanted(toffee, false))
+    open_week(keeper)
+    bo.send(Server.tastes.set_wanted(toffee, true))
+    count_shelf(keeper, toffee, 10)
+    wait_days(7)
+    open_week(keeper)
+    expect has_turn(bo)
+
+    // A scene can't fix the lot, so one of the two stays out of it.
+    _ = worlds.secretly_either(
+      owner: ann,
+      outsiders: [bo, anonymous()],
+      () => keeper.post_call(Server.tastes.set_wanted(toffee, false)),
+      () => ann.post_call(Server.tastes.set_wanted(toffee, false)),
+    )
+    wait_days(7)
+    open_week(keeper)
+    for member in [copy keeper, copy ann] { member.send(Server.tastes.set_wanted(toffee, true)) }
+    expect has_turn(ann) != has_turn(keeper)
+
+    holder = if has_turn(ann) { ann } else { copy keeper }
+    for step in steps {
+      match step {
+        :order => order_treat(holder, toffee, 1)
+        :hand_out => hand_out_all(keeper)
+        :open_next_week => {
+          wait_days(7)
+          open_week(keeper)
+        }
+      }
+    }
+
+    expect order_treat(bo, toffee, 1) fails _
+    snoop(bo, fudge)
+  })
+}
+
+fn has_turn(member: TestClient) -> Bool { lines_of(member).any(line => line.is_turn) }
+
 // Makes the calls whose arguments `two_worlds` can't make up.
 fn snoop(member: TestClient, treat_id: Str) {
   order_treat(member, treat_id, 1)
