@@ -28,6 +28,7 @@ test "a winter meets each situation that it's meant to" {
 fn play_winter(seed: Seed) -> Set<Situation> {
   var rng = random.new(seed), winter = Winter.begin(), met = Set<Situation>()
   winter.play(:move_flight(244))
+  winter.play(:set_by_turns(0, true))
   while winter.model.today < winter.model.flight + 7 {
     before = copy winter.model
     step = draw_step(edit rng, before)
@@ -42,7 +43,7 @@ fn play_winter(seed: Seed) -> Set<Situation> {
 
 fn draw_step(edit rng: Rng, model: Model) -> Step {
   (pick, other_pick, few) = (rng.below(60), rng.below(60), rng.below(10))
-  match rng.below(100) {
+  match rng.below(108) {
     0..=29 => :order(pick, [
       draw_wish(edit rng),
       draw_wish(edit rng),
@@ -65,6 +66,8 @@ fn draw_step(edit rng: Rng, model: Model) -> Step {
     81..=82 => :set_disabled(pick, few < 3)
     83..=84 => :move_flight(u8((model.flight - model.today + few - 6).clamp(0, 255)))
     85 => :restart
+    86..=90 => :set_by_turns(pick, few < 8)
+    91..=93 => :recount(pick, :spare(u8(rng.between(5, 70))))
     else => :open_after(few)
   }
 }
@@ -89,6 +92,9 @@ type Situation =
   | week_opens_while_short
   | newcomer_orders
   | week_opens_without_someone
+  | turn_is_handed_out
+  | turn_after_an_equal_allowance
+  | several_turns_in_a_week
   | thirtieth_week
   | flight_is_overdue
 
@@ -96,6 +102,7 @@ fn Situation.is_in(self, step: Step, before: Model, after: Model) -> Bool {
   changes = List.filled_by(before.entries.size, i => (before.entries[i], after.entries[i]))
   handed = changes.filter(((was, now)) => now.collected > was.collected).map(change => change.1)
   has_opened = after.week > before.week
+  new_turns = after.entries[before.entries.size..].filter(entry => entry.is_turn)
   match self {
     :order_for_several_treats => changes.count(((was, now)) => now.ordered > was.ordered) > 1
     :hand_out_while_another_waits => handed.any(one => {
@@ -109,6 +116,12 @@ fn Situation.is_in(self, step: Step, before: Model, after: Model) -> Bool {
       has_opened and after.entries.any(entry => entry.waiting() > after.shelves[entry.treat].stock)
     :newcomer_orders => after.entries.any(entry => entry.who > 2 and entry.ordered > 0)
     :week_opens_without_someone => has_opened and after.crew.any(member => not member.has_share())
+    :turn_is_handed_out => handed.any(entry => entry.is_turn)
+    :turn_after_an_equal_allowance => new_turns.any(one => {
+      before.entries.any(it => it.treat == one.treat and it.allowance > 0 and not it.is_turn)
+    })
+    :several_turns_in_a_week =>
+      new_turns.any(one => new_turns.count(it => it.treat == one.treat) > 1)
     :thirtieth_week => after.week == 30
     :flight_is_overdue => step is :open_after(_) and after.today >= after.flight
   }

@@ -6,7 +6,7 @@ pub data Member { is_wintering: Bool = true, is_disabled: Bool = false, dislikes
 
 pub fn Member.has_share(self) -> Bool { @is_wintering and not @is_disabled }
 
-pub data Shelf { stock: Int, was_found_short: Bool = false }
+pub data Shelf { stock: Int, was_found_short: Bool = false, by_turns: Bool = false }
 
 // One person's allowance of one treat in one week. `latest` is its part in the order's last
 // hand-out, unless that was undone.
@@ -15,6 +15,7 @@ pub data Entry {
   who: Size,
   treat: Size,
   allowance: Int,
+  is_turn: Bool = false,
   ordered: Int = 0,
   collected: Int = 0,
   latest: Int = 0,
@@ -54,7 +55,8 @@ pub fn Model.open_entry(self, who: Size, treat: Size) -> Entry {
     else Entry { week: @week, who, treat, allowance: 0 }
 }
 
-pub fn Model.open_week(edit self) -> Bool {
+// A lot can't be foreseen, so `lucky` says who wins ties. Each item is a treat and a person.
+pub fn Model.open_week(edit self, lucky: [(Size, Size)] = []) -> Bool {
   if @opened_on is some(day) and day / 7 == @today / 7 { return false }
   if @today >= @flight or not @crew.any(member => member.has_share()) { return false }
 
@@ -71,9 +73,45 @@ pub fn Model.open_week(edit self) -> Bool {
     var allowance = 0
     while round > 0 and (allowance + 1) * round <= free { allowance += 1 }
     for who in takers { @entries.push(Entry { week: @week, who, treat, allowance }) }
+
+    // Failing that, give one turn at a time, for as long as there's one for each week.
+    if allowance > 0 or takers.is_empty() or not @shelves[treat].by_turns { continue }
+    var left = free
+    while left >= weeks_left {
+      @give_turn(treat, takers.sorted_by(who => not lucky.has((treat, who))))
+      left -= weeks_left
+    }
   }
 
   true
+}
+
+// Of those who tie, the first in `takers` gets it.
+fn Model.give_turn(edit self, treat: Size, takers: [Size]) {
+  var next = takers[0]
+  for who in takers {
+    (wait, best_wait) = (@weeks_without(who, treat), @weeks_without(next, treat))
+    if wait > best_wait or (wait == best_wait and @turns_had(who, treat) < @turns_had(next, treat)) {
+      next = who
+    }
+  }
+
+  order = (@week, next)
+  for edit entry in @entries {
+    if entry.order() == order and entry.treat == treat {
+      (entry.allowance, entry.is_turn) = (entry.allowance + 1, true)
+    }
+  }
+}
+
+fn Model.weeks_without(self, who: Size, treat: Size) -> Int {
+  latest = @entries.last_where(it => it.who == who and it.treat == treat and it.allowance > 0)
+    else return Int.max_value()
+  @week - latest.week
+}
+
+fn Model.turns_had(self, who: Size, treat: Size) -> Int {
+  @entries.count(it => it.who == who and it.treat == treat and it.is_turn)
 }
 
 // Each portion is a treat and a quantity. If one is refused, they all are.
@@ -131,7 +169,7 @@ pub fn Model.cancel(edit self, order: OrderKey, who: Size) -> Bool {
 }
 
 pub fn Model.count(edit self, treat: Size, found: Int) {
-  @shelves[treat] = Shelf { stock: found, was_found_short: found < @promised(treat) }
+  @shelves[treat] = Shelf { ..@shelves[treat], stock: found, was_found_short: found < @promised(treat) }
   for edit entry in @entries {
     if entry.treat == treat { entry.is_counted_since = true }
   }

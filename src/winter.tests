@@ -12,8 +12,9 @@ import ./people { id_of, invited }
 import ./plain_winter { Member, Model, OrderKey, Shelf }
 import ./season { move_flight }
 import ./station { Station, open_station }
-import ./stock { add_treat, count_shelf }
+import ./stock { add_treat, count_shelf, set_by_turns }
 import ./tastes
+import ./turns
 import ./weeks
 
 pub type Few = Int where 0 <= it <= 9
@@ -35,6 +36,7 @@ pub type Step =
   | recount(treat: Pick, finding: Finding)
   | add_treat(stock: u8)
   | set_wanted(who: Pick, treat: Pick, is_wanted: Bool)
+  | set_by_turns(treat: Pick, by_turns: Bool)
   | join
   | set_share(who: Pick, has_share: Bool)
   | set_disabled(who: Pick, is_disabled: Bool)
@@ -81,6 +83,7 @@ pub fn Winter.play(edit self, step: Step) {
   @compare_cupboard()
   @compare_orders()
   @compare_counter()
+  if step is :open_after(_) | :restart { @compare_turns() }
 }
 
 // ## Comparing
@@ -128,6 +131,30 @@ fn Winter.compare_counter(self) {
     == recent.map(it => (it.order(), @treat_ids[it.treat], it.latest)).sorted()
 }
 
+fn Winter.compare_turns(self) {
+  turns = @model.entries.filter(it => it.is_turn)
+  expect @listed_turns().sorted() == turns.map(it => (it.week, it.treat, it.who)).sorted()
+  for who in @enabled() {
+    for treat, id in @treat_ids {
+      expect @clients[who].send(Server.turns.own(id)).map(it => it.week)
+        == turns.filter(it => it.who == who and it.treat == treat).map(it => it.week)
+    }
+  }
+}
+
+// Each turn's week, treat and person, as the storekeeper is shown them.
+fn Winter.listed_turns(self) -> List<(Int, Size, Size)> {
+  var listed = List<(Int, Size, Size)>()
+  for treat, id in @treat_ids {
+    for turn in @keeper().send(Server.turns.list(id)) {
+      who = crew_names.find_where(name => turn.email == "{name.lower_ascii()}@example.com")
+      listed.push((turn.week, treat, who else panic("they're in the crew")))
+    }
+  }
+
+  listed
+}
+
 // ## Taking a step in both
 
 fn Winter.take_step(edit self, step: Step) {
@@ -149,6 +176,10 @@ fn Winter.take_step(edit self, step: Step) {
     }
     :set_wanted(who, treat, is_wanted) =>
       @set_wanted(@someone(who), treat % @treat_ids.size, is_wanted)
+    :set_by_turns(treat, by_turns) => {
+      set_by_turns(keeper, @treat_ids[treat % @treat_ids.size], by_turns)
+      @model.shelves[treat % @treat_ids.size].by_turns = by_turns
+    }
     :join => @join()
     :set_share(who, has_share) => @set_share(who % @clients.size, has_share)
     :set_disabled(who, is_disabled) => @set_disabled(1 + who % (@clients.size - 1), is_disabled)
@@ -256,7 +287,9 @@ fn Winter.open_after(edit self, days: Int) {
   }
 
   opening = Server.weeks.open(Seen.of(@keeper().send(Server.weeks.plan()).opening))
-  expect is_accepted(@keeper(), opening) == @model.open_week()
+  has_opened = is_accepted(@keeper(), opening)
+  lucky = @listed_turns().filter(it => it.0 == @model.week + 1).map(it => (it.1, it.2))
+  expect has_opened == @model.open_week(lucky: lucky)
 }
 
 // A refusal has to be the mutation's own, and not a panic or a broken rule.
