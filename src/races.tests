@@ -2,6 +2,7 @@
 import calls { Seen }
 import tasks
 import server/scenarios
+import ./account { signed_in }
 import ./counter { parcels }
 import ./main { play }
 import ./orders { allowances, lines_of, order_treat, ordering }
@@ -9,6 +10,7 @@ import ./people { invited }
 import ./season { move_flight }
 import ./station { Station, open_station, open_week, stocked_station }
 import ./stock { on_shelf }
+import ./turns { stock_toffee }
 import ./weeks
 
 with scenarios
@@ -77,5 +79,25 @@ test "a week opens for everyone, and once, even if the server crashes or its dis
     same_call.send(opening)
     expect allowances(ann) == ["3 Fudge", "4 Mocha"] and allowances(bo) == ["3 Fudge"]
     expect keeper.send(Server.season.get()).week == 1
+  })
+}
+
+test "two storekeepers open a week of turns at once, and only its holders' orders get through" {
+  play(() => {
+    toffee = stock_toffee(25)
+    keepers = [signed_in("admin"), invited("Kim", :storekeeper).0]
+    everyone = [copy keepers[0], signed_in("Ann"), signed_in("Bo"), copy keepers[1]]
+    opening = station.opening(keepers[0])
+    simulate(only: [], () => {
+      expect tasks.map_index(2, i => keepers[i].post_call(opening)).count(it => it.status() == 200)
+        == 1
+      rush = everyone.map(member => ordering(member, toffee, 1))
+      replies = tasks.map_index(4, i => everyone[i].post_call(rush[i]))
+      expect replies.map(it => it.status() == 200)
+        == everyone.map(it => not lines_of(it).is_empty())
+    })
+
+    counter.hand_out_all(keepers[0])
+    expect on_shelf(keepers[0], toffee) == 23
   })
 }

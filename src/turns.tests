@@ -184,6 +184,32 @@ test "turns are fixed when the week opens, and a stale plan opens none" with tes
   })
 }
 
+test "45 people share 500 bars over 37 weeks" {
+  set_time_limit(5m)
+  play(() => {
+    for n in 1..45 { _ = joined("p{n}") }
+    move_flight(keeper(), "2027-11-15")
+    toffee = keeper().send(Server.stock.add(Details { name: "Toffee", by_turns: true }, 500))
+    var bars = Map<Text, Int>()
+    for week in 1..=37 {
+      open_next_week()
+      turns = keeper().send(Server.turns.list(toffee)).filter(turn => turn.week == week)
+      expect turns.size == if week <= 18 { 13 } else { 14 }
+      for turn in turns {
+        order_treat(signed_in(turn.name.lower_ascii()), toffee, 1)
+        bars.get_or_insert(turn.name, 0) += 1
+      }
+
+      hand_out_all(keeper())
+      expect (bars.size == 45) == (week >= 4)
+    }
+
+    expect bars.count((_, count) => count == 12) == 5
+      and bars.count((_, count) => count == 11) == 40
+    expect on_shelf(keeper(), toffee) == 0
+  })
+}
+
 test "over 30 fresh starts, everyone has the first turn at least once" {
   set_time_limit(5m)
   var winners = Set<Text>()
