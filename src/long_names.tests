@@ -2,20 +2,22 @@
 import calls { Edit, Seen }
 import test_tabs { css }
 import server/scenarios
-import ../share/goods { Amount }
+import ../share/goods { Amount, Details }
 import ./account
 import ./counter { hand_out_all }
 import ./main { play }
 import ./orders { order_treat }
-import ./station { open_week, stocked_station }
+import ./station { Station, open_week, stocked_station }
 import ./stock { add_treat }
 
 test "the longest names and notes fit on every screen" with scenarios, test_tabs {
   set_time_limit(5m)
   play(() => {
-    keeper = stocked_station().keeper
+    Station { keeper, ann, .. } = stocked_station()
     _ = keeper.send(Server.account.rename(Edit.of("Admin", "W".repeat(100))))
     treat = add_treat(keeper, "W".repeat(60), 1_000_000)
+    scarce = keeper.send(Server.stock.add(Details { name: "M".repeat(60), by_turns: true }, 29))
+    _ = ann.send(Server.account.rename(Edit.of("Ann", "W".repeat(100))))
     open_week(keeper)
     order_treat(keeper, treat, 10_000)
     hand_out_all(keeper)
@@ -29,6 +31,7 @@ test "the longest names and notes fit on every screen" with scenarios, test_tabs
       "/",
       "/cupboard",
       "/cupboard/{treat}",
+      "/cupboard/{scarce}",
       "/orders",
       "/counter",
       "/weeks",

@@ -46,7 +46,10 @@ test "the first screen says whether it's your turn, whatever the setting has sin
     set_by_turns(keeper(), toffee, each(true, false))
     lucky = holders(toffee)[0]
     tab = signed_in(lucky).open_tab("/")
-    expect tab.texts(css(".allowance")) == ["Your turn Up to 1 bar", "Up to 1 bar"]
+    expect tab.texts(css(".treat a")) == ["Toffee", "Fudge"]
+    expect tab.texts(css(".allowance strong")) == ["1 bar", "1 bar"]
+    expect tab.texts(css(".treat:first-child .badge")) == ["Your turn"]
+    expect tab.count(css(".treat .badge")) == 1
     expect remarks(lucky) == []
     tab.click("More Toffee")
     tab.click("Save order")

@@ -4,6 +4,7 @@
 .treat { display: grid; grid-template: 1fr auto auto auto / minmax(0, 1fr); gap: 0.6rem; align-items: start; padding: 0.9rem }
 .treat.chosen { border-color: var(--kind); background: color-mix(in oklab, var(--kind) 6%, var(--card)) }
 .allowance { color: var(--muted-foreground); font-size: 0.9em }
+.allowance .badge { display: flex; width: fit-content; margin-bottom: 0.3rem }
 .allowance strong { color: var(--foreground) }
 
 .gauge { height: 0.375rem; border-radius: 1rem; background: color-mix(in oklab, var(--kind) 18%, transparent) }

@@ -65,7 +65,7 @@ view TreatCard(line: Line, edit quantity: Draft<Count>) {
   <div class="card treat kind-{line.details.kind.name}" class.chosen={@chosen > 0}>
     <TreatLink id={line.treat_id} details={line.details}/>
     <p class="allowance">
-      if line.is_turn { <span class="badge primary">"Your turn"</span> " " }
+      if line.is_turn { <span class="badge primary">"Your turn"</span> }
       "Up to " <strong>{line.details.unit.amount(line.allowance)}</strong>
       if line.handed_out > 0 { ", {line.handed_out} collected" }
     </p>
