@@ -3,6 +3,7 @@ import time
 import server/private_rows { Private }
 import server/saved_state { Tx }
 import ../share/rationing { Share }
+import ./loop_proofs
 import ./roles { Role }
 import ./state { Person, Ration, RationKey, State, Week }
 
@@ -178,27 +179,41 @@ pub fn turns_go_in_order(before: State, after: State) -> Bool {
 }
 
 fn passes_over_nobody(before: State, after: State, treat_id: Str) -> Bool {
+  claim result == loop_proofs.passes_over_nobody(before, after, treat_id)
+
   takers = before.people.all().keys().filter(id => is_taker(before, id, treat_id))
-  served = takers.filter(id => has_allowance(after, (after.week, id, treat_id)))
-  waiting = takers.filter(id => not has_allowance(after, (after.week, id, treat_id)))
-  passed_over = waiting.map(id => standing(before, id, treat_id))
-  served.all(id => {
-    own = standing(before, id, treat_id)
-    passed_over.all(other => own <= other)
-  })
+  served = takers.map(id => has_allowance(after, (after.week, id, treat_id)))
+  standings = takers.map(id => standing(before, id, treat_id))
+  prove every id: Text { takers.has(id) == is_taker(before, id, treat_id) }
+  for i in 0..takers.size {
+    invariant every k in 0..i {
+      every j in 0..takers.size { served[j] or not served[k] or standings[k] <= standings[j] }
+    }
+
+    for j in 0..takers.size {
+      invariant every k in 0..j { served[k] or not served[i] or standings[i] <= standings[k] }
+
+      if served[i] and not served[j] and standings[i] > standings[j] { return false }
+    }
+  }
+
+  true
 }
 
 // Lower comes first. It's the last week in which they had an allowance of the treat, or 0 for
 // never, and then how many of their allowances were turns.
-pub fn standing(db: State, person_id: Str, treat_id: Str) -> (Int, Int) {
-  had = db.weeks.all().keys().filter(week => has_allowance(db, (week, person_id, treat_id)))
-  (
-    had.max() else 0,
-    had.count(week => db.shares.get((treat_id, week)) is some(share) and share.turns() > 0),
-  )
+fn standing(db: State, person_id: Str, treat_id: Str) -> (Int, Int) {
+  claim result == loop_proofs.standing(db, person_id, treat_id)
+
+  had = db.weeks.all()
+    .to_list()
+    .filter(((week, _)) => has_allowance(db, (week, person_id, treat_id)))
+  turns =
+    had.count(((week, _)) => db.shares.get((treat_id, week)) is some(share) and share.turns() > 0)
+  (had.last()?.0 else 0, turns)
 }
 
-pub fn has_allowance(db: State, key: RationKey) -> Bool {
+fn has_allowance(db: State, key: RationKey) -> Bool {
   db.rations.get(key) is some(stored) and stored.owner == key.1 and inside(stored).allowance > 0
 }
 

@@ -26,7 +26,12 @@ pub spec fn shares_add_up(db: State) -> Bool {
 
 // How much of a treat's share for a week is in nobody's allowance.
 pub spec fn undealt(db: State, key: (Text, Int)) -> Int {
-  total = if db.shares.row(key) is some(share) { share.each * share.takers } else { 0 }
+  total = if db.shares.row(key) is some(share) {
+    share.each * share.takers + share.turns()
+  } else {
+    0
+  }
+
   total - allowed(db, key)
 }
 

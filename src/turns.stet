@@ -4,6 +4,8 @@ import random { Rng }
 import time { Date }
 import server/backend { Staff, Tx, User }
 import ./access { Viewer }
+import ./loop_proofs
+import ./rules
 import ./state { database, RationKey, State }
 import ./tastes
 
@@ -54,12 +56,18 @@ fn weeks_with_turns(db: State, treat_id: Str) -> List<(Int, Date)> {
 
 // The lots for one week's turns. The end of a new id can't be guessed, and this one is never shown.
 pub fn draw_lots(edit tx: Tx) -> Rng {
+  claim tx.now == old tx.now and tx.role == old tx.role and tx.user_id == old tx.user_id
+
   id = tx.new_id()
   random.new(id.bytes[id.size - 15..].parse_digits(16) else panic("an id is in hex"))
 }
 
 // Everyone who wants the treat, in the order in which they get turns.
 pub fn queue(db: State, staff: Staff, treat_id: Str, edit lots: Rng) -> List<Text> {
+  claim every id: Text { result.has(id) == rules.is_taker(db, id, treat_id) }
+  claim result.size == db.people.all().keys().count(id => rules.is_taker(db, id, treat_id))
+  claim loop_proofs.is_in_order(db, treat_id, result)
+
   var takers = tastes.takers(db, treat_id)
   lots.shuffle(edit takers)
 
@@ -71,10 +79,13 @@ pub fn queue(db: State, staff: Staff, treat_id: Str, edit lots: Rng) -> List<Tex
 // The last week in which they had an allowance of the treat, or 0, and how many turns they've had.
 // It's read from the rations, which are never erased, and not from what was ordered.
 fn standing(db: State, staff: Staff, person_id: Str, treat_id: Str) -> (Int, Int) {
+  claim result == loop_proofs.standing(db, person_id, treat_id)
+
   viewer = Viewer.storekeeper(staff)
-  weeks =
-    db.weeks.all().keys().filter(week => has_allowance(db, viewer, (week, person_id, treat_id)))
-  (weeks.max() else 0, weeks.count(week => db.turns_in(treat_id, week) > 0))
+  weeks = db.weeks.all()
+    .to_list()
+    .filter(((week, _)) => has_allowance(db, viewer, (week, person_id, treat_id)))
+  (weeks.last()?.0 else 0, weeks.count(((week, _)) => db.turns_in(treat_id, week) > 0))
 }
 
 fn has_allowance(db: State, viewer: Viewer, key: RationKey) -> Bool {

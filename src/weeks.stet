@@ -44,6 +44,7 @@ export mutation open(
   }
 
   claim if succeeds { loop_proofs.is_divided(old db, db) }
+  claim if succeeds { rules.turns_go_in_order(old db, db) }
   claim if succeeds and totals.add_up(old db) { totals.add_up(db) }
   claim if succeeds {
     every id: Text {
@@ -58,15 +59,47 @@ export mutation open(
 
   var lots = turns.draw_lots(edit tx)
   deals = line_up(db, staff, shares, edit lots)
+  prove every dealt in deals { rules.is_fair_share(db, week, dealt.id, dealt.share) }
+  prove every id: Text {
+    if db.treats.row(id) is not none {
+      any dealt in deals { dealt.id == id }
+    }
+  }
 
   number = db.week + 1
   db.week = number
   db.weeks.insert(number, week)
   deal(edit db, deals)
+  prove every dealt in deals { loop_proofs.gives_turns_in_order(old db, db, dealt.id) } by {
+    loop_proofs.serving_keeps_order(old db, db, dealt)
+  }
+
+  prove every id: Text {
+    if (old db).treats.row(id) is not none { loop_proofs.gives_turns_in_order(old db, db, id) }
+  }
 }
 
 fn line_up(db: State, staff: Staff, shares: [PlannedShare], edit lots: Rng) -> List<Deal> {
-  shares.map(planned => {
+  proved require every planned in shares {
+    planned.share.takers == db.people.all().keys().count(id => rules.is_taker(db, id, planned.id))
+  }
+
+  claim result.size == shares.size
+  claim every i in 0..shares.size {
+    result[i].id == shares[i].id
+      and result[i].share == shares[i].share
+      and loop_proofs.is_lined_up(db, result[i])
+  }
+
+  var deals = List<Deal>()
+  for done, planned in shares {
+    invariant deals.size == done
+    invariant every i in 0..done {
+      deals[i].id == shares[i].id
+        and deals[i].share == shares[i].share
+        and loop_proofs.is_lined_up(db, deals[i])
+    }
+
     PlannedShare { id, share, .. } = planned
     queue = if share.turns() > 0 {
       turns.queue(db, staff, id, edit lots)
@@ -74,35 +107,40 @@ fn line_up(db: State, staff: Staff, shares: [PlannedShare], edit lots: Rng) -> L
       tastes.takers(db, id)
     }
 
-    Deal { id, share, queue }
-  })
+    deals.push(Deal { id, share, queue })
+  }
+
+  deals
 }
 
-fn deal(edit db: State, shares: [Deal]) {
-  proved require every planned in shares {
-    planned.share.takers == db.people.all().keys().count(id => rules.is_taker(db, id, planned.id))
+fn deal(edit db: State, deals: [Deal]) {
+  proved require every dealt in deals {
+    dealt.queue.size == dealt.share.takers
+      and every id: Text { dealt.queue.has(id) == rules.is_taker(db, id, dealt.id) }
   }
 
   claim if totals.add_up(old db) { totals.add_up(db) }
-  claim loop_proofs.only_adds_shares(old db, db, shares)
+  claim loop_proofs.only_adds_shares(old db, db, deals)
   claim loop_proofs.only_adds_rations(old db, db)
-  claim every planned in shares { loop_proofs.is_dealt(old db, db, planned.id) }
+  claim every dealt in deals { loop_proofs.is_dealt(old db, db, dealt.id) }
+  claim every dealt in deals { loop_proofs.is_served(db, dealt, dealt.queue.size) }
 
-  for done, planned in shares {
+  for done, dealt in deals {
     invariant if totals.add_up(old db) { totals.add_up(db) }
-    invariant loop_proofs.only_adds_shares(old db, db, shares)
+    invariant loop_proofs.only_adds_shares(old db, db, deals)
     invariant loop_proofs.only_adds_rations(old db, db)
-    invariant every i in 0..done { loop_proofs.is_dealt(old db, db, shares[i].id) }
+    invariant every i in 0..done { loop_proofs.is_dealt(old db, db, deals[i].id) }
+    invariant every i in 0..done { loop_proofs.is_served(db, deals[i], deals[i].queue.size) }
 
-    db.shares.insert((planned.id, db.week), planned.share)
-    takers = planned.queue
+    db.shares.insert((dealt.id, db.week), dealt.share)
+    takers = dealt.queue
     for served, person_id in takers {
       invariant if totals.add_up(old db) { totals.orders_add_up(db) }
       invariant if totals.add_up(old db) {
         every key: (Text, Int) {
           totals.undealt(db, key)
-            == if key == (planned.id, db.week) {
-              planned.share.each * (takers.size - served)
+            == if key == (dealt.id, db.week) {
+              dealt.share.each * (takers.size - served) + max(0, dealt.share.turns() - served)
             } else {
               0
             }
@@ -110,18 +148,13 @@ fn deal(edit db: State, shares: [Deal]) {
       }
 
       invariant loop_proofs.only_adds_rations(old db, db)
-      invariant every i in 0..done { loop_proofs.is_dealt(old db, db, shares[i].id) }
-      invariant every i in 0..served {
-        db.rations.row((db.week, takers[i], planned.id)) is not none
-      }
+      invariant every i in 0..done { loop_proofs.is_dealt(old db, db, deals[i].id) }
+      invariant every i in 0..done { loop_proofs.is_served(db, deals[i], deals[i].queue.size) }
+      invariant loop_proofs.is_served(db, dealt, served)
 
-      ration = Ration {
-        week: db.week,
-        treat_id: planned.id,
-        allowance: planned.share.allowance_at(served),
-      }
-
-      db.rations.insert((db.week, person_id, planned.id), Private(person_id, ration))
+      allowance = dealt.share.allowance_at(served)
+      ration = Ration { week: db.week, treat_id: dealt.id, allowance }
+      db.rations.insert((db.week, person_id, dealt.id), Private(person_id, ration))
     }
   }
 }
@@ -160,6 +193,7 @@ fn plan_for(db: State, today: Date) -> Plan {
 
   claim every planned in result.shares {
     db.treats.row(planned.id) is some(treat)
+      and planned.share.by_turns == treat.details.by_turns
       and planned.share.stock == max(0, treat.on_shelf - treat.set_aside)
       and planned.share.weeks_left == db.weeks_left(result.opens_on)
       and planned.share.takers
