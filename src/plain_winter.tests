@@ -91,7 +91,8 @@ fn Model.give_turn(edit self, treat: Size, takers: [Size]) {
   var next = takers[0]
   for who in takers {
     (wait, best_wait) = (@weeks_without(who, treat), @weeks_without(next, treat))
-    if wait > best_wait or (wait == best_wait and @turns_had(who, treat) < @turns_had(next, treat)) {
+    if wait > best_wait
+        or (wait == best_wait and @turns_had(who, treat) < @turns_had(next, treat)) {
       next = who
     }
   }
@@ -169,7 +170,12 @@ pub fn Model.cancel(edit self, order: OrderKey, who: Size) -> Bool {
 }
 
 pub fn Model.count(edit self, treat: Size, found: Int) {
-  @shelves[treat] = Shelf { ..@shelves[treat], stock: found, was_found_short: found < @promised(treat) }
+  @shelves[treat] = Shelf {
+    ..@shelves[treat],
+    stock: found,
+    was_found_short: found < @promised(treat),
+  }
+
   for edit entry in @entries {
     if entry.treat == treat { entry.is_counted_since = true }
   }
