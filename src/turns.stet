@@ -11,8 +11,8 @@ import ./tastes
 
 pub data OwnTurn { key week: Int, monday: Date }
 
-// `place` only tells a week's turns apart. There's no name or `email` if the invitation has been
-// withdrawn. These are only for storekeepers.
+// `place` only tells a week's turns apart. There's no `email` if the invitation has been withdrawn.
+// These are only for storekeepers.
 pub data NamedTurn { week: Int, monday: Date, place: Int, name: Text, email: Text? }
 
 pub NamedTurn is fields.Fields
@@ -35,7 +35,7 @@ export query list(staff: Staff, id: Text) -> List<NamedTurn> {
     )
 
     for place, (person_id, person) in served {
-      email = database.members().get(person_id)?.name else panic("the whole crew has accounts")
+      email = database.members().get(person_id)?.name
       named.push(NamedTurn { week, monday, place, name: person.name, email })
     }
 
