@@ -1,7 +1,7 @@
 # Notes
 
 ## Open questions
-None.
+- Should a party be able to take what's promised to the crew? The ticket for take-outs only says that nobody can take out what isn't there. But what's waiting, plus what may still be ordered, has to fit on the shelf unless a count has found too little, so for now such a take-out is refused. That matters most in the last week, when nearly everything is promised.
 
 ## Rules that must always hold
 Who may see and do what:
@@ -10,7 +10,7 @@ Who may see and do what:
 - A crew member is never told another's email address.
 - At the counter, no two people look the same, whatever they call themselves.
 - Only you can place your order, or opt yourself out.
-- Only a storekeeper enters stock, says which treats go by turns, sets the first flight, says who gets a share, opens a week and hands out orders. A storekeeper sees everyone's orders and turns, and orders like anyone else.
+- Only a storekeeper enters stock, takes treats out, says which treats go by turns, sets the first flight, says who gets a share, opens a week and hands out orders. A storekeeper sees everyone's orders and turns, and orders like anyone else.
 - An admin is a storekeeper who also gives out roles.
 
 Allowances:
@@ -20,15 +20,16 @@ Allowances:
 - A turn is an allowance of one unit for one person who has a share and wants the treat, and the others get none. Every other rule about allowances, orders, hand-outs and shortages applies to it.
 - Nobody gets a turn ahead of someone who has a share, wants the treat and has gone longer without an allowance of it, by turn or otherwise. Never having had one is longest. A tie goes to whoever has had the fewest turns at it, and then by a lot that's drawn separately for each treat and favors nobody.
 - A turn is spent even if it isn't ordered, or the order is canceled. Opting out and back in, or losing and regaining a share, erases none of that history.
-- Allowances and turns are fixed when a week opens. No order, opt-out, count, setting or change of flight alters one.
+- Allowances and turns are fixed when a week opens. No order, opt-out, count, take-out, setting or change of flight alters one.
 - A week opens only once, and only before the first flight.
 
 Orders and stock:
 - Nobody orders more than their allowance, or is handed more than they ordered.
 - Nobody adds to an order once its week is over.
-- Nothing is handed out that isn't on the shelf.
-- What's waiting, plus what may still be ordered, fits on the shelf unless a count has found too little.
-- The shelf changes only by what's handed out, or by a count that's on record. That record has what the shelf had and now has, and who counted it when.
+- Nothing is handed out or taken out that isn't on the shelf.
+- What's waiting, plus what may still be ordered, fits on the shelf unless a count has found too little. So a take-out has to leave that much.
+- The shelf changes only by what's handed out, or by a count or a take-out that's on record. A count's record has what the shelf had and now has, and who counted it when.
+- Every take-out lowers the shelf by exactly its number, once, and stays on record with who took it, when and what for.
 - An undo never puts back what a later count has already found.
 
 ## Other rules
@@ -53,7 +54,12 @@ Orders and stock:
 - A week doesn't open with no treats or no crew, or if its allowances, their units or its numbers of turns are no longer those that the storekeeper was shown.
 - An order's latest hand-out can be undone, unless one of its treats has been counted since. That goes by the order in which they were saved, even if the clock was set back. The first release didn't save that order, so one of its hand-outs can't be undone if the treat has ever been counted again.
 - A count includes what's set aside for waiting orders, and is at most 1,000,000. It's refused if the expected number or the unit changed while it was being made.
+- A take-out is refused if the treat's unit changed while it was being entered. Any other change to the treat only matters if too little is left.
+- A take-out isn't a count, so it doesn't stop a hand-out from being undone.
+- Counts and take-outs are listed in the order in which they were saved, even if the clock was set back, and in the treat's present unit.
+- A take-out doesn't stop a treat from being removed before it has been part of a week. Its counts and take-outs then stay saved, but no screen shows them.
 - A treat can't be added or renamed with another's name. Names are the same if they match after ignoring case, dropping characters that show nothing and spaces at either end, and taking each run of white space as one space. Treats that are already saved under such names stay, and an edit that leaves the name alone is accepted.
 - Once a treat has been part of a week, it can't be removed and its unit can't change.
+- Under "This week" and "Likely next week", the cupboard shows "3 each", "4 turns" or "0", and under "This week" a treat's page shows "3 bars each", "4 turns" or "0 bars". A treat that isn't part of the open week has a dash in the cupboard, and no such figure on its page.
 - The date in "Lasts until", "Saved until" and "Would run out" always has its year.
 - Until the next week is due, a forecast supposes that the rest of this week's allowances will be ordered. The crew's pace is the average ordered in the last four finished weeks in which the treat had an allowance or turns. Until there is one, it's every allowance taken in full.
