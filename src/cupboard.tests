@@ -107,13 +107,13 @@ test "the cupboard shows how long each treat lasts, and what a late flight would
     expect tab.texts(css("td")) == [
       "Fudge",
       "100 bars",
-      "3",
-      "3",
+      "3 each",
+      "3 each",
       "Lasts until May 17, 2027, with 1 week to spare",
       "Mocha",
       "95 bars",
-      "4",
-      "4",
+      "4 each",
+      "4 each",
       "Lasts until May 17, 2027, with 1 week to spare",
       "Toffee",
       "7 bars",
@@ -127,8 +127,31 @@ test "the cupboard shows how long each treat lasts, and what a late flight would
 
     tab.type("Weeks late", "2")
     expect tab.is_visible("2 weeks late, on May 24")
-    expect tab.texts(css("td"))[2..4] == ["3", "2"]
+    expect tab.texts(css("td"))[2..4] == ["3 each", "2 each"]
     expect tab.attribute(css("tr:first-child .flight"), "style") == "left: 50%;"
+  })
+}
+
+test "this week's figure says whether it's for each person, a number of turns or nothing"
+    with test_tabs {
+  set_time_limit(2m)
+  play(() => {
+    Station { keeper, ann, .. } = stocked_station()
+    (stock, listed, on_its_page) = each(
+      (100, "3 each", "3 bars each"),
+      (30, "1 each", "1 bar each"),
+      (20, "2 turns", "2 turns"),
+      (5, "0", "0 bars"),
+    )
+    candy = keeper.send(Server.stock.add(Details { name: "Candy", by_turns: true }, stock))
+    open_week(keeper)
+
+    tab = ann.open_tab("/cupboard")
+    expect tab.texts(css("th"))[2..4] == ["This week", "Likely next week"]
+    expect tab.texts(css("td"))[2..4] == [listed, listed]
+    tab.visit("/cupboard/{candy}")
+    expect tab.texts(css(".stats dt"))[2] == "This week"
+    expect tab.texts(css(".stats dd"))[2] == on_its_page
   })
 }
 
@@ -194,7 +217,7 @@ test "a treat's page shows its figures, its weeks and its chart" with test_tabs 
     order_treat(bo, fudge, 7)
 
     tab = ann.open_tab("/cupboard/{fudge}")
-    expect tab.texts(css(".stats dd")) == ["100 bars", "12 bars", "10 bars", "3 people"]
+    expect tab.texts(css(".stats dd")) == ["100 bars", "12 bars", "10 bars each", "3 people"]
     expect tab.texts(css("td"))[..6] == ["Week 2, Mar 8", "95", "3", "3", "10", "7 of 30"]
     expect tab.texts(css("td"))[6..] == ["Week 1, Mar 1", "100", "10", "3", "3", "5 of 9"]
 

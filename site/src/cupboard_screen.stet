@@ -66,7 +66,7 @@ view TreatTable(treats: List<ListedTreat>, delay: Delay) {
   live columns = [
     data_table.column("details.name", "Treat"),
     data_table.column("on_shelf", "On the shelf"),
-    data_table.column("now", "Each this week", numeric: true, has_data: false),
+    data_table.column("now", "This week", numeric: true, has_data: false),
     data_table.column("next", "Likely next week", numeric: true, has_data: false),
     data_table.column("runway", "How long it lasts", has_data: false),
   ]
@@ -91,4 +91,6 @@ view TreatTable(treats: List<ListedTreat>, delay: Delay) {
   if @table.page_count > 1 { <data_table.Footer table={@table}/> }
 }
 
-fn allowance_text(share: Share) -> Text { turns_text(share) else "{share.each}" }
+fn allowance_text(share: Share) -> Text {
+  if share.each > 0 { "{share.each} each" } else { turns_text(share) else "0" }
+}

@@ -9,6 +9,7 @@ import ../../src/cupboard { ListedCount, ListedTreat, TreatWeek }
 import ../../src/season
 import ../../src/stock
 import ../../share/goods { Unit }
+import ../../share/rationing { Share }
 import ./layout { Shell }
 import ./runway { verdict_text }
 import ./shortage_alert { ShortageAlert }
@@ -63,10 +64,15 @@ view Figures(treat: ListedTreat) {
     <div><dt>"On the shelf"</dt><dd>{@unit.amount(treat.on_shelf)}</dd></div>
     <div><dt>"Set aside for orders"</dt><dd>{@unit.amount(treat.set_aside)}</dd></div>
     if treat.share is some(share) {
-      <div><dt>"Each this week"</dt><dd>{turns_text(share) else @unit.amount(share.each)}</dd></div>
+      <div><dt>"This week"</dt><dd>{allowance_text(share, @unit)}</dd></div>
     }
     <div><dt>"Wanted by"</dt><dd>{treat.outlook.takers.with_noun("person", "people")}</dd></div>
   </dl>
+}
+
+fn allowance_text(share: Share, unit: Unit) -> Text {
+  amount = unit.amount(share.each)
+  if share.each > 0 { "{amount} each" } else { turns_text(share) else amount }
 }
 
 view WeekTable(weeks: List<TreatWeek>) {
