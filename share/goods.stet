@@ -5,6 +5,10 @@ pub type TreatName = Text
 
 pub type Note = Text where it.char_count() <= 200, "Keep the note to 200 characters."
 pub type Count = Int where 0 <= it <= 1_000_000, "Enter a whole number from 0 to 1,000,000."
+pub type Quantity = Int where it >= 1, "Enter a whole number of at least 1."
+
+pub type Reason = Text
+  where not it.is_blank() and it.char_count() <= 200, "Say what it's for, in up to 200 characters."
 
 pub table Kind | label: Str {
   chocolate    | "Chocolate"

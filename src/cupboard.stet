@@ -49,8 +49,7 @@ export query story(_: User, db: State, now: Now, zone: ServerZone, id: Text) -> 
 
 fn listed(db: State, id: Str, today: Date) -> ListedTreat {
   treat = access.treat(db, id)
-  share = db.shares.get((id, db.week))
-  unclaimed = (share?.total() else 0) - db.total_ordered(id, db.week)
+  unclaimed = db.unclaimed(id)
   opens_on = db.next_opening(today)
   outlook = Outlook {
     monday: opens_on.monday(),
@@ -67,7 +66,7 @@ fn listed(db: State, id: Str, today: Date) -> ListedTreat {
     on_shelf: treat.on_shelf,
     set_aside: treat.set_aside,
     short_by: max(0, treat.set_aside + unclaimed - treat.on_shelf),
-    share,
+    share: db.shares.get((id, db.week)),
     outlook,
   }
 }

@@ -5,7 +5,7 @@ import server/saved_state { Tx }
 import ../share/rationing { Share }
 import ./loop_proofs
 import ./roles { Role }
-import ./state { Person, Ration, RationKey, State, Week }
+import ./state { Person, Ration, RationKey, State, Treat, Week }
 
 fn is_storekeeper(tx: Tx) -> Bool { tx.role >= Role.storekeeper.rank() }
 
@@ -30,6 +30,7 @@ pub fn storekeeper_keeps_store(before: State, after: State, tx: Tx) -> Bool {
   after.week == before.week
     and after.first_flight == before.first_flight
     and after.stocktakes.all_changes(before.stocktakes, (_, _, _) => false)
+    and after.take_outs.all_changes(before.take_outs, (_, _, _) => false)
     and after.treats.all_changes(before.treats, (_, was, now) => {
       was?.details == now?.details and was?.on_shelf == now?.on_shelf
     })
@@ -225,6 +226,7 @@ pub fn shelf_is_accounted_for(before: State, after: State) -> Bool {
     (was is some(earlier)
         and earlier.on_shelf + earlier.handed_out == treat.on_shelf + treat.handed_out)
       or is_counted(before, after, id)
+      or new_take_outs(before, after, id) > 0
   })
 
   is_recorded and after.stocktakes.all_old_rows(before.stocktakes, _ => false)
@@ -242,6 +244,25 @@ pub fn counts_are_true(before: State, after: State, tx: Tx) -> Bool {
       and count.counter_id == tx.user_id
       and count.at == tx.now
   })
+}
+
+// Each is its treat's only change, so two records can't account for the same units.
+pub fn take_outs_are_true(before: State, after: State, tx: Tx) -> Bool {
+  after.take_outs.all_changes(before.take_outs, (key, was, now) => {
+    (none, some(take_out)) = (was, now) else return false
+    (some(earlier), some(treat)) = (before.treats.get(key.0), after.treats.get(key.0))
+      else return false
+    treat.on_shelf == earlier.on_shelf - take_out.quantity
+      and treat == Treat { ..earlier, on_shelf: treat.on_shelf }
+      and new_take_outs(before, after, key.0) == 1
+      and not is_counted(before, after, key.0)
+      and take_out.keeper_id == tx.user_id
+      and take_out.at == tx.now
+  })
+}
+
+fn new_take_outs(before: State, after: State, treat_id: Str) -> Int {
+  after.take_outs.count_under(treat_id) - before.take_outs.count_under(treat_id)
 }
 
 // What a count has already found can't be put back on the shelf a second time.

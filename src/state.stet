@@ -5,7 +5,7 @@ import server/members
 import server/private_rows { Private }
 import server/saved_state
 import server/store
-import ../share/goods { Count, Details, Note }
+import ../share/goods { Count, Details, Note, Quantity, Reason }
 import ../share/rationing { Share }
 import ./roles { Role }
 import ./rules
@@ -24,6 +24,9 @@ pub fn Treat.free(self) -> Size { max(0, @on_shelf - @set_aside) }
 
 // One count of a treat's shelf. The first is made when the treat is entered.
 pub data Stocktake { at: Moment, counter_id: Text, expected: Size, found: Count, note: Note }
+
+// Treats that a storekeeper took from the shelf for the whole crew.
+pub data TakeOut { at: Moment, keeper_id: Text, quantity: Quantity, reason: Reason }
 
 // Treats are only divided among those who have a share. Someone who isn't wintering has none.
 // While their account is disabled, `regains_share` says whether there's one to give back.
@@ -69,6 +72,7 @@ pub type State {
   pub people: store.Table<Text, Person> = store.Table(),                 // by account id
   pub treats: store.Table<Text, Treat> = store.Table(),                  // by id
   pub stocktakes: store.Table<(Text, Text), Stocktake> = store.Table(),  // by treat and id
+  pub take_outs: store.Table<(Text, Text), TakeOut> = store.Table(),     // by treat and id
   pub weeks: store.Table<Int, Week> = store.Table(),                     // by number
   pub shares: store.Table<(Text, Int), Share> = store.Table(),           // by treat and week
   pub rations: store.Table<RationKey, Private<Ration>, store.InMemory, RationIndexes> =
@@ -117,6 +121,11 @@ pub fn State.total_ordered(self, treat_id: Str, week: Int) -> Size {
   @order_totals.get((treat_id, week)) else 0
 }
 
+// What may still be ordered in the open week.
+pub fn State.unclaimed(self, treat_id: Str) -> Int {
+  (@shares.get((treat_id, @week))?.total() else 0) - @total_ordered(treat_id, @week)
+}
+
 pub fn State.turns_in(self, treat_id: Str, week: Int) -> Size {
   @shares.get((treat_id, week))?.turns() else 0
 }
@@ -151,6 +160,7 @@ pub State is saved_state.Stored {
       people: _,
       treats: _,
       stocktakes: _,
+      take_outs: _,
       week: _,
       weeks: _,
       shares: _,
@@ -172,7 +182,7 @@ pub State is saved_state.Stored {
     proved require kept_store
 
     kept_shelf = tx.keeps_rule(
-      "the shelf changes only by a hand-out or a count that's on record",
+      "the shelf changes only by a hand-out, or a count or take-out that's on record",
       rules.shelf_is_accounted_for(before, after),
     )
     proved require kept_shelf
@@ -182,6 +192,12 @@ pub State is saved_state.Stored {
       rules.counts_are_true(before, after, tx),
     )
     proved require kept_counts
+
+    kept_take_outs = tx.keeps_rule(
+      "a take-out lowers the shelf by its number, and stays on record with who took it when",
+      rules.take_outs_are_true(before, after, tx),
+    )
+    proved require kept_take_outs
 
     kept_opt_outs =
       tx.keeps_rule("only you can opt yourself out", rules.opt_outs_are_own(before, after, tx))

@@ -78,8 +78,8 @@ fn stocktake(found: Count) -> Stocktake {
   Stocktake { at: march_8(), counter_id: "kim", expected: 60, found, note: "" }
 }
 
-test "the shelf changes only by a hand-out or a count that's on record" {
-  rule = "the shelf changes only by a hand-out or a count that's on record"
+test "the shelf changes only by a hand-out, or a count or take-out that's on record" {
+  rule = "the shelf changes only by a hand-out, or a count or take-out that's on record"
   expect broken_by("kim", db => set_shelf(edit db, each(59, 61))) == rule
   expect broken_by("kim", db => db.treats.remove("fudge")) == rule
   expect broken_by("kim", db => db.stocktakes.remove(("fudge", "1"))) == rule
@@ -116,6 +116,68 @@ test "a new treat starts with what its first count found" {
   })
 
   expect (broken is none) == (on_shelf == 20)
+}
+
+const take_out_rule =
+  "a take-out lowers the shelf by its number, and stays on record with who took it when"
+
+fn party(quantity: Quantity) -> TakeOut {
+  TakeOut { at: march_8(), keeper_id: "kim", quantity, reason: "A party" }
+}
+
+fn force_take_out(edit db: State, on_shelf: Size, take_out: TakeOut, id: Str = "2") {
+  set_shelf(edit db, on_shelf)
+  db.take_outs.put(("fudge", id), take_out)
+}
+
+test "only a storekeeper takes treats out" {
+  hers = TakeOut { ..party(10), keeper_id: "ann" }
+  expect broken_by("kim", db => force_take_out(edit db, 50, party(10))) is none
+  expect broken_by("ann", db => force_take_out(edit db, each(50, 60), hers))
+    == "only a storekeeper runs the store"
+}
+
+test "a take-out lowers the shelf by exactly its number, and says who took it when" {
+  expect broken_by("kim", db => force_take_out(edit db, each(40, 49, 51, 60, 70), party(10)))
+    == take_out_rule
+  expect broken_by("kim", db => db.take_outs.insert(("mocha", "2"), party(10))) == take_out_rule
+  for wrong in [
+    TakeOut { ..party(10), keeper_id: "ann" },
+    TakeOut { ..party(10), at: march_8() - 1ms },
+  ] {
+    expect broken_by("kim", db => force_take_out(edit db, 50, wrong)) == take_out_rule
+  }
+}
+
+test "what a take-out took isn't on record a second time" {
+  second_record = each(0..3)
+  expect broken_by("kim", before: state_with_order(3), db => {
+    match second_record {
+      0 => force_take_out(edit db, 57, party(3), id: "3")
+      1 => force_count(edit db, 57, stocktake(57))
+      else => force_order(edit db, 3, handed_out: 3)
+    }
+
+    force_take_out(edit db, 57, party(3))
+  }) == take_out_rule
+}
+
+test "a take-out is never altered or erased" {
+  var before = sample_state()
+  force_take_out(edit before, 50, party(10))
+  reworded = TakeOut { ..party(10), reason: "Something else" }
+  expect broken_by("kim", before: before, db => force_take_out(edit db, 50, reworded))
+    == take_out_rule
+  expect broken_by("kim", before: before, db => db.take_outs.remove(("fudge", "2")))
+    == take_out_rule
+}
+
+// Six of the 60 bars are promised, however many have been ordered so far.
+test "a take-out leaves what's promised on the shelf" {
+  before = state_with_order(each(0, 2))
+  expect broken_by("kim", before: before, db => force_take_out(edit db, 6, party(54))) is none
+  expect broken_by("kim", before: before, db => force_take_out(edit db, 5, party(55)))
+    == "the shelf covers what's promised, unless a count finds too little"
 }
 
 test "only you can opt yourself out" {

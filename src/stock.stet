@@ -1,10 +1,10 @@
-// How a storekeeper enters treats and counts them.
+// How a storekeeper enters treats, counts them and takes some out.
 import calls { Edit, Seen }
 import unicode
 import server/backend { Staff, Tx }
-import ../share/goods { Amount, Count, Details, Note }
+import ../share/goods { Amount, Count, Details, Note, Quantity, Reason, Unit }
 import ./access
-import ./state { State, Stocktake, Treat }
+import ./state { State, Stocktake, TakeOut, Treat }
 
 export mutation add(_: Staff, edit db: State, edit tx: Tx, details: Details, count: Count) -> Text {
   id = tx.new_id()
@@ -45,7 +45,46 @@ export mutation recount(
   record_count(edit db, edit tx, id, treat.on_shelf, count, note)
 }
 
-// For a treat that was entered by mistake. Its counts stay on record.
+// For a party, or anything else that's nobody's order. What has been promised stays on the shelf.
+export mutation take_out(
+  _: Staff,
+  edit db: State,
+  edit tx: Tx,
+  id: Text,
+  unit: Seen<Unit>,
+  quantity: Quantity,
+  reason: Reason,
+) {
+  treat = access.treat(db, id)
+  unit.check_unchanged(treat.details.unit)
+  check_can_spare(treat, db.unclaimed(id), quantity)
+  db.treats.put(id, Treat { ..treat, on_shelf: treat.on_shelf - quantity })
+  db.take_outs.insert((id, tx.new_id()), TakeOut {
+    at: tx.now,
+    keeper_id: tx.user_id,
+    quantity,
+    reason,
+  })
+}
+
+fn check_can_spare(treat: Treat, unclaimed: Int, quantity: Quantity) {
+  unit = treat.details.unit
+  promised = treat.set_aside + unclaimed
+  spare = treat.on_shelf - promised
+  if promised > 0 and quantity > spare {
+    most = if spare > 0 { "Only {unit.amount(spare)}" } else { "None" }
+    fail calls.invalid(
+      "{most} can be taken out. The shelf has {unit.amount(treat.on_shelf)}, and the crew has been promised {promised.with_commas()}.",
+      field: "quantity",
+    )
+  }
+
+  if quantity > treat.on_shelf {
+    fail calls.invalid("The shelf only has {unit.amount(treat.on_shelf)}.", field: "quantity")
+  }
+}
+
+// For a treat that was entered by mistake. Its counts and take-outs stay on record.
 export mutation remove(_: Staff, edit db: State, id: Text, seen: Seen<Details>) {
   treat = access.treat(db, id)
   seen.check_unchanged(treat.details)

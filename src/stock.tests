@@ -25,6 +25,11 @@ pub fn count_shelf(keeper: TestClient, id: Str, found: Int) {
   keeper.send(counting(keeper, id, found))
 }
 
+// The call that takes out so many bars.
+pub fn taking_out(id: Str, quantity: Int, reason: Str = "A party") -> calls.ExportCall<()> {
+  Server.stock.take_out(id, Seen.of(Unit.bar), quantity, reason)
+}
+
 pub fn set_unit(keeper: TestClient, id: Str, unit: goods.Unit) {
   details = keeper.send(Server.cupboard.story(id)).treat.details
   _ = keeper.send(Server.stock.describe(id, Edit.of(details, Details { ..details, unit })))
