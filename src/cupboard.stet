@@ -28,10 +28,13 @@ pub data TreatWeek { key number: Int, monday: Date, share: Share, ordered: Int }
 
 pub TreatWeek is fields.Fields
 
-pub data ListedCount { at: Moment, counter: Text, expected: Int, found: Int, note: Text }
+pub type ShelfEvent = count(expected: Int, found: Int) | take_out(quantity: Int)
+
+// A take-out's `note` is what it was for.
+pub data ListedEvent { at: Moment, keeper: Text, event: ShelfEvent, note: Text }
 
 // Both lists have the oldest first.
-pub data TreatStory { treat: ListedTreat, weeks: List<TreatWeek>, counts: List<ListedCount> }
+pub data TreatStory { treat: ListedTreat, weeks: List<TreatWeek>, events: List<ListedEvent> }
 
 const weeks_of_pace = 4
 
@@ -43,7 +46,7 @@ export query story(_: User, db: State, now: Now, zone: ServerZone, id: Text) -> 
   TreatStory {
     treat: listed(db, id, zone.to_local(now).date),
     weeks: weeks_of(db, id),
-    counts: counts_of(db, id),
+    events: events_of(db, id),
   }
 }
 
@@ -88,12 +91,19 @@ fn weeks_of(db: State, id: Str) -> List<TreatWeek> {
   })
 }
 
-fn counts_of(db: State, id: Str) -> List<ListedCount> {
-  db.stocktakes.all().under(id).values().map(count => ListedCount {
-    at: count.at,
-    counter: account.name_of(db, count.counter_id),
-    expected: count.expected,
-    found: count.found,
-    note: count.note,
+// Their ids show which was saved first, even if the clock was set back.
+fn events_of(db: State, id: Str) -> List<ListedEvent> {
+  counts = db.stocktakes.all().under(id).to_list().map(((key, count)) => {
+    keeper = account.name_of(db, count.counter_id)
+    event = ShelfEvent.count(count.expected, count.found)
+    (key.1, ListedEvent { at: count.at, keeper, event, note: count.note })
   })
+
+  take_outs = db.take_outs.all().under(id).to_list().map(((key, taken)) => {
+    keeper = account.name_of(db, taken.keeper_id)
+    event = ShelfEvent.take_out(taken.quantity)
+    (key.1, ListedEvent { at: taken.at, keeper, event, note: taken.reason })
+  })
+
+  (counts + take_outs).sorted_by(it => it.0[..]).map(it => it.1)
 }

@@ -1,4 +1,4 @@
-// The storekeeper's dialogs for adding, editing and counting a treat.
+// The storekeeper's dialogs for adding, editing and counting a treat, and taking some out.
 import calls
 import editing { Draft }
 import widgets/dialog
@@ -101,6 +101,31 @@ pub view CountDialog(treat: ListedTreat, on.close) {
       <footer>
         <button type="button" on.click={on.close()}>"Cancel"</button>
         <button class="primary">"Save count"</button>
+      </footer>
+    </form>
+  </dialog.Dialog>
+}
+
+pub view TakeOutDialog(treat: ListedTreat, on.close) {
+  live decision = calls.deciding_on(treat.details.unit)
+
+  <dialog.Dialog aria-label="Take out a treat" on.close={on.close()}>
+    <form
+      on.submit={
+        await Server.stock.take_out(treat.id, @decision.seen, form)
+        on.close()
+      }
+    >
+      <h2>"Take out some {treat.details.name}"</h2>
+      <p class="muted">
+        "The shelf has {treat.details.unit.amount(treat.on_shelf)}. Any that are promised to the crew have to stay. "
+        "Everyone will see how many you took, and what for."
+      </p>
+      <Field label="How many" name="quantity" inputmode="numeric" required autofocus/>
+      <Field label="What for" name="reason" required/>
+      <footer>
+        <button type="button" on.click={on.close()}>"Cancel"</button>
+        <button class="primary">"Take out"</button>
       </footer>
     </form>
   </dialog.Dialog>

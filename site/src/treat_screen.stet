@@ -5,7 +5,7 @@ import router
 import extra/data_table
 import widgets/dialog
 import ../../src/account
-import ../../src/cupboard { ListedCount, ListedTreat, TreatWeek }
+import ../../src/cupboard { ListedEvent, ListedTreat, TreatWeek }
 import ../../src/season
 import ../../src/stock
 import ../../share/goods { Unit }
@@ -14,7 +14,7 @@ import ./layout { Shell }
 import ./runway { verdict_text }
 import ./shortage_alert { ShortageAlert }
 import ./stock_chart { StockChart }
-import ./stock_forms { CountDialog, EditDialog }
+import ./stock_forms { CountDialog, EditDialog, TakeOutDialog }
 import ./treat_icon { TreatIcon }
 import ./turn_lists { AllTurns, OwnTurns, week_text }
 import ./turns_text { turns_text }
@@ -53,7 +53,7 @@ view TreatScreen(id: Text) at "/cupboard/{id}" in Shell {
   }
   <section>
     <h2>"Counts"</h2>
-    <Counts counts={@story.counts} unit={@unit}/>
+    <Counts events={@story.events} unit={@unit}/>
   </section>
 }
 
@@ -102,6 +102,7 @@ view WeekTable(weeks: List<TreatWeek>) {
 view StorekeeperButtons(treat: ListedTreat) {
   live decision = calls.deciding_on(treat.details)
   var is_editing = false
+  var is_taking_out = false
   var is_counting = false
 
   <div class="row">
@@ -123,29 +124,34 @@ view StorekeeperButtons(treat: ListedTreat) {
       </button>
     }
     <button class="ghost" on.click={@is_editing = true}>"Edit"</button>
+    <button on.click={@is_taking_out = true}>"Take some out"</button>
     <button on.click={@is_counting = true}>"Count the shelf"</button>
   </div>
   if @is_editing {
     <EditDialog treat={treat} on.close={@is_editing = false}/>
+  }
+  if @is_taking_out {
+    <TakeOutDialog treat={treat} on.close={@is_taking_out = false}/>
   }
   if @is_counting {
     <CountDialog treat={treat} on.close={@is_counting = false}/>
   }
 }
 
-view Counts(counts: [ListedCount], unit: Unit) {
+view Counts(events: [ListedEvent], unit: Unit) {
   <ul class="list counts">
-    for i, count in counts.reversed() key i {
+    for i, listed in events.reversed() key i {
       <li>
         <div>
-          if i == counts.size - 1 {
-            "Began with {unit.amount(count.found)}"
-          } else {
-            "Found {unit.amount(count.found)}, and expected {count.expected.with_commas()}"
+          match listed.event {
+            :count(_, found) if i == events.size - 1 => "Began with {unit.amount(found)}"
+            :count(expected, found) =>
+              "Found {unit.amount(found)}, and expected {expected.with_commas()}"
+            :take_out(quantity) => "Took out {unit.amount(quantity)}"
           }
-          if not count.note.is_blank() { <small>{count.note}</small> }
+          if not listed.note.is_blank() { <small>{listed.note}</small> }
         </div>
-        <small class="muted">"{count.counter}, {locale.moment_date(count.at)}"</small>
+        <small class="muted">"{listed.keeper}, {locale.moment_date(listed.at)}"</small>
       </li>
     }
   </ul>
