@@ -4,7 +4,7 @@ import random { Rng }
 import server/scenarios
 import ./main { play }
 import ./plain_winter { Model }
-import ./winter { Finding, Step, Winter, Wish }
+import ./winter { Finding, Helping, Step, Winter, Wish }
 
 with scenarios
 
@@ -43,7 +43,7 @@ fn play_winter(seed: Seed) -> Set<Situation> {
 
 fn draw_step(edit rng: Rng, model: Model) -> Step {
   (pick, other_pick, few) = (rng.below(60), rng.below(60), rng.below(10))
-  match rng.below(108) {
+  match rng.below(116) {
     0..=29 => :order(pick, [
       draw_wish(edit rng),
       draw_wish(edit rng),
@@ -68,6 +68,7 @@ fn draw_step(edit rng: Rng, model: Model) -> Step {
     85 => :restart
     86..=90 => :set_by_turns(pick, few < 8)
     91..=93 => :recount(pick, :spare(u8(rng.between(5, 70))))
+    94..=100 => :take_out(pick, draw_helping(edit rng))
     else => :open_after(few)
   }
 }
@@ -82,6 +83,15 @@ fn draw_wish(edit rng: Rng) -> Wish {
   }
 }
 
+fn draw_helping(edit rng: Rng) -> Helping {
+  match rng.below(10) {
+    0..=5 => :few(rng.below(10))
+    6 => :all_that_is_spare
+    7..=8 => :one_too_many
+    else => :whole_shelf
+  }
+}
+
 type Situation =
   | order_for_several_treats
   | hand_out_while_another_waits
@@ -90,6 +100,8 @@ type Situation =
   | undo
   | short_count
   | week_opens_while_short
+  | take_out_while_an_order_waits
+  | take_out_is_refused
   | newcomer_orders
   | week_opens_without_someone
   | turn_is_handed_out
@@ -114,6 +126,11 @@ fn Situation.is_in(self, step: Step, before: Model, after: Model) -> Bool {
     :short_count => after.shelves.any(shelf => shelf.was_found_short)
     :week_opens_while_short =>
       has_opened and after.entries.any(entry => entry.waiting() > after.shelves[entry.treat].stock)
+    :take_out_while_an_order_waits => after.entries.any(entry => {
+      entry.waiting() > 0
+        and after.shelves[entry.treat].take_outs != before.shelves[entry.treat].take_outs
+    })
+    :take_out_is_refused => step is :take_out(_, _) and after.shelves == before.shelves
     :newcomer_orders => after.entries.any(entry => entry.who > 2 and entry.ordered > 0)
     :week_opens_without_someone => has_opened and after.crew.any(member => not member.has_share())
     :turn_is_handed_out => handed.any(entry => entry.is_turn)

@@ -6,7 +6,13 @@ pub data Member { is_wintering: Bool = true, is_disabled: Bool = false, dislikes
 
 pub fn Member.has_share(self) -> Bool { @is_wintering and not @is_disabled }
 
-pub data Shelf { stock: Int, was_found_short: Bool = false, by_turns: Bool = false }
+// `take_outs` has the number of each, with the oldest first.
+pub data Shelf {
+  stock: Int,
+  was_found_short: Bool = false,
+  by_turns: Bool = false,
+  take_outs: List<Int> = [],
+}
 
 // One person's allowance of one treat in one week. `latest` is its part in the order's last
 // hand-out, unless that was undone.
@@ -179,6 +185,14 @@ pub fn Model.count(edit self, treat: Size, found: Int) {
   for edit entry in @entries {
     if entry.treat == treat { entry.is_counted_since = true }
   }
+}
+
+pub fn Model.take_out(edit self, treat: Size, quantity: Int) -> Bool {
+  left = @shelves[treat].stock - quantity
+  if left < 0 or left < @promised(treat) { return false }
+  @shelves[treat].stock = left
+  @shelves[treat].take_outs.push(quantity)
+  true
 }
 
 pub fn Model.set_wanted(edit self, who: Size, treat: Size, is_wanted: Bool) {

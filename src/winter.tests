@@ -12,7 +12,7 @@ import ./people { id_of, invited }
 import ./plain_winter { Member, Model, OrderKey, Shelf }
 import ./season { move_flight }
 import ./station { Station, open_station }
-import ./stock { add_treat, count_shelf, set_by_turns }
+import ./stock { add_treat, count_shelf, set_by_turns, taking_out }
 import ./tastes
 import ./turns
 import ./weeks
@@ -24,6 +24,7 @@ pub type Pick = Int where 0 <= it < 60
 
 pub type Wish = all | few(Few) | one_more | one_too_many | unchanged
 pub type Finding = spare(u8) | short_by(Few) | only(Few)
+pub type Helping = few(Few) | all_that_is_spare | one_too_many | whole_shelf
 
 pub type Step =
   | order(who: Pick, wishes: [Wish; 4])
@@ -34,6 +35,7 @@ pub type Step =
   | cancel(order: Pick, who: Pick)
   | cancel_all
   | recount(treat: Pick, finding: Finding)
+  | take_out(treat: Pick, helping: Helping)
   | add_treat(stock: u8)
   | set_wanted(who: Pick, treat: Pick, is_wanted: Bool)
   | set_by_turns(treat: Pick, by_turns: Bool)
@@ -84,6 +86,7 @@ pub fn Winter.play(edit self, step: Step) {
   @compare_orders()
   @compare_counter()
   if step is :open_after(_) | :restart { @compare_turns() }
+  if step is :take_out(_, _) | :restart { @compare_take_outs() }
 }
 
 // ## Comparing
@@ -101,6 +104,17 @@ fn Winter.compare_cupboard(self) {
     expect listed[treat].set_aside == @model.waiting(treat)
     expect listed[treat].short_by == max(0, @model.promised(treat) - shelf.stock)
     expect listed[treat].short_by == 0 or shelf.was_found_short
+  }
+}
+
+fn Winter.compare_take_outs(self) {
+  for treat, id in @treat_ids {
+    listed = @keeper().send(Server.cupboard.story(id)).events
+    expect listed.filter_map(it => if it.event is :take_out(quantity) {
+      some(quantity)
+    } else {
+      none
+    }) == @model.shelves[treat].take_outs
   }
 }
 
@@ -170,6 +184,7 @@ fn Winter.take_step(edit self, step: Step) {
     }
     :cancel_all => for parcel in parcels(keeper) { @cancel(parcel, 0) }
     :recount(treat, finding) => @recount(treat % @treat_ids.size, finding)
+    :take_out(treat, helping) => @take_out(treat % @treat_ids.size, helping)
     :add_treat(stock) => if treat_names.get(@treat_ids.size) is some(name) {
       @treat_ids.push(add_treat(keeper, name, stock))
       @model.shelves.push(Shelf { stock })
@@ -251,6 +266,21 @@ fn Winter.recount(edit self, treat: Size, finding: Finding) {
 
   count_shelf(@keeper(), @treat_ids[treat], found)
   @model.count(treat, found)
+}
+
+fn Winter.take_out(edit self, treat: Size, helping: Helping) {
+  stock = @model.shelves[treat].stock
+  wanted = match helping {
+    :few(quantity) => quantity
+    :all_that_is_spare => stock - @model.promised(treat)
+    :one_too_many => stock - @model.promised(treat) + 1
+    :whole_shelf => stock
+  }
+
+  // The call can't be written with less than 1.
+  quantity = max(1, wanted)
+  expect is_accepted(@keeper(), taking_out(@treat_ids[treat], quantity))
+    == @model.take_out(treat, quantity)
 }
 
 fn Winter.set_wanted(edit self, who: Size, treat: Size, is_wanted: Bool) {
