@@ -10,7 +10,7 @@ import ./orders { lines_of, order_treat, ordering }
 import ./people { id_of, invited }
 import ./season { move_flight }
 import ./station { Station, open_station, open_week, stocked_station, wait_days }
-import ./stock { add_treat, count_shelf }
+import ./stock { add_treat, count_shelf, taking_out }
 import ./tastes
 import ./weeks
 
@@ -56,11 +56,13 @@ test "a crew member isn't told the address of someone who is at the counter" wit
   })
 }
 
-// Cy becomes a storekeeper, counts the shelf, collects one bar and waits for another.
+// Cy becomes a storekeeper, counts the shelf, takes some out, collects one bar and waits for
+// another.
 fn join_and_order(keeper: TestClient, address: Str, treat_id: Str) -> Reply {
   cy = joined_at("Cy", address)
   keeper.send(Server.people.set_role(id_of(keeper, address.cut('@').0), :storekeeper))
   count_shelf(cy, treat_id, 100)
+  cy.send(taking_out(treat_id, 5))
   open_week(keeper)
   order_treat(cy, treat_id, 1)
   hand_out_all(keeper)

@@ -8,7 +8,7 @@ import ./counter { hand_out_all }
 import ./main { play }
 import ./orders { order_treat }
 import ./station { Station, open_week, stocked_station }
-import ./stock { add_treat }
+import ./stock { add_treat, taking_out }
 
 test "the longest names and notes fit on every screen" with scenarios, test_tabs {
   set_time_limit(5m)
@@ -24,6 +24,8 @@ test "the longest names and notes fit on every screen" with scenarios, test_tabs
     order_treat(keeper, treat, 30_000)
     expected = Seen.of(Amount { count: 990_000, unit: :bar })
     keeper.send(Server.stock.recount(treat, expected, 10_000, "W".repeat(200)))
+    unshared = add_treat(keeper, "N".repeat(60), 1_000_000)
+    keeper.send(taking_out(unshared, 1_000_000, reason: "W".repeat(200)))
 
     tab = keeper.open_tab("/")
     tab.resize(each(1280, 390), 800)
@@ -32,6 +34,7 @@ test "the longest names and notes fit on every screen" with scenarios, test_tabs
       "/cupboard",
       "/cupboard/{treat}",
       "/cupboard/{scarce}",
+      "/cupboard/{unshared}",
       "/orders",
       "/counter",
       "/weeks",

@@ -4,12 +4,13 @@ import tasks
 import server/scenarios
 import ./account { signed_in }
 import ./counter { parcels }
+import ./cupboard
 import ./main { play }
 import ./orders { allowances, lines_of, order_treat, ordering }
 import ./people { invited }
 import ./season { move_flight }
 import ./station { Station, open_station, open_week, stocked_station }
-import ./stock { on_shelf }
+import ./stock { on_shelf, taking_out }
 import ./turns { stock_toffee }
 import ./weeks
 
@@ -99,5 +100,39 @@ test "two storekeepers open a week of turns at once, and only its holders' order
 
     counter.hand_out_all(keepers[0])
     expect on_shelf(keepers[0], toffee) == 23
+  })
+}
+
+// There are 91 bars to spare, which is enough for either take-out but not for both.
+test "two storekeepers take treats out as the crew orders, and every order is still filled" {
+  play(() => {
+    Station { keeper, ann, bo, fudge, .. } = open_station()
+    everyone = [copy keeper, invited("Kim", :storekeeper).0, copy ann, copy bo]
+    orders = [ordering(ann, fudge, 3), ordering(bo, fudge, 3)]
+    simulate(only: [], () => {
+      statuses = tasks.map_index(4, i => if i < 2 {
+        everyone[i].post_call(taking_out(fudge, 46)).status()
+      } else {
+        everyone[i].post_call(orders[i - 2]).status()
+      })
+
+      expect statuses[..2].sorted() == [200, 400] and statuses[2..] == [200, 200]
+    })
+
+    counter.hand_out_all(keeper)
+    expect on_shelf(ann, fudge) == 48
+  })
+}
+
+test "a take-out is saved once, even if the server crashes or its disk fails" {
+  set_time_limit(5m)
+  play(() => {
+    Station { keeper, ann, fudge, .. } = stocked_station()
+    same_call = keeper.with_header("idempotency-key", "party")
+    _ = simulate(() => same_call.post_call(taking_out(fudge, 10)))
+    same_call.send(taking_out(fudge, 10))
+    expect on_shelf(ann, fudge) == 90
+    expect ann.send(Server.cupboard.story(fudge)).events.map(it => it.event)
+      == [:count(0, 100), :take_out(10)]
   })
 }

@@ -169,6 +169,21 @@ test "a take-out that's sent twice is saved once, and stops a count that began b
   })
 }
 
+test "the same take-out can be made twice on purpose, and the form starts empty each time" {
+  play(() => {
+    Station { keeper, ann, fudge, .. } = stocked_station()
+    tab = keeper.open_tab("/cupboard/{fudge}")
+    for _ in 0..2 {
+      fill_in(tab, "10", "Cake")
+      tab.click("Take out")
+    }
+
+    tab.click("Take some out")
+    expect tab.value("How many") == "" and tab.value("What for") == ""
+    expect on_shelf(ann, fudge) == 80
+  })
+}
+
 fn restart() {
   kill()
   start([])

@@ -26,6 +26,23 @@ test "only a storekeeper takes treats out, and only what's there" {
   })
 }
 
+test "the server refuses a bad number or reason that didn't come from the page" {
+  play(() => {
+    Station { keeper, fudge, .. } = stocked_station()
+    good = taking_out(fudge, 5, reason: "Cake")
+    for number in ["0", "-1", "1.5", "9223372036854775807"] {
+      expect keeper.post(good.path, good.body.replace(":5,", ":{number},")).status() == 400
+    }
+
+    for reason in ["", "   ", "x".repeat(201)] {
+      expect keeper.post(good.path, good.body.replace("Cake", reason)).status() == 400
+    }
+
+    expect on_shelf(keeper, fudge) == 100
+    expect keeper.post(good.path, good.body).status() == 200 and on_shelf(keeper, fudge) == 95
+  })
+}
+
 test "a take-out leaves enough for every order that's waiting or may still be placed" {
   play(() => {
     Station { keeper, ann, bo, fudge, .. } = open_station()
