@@ -250,8 +250,8 @@ pub fn counts_are_true(before: State, after: State, tx: Tx) -> Bool {
 pub fn take_outs_are_true(before: State, after: State, tx: Tx) -> Bool {
   after.take_outs.all_changes(before.take_outs, (key, was, now) => {
     (none, some(take_out)) = (was, now) else return false
-    (some(earlier), some(treat)) = (before.treats.get(key.0), after.treats.get(key.0))
-      else return false
+    (some(earlier), some(treat)) =
+      (before.treats.get(key.0), after.treats.get(key.0)) else return false
     treat.on_shelf == earlier.on_shelf - take_out.quantity
       and treat == Treat { ..earlier, on_shelf: treat.on_shelf }
       and new_take_outs(before, after, key.0) == 1

@@ -4,6 +4,7 @@ import unicode
 import server/backend { Staff, Tx }
 import ../share/goods { Amount, Count, Details, Note, Quantity, Reason, Unit }
 import ./access
+import ./rules
 import ./state { State, Stocktake, TakeOut, Treat }
 
 export mutation add(_: Staff, edit db: State, edit tx: Tx, details: Details, count: Count) -> Text {
@@ -55,6 +56,21 @@ export mutation take_out(
   quantity: Quantity,
   reason: Reason,
 ) {
+  claim succeeds
+    == ((old db).treats.row(id) is some(was)
+      and was.details.unit == unit.value
+      and quantity <= was.on_shelf
+      and rules.shortfall(old db, id) + quantity <= 0)
+
+  // The rules see that the shelf follows the record, and this that the record is what was asked.
+  claim if succeeds {
+    any record_id: Text {
+      (old db).take_outs.row((id, record_id)) is none
+        and db.take_outs.row((id, record_id))
+          == TakeOut { at: tx.now, keeper_id: tx.user_id, quantity, reason }
+    }
+  }
+
   treat = access.treat(db, id)
   unit.check_unchanged(treat.details.unit)
   check_can_spare(treat, db.unclaimed(id), quantity)

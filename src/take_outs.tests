@@ -1,7 +1,6 @@
 // Taking treats out for a party.
 import server/scenarios { anonymous }
 import ./counter { hand_out_all, latest_receipt }
-import ./cupboard
 import ./main { play }
 import ./orders { allowances, order_treat }
 import ./station { Station, open_station, open_week, stocked_station, wait_days }

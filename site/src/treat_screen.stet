@@ -145,8 +145,9 @@ view Counts(events: [ListedEvent], unit: Unit) {
         <div>
           match listed.event {
             :count(_, found) if i == events.size - 1 => "Began with {unit.amount(found)}"
-            :count(expected, found) =>
-              "Found {unit.amount(found)}, and expected {expected.with_commas()}"
+            :count(
+              expected, found,
+            ) => "Found {unit.amount(found)}, and expected {expected.with_commas()}"
             :take_out(quantity) => "Took out {unit.amount(quantity)}"
           }
           if not listed.note.is_blank() { <small>{listed.note}</small> }
