@@ -7,12 +7,19 @@ A polar winter crew orders from a treat cupboard that can't be restocked. Each w
 Sign in at http://127.0.0.1:8081, enter the stock, invite the crew, set the first flight and open week 1. Invitations go by mail, and `stet run` prints them. With no settings the server starts, but there's nobody to sign in as.
 
 - **The crew** orders each week, and opts out of treats that they never want.
-- **A storekeeper** also counts the stock, opens each week, hands out orders, and invites or disables crew.
+- **A storekeeper** also counts the stock, takes treats out for a party, opens each week, hands out orders, and invites or disables crew.
 - **An admin** also gives out roles, and can demote or disable another admin.
 
 **Before you open a week, check its date** on the Weeks screen. It comes from the server's clock, and an opened week can't be withdrawn, even if that clock was fast.
 
 A treat's name is refused if it differs from another's only in case, in the kind or length of its spaces, or in characters that show nothing. Letters that only look alike, such as a Latin and a Cyrillic "a", aren't caught.
+
+## Taking treats out
+For a party or a birthday cake, a storekeeper presses "Take some out" on the treat's page, and says how many and what for. The shelf goes down at once. The whole crew sees it among that treat's counts, as "Took out 20 bars", with what it was for, who took it and the date.
+
+**What's promised to the crew can't be taken out.** That's the orders that are waiting, plus what may still be ordered in the open week. So with 100 bars on the shelf and 3 each for three people, up to 91 can go. The last week promises nearly everything, so take out what a farewell party needs before opening it.
+
+This week's allowances stay as they are, and plans, forecasts and charts go on from what's left. A take-out is nobody's order, so it isn't part of the crew's pace. It can't be edited or undone, so put a mistake right by counting the shelf.
 
 ## Turns
 A treat with too little for one each normally waits until few enough weeks are left, and one with fewer units than people is never offered. To share it sooner, a storekeeper ticks "Share by turns when there's too little for one each" when adding or editing it. That counts from the next week that opens.
@@ -39,15 +46,17 @@ Run `stet prove --thorough` and `stet test --thorough --scripts`. Three tests of
 - Nobody gets a turn ahead of someone who has a share, wants the treat and has gone longer without an allowance of it, or as long with fewer turns. That goes by the saved allowances, which are never erased. That the lot is fair is only tested.
 - Once a week has opened, its allowances, its turns and their units never change. No calendar week opens twice, and none opens on or after the day of the flight.
 - What's waiting, plus what may still be ordered, fits on the shelf unless a count has found too little. A count makes it short by no more than it found missing, and nothing else adds to a shortage.
-- A treat's stock changes only by a hand-out or its undo, or with a new count. A count records what the shelf had, what it now has, who counted and when. No count is altered or erased, and a treat that has been part of a week isn't removed.
+- A treat's stock changes only by a hand-out or its undo, or with a new count or take-out. A count records what the shelf had, what it now has, who counted and when. No count is altered or erased, and a treat that has been part of a week isn't removed.
+- A take-out lowers the shelf by exactly the number on its record, which also has who took it and when. No two records stand for the same units, and none is altered or erased. A take-out never takes what's promised.
 - The saved totals of what's allowed, ordered, set aside and handed out are the sums of people's own.
 - An undo puts back no more of a treat than is on record as its latest hand-out in that order, and nothing once the treat has been counted since. That the record leaves out earlier hand-outs is only tested.
 - Only you can add to your order, and only in the open week. Only you or a storekeeper can lower it. Only you can opt yourself out, or back in.
-- Only a storekeeper changes what's on the shelf, a treat's setting for turns, the first flight or who gets a share, records a count, opens a week, or marks or undoes a hand-out.
+- Only a storekeeper changes what's on the shelf, a treat's setting for turns, the first flight or who gets a share, records a count or a take-out, opens a week, or marks or undoes a hand-out.
 
 **Proved of single functions,** whose callers are only tested:
 - With the same flight and people, and no stock lost, next week's equal allowance is at least this week's, whatever is ordered. That says nothing about turns.
 - A quantity is accepted and saved exactly when it's within the allowance, and no less than what has been collected, whatever else has happened that week.
+- A take-out is accepted exactly when the treat is in the unit that was shown, and the shelf has that many beyond what's promised. Its record has the number and the reason that were given. That a request which is sent twice is saved once is only tested.
 - The check before a week opens passes exactly when it's a new calendar week before the flight, with a treat and someone who has a share. The week records that day by the station's clock.
 - Plans and forecasts start from the first day, from today on, that's past the open week, even if the clock has been set back.
 - The one function through which a query or mutation can read an order gives it only to its owner or a storekeeper.
@@ -55,7 +64,7 @@ Run `stet prove --thorough` and `stet test --thorough --scripts`. Three tests of
 
 **Where the proofs stop:**
 - They're about what's saved, and not what a reply or a screen shows. They trust Stet's store, its sign-in and the machine's clock.
-- They trust the storekeeper, who can record any count, rename any treat, and cancel or hand out any order, including their own.
+- They trust the storekeeper, who can record any count, give any reason for a take-out, rename any treat, and cancel or hand out any order, including their own.
 - They don't say who goes without when a count has found too little.
 - They cover this build's changes. Of the rows that an earlier one saved, a start only checks the totals and each row's own limits.
 
@@ -65,7 +74,7 @@ Run `stet prove --thorough` and `stet test --thorough --scripts`. Three tests of
 
 **Only tested:** the screens, forecasts and charts, accounts and how they affect a share, that a decision from a stale screen is refused, that the counter and the list of turns show each person's address, the limits on names and on the flight's date, that no treat is entered twice, and that a hand-out, an undo, a cancellation or a count is accepted when it should be and does all that was asked. So is that no reply to a crew member has another's address, and that no other reply says whose an order, an opt-out or a turn is. That's tried with an order that's waiting, handed out, undone, canceled or left from an earlier week, and with a turn that's new, ordered, handed out or past. The crew does see totals change, so in a small crew they may guess.
 
-The tests break each rule on purpose, and cover stale screens, races, lost replies and crashes. They also compare the server with a plain model, over short random runs and 16 whole winters, with up to five people and four treats. Those have turns, short counts, undos, and people who join or lose their share. One more winter shares 500 bars among 45 people by turns.
+The tests break each rule on purpose, and cover stale screens, races, lost replies and crashes. They also compare the server with a plain model, over short random runs and 16 whole winters, with up to five people and four treats. Those have turns, take-outs, short counts, undos, and people who join or lose their share. One more winter shares 500 bars among 45 people by turns.
 
 ## Stet's parts
 The page uses the starter's look, data_table, dialog, drafts, menus, toasts, tooltips, avatar and icons. Stet has no part for charts, so those are drawn here. Tabs are left out because each screen has its own address, and the combobox because the longest list to pick from has 11 fixed choices.
