@@ -47,7 +47,7 @@ Run `stet prove --thorough` and `stet test --thorough --scripts`. Three tests of
 - Once a week has opened, its allowances, its turns and their units never change. No calendar week opens twice, and none opens on or after the day of the flight.
 - What's waiting, plus what may still be ordered, fits on the shelf unless a count has found too little. A count makes it short by no more than it found missing, and nothing else adds to a shortage.
 - A treat's stock changes only by a hand-out or its undo, or with a new count or take-out. A count records what the shelf had, what it now has, who counted and when. No count is altered or erased, and a treat that has been part of a week isn't removed.
-- A take-out lowers the shelf by exactly the number on its record, which also has who took it and when. No two records stand for the same units, and none is altered or erased. A take-out never takes what's promised.
+- A take-out lowers the shelf by exactly the number on its record, which also has who took it and when. No other record stands for the same units, and no take-out is altered or erased. None takes what's promised.
 - The saved totals of what's allowed, ordered, set aside and handed out are the sums of people's own.
 - An undo puts back no more of a treat than is on record as its latest hand-out in that order, and nothing once the treat has been counted since. That the record leaves out earlier hand-outs is only tested.
 - Only you can add to your order, and only in the open week. Only you or a storekeeper can lower it. Only you can opt yourself out, or back in.
