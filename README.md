@@ -39,40 +39,47 @@ NOTES.md has the rules. Start at share/rationing.stet for the arithmetic, src/tu
 ## What's proved, and what's tested
 Run `stet prove --thorough` and `stet test --thorough --scripts`. Three tests of the layout need Chromium, and `--skip-without-chromium` leaves them out.
 
-**Proved for every change that the server can make:**
+**Proved for every change that the server can make,** and checked again as each is saved:
 - When a week opens, each treat is divided from the stock that nobody is waiting for, the weeks until the expected flight, and the people who have a share and haven't opted out. Each of them gets the same allowance, unless the treat has turns, and nobody else gets one.
 - An equal allowance is the largest whole number that lets the stock last, if everyone takes it every week. The weeks left are the fewest that reach the flight.
 - A treat has turns only if it's set to and there's too little for one each. It then has the most that let the stock last if every one is taken, and just that many people get one unit each.
-- Nobody gets a turn ahead of someone who has a share, wants the treat and has gone longer without an allowance of it, or as long with fewer turns. That goes by the saved allowances, which are never erased. That the lot is fair is only tested.
+- Among those who have a share and want a treat, turns go first to whoever has gone longest without an allowance of it, and then to whoever has had the fewest. That history is never erased. The lot that settles a tie is only tested.
 - Once a week has opened, its allowances, its turns and their units never change. No calendar week opens twice, and none opens on or after the day of the flight.
-- What's waiting, plus what may still be ordered, fits on the shelf unless a count has found too little. A count makes it short by no more than it found missing, and nothing else adds to a shortage.
+- The shelf covers what's promised, which is the waiting orders plus what may still be ordered. Only a count can leave it short, and by no more than that count found missing.
 - A treat's stock changes only by a hand-out or its undo, or with a new count or take-out. A count records what the shelf had, what it now has, who counted and when. No count is altered or erased, and a treat that has been part of a week isn't removed.
-- A take-out lowers the shelf by exactly the number on its record, which also has who took it and when. No other record stands for the same units, and no take-out is altered or erased. None takes what's promised.
+- A take-out lowers the shelf by exactly the number on its record, and never takes what's promised. The record also has whose account took it and when, and is never altered or erased.
 - The saved totals of what's allowed, ordered, set aside and handed out are the sums of people's own.
-- An undo puts back no more of a treat than is on record as its latest hand-out in that order, and nothing once the treat has been counted since. That the record leaves out earlier hand-outs is only tested.
+- An undo puts back no more than the amount recorded for the order's latest hand-out, and none of a treat that has been counted since. Recording that amount correctly is only tested.
 - Only you can add to your order, and only in the open week. Only you or a storekeeper can lower it. Only you can opt yourself out, or back in.
 - Only a storekeeper changes what's on the shelf, a treat's setting for turns, the first flight or who gets a share, records a count or a take-out, opens a week, or marks or undoes a hand-out.
 
-**Proved of single functions,** whose callers are only tested:
-- With the same flight and people, and no stock lost, next week's equal allowance is at least this week's, whatever is ordered. That says nothing about turns.
-- A quantity is accepted and saved exactly when it's within the allowance, and no less than what has been collected, whatever else has happened that week.
-- A take-out is accepted exactly when the treat is in the unit that was shown, and the shelf has that many beyond what's promised. Its record has the number and the reason that were given. That a request which is sent twice is saved once is only tested.
-- The check before a week opens passes exactly when it's a new calendar week before the flight, with a treat and someone who has a share. The week records that day by the station's clock.
-- Plans and forecasts start from the first day, from today on, that's past the open week, even if the clock has been set back.
-- The one function through which a query or mutation can read an order gives it only to its owner or a storekeeper.
-- A crew member who tries to cancel another's order gets the same refusal, whatever is saved.
+**Proved of one step in the code.** That the app uses each step correctly is only tested.
+- Whatever the crew orders, next week's equal allowance is at least this week's. A take-out, a count that finds less, a later flight or more people wanting the treat can still lower it. Turns aren't covered.
+- The amount that you order of a treat is accepted and saved exactly when it's within your allowance and no less than you've already collected, whatever else has happened that week.
+- A storekeeper's take-out is accepted exactly when the treat's unit is still the one that they saw, and the shelf has that many beyond what's promised. Its record has the number and the reason that they gave.
+- A week is ready to open exactly when it's a new calendar week, the flight is after today, there's a treat, and someone has a share. It's dated by the station's clock.
+- Plans and forecasts start from today, or from the Monday after the open week if that's later, even if the clock has been set back.
+- What's in an order can be read only for its owner or a storekeeper. Working out who is asking is only tested, and so is hiding who has ordered.
+- A crew member who tries to cancel another's order learns nothing about it, since the refusal is always the same.
 
 **Where the proofs stop:**
-- They're about what's saved, and not what a reply or a screen shows. They trust Stet's store, its sign-in and the machine's clock.
+- They're about what's saved, and not what a reply or a screen shows. Counts and take-outs are shown with the person's present name and the treat's present unit. If a treat is removed before its first week, they aren't shown at all.
+- They trust Stet's store, its sign-in and the machine's clock. That only an admin can make someone a storekeeper is only tested.
 - They trust the storekeeper, who can record any count, give any reason for a take-out, rename any treat, and cancel or hand out any order, including their own.
 - They don't say who goes without when a count has found too little.
 - They cover this build's changes. Of the rows that an earlier one saved, a start only checks the totals and each row's own limits.
 
-**Checked on every change,** as the rules above are too:
+**Checked as each change is saved:**
 - Nobody has ordered more than their allowance or been handed more than they ordered, and no shelf goes below zero.
 - A week's opening day is within a day of the date in UTC, whichever code opens it.
 
-**Only tested:** the screens, forecasts and charts, accounts and how they affect a share, that a decision from a stale screen is refused, that the counter and the list of turns show each person's address, the limits on names and on the flight's date, that no treat is entered twice, and that a hand-out, an undo, a cancellation or a count is accepted when it should be and does all that was asked. So is that no reply to a crew member has another's address, and that no other reply says whose an order, an opt-out or a turn is. That's tried with an order that's waiting, handed out, undone, canceled or left from an earlier week, and with a turn that's new, ordered, handed out or past. The crew does see totals change, so in a small crew they may guess.
+**Only tested:**
+- The screens, forecasts and charts, including the addresses at the counter and in the list of turns.
+- Accounts, and how they affect a share.
+- A decision from a stale screen is refused, and a request that's sent twice is saved once.
+- The limits on names and on the flight's date hold, and no treat is entered twice.
+- A hand-out, an undo, a cancellation, a count, an opt-out, a new or edited treat and a new flight date are each accepted when they should be, and do what was asked.
+- A crew member isn't told another's address, or whose another order, opt-out or turn is. That's tried at each stage of an order and of a turn. The crew does see totals change, so in a small crew they may guess.
 
 The tests break each rule on purpose, and cover stale screens, races, lost replies and crashes. They also compare the server with a plain model, over short random runs and 16 whole winters, with up to five people and four treats. Those have turns, take-outs, short counts, undos, and people who join or lose their share. One more winter shares 500 bars among 45 people by turns.
 
