@@ -197,7 +197,7 @@ test "the date on which a treat would run out has its year" with test_tabs {
   })
 }
 
-fn expect_forecast(member: TestClient, treat_id: Str, sentence: Str) {
+pub fn expect_forecast(member: TestClient, treat_id: Str, sentence: Str) {
   tab = member.open_tab("/cupboard")
   expect tab.texts(in_row(listing(member, treat_id).details.name, css(".runway"))) == [sentence]
   tab.visit("/cupboard/{treat_id}")

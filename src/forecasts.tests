@@ -1,0 +1,99 @@
+// What the cupboard and a treat's page promise about the time after the flight.
+import test_tabs { css, in_row }
+import server/scenarios { TestClient }
+import ./counter { hand_out_all }
+import ./cupboard { expect_forecast }
+import ./main { play }
+import ./orders { lines_of, order_treat }
+import ./station { Station, open_station, open_week, stocked_station, wait_days }
+import ./stock { count_shelf, taking_out }
+
+with scenarios, test_tabs
+
+// Everyone orders their whole allowance of fudge, and is handed it.
+fn take_all_fudge(station: Station) {
+  for member in [copy station.keeper, copy station.ann, copy station.bo] {
+    order_treat(member, station.fudge, lines_of(member)[0].allowance)
+  }
+
+  hand_out_all(station.keeper)
+}
+
+fn open_next_week(keeper: TestClient) {
+  wait_days(7)
+  open_week(keeper)
+}
+
+// `left_at_pace` is none if the chart and its figures should leave out the crew's pace.
+fn expect_pace(member: TestClient, treat_id: Str, left_at_pace: Str?) {
+  tab = member.open_tab("/cupboard/{treat_id}")
+  tab.click("The forecast in figures")
+  if left_at_pace is some(left) {
+    expect tab.is_visible("At the crew's pace: {left} left over")
+    expect tab.count(css("polyline.paced, g.paced")) == 2
+    expect tab.texts(css("details th")).has("At the crew's pace")
+  } else {
+    expect tab.count(css(".paced")) == 0 and not tab.screen().contains("crew's pace")
+  }
+}
+
+test "a treat whose allowances are all taken lasts just until the flight, even a late one" {
+  set_time_limit(2m)
+  play(() => {
+    station = stocked_station()
+    Station { keeper, ann, fudge, .. } = station
+    count_shelf(keeper, fudge, 50)
+    for week in 1..=each(0, 1, 4) {
+      if week > 1 { wait_days(7) }
+      open_week(keeper)
+      take_all_fudge(station)
+    }
+
+    expect_forecast(ann, fudge, "Lasts just until the flight")
+    expect_pace(ann, fudge, none)
+    tab = ann.open_tab("/cupboard/{fudge}")
+    expect tab.is_visible("If every allowance is taken: 2 bars left over")
+
+    tab.visit("/cupboard")
+    for weeks_late in ["0", "2"] {
+      tab.type("Weeks late", weeks_late)
+      expect tab.texts(in_row("Fudge", css(".runway"))) == ["Lasts just until the flight"]
+      expect tab.attribute(css("tr:first-child .bar"), "style")?.strip_prefix("width")
+        == tab.attribute(css("tr:first-child .flight"), "style")?.strip_prefix("left")
+    }
+  })
+}
+
+// Two people may have 4 bars of mocha each. From March 15 there are 81 for eight weeks.
+test "there are weeks to spare if the crew ordered three quarters, and none if it ordered more" {
+  set_time_limit(2m)
+  play(() => {
+    Station { keeper, ann, mocha, .. } = open_station()
+    anns_order = each(3, 4)
+    order_treat(keeper, mocha, 3)
+    order_treat(ann, mocha, anns_order)
+    hand_out_all(keeper)
+    open_next_week(keeper)
+    if anns_order == 3 {
+      expect_forecast(ann, mocha, "Lasts until Jun 14, 2027, with 5 weeks to spare")
+      expect_pace(ann, mocha, "33 bars")
+    } else {
+      expect_forecast(ann, mocha, "Lasts just until the flight")
+      expect_pace(ann, mocha, none)
+    }
+  })
+}
+
+test "a treat that would run out keeps the crew's pace, though its allowances were all taken" {
+  play(() => {
+    station = open_station()
+    Station { keeper, ann, fudge, .. } = station
+    take_all_fudge(station)
+    open_next_week(keeper)
+    expect_forecast(ann, fudge, "Lasts just until the flight")
+
+    keeper.send(taking_out(fudge, 28))
+    expect_forecast(ann, fudge, "Would run out Apr 26, 2027, so allowances will slow it")
+    expect_pace(ann, fudge, "0 bars")
+  })
+}
