@@ -2,8 +2,8 @@
 import time { Date }
 import ./rationing { Share }
 
-// The crew has `ordered` this much in so many `weeks`.
-pub data Pace { ordered: Size, weeks: Size } where weeks > 0
+// In so many `weeks`, the crew has `ordered` this much of what it was `allowed`.
+pub data Pace { ordered: Size, allowed: Size, weeks: Size } where weeks > 0
 
 // Where a treat will stand when the next week opens. That's the week of `monday`.
 pub data Outlook {
@@ -37,7 +37,8 @@ pub fn Outlook.next_share(self) -> Share {
 
 // Until the crew has a pace, suppose that everyone takes their allowance.
 pub fn Outlook.pace(self) -> Pace {
-  @recent else Pace { ordered: @next_share().total(), weeks: 1 }
+  allowed = @next_share().total()
+  @recent else Pace { ordered: allowed, allowed, weeks: 1 }
 }
 
 // Each remaining week's share, if everyone always takes their allowance.
@@ -58,6 +59,20 @@ pub fn Outlook.left_at_pace(self, weeks: Size) -> Size {
 }
 
 pub fn Outlook.verdict(self) -> Verdict {
+  // An untouched treat's bar runs on past the flight too.
+  spec goes_past_flight = result is :untouched or (result is :lasts(weeks) and weeks > @weeks_left)
+  claim if goes_past_flight {
+    @recent is some(pace) and 4 * pace.ordered <= 3 * pace.allowed
+  }
+
+  // A crew that takes all that it's allowed is never told that it has time to spare.
+  claim if @recent is some(pace) and pace.ordered >= pace.allowed > 0 { not goes_past_flight }
+
+  // The stock covers every week that's promised, as long as orders don't rise.
+  claim if result is :lasts(weeks) and @recent is some(pace) {
+    weeks >= @weeks_left and weeks * pace.ordered <= @stock * pace.weeks
+  }
+
   if @stock == 0 { return :spent }
   if @weeks_left == 0 { return :no_weeks_left }
   if @takers == 0 { return :unwanted }

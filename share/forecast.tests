@@ -10,12 +10,35 @@ test "what rounding leaves over raises the last weeks' allowances" {
 
 test "a treat lasts for as many whole weeks as the crew's pace allows" {
   expect outlook(100, 10, 3).verdict() == :lasts(11)
-  expect outlook(100, 10, 3, recent: Pace { ordered: 15, weeks: 2 }).verdict() == :lasts(13)
-  expect outlook(100, 10, 3, recent: Pace { ordered: 15, weeks: 2 }).left_at_pace(3) == 77
+  expect outlook(100, 10, 3, recent: Pace { ordered: 15, allowed: 20, weeks: 2 }).verdict()
+    == :lasts(13)
+  expect outlook(100, 10, 3, recent: Pace { ordered: 15, allowed: 20, weeks: 2 }).left_at_pace(3)
+    == 77
 
-  steady = outlook(100, 10, 3, recent: Pace { ordered: 40, weeks: 4 })
+  steady = outlook(100, 10, 3, recent: Pace { ordered: 40, allowed: 60, weeks: 4 })
   expect steady.verdict() == :lasts(10) and steady.delayed_by(1).verdict() == :falls_short(10)
   expect steady.left_at_pace(11) == 0
+}
+
+test "no week of a winter in which everything is taken has a forecast past the flight" (
+  stock: u16,
+  weeks: u8,
+  takers: u8,
+  is_by_turns: Bool,
+) {
+  first = Outlook { ..outlook(stock, weeks, takers), by_turns: is_by_turns }
+  var recent: Pace? = none
+  for share in first.full_shares() {
+    for weeks_late in 0..=8 {
+      now = Outlook { ..first, stock: share.stock, weeks_left: share.weeks_left, recent }
+      late = now.delayed_by(weeks_late)
+      expect late.verdict() is not :untouched
+      if late.verdict() is :lasts(lasting) { expect lasting == late.weeks_left }
+    }
+
+    taken = share.total()
+    if taken > 0 { recent = Pace { ordered: taken, allowed: taken, weeks: 1 } }
+  }
 }
 
 test "a treat that isn't being used up gets a reason in place of a date" {
@@ -23,7 +46,8 @@ test "a treat that isn't being used up gets a reason in place of a date" {
   expect outlook(100, 0, 3).verdict() is :no_weeks_left
   expect outlook(100, 10, 0).verdict() is :unwanted
   expect outlook(2, 10, 3).verdict() is :too_few
-  expect outlook(100, 10, 3, recent: Pace { ordered: 0, weeks: 4 }).verdict() is :untouched
+  expect outlook(100, 10, 3, recent: Pace { ordered: 0, allowed: 36, weeks: 4 }).verdict()
+    is :untouched
 }
 
 test "a scarce treat is saved until the first week in which it has an allowance" (

@@ -79,7 +79,11 @@ fn recent_pace(db: State, id: Str) -> Pace? {
   finished = weeks_of(db, id).filter(week => week.number < db.week and week.share.total() > 0)
   if finished.is_empty() { return none }
   recent = finished[max(0, finished.size - weeks_of_pace)..]
-  Pace { ordered: recent.sum(week => week.ordered), weeks: recent.size }
+  Pace {
+    ordered: recent.sum(week => week.ordered),
+    allowed: recent.sum(week => week.share.total()),
+    weeks: recent.size,
+  }
 }
 
 fn weeks_of(db: State, id: Str) -> List<TreatWeek> {

@@ -48,7 +48,8 @@ test "the crew's pace comes from the last four finished weeks" {
     }
 
     order_treat(signed_in("ann"), fudge, 3)
-    expect listing(signed_in("bo"), fudge).outlook.recent == Pace { ordered: 5, weeks: 4 }
+    expect listing(signed_in("bo"), fudge).outlook.recent
+      == Pace { ordered: 5, allowed: 48, weeks: 4 }
   })
 }
 

@@ -152,7 +152,7 @@ test "a week that had turns counts toward the pace, and one that had none doesn'
     open_next_week()
     open_next_week()
     expect keeper().send(Server.cupboard.story(toffee)).treat.outlook.recent
-      == Pace { ordered: 1, weeks: 2 }
+      == Pace { ordered: 1, allowed: 2, weeks: 2 }
   })
 }
 
