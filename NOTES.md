@@ -32,6 +32,9 @@ Orders and stock:
 - Every take-out lowers the shelf by exactly its number, once, and stays on record with who took it, when and what for.
 - An undo never puts back what a later count has already found.
 
+Forecasts:
+- No forecast promises time beyond the flight for a treat whose allowances the crew has been taking in full.
+
 ## Other rules
 - A week is Monday to Sunday, by the station's clock. The weeks left are this one and each later one that begins before the first flight, so a flight on a Tuesday makes its week count in full.
 - A week that has opened can't be withdrawn, even if the clock was fast. No other opens until that week is really over.
@@ -62,4 +65,4 @@ Orders and stock:
 - Once a treat has been part of a week, it can't be removed and its unit can't change.
 - Under "This week" and "Likely next week", the cupboard shows "3 each", "4 turns" or "0", and under "This week" a treat's page shows "3 bars each", "4 turns" or "0 bars". A treat that isn't part of the open week has a dash in the cupboard, and no such figure on its page.
 - The date in "Lasts until", "Saved until" and "Would run out" always has its year.
-- Until the next week is due, a forecast supposes that the rest of this week's allowances will be ordered. The crew's pace is the average ordered in the last four finished weeks in which the treat had an allowance or turns. Until there is one, it's every allowance taken in full.
+- Until the next week is due, a forecast supposes that the rest of this week's allowances will be ordered. The crew's pace is the average ordered in the last four finished weeks in which the treat had an allowance or turns.

@@ -14,6 +14,15 @@ Sign in at http://127.0.0.1:8081, enter the stock, invite the crew, set the firs
 
 A treat's name is refused if it differs from another's only in case, in the kind or length of its spaces, or in characters that show nothing. Letters that only look alike, such as a Latin and a Cyrillic "a", aren't caught.
 
+## Forecasts
+The crew's pace is the average ordered in the last four finished weeks in which a treat had an allowance or turns. **A forecast goes past the flight only if the crew has a pace, and ordered at most three quarters of what it was allowed in those weeks.** A crew that orders more may be held back only by its allowances, which rise as the flight nears, and nobody can know how much more it would take.
+
+Otherwise a treat that lasts "Lasts just until the flight". Its bar ends there, and its chart and figures leave out the crew's pace. That also holds under "What if the flight is late?", where the flight is the later one, and allowances would go down to reach it. A treat that would run out, is saved for later or goes by turns still has the crew's pace in its chart.
+
+The rule has two limits:
+- **Spare weeks suppose that orders don't rise.** They aren't set aside, and the crew may still order them. To keep a reserve, enter a later flight.
+- **A week counts in full however briefly it was open.** One that's opened on Sunday evening, in which nobody orders, lowers the pace and can add spare weeks.
+
 ## Taking treats out
 For a party or a birthday cake, a storekeeper presses "Take some out" on the treat's page, and says how many and what for. The shelf goes down at once. The whole crew sees it among that treat's counts, as "Took out 20 bars", with what it was for, who took it and the date.
 
@@ -58,6 +67,7 @@ Run `stet prove --thorough` and `stet test --thorough --scripts`. Three tests of
 - The amount that you order of a treat is accepted and saved exactly when it's within your allowance and no less than you've already collected, whatever else has happened that week.
 - A storekeeper's take-out is accepted exactly when the treat's unit is still the one that they saw, and the shelf has that many beyond what's promised. Its record has the number and the reason that they gave.
 - A week is ready to open exactly when it's a new calendar week, the flight is after today, there's a treat, and someone has a share. It's dated by the station's clock.
+- A forecast goes past the flight only if its pace is at most three quarters of what was allowed, so never if every allowance was taken. The stock then covers each week that it promises, at that pace. Adding up the pace is only tested.
 - Plans and forecasts start from today, or from the Monday after the open week if that's later, even if the clock has been set back.
 - What's in an order can be read only for its owner or a storekeeper. Working out who is asking is only tested, and so is hiding who has ordered.
 - A crew member who tries to cancel another's order learns nothing about it, since the refusal is always the same.
@@ -74,7 +84,7 @@ Run `stet prove --thorough` and `stet test --thorough --scripts`. Three tests of
 - A week's opening day is within a day of the date in UTC, whichever code opens it.
 
 **Only tested:**
-- The screens, forecasts and charts, including the addresses at the counter and in the list of turns.
+- The screens, the charts and the rest of the forecasts, including the addresses at the counter and in the list of turns.
 - Accounts, and how they affect a share.
 - A decision from a stale screen is refused, and a request that's sent twice is saved once.
 - The limits on names and on the flight's date hold, and no treat is entered twice.

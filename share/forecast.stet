@@ -5,6 +5,10 @@ import ./rationing { Share }
 // In so many `weeks`, the crew has `ordered` this much of what it was `allowed`.
 pub data Pace { ordered: Size, allowed: Size, weeks: Size } where weeks > 0
 
+// A crew that orders more than this may be held back only by its allowances. Those rise as the
+// flight nears, so its pace says nothing about what will be left.
+fn Pace.is_modest(self) -> Bool { 4 * @ordered <= 3 * @allowed }
+
 // Where a treat will stand when the next week opens. That's the week of `monday`.
 pub data Outlook {
   monday: Date,
@@ -73,6 +77,14 @@ pub fn Outlook.verdict(self) -> Verdict {
     weeks >= @weeks_left and weeks * pace.ordered <= @stock * pace.weeks
   }
 
+  // Where the rule allows spare weeks, none is left out.
+  claim if 0 < @takers * @weeks_left <= @stock
+      and @recent is some(pace)
+      and 0 < 4 * pace.ordered <= 3 * pace.allowed
+      and @weeks_left * pace.ordered <= @stock * pace.weeks {
+    result is :lasts(weeks) and (weeks + 1) * pace.ordered > @stock * pace.weeks
+  }
+
   if @stock == 0 { return :spent }
   if @weeks_left == 0 { return :no_weeks_left }
   if @takers == 0 { return :unwanted }
@@ -88,5 +100,11 @@ pub fn Outlook.verdict(self) -> Verdict {
   pace = @pace()
   if pace.ordered == 0 { return :untouched }
   weeks = @stock * pace.weeks / pace.ordered
-  if weeks < @weeks_left { :falls_short(weeks) } else { :lasts(weeks) }
+  if weeks < @weeks_left { return :falls_short(weeks) }
+  :lasts(if pace.is_modest() { weeks } else { @weeks_left })
+}
+
+// A chart leaves out a pace that would show more left over than the verdict promises.
+pub fn Outlook.shows_pace(self) -> Bool {
+  @recent is some(pace) and (pace.is_modest() or @verdict() is not :lasts(_))
 }

@@ -97,8 +97,8 @@ test "each screen that offers, lists or hands out a treat warns exactly when it'
   })
 }
 
-// From March 8 there are nine weeks. 91 bars of fudge at 9 a week, and 87 of mocha at 8, each last
-// for ten. Seven of toffee make two rounds. The bars' scale is 22 weeks.
+// From March 8 there are nine weeks, and the crew has no pace yet. Seven bars of toffee make two
+// rounds. The bars' scale is 22 weeks.
 test "the cupboard shows how long each treat lasts, and what a late flight would do"
     with test_tabs {
   play(() => {
@@ -110,19 +110,19 @@ test "the cupboard shows how long each treat lasts, and what a late flight would
       "100 bars",
       "3 each",
       "3 each",
-      "Lasts until May 17, 2027, with 1 week to spare",
+      "Lasts just until the flight",
       "Mocha",
       "95 bars",
       "4 each",
       "4 each",
-      "Lasts until May 17, 2027, with 1 week to spare",
+      "Lasts just until the flight",
       "Toffee",
       "7 bars",
       "–",
       "0",
       "Saved until Apr 26, 2027, then one a week",
     ]
-    expect tab.attribute(css("tr:first-child .bar"), "style") == "width: 45%;"
+    expect tab.attribute(css("tr:first-child .bar"), "style") == "width: 40%;"
     expect tab.attribute(css("tr:first-child .flight"), "style") == "left: 40%;"
     expect tab.attribute(css(".bar.saved"), "style") == "width: 31%;"
 
@@ -173,13 +173,16 @@ test "the cupboard warns when the crew's pace wouldn't reach the flight" with te
   })
 }
 
-// From March 8 there are 34 weeks. 167 bars of ginger at 3 a week last for 55, and seven of toffee
+// From March 15 there are 33 weeks. 109 bars of ginger at 2 a week last for 54, and seven of toffee
 // make two rounds.
 test "a forecast's date has its year, in the cupboard and on a treat's page" with test_tabs {
   play(() => {
     Station { keeper, ann, .. } = stocked_station()
     move_flight(keeper, "2027-11-01")
-    (ginger, toffee) = (add_treat(keeper, "Ginger", 170), add_treat(keeper, "Toffee", 7))
+    (ginger, toffee) = (add_treat(keeper, "Ginger", 114), add_treat(keeper, "Toffee", 7))
+    open_week(keeper)
+    for member in [copy keeper, copy ann] { order_treat(member, ginger, 1) }
+    wait_days(7)
     open_week(keeper)
     expect_forecast(ann, ginger, "Lasts until Mar 27, 2028, with 21 weeks to spare")
     expect_forecast(ann, toffee, "Saved until Oct 18, 2027, then one a week")

@@ -84,6 +84,20 @@ test "there are weeks to spare if the crew ordered three quarters, and none if i
   })
 }
 
+// The bars' scale is 21 weeks, and eight are left. The mocha's would last for 13.
+test "a bar with weeks to spare goes past the flight" {
+  play(() => {
+    Station { keeper, ann, mocha, .. } = open_station()
+    for member in [copy keeper, copy ann] { order_treat(member, mocha, 3) }
+    open_next_week(keeper)
+    tab = ann.open_tab("/cupboard")
+    expect tab.attribute(css("tr:last-child .bar"), "style") == "width: 61%;"
+    expect tab.attribute(css("tr:last-child .flight"), "style") == "left: 38%;"
+    tab.type("Weeks late", "4")
+    expect tab.is_visible("Lasts until Jun 14, 2027, with 1 week to spare")
+  })
+}
+
 test "a treat that would run out keeps the crew's pace, though its allowances were all taken" {
   play(() => {
     station = open_station()

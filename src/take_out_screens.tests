@@ -89,7 +89,7 @@ test "the forecast and the chart go on from what's left, and this week's allowan
     open_week(keeper)
     tab = ann.open_tab("/cupboard")
     expect tab.texts(in_row("Fudge", css("td")))[1..]
-      == ["91 bars", "3 each", "3 each", "Lasts until May 17, 2027, with 1 week to spare"]
+      == ["91 bars", "3 each", "3 each", "Lasts just until the flight"]
 
     take_out(keeper, fudge, "28")
     wait(5s)

@@ -124,7 +124,7 @@ test "the forecast, the slider and the chart follow the setting" {
     open_next_week()
     tab = signed_in("Ann").open_tab("/cupboard")
     expect tab.texts(css("td"))[..5]
-      == ["Fudge", "100 bars", "3 each", "3 each", "Lasts until May 17, 2027, with 1 week to spare"]
+      == ["Fudge", "100 bars", "3 each", "3 each", "Lasts just until the flight"]
     expect tab.texts(css("td"))[5..]
       == ["Toffee", "25 bars", "2 turns", "2 turns", "By turns, 2 a week"]
     expect tab.attribute(css("tr:last-child .bar"), "style") == "width: 40%;"

@@ -11,6 +11,7 @@ import ./forecast_table { ForecastTable }
 pub view StockChart(story: TreatStory, first_flight: Date) {
   live outlook = story.treat.outlook
   live unit = story.treat.details.unit
+  live shows_pace = @outlook.shows_pace()
   live full = points_ahead(@outlook, first_flight, left_at_full_shares(@outlook))
   live paced = points_ahead(@outlook, first_flight, left_at_pace(@outlook))
   live past =
@@ -44,18 +45,18 @@ pub view StockChart(story: TreatStory, first_flight: Date) {
       <svg viewBox="0 0 100 100" preserveAspectRatio="none">
         <polygon points="0,100 {@axes.path(@past)} {@axes.x(@full[0].date)},100"/>
         <polyline class="full" points={@axes.path(@full)}/>
-        if @outlook.recent is not none { <polyline class="paced" points={@axes.path(@paced)}/> }
+        if @shows_pace { <polyline class="paced" points={@axes.path(@paced)}/> }
         <polyline class="past" points={@axes.path(@past)}/>
       </svg>
       <Dots class="full" axes={@axes} points={@full[1..]} unit={@unit}/>
-      if @outlook.recent is not none {
+      if @shows_pace {
         <Dots class="paced" axes={@axes} points={@paced[1..]} unit={@unit}/>
       }
       <Dots class="past" axes={@axes} points={@past} unit={@unit}/>
     </svg>
     <figcaption>
       <span class="past">"Left to divide so far"</span>
-      if @outlook.recent is not none and @paced.last() is some(end) {
+      if @shows_pace and @paced.last() is some(end) {
         <span class="paced">"At the crew's pace: {@unit.amount(end.stock)} left over"</span>
       }
       if @full.last() is some(end) {
@@ -63,7 +64,7 @@ pub view StockChart(story: TreatStory, first_flight: Date) {
       }
     </figcaption>
   </figure>
-  <ForecastTable paced={@paced} full={@full} has_pace={@outlook.recent is not none}/>
+  <ForecastTable paced={@paced} full={@full} has_pace={@shows_pace}/>
 }
 
 view Grid(axes: Axes) {
