@@ -1,7 +1,7 @@
 import test_tabs { BrowserTab, css, in_row }
 import server/scenarios { TestClient }
 import ./account { signed_in }
-import ./main { play }
+import ./main { play, play_in_zone }
 import ./orders { order_treat }
 import ./season { move_flight }
 import ./station { Station, open_station, open_week, stocked_station, wait_days }
@@ -50,6 +50,20 @@ test "the crew's pace comes from the last four finished weeks" {
     order_treat(signed_in("ann"), fudge, 3)
     expect listing(signed_in("bo"), fudge).outlook.recent
       == Pace { ordered: 5, allowed: 48, weeks: 4 }
+  })
+}
+
+// The scene starts at 23:00 on Monday by the station's clock, while it's still morning in UTC.
+test "a week joins the pace at the station's midnight, and still takes orders" {
+  play_in_zone("LINT-14", () => {
+    Station { ann, bo, fudge, .. } = open_station()
+    order_treat(ann, fudge, 2)
+    wait_days(6)
+    expect listing(ann, fudge).outlook.recent is none
+    scenarios.wait(1h)
+    expect listing(ann, fudge).outlook.recent == Pace { ordered: 2, allowed: 9, weeks: 1 }
+    order_treat(bo, fudge, 3)
+    expect listing(ann, fudge).outlook.recent == Pace { ordered: 5, allowed: 9, weeks: 1 }
   })
 }
 

@@ -1,4 +1,4 @@
-// What the cupboard and a treat's page promise about the time after the flight.
+// What the cupboard and a treat's page forecast from the crew's pace.
 import test_tabs { css, in_row }
 import server/scenarios { TestClient }
 import ./counter { hand_out_all }
@@ -109,5 +109,25 @@ test "a treat that would run out keeps the crew's pace, though its allowances we
     keeper.send(taking_out(fudge, 28))
     expect_forecast(ann, fudge, "Would run out Apr 26, 2027, so allowances will slow it")
     expect_pace(ann, fudge, "0 bars")
+  })
+}
+
+// On March 15 there are 91 bars for eight weeks, and the pace is 9 in two weeks. Week 3 takes 9.
+test "the open week counts toward the pace once its Sunday has passed" {
+  set_time_limit(2m)
+  play(() => {
+    station = open_station()
+    Station { keeper, ann, fudge, .. } = station
+    open_next_week(keeper)
+    take_all_fudge(station)
+    wait_days(6)
+    expect_forecast(ann, fudge, "Nobody ordered it last week")
+
+    wait_days(1)
+    expect_forecast(ann, fudge, "Lasts until Aug 2, 2027, with 12 weeks to spare")
+    expect_pace(ann, fudge, "55 bars")
+
+    open_week(keeper)
+    expect_forecast(ann, fudge, "Lasts until Jul 26, 2027, with 11 weeks to spare")
   })
 }
