@@ -41,6 +41,7 @@ pub data Model {
   flight: Int,
   week: Int = 0,
   opened_on: Int? = none,
+  sundays: List<Int> = [],  // The last day of each week that has opened.
   crew: List<Member>,
   shelves: List<Shelf>,
   entries: List<Entry> = [],
@@ -56,6 +57,21 @@ pub fn Model.promised(self, treat: Size) -> Int {
   @waiting(treat) + open.sum(entry => entry.allowance - entry.ordered)
 }
 
+// What was ordered, what was allowed and in how many weeks, over the last four that had any of the
+// treat and whose Sunday has passed.
+pub fn Model.pace(self, treat: Size) -> (Int, Int, Int)? {
+  var ordered = 0, allowed = 0, weeks = 0
+  for index, sunday in reverse @sundays {
+    entries = @entries.filter(it => it.week == index + 1 and it.treat == treat and it.allowance > 0)
+    if @today <= sunday or entries.is_empty() or weeks == 4 { continue }
+    ordered += entries.sum(entry => entry.ordered)
+    allowed += entries.sum(entry => entry.allowance)
+    weeks += 1
+  }
+
+  if weeks == 0 { none } else { (ordered, allowed, weeks) }
+}
+
 pub fn Model.open_entry(self, who: Size, treat: Size) -> Entry {
   @entries.first_where(entry => entry.order() == (@week, who) and entry.treat == treat)
     else Entry { week: @week, who, treat, allowance: 0 }
@@ -67,6 +83,7 @@ pub fn Model.open_week(edit self, lucky: [(Size, Size)] = []) -> Bool {
   if @today >= @flight or not @crew.any(member => member.has_share()) { return false }
 
   (@week, @opened_on) = (@week + 1, @today)
+  @sundays.push(@today / 7 * 7 + 6)
   weeks_left = (@flight - 1) / 7 - @today / 7 + 1
   for treat in 0..@shelves.size {
     var takers = List<Size>()

@@ -104,6 +104,8 @@ fn Winter.compare_cupboard(self) {
     expect listed[treat].set_aside == @model.waiting(treat)
     expect listed[treat].short_by == max(0, @model.promised(treat) - shelf.stock)
     expect listed[treat].short_by == 0 or shelf.was_found_short
+    expect listed[treat].outlook.recent.map(it => (Int(it.ordered), Int(it.allowed), Int(it.weeks)))
+      == @model.pace(treat)
   }
 }
 
@@ -315,6 +317,9 @@ fn Winter.open_after(edit self, days: Int) {
     for who in @enabled() { @clients[who] = signed_in(crew_names[who]) }
     @signed_in_on = @model.today
   }
+
+  // The days that have passed can change the cupboard before a week opens.
+  @compare_cupboard()
 
   opening = Server.weeks.open(Seen.of(@keeper().send(Server.weeks.plan()).opening))
   has_opened = is_accepted(@keeper(), opening)
