@@ -15,7 +15,9 @@ Sign in at http://127.0.0.1:8081, enter the stock, invite the crew, set the firs
 A treat's name is refused if it differs from another's only in case, in the kind or length of its spaces, or in characters that show nothing. Letters that only look alike, such as a Latin and a Cyrillic "a", aren't caught.
 
 ## Forecasts
-The crew's pace is the average ordered in the last four finished weeks in which a treat had an allowance or turns. **A forecast goes past the flight only if the crew has a pace, and ordered at most three quarters of what it was allowed in those weeks.** A crew that orders more may be held back only by its allowances, which rise as the flight nears, and nobody can know how much more it would take.
+The crew's pace is the average ordered in the last four finished weeks in which a treat had an allowance or turns. The open week is finished once its Sunday has passed, and counts with what has been ordered in it so far. It still takes orders until the next one opens.
+
+**A forecast goes past the flight only if the crew has a pace, and ordered at most three quarters of what it was allowed in those weeks.** A crew that orders more may be held back only by its allowances, which rise as the flight nears, and nobody can know how much more it would take.
 
 Otherwise a treat that lasts "Lasts just until the flight". Its bar ends there, and its chart and figures leave out the crew's pace. That also holds under "What if the flight is late?", where the flight is the later one, and allowances would go down to reach it. A treat that would run out, is saved for later or goes by turns still has the crew's pace in its chart.
 
@@ -91,7 +93,7 @@ Run `stet prove --thorough` and `stet test --thorough --scripts`. Three tests of
 - A hand-out, an undo, a cancellation, a count, an opt-out, a new or edited treat and a new flight date are each accepted when they should be, and do what was asked.
 - A crew member isn't told another's address, or whose another order, opt-out or turn is. That's tried at each stage of an order and of a turn. The crew does see totals change, so in a small crew they may guess.
 
-The tests break each rule on purpose, and cover stale screens, races, lost replies and crashes. They also compare the server with a plain model, over short random runs and 16 whole winters, with up to five people and four treats. Those have turns, take-outs, short counts, undos, and people who join or lose their share. One more winter shares 500 bars among 45 people by turns.
+The tests break each rule on purpose, and cover stale screens, races, lost replies and crashes. They also compare the server with a plain model, over short random runs and 16 whole winters, with up to five people and four treats. Those have turns, take-outs, short counts, undos, and people who join or lose their share, and check the crew's pace at each step. One more winter shares 500 bars among 45 people by turns.
 
 ## Stet's parts
 The page uses the starter's look, data_table, dialog, drafts, menus, toasts, tooltips, avatar and icons. Stet has no part for charts, so those are drawn here. Tabs are left out because each screen has its own address, and the combobox because the longest list to pick from has 11 fixed choices.

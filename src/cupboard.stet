@@ -59,7 +59,7 @@ fn listed(db: State, id: Str, today: Date) -> ListedTreat {
     stock: if opens_on > today { max(0, treat.free() - unclaimed) } else { treat.free() },
     weeks_left: db.weeks_left(opens_on),
     takers: tastes.takers(db, id).size,
-    recent: recent_pace(db, id),
+    recent: recent_pace(db, id, today),
     by_turns: treat.details.by_turns,
   }
 
@@ -74,9 +74,11 @@ fn listed(db: State, id: Str, today: Date) -> ListedTreat {
   }
 }
 
-// A week with no allowance and no turns says nothing about the crew's appetite.
-fn recent_pace(db: State, id: Str) -> Pace? {
-  finished = weeks_of(db, id).filter(week => week.number < db.week and week.share.total() > 0)
+// The open week is finished once its Sunday has passed, though it still takes orders. A week with
+// no allowance and no turns says nothing about the crew's appetite.
+fn recent_pace(db: State, id: Str, today: Date) -> Pace? {
+  latest = if db.has_opened_week_of(today) { db.week - 1 } else { db.week }
+  finished = weeks_of(db, id).filter(week => week.number <= latest and week.share.total() > 0)
   if finished.is_empty() { return none }
   recent = finished[max(0, finished.size - weeks_of_pace)..]
   Pace {

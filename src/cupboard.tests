@@ -22,7 +22,8 @@ test "a forecast leaves out the week's allowances until that week is over" {
     expect during.stock == 91 and during.weeks_left == 9 and during.recent is none
 
     wait_days(9)
-    expect listing(ann, fudge).outlook == Outlook { ..during, stock: 98 }
+    recent = Pace { ordered: 2, allowed: 9, weeks: 1 }
+    expect listing(ann, fudge).outlook == Outlook { ..during, stock: 98, recent }
   })
 }
 
