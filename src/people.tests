@@ -1,4 +1,4 @@
-import test_tabs { open_tab }
+import test_tabs { BrowserTab, css, in_row, open_tab }
 import server/scenarios { TestClient, anonymous, checkpoint }
 import ./account { mailed_code, signed_in }
 import ./main { play }
@@ -42,6 +42,39 @@ test "an admin invites a storekeeper, demotes them, and disables them" with scen
     office.click("Change ann")
     office.click("Disable account")
     expect ann.send(Server.people.list()) fails e and e.kind is :signed_out
+  })
+}
+
+// Returns the confirmation. With no `role`, "Their role" is left alone.
+fn invite_kim(office: BrowserTab, role: Str?) -> Text {
+  office.click("Invite someone")
+  office.type("Their name", "Kim")
+  office.type("Their email", "kim@example.com")
+  if role is some(name) { office.type("Their role", name) }
+  office.click("Invite")
+  confirmation = office.texts(css(".toast > :not(button)")).join("")
+  office.click("Dismiss")
+  confirmation
+}
+
+fn listed_role(office: BrowserTab) -> Text { office.texts(in_row("kim@example.com", css("td")))[2] }
+
+test "sending a storekeeper a new link keeps her role, and says so" with scenarios, test_tabs {
+  play(() => {
+    (office, at_first) = (signed_in("admin").open_tab("/crew"), checkpoint())
+    expect invite_kim(office, "storekeeper") == "Their invitation is on its way."
+    first_code = mailed_code("kim", at_first)
+
+    since = checkpoint()
+    confirmation = invite_kim(office, none)
+    expect listed_role(office) == "Storekeeper" and mailed_code("kim", since) != first_code
+    expect confirmation == "Their invitation is on its way. Their role is still storekeeper."
+
+    expect invite_kim(office, "admin") == "Their invitation is on its way."
+    expect listed_role(office) == "Admin"
+    office.click("Change Kim")
+    office.click("Make crew")
+    expect listed_role(office) == "Crew"
   })
 }
 
