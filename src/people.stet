@@ -70,6 +70,13 @@ data Invitation { name: UserName, email: Text, role: Role }
 
 Invitation is backend.Change {
   fn save(self, staff: Staff, edit db: State, edit tx: Tx) {
+    // An invitation never gives a lower role than the one that the account is found with.
+    claim before members.set_role(_, id, rank, _, _) {
+      last password_reset.invite(_, _, _, _) returned found
+        and found.id == id
+        and rank >= found.role
+    }
+
     if @role is not :crew { roles.check_at_least(staff.role, :admin) }
     member = password_reset.invite(edit tx, @email, members.as_staff(staff), database)
     members.set_role(edit tx, member.id, @role.rank(), members.as_staff(staff), database)

@@ -78,6 +78,23 @@ test "sending a storekeeper a new link keeps her role, and says so" with scenari
   })
 }
 
+test "whoever invites someone again, and as whatever, their role never goes down" with scenarios {
+  set_time_limit(2m)
+  play(() => {
+    admin = signed_in("admin")
+    (held, asked) = (Role.all[each(0..Role.all.size)], Role.all[each(0..Role.all.size)])
+    admin.send(Server.people.invite("Kim", "kim@example.com", held))
+
+    inviter = each(Role.storekeeper, Role.admin)
+    inviting = Server.people.invite("Kim", each("kim@example.com", "KIM@example.com"), asked)
+    is_refused = invited("Ann", inviter).0.send(inviting) fails _
+    expect is_refused == (inviter is :storekeeper and (held is not :crew or asked is not :crew))
+
+    listed = admin.send(Server.people.list()).filter(it => it.name == "Kim").map(it => it.role)
+    expect listed == [if is_refused or asked.rank() < held.rank() { held } else { asked }]
+  })
+}
+
 test "a storekeeper can't give a role, or change their equals or an admin" with scenarios {
   play(() => {
     ((ann, _), _) = (invited("ann", :storekeeper), invited("bo", :storekeeper))
