@@ -12,6 +12,7 @@ Who may see and do what:
 - Only you can place your order, or opt yourself out.
 - Only a storekeeper enters stock, takes treats out, says which treats go by turns, sets the first flight, says who gets a share, opens a week and hands out orders. A storekeeper sees everyone's orders and turns, and orders like anyone else.
 - An admin is a storekeeper who also gives out roles.
+- Inviting someone again never lowers their role.
 
 Allowances:
 - An allowance is the stock that nobody is waiting for, divided by the weeks left and the people who want it, in whole units, rounded down. The remainder stays in the store.
@@ -51,6 +52,7 @@ Forecasts:
 - You can change your order until it's handed out, and afterward still order the rest of your allowance.
 - An order that you haven't saved stays on that device, for your account alone, until you save or discard it. It isn't carried into the next week's order.
 - A new treat, a new crew member, an opt-out and opting back in all count from the next week that opens.
+- An admin can raise someone's role by inviting them again, and lowers one from the crew list. If they keep a higher role than the form had, the confirmation names it. A storekeeper can only send a new link to crew.
 - Someone gets a share from the moment they're invited. Disabling an account ends its share. Enabling it gives that back, but gives none to someone who had none.
 - Someone who loses their share, or whose invitation is withdrawn, keeps their part of the open week. It counts as promised in forecasts and shortage warnings until the next week opens.
 - The first flight has to be after today, and at most two years away, which catches a mistyped year. If it passes with no plane, no week opens until there's a new date.

@@ -71,6 +71,7 @@ Run `stet prove --thorough` and `stet test --thorough --scripts`. Three tests of
 - A week is ready to open exactly when it's a new calendar week, the flight is after today, there's a treat, and someone has a share. It's dated by the station's clock.
 - A forecast goes past the flight only if its pace is at most three quarters of what was allowed, so never if every allowance was taken. The stock then covers each week that it promises, at that pace. Adding up the pace is only tested.
 - Plans and forecasts start from today, or from the Monday after the open week if that's later, even if the clock has been set back.
+- An invitation never sets a lower role than the account already has. Finding that account by its address is left to Stet's sign-in, and only tested.
 - What's in an order can be read only for its owner or a storekeeper. Working out who is asking is only tested, and so is hiding who has ordered.
 - A crew member who tries to cancel another's order learns nothing about it, since the refusal is always the same.
 

@@ -325,7 +325,7 @@ fn send_examples(keeper: TestClient, member: TestClient, name: Str) {
   keeper.send(Server.counter.hand_out(parcel_for(keeper, name)))
   keeper.send(Server.counter.undo(latest_receipt(keeper)))
 
-  keeper.send(Server.people.invite("No-show", "no-show-{name}@example.com", :crew))
+  _ = keeper.send(Server.people.invite("No-show", "no-show-{name}@example.com", :crew))
   keeper.send(Server.people.withdraw(id_of(keeper, "no-show-{name}")))
 
   (tea, renamed) =
@@ -345,7 +345,7 @@ fn play_in_week_1(scene: fn()) {
   play(() => {
     keeper = signed_in("admin")
     for name in access_test.names {
-      keeper.send(Server.people.invite("Someone", "{name}@example.com", :crew))
+      _ = keeper.send(Server.people.invite("Someone", "{name}@example.com", :crew))
     }
 
     _ = add_treat(keeper, "Fudge", 9000)

@@ -13,7 +13,7 @@ pub fn joined(name: Str) -> TestClient { invited(name).0 }
 // The same, for someone whose address isn't made from their name.
 pub fn joined_at(name: Str, address: Str) -> TestClient {
   (admin, since) = (signed_in("admin"), checkpoint())
-  admin.send(Server.people.invite(name, address, :crew))
+  _ = admin.send(Server.people.invite(name, address, :crew))
   anonymous().send(Server.reset.set_password(code_mailed_to(address, since), "a-password"))
   as_user(name).with_login(anonymous().post_call(Server.account.sign_in(address, "a-password")))
 }
@@ -59,7 +59,7 @@ test "signing in takes the right password, which its owner can change" with scen
 
 test "nobody gets in without the link that was mailed to their address" with scenarios {
   play(() => {
-    signed_in("admin").send(Server.people.invite("Bo", "bo@example.com", :crew))
+    _ = signed_in("admin").send(Server.people.invite("Bo", "bo@example.com", :crew))
     expect anonymous().send(Server.reset.set_password("a-guess", "a-password")) fails _
     expect anonymous().send(Server.account.sign_in("bo@example.com", "a-password")) fails _
   })

@@ -59,9 +59,15 @@ export query list(staff: Staff) -> List<Person> {
 }
 
 // Adds a member, and mails them a link. Until they've used it, inviting them again sends a new one.
+// That can raise their role but not lower it, and this returns the role that they then have.
 // Checking the mail settings needs a port, which a transaction can't use. So this returns `After`,
 // and Invitation's `save` is the transaction.
-export mutation invite(_: Staff, name: UserName, email: Text, role: Role) -> After<Invitation, ()> {
+export mutation invite(
+  _: Staff,
+  name: UserName,
+  email: Text,
+  role: Role,
+) -> After<Invitation, Role> {
   account_mail.check_can_send()
   After(Invitation { name, email, role })
 }
@@ -69,7 +75,7 @@ export mutation invite(_: Staff, name: UserName, email: Text, role: Role) -> Aft
 data Invitation { name: UserName, email: Text, role: Role }
 
 Invitation is backend.Change {
-  fn save(self, staff: Staff, edit db: State, edit tx: Tx) {
+  fn save(self, staff: Staff, edit db: State, edit tx: Tx) -> Role {
     // An invitation never gives a lower role than the one that the account is found with.
     claim before members.set_role(_, id, rank, _, _) {
       last password_reset.invite(_, _, _, _) returned found
@@ -79,9 +85,11 @@ Invitation is backend.Change {
 
     if @role is not :crew { roles.check_at_least(staff.role, :admin) }
     member = password_reset.invite(edit tx, @email, members.as_staff(staff), database)
-    members.set_role(edit tx, member.id, @role.rank(), members.as_staff(staff), database)
+    rank = max(member.role, @role.rank())
+    members.set_role(edit tx, member.id, rank, members.as_staff(staff), database)
     has_share = db.people.get(member.id)?.has_share else true
     db.people.put(member.id, state.Person { name: @name, has_share })
+    roles.with_rank(rank)
   }
 }
 

@@ -9,7 +9,7 @@ import ./roles { Role }
 // Returns someone whom the admin has invited, and their account's id.
 pub fn invited(name: Str, role: Role = :crew) -> (TestClient, Text) {
   (admin, since) = (signed_in("admin"), checkpoint())
-  admin.send(Server.people.invite(name, "{name.lower_ascii()}@example.com", role))
+  _ = admin.send(Server.people.invite(name, "{name.lower_ascii()}@example.com", role))
   anonymous().send(Server.reset.set_password(mailed_code(name, since), "a-password"))
   (signed_in(name), id_of(admin, name))
 }
@@ -83,7 +83,7 @@ test "whoever invites someone again, and as whatever, their role never goes down
   play(() => {
     admin = signed_in("admin")
     (held, asked) = (Role.all[each(0..Role.all.size)], Role.all[each(0..Role.all.size)])
-    admin.send(Server.people.invite("Kim", "kim@example.com", held))
+    _ = admin.send(Server.people.invite("Kim", "kim@example.com", held))
 
     inviter = each(Role.storekeeper, Role.admin)
     inviting = Server.people.invite("Kim", each("kim@example.com", "KIM@example.com"), asked)
@@ -122,7 +122,7 @@ fn with_shares(keeper: TestClient) -> List<Text> {
 test "someone has a share from their invitation until they're disabled" with scenarios {
   play(() => {
     (keeper, (_, ann_id)) = (signed_in("admin"), invited("Ann"))
-    keeper.send(Server.people.invite("Bo", "bo@example.com", :crew))
+    _ = keeper.send(Server.people.invite("Bo", "bo@example.com", :crew))
     expect with_shares(keeper) == ["Admin", "Ann", "Bo"]
 
     keeper.send(Server.people.set_share(id_of(keeper, "admin"), false))
@@ -140,9 +140,9 @@ test "someone has a share from their invitation until they're disabled" with sce
 test "sending an invitation again doesn't give back a share" with scenarios {
   play(() => {
     keeper = signed_in("admin")
-    keeper.send(Server.people.invite("Bo", "bo@example.com", :crew))
+    _ = keeper.send(Server.people.invite("Bo", "bo@example.com", :crew))
     keeper.send(Server.people.set_share(id_of(keeper, "bo"), false))
-    keeper.send(Server.people.invite("Bo", "bo@example.com", :crew))
+    _ = keeper.send(Server.people.invite("Bo", "bo@example.com", :crew))
     expect with_shares(keeper) == ["Admin"]
   })
 }

@@ -188,7 +188,7 @@ test "a storekeeper sees who had each week's turns, and a crew member only their
 test "someone who never accepts has a turn, which shows once their invitation is withdrawn" {
   play(() => {
     toffee = stock_toffee(10)
-    keeper().send(Server.people.invite("Cy", "cy@example.com", :crew))
+    _ = keeper().send(Server.people.invite("Cy", "cy@example.com", :crew))
     weeks = List.filled_by(4, _ => take_next_week(toffee))
     expect weeks.count(names => names.is_empty()) == 1
     row = 3 - (weeks.find_where(names => names.is_empty()) else panic("one is Cy's"))

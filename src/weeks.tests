@@ -95,7 +95,7 @@ test "a week opens for a full station of 60 people and 60 treats" {
   play(() => {
     keeper = signed_in("admin")
     for n in 1..60 {
-      keeper.send(Server.people.invite("Person {n}", "p{n}@example.com", :crew))
+      _ = keeper.send(Server.people.invite("Person {n}", "p{n}@example.com", :crew))
     }
 
     for n in 1..=60 { _ = add_treat(keeper, "Treat {n}", 60 * 35 * n + 2099) }

@@ -4,7 +4,7 @@ import extra/data_table
 import widgets/dialog
 import widgets/menus
 import widgets/toasts
-import ../../src/account
+import ../../src/account { UserName }
 import ../../src/people { Person }
 import ../../src/roles { Role }
 import ./layout { Field, Shell }
@@ -89,11 +89,16 @@ view PersonMenu(person: Person, is_admin: Bool) {
 }
 
 view InviteDialog(is_admin: Bool, on.close) {
+  fn invite(name: UserName, email: Text, role: Role) {
+    held = await Server.people.invite(name, email, role)
+    remark = if held == role { "" } else { " Their role is still {held.name}." }
+    toasts.show("Their invitation is on its way.{remark}", kind: :success)
+  }
+
   <dialog.Dialog aria-label="Invitation" on.close={on.close()}>
     <form
       on.submit={
-        await Server.people.invite(form)
-        toasts.show("Their invitation is on its way.", kind: :success)
+        await invite(form)
         on.close()
       }
     >
