@@ -46,7 +46,8 @@ Forecasts:
 - Someone who hasn't accepted their invitation gets turns like anyone else. If it's withdrawn, the turn isn't passed on, and shows as "Invitation withdrawn". Inviting that address again makes a new person, who has never had an allowance.
 - A count that finds less than has been promised is saved, and no allowance is cut. The storekeeper is warned, chooses whom to serve first, and can cancel what can't be filled.
 - Opting out leaves your own allowance for the open week.
-- Two people may have the same name, and anyone can change theirs to another's. So the counter shows the person's email address with their name, on each waiting order, on each listed hand-out and in the question before canceling. Its search finds either.
+- Two people may have the same name, and anyone can change theirs to another's. So the counter shows the person's email address with their name, on each waiting order, on each listed hand-out, in the question before canceling, and in the message that says whose order was just handed out or undone. Its search finds either.
+- After a press on "Hand out" or "Undo", another in the same place does nothing until a second and a half after the server's answer. A press elsewhere works at once, and nothing is asked before a hand-out.
 - A week takes orders until the next one opens. Allowance that wasn't ordered then goes back to be divided among everyone.
 - An order that's still waiting when its week ends stays set aside. Its owner or a storekeeper can cancel it.
 - You can change your order until it's handed out, and afterward still order the rest of your allowance.

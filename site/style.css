@@ -12,7 +12,7 @@
 .account .wide-only { overflow: hidden; text-overflow: ellipsis; white-space: nowrap }
 
 /* A name, an address or a note may be one long word. A table scrolls instead, which keeps its numbers whole. */
-main, dialog { overflow-wrap: anywhere }
+main, dialog, .toast { overflow-wrap: anywhere }
 main table { overflow-wrap: normal }
 
 .night {
@@ -56,6 +56,9 @@ main table { overflow-wrap: normal }
 .amounts li { display: flex; align-items: center; gap: 0.5rem; margin: 0 }
 .parcels { display: grid; grid-template-columns: repeat(auto-fill, minmax(18rem, 1fr)); gap: 1rem }
 .receipts small, .counts small { white-space: normal }
+/* At the counter, toasts in the corner would pile up over the next button. So only the newest shows, at the top. */
+:root:has(.parcels, .receipts) .toasts { --toasts-inset: 0.25rem 0 auto; margin-inline: auto }
+:root:has(.parcels, .receipts) .toast ~ .toast { display: none }
 header > input[type=search] { flex: 0 1 18rem }
 
 .what-if { padding-block: 0.75rem; --gap: 0.75rem }

@@ -110,5 +110,8 @@ test "a long address wraps on a phone, on a card, on a hand-out and in the quest
     tab.click(css(".parcel button", text: "Hand out"))
     expect tab.is_visible(css(".receipts small", text: address))
     expect not tab.overflows_horizontally(boxes)
+    toast = tab.bounding_box(css(".toast", showing: address))
+    expect 0.0 <= toast.x and toast.x + toast.width <= 390.0
+    expect not tab.overflows_horizontally(css(".toast, .toast *"))
   })
 }

@@ -2,12 +2,14 @@
 import calls
 import locale
 import text_search
+import widgets/toasts
 import ../../src/counter { NamedParcel, NamedReceipt, ParcelLine }
 import ../../src/cupboard
 import ../../src/season
 import ./layout { Shell }
 import ./parcel_card { ParcelCard }
 import ./person_label { PersonLabel, person_text }
+import ./second_press { Covers, without_second_press }
 import ./shortage_alert { ShortageAlert }
 import ./treat_icon { TreatAmount }
 
@@ -68,6 +70,7 @@ view CounterScreen(edit search: Text = "") at "/counter" in Shell {
       </ul>
     </section>
   }
+  <Covers/>
 }
 
 fn is_match(name: Str, email: Str, search: Str) -> Bool {
@@ -86,6 +89,13 @@ fn totals(parcels: [NamedParcel]) -> List<ParcelLine> {
 
 view ReceiptRow(named: NamedReceipt) {
   live decision = calls.deciding_on(named.receipt)
+  live person = person_text(named.name, named.email)
+
+  fn undo() {
+    news = "Undid the hand-out to {@person}"
+    await Server.counter.undo(@decision.seen)
+    toasts.show(news, kind: :success)
+  }
 
   <li>
     <div>
@@ -97,8 +107,8 @@ view ReceiptRow(named: NamedReceipt) {
     <small class="muted wide-only">{locale.date_time(named.receipt.at)}</small>
     <button
       class="ghost small"
-      aria-label="Undo the hand-out to {person_text(named.name, named.email)}"
-      on.click={await Server.counter.undo(@decision.seen)}
+      aria-label="Undo the hand-out to {@person}"
+      on.click={await without_second_press(event, () => await undo())}
     >
       "Undo"
     </button>

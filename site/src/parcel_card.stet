@@ -3,13 +3,22 @@ import avatar { Avatar }
 import calls
 import icons { Icon }
 import widgets/dialog
+import widgets/toasts
 import ../../src/counter { Parcel }
 import ./person_label { PersonLabel, person_text }
+import ./second_press { without_second_press }
 import ./treat_icon { TreatIcon }
 
 pub view ParcelCard(name: Str, email: Str, parcel: Parcel, open_week: Int) {
   live decision = calls.deciding_on(parcel)
   live person = person_text(name, email)
+
+  fn hand_out() {
+    part = if parcel.lines.any(line => line.available < line.waiting) { "part of " } else { "" }
+    news = "Handed out {part}the order from {@person}"
+    await Server.counter.hand_out(@decision.seen)
+    toasts.show(news, kind: :success)
+  }
 
   <article class="card parcel">
     <h3 class="row">
@@ -39,7 +48,7 @@ pub view ParcelCard(name: Str, email: Str, parcel: Parcel, open_week: Int) {
       <button
         class="primary end"
         aria-label="Hand out the order from {@person}"
-        on.click={await Server.counter.hand_out(@decision.seen)}
+        on.click={await without_second_press(event, () => await hand_out())}
       >
         <Icon name={icons.check}/>"Hand out"
       </button>
