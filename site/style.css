@@ -15,6 +15,9 @@
 main, dialog, .toast { overflow-wrap: anywhere }
 main table { overflow-wrap: normal }
 
+/* A refusal scrolls to its message, or to the field that it's under. This keeps that clear of a phone's bars, and of a notice. */
+.shell form:not(dialog *) :is(.form-error, input) { scroll-margin-block: 5rem 8rem }
+
 .night {
   position: relative;
   isolation: isolate;

@@ -16,7 +16,12 @@
 .stepper > button, .stepper > input { grid-area: 1 / auto }
 .stepper input { width: 100%; min-width: 0; font-weight: 600; text-align: center }
 
+/* A field that stops the form is brought to the top, with its treat's name if there's room. */
+.stepper { scroll-margin-top: clamp(3.5rem, 100vh - 30rem, 11rem) }
+
 .basket { position: sticky; bottom: 0.75rem; justify-content: end; padding: 0.6rem 1rem; box-shadow: 0 4px 20px #0a173022 }
+.basket :global(.form-error) { flex-basis: 100%; margin: 0 }
+.basket :global(.form-error > *) { scroll-margin-block: 4.5rem }
 .basket p { flex: 1 1 15rem; max-width: none }
 
 /* On a phone, the navigation takes the bottom of the window. */

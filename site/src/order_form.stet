@@ -2,6 +2,7 @@
 import drafts
 import editing { Draft }
 import icons { Icon }
+import notices { Notices }
 import ../../share/goods { Count }
 import ../../src/orders { Line, Order, Portion }
 import ./treat_icon { TreatLink }
@@ -21,11 +22,23 @@ pub view OrderForm(order: Order) {
     }
   }
 
+  // Stet only focuses a field that stops the form, which can leave the reason under the basket.
+  action show_stopped_field() {
+    restart if running
+
+    _ = await Window.next_frame()  // The message is drawn after the handler has ended.
+    (id, _) = Window.find(".stepper:has(.field-error)", "id").first() else return
+    Window.scroll_to(id)
+  }
+
   <form
     class="order"
     edits={edit @draft}
     key={order.week}
-    on.submit={await Server.orders.place(order.week, form)}
+    on.submit={
+      _showing = on_exit(() => show_stopped_field())
+      await Server.orders.place(order.week, form)
+    }
   >
     <div class="shelf">
       for i, portion in @draft {
@@ -35,6 +48,7 @@ pub view OrderForm(order: Order) {
     </div>
     <drafts.Autosave name="order {order.week}"/>
     <div class="basket card row">
+      <Notices fields_shown_elsewhere class="form-error"/>
       <p role="status" class.warning={@is_changed}>
         if @is_changed { "You have changes that aren't saved." } else { {progress(order)} }
       </p>
@@ -72,7 +86,7 @@ view TreatCard(line: Line, edit quantity: Draft<Count>) {
     <div class="gauge" aria-hidden="true">
       <span style.width="{min(100, 100 * @chosen / max(1, line.allowance))}%"></span>
     </div>
-    <div class="stepper">
+    <div class="stepper" id="amount-{line.treat_id}">
       <button
         type="button"
         class="icon"
