@@ -1,7 +1,7 @@
 # Notes
 
 ## Open questions
-- Should a party be able to take what's promised to the crew? The ticket for take-outs only says that nobody can take out what isn't there. But what's waiting, plus what may still be ordered, has to fit on the shelf unless a count has found too little, so for now such a take-out is refused. That matters most in the last week, when nearly everything is promised.
+None.
 
 ## Rules that must always hold
 Who may see and do what:
@@ -28,7 +28,7 @@ Orders and stock:
 - Nobody orders more than their allowance, or is handed more than they ordered.
 - Nobody adds to an order once its week is over.
 - Nothing is handed out or taken out that isn't on the shelf.
-- What's waiting, plus what may still be ordered, fits on the shelf unless a count has found too little. So a take-out has to leave that much.
+- What's waiting, plus what may still be ordered, fits on the shelf unless a count has found too little. So a take-out has to leave that much. It never takes what's promised, even in the last week or after the flight.
 - The shelf changes only by what's handed out, or by a count or a take-out that's on record. A count's record has what the shelf had and now has, and who counted it when.
 - Every take-out lowers the shelf by exactly its number, once, and stays on record with who took it, when and what for.
 - An undo never puts back what a later count has already found.

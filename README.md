@@ -28,7 +28,7 @@ The rule has two limits:
 ## Taking treats out
 For a party or a birthday cake, a storekeeper presses "Take some out" on the treat's page, and says how many and what for. The shelf goes down at once. The whole crew sees it among that treat's counts, as "Took out 20 bars", with what it was for, who took it and the date.
 
-**What's promised to the crew can't be taken out.** That's the orders that are waiting, plus what may still be ordered in the open week. So with 100 bars on the shelf and 3 each for three people, up to 91 can go. The last week promises nearly everything, so take out what a farewell party needs before opening it.
+**What's promised to the crew can't be taken out.** That's the orders that are waiting, plus what may still be ordered in the open week. So with 100 bars on the shelf and 3 each for three people, up to 91 can go. That holds in the last week too, which promises nearly everything, and after the flight. So take out what a farewell party needs before opening that week.
 
 This week's allowances stay as they are, and plans, forecasts and charts go on from what's left. A take-out is nobody's order, so it isn't part of the crew's pace. It can't be edited or undone, so put a mistake right by counting the shelf.
 

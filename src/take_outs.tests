@@ -3,6 +3,7 @@ import server/scenarios { anonymous }
 import ./counter { hand_out_all, latest_receipt }
 import ./main { play }
 import ./orders { allowances, order_treat }
+import ./season { move_flight }
 import ./station { Station, open_station, open_week, stocked_station, wait_days }
 import ./stock { count_shelf, on_shelf, set_unit, taking_out }
 
@@ -61,6 +62,19 @@ test "a take-out leaves enough for every order that's waiting or may still be pl
     for member in [copy keeper, copy ann, bo] { order_treat(member, fudge, 3) }
     hand_out_all(keeper)
     expect on_shelf(ann, fudge) == 0
+  })
+}
+
+test "what's promised can't be taken out in the last week, or after the flight" {
+  play(() => {
+    Station { keeper, fudge, .. } = stocked_station()
+    move_flight(keeper, "2027-03-08")
+    open_week(keeper)
+    wait_days(each(0, 7, 20))
+    expect keeper.send(taking_out(fudge, 2)) fails e
+      and e.message
+        == "Only 1 bar can be taken out. The shelf has 100 bars, and the crew has been promised 99."
+    keeper.send(taking_out(fudge, 1))
   })
 }
 
