@@ -69,4 +69,4 @@ Forecasts:
 - Once a treat has been part of a week, it can't be removed and its unit can't change.
 - Under "This week" and "Likely next week", the cupboard shows "3 each", "4 turns" or "0", and under "This week" a treat's page shows "3 bars each", "4 turns" or "0 bars". A treat that isn't part of the open week has a dash in the cupboard, and no such figure on its page.
 - The date in "Lasts until", "Saved until" and "Would run out" always has its year.
-- Until the next week is due, a forecast supposes that the rest of this week's allowances will be ordered. The crew's pace is the average ordered in the last four finished weeks in which the treat had an allowance or turns.
+- Until the next week is due, a forecast supposes that the rest of this week's allowances will be ordered. Until the crew has a pace, it supposes that every allowance is taken.

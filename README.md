@@ -48,7 +48,7 @@ A turn is spent even if it isn't ordered, and opting out or losing a share erase
 NOTES.md has the rules. Start at share/rationing.stet for the arithmetic, src/turns.stet for whose turn it is, and src/state.stet for what's saved and the rules on it. The screens are in site/src/.
 
 ## What's proved, and what's tested
-Run `stet prove --thorough` and `stet test --thorough --scripts`. Three tests of the layout need Chromium, and `--skip-without-chromium` leaves them out.
+Run `stet prove --thorough` and `stet test --thorough --scripts`. The tests of the layout need Chromium, as do those that press "Hand out" or "Undo", and `--skip-without-chromium` leaves them out.
 
 **Proved for every change that the server can make,** and checked again as each is saved:
 - When a week opens, each treat is divided from the stock that nobody is waiting for, the weeks until the expected flight, and the people who have a share and haven't opted out. Each of them gets the same allowance, unless the treat has turns, and nobody else gets one.
@@ -69,7 +69,7 @@ Run `stet prove --thorough` and `stet test --thorough --scripts`. Three tests of
 - The amount that you order of a treat is accepted and saved exactly when it's within your allowance and no less than you've already collected, whatever else has happened that week.
 - A storekeeper's take-out is accepted exactly when the treat's unit is still the one that they saw, and the shelf has that many beyond what's promised. Its record has the number and the reason that they gave.
 - A week is ready to open exactly when it's a new calendar week, the flight is after today, there's a treat, and someone has a share. It's dated by the station's clock.
-- A forecast goes past the flight only if its pace is at most three quarters of what was allowed, so never if every allowance was taken. The stock then covers each week that it promises, at that pace. Adding up the pace is only tested.
+- A forecast goes past the flight only if the crew has a pace, and ordered at most three quarters of what it was allowed in those weeks. So it never does if they took it all. The spare weeks are just those that the stock covers at that pace. Adding up the pace, and drawing the forecast, are only tested.
 - Plans and forecasts start from today, or from the Monday after the open week if that's later, even if the clock has been set back.
 - An invitation never sets a lower role than the account already has. Finding that account by its address is left to Stet's sign-in, and only tested.
 - What's in an order can be read only for its owner or a storekeeper. Working out who is asking is only tested, and so is hiding who has ordered.
@@ -88,6 +88,7 @@ Run `stet prove --thorough` and `stet test --thorough --scripts`. Three tests of
 
 **Only tested:**
 - The screens, the charts and the rest of the forecasts, including the addresses at the counter and in the list of turns.
+- A second press in the same place at the counter does nothing for a second and a half, and the reason that an order wasn't saved comes into view. Both are tried in Chromium, at desktop and phone sizes, with no on-screen keyboard.
 - Accounts, and how they affect a share.
 - A decision from a stale screen is refused, and a request that's sent twice is saved once.
 - The limits on names and on the flight's date hold, and no treat is entered twice.
@@ -97,7 +98,7 @@ Run `stet prove --thorough` and `stet test --thorough --scripts`. Three tests of
 The tests break each rule on purpose, and cover stale screens, races, lost replies and crashes. They also compare the server with a plain model, over short random runs and 16 whole winters, with up to five people and four treats. Those have turns, take-outs, short counts, undos, and people who join or lose their share, and check the crew's pace at each step. One more winter shares 500 bars among 45 people by turns.
 
 ## Stet's parts
-The page uses the starter's look, data_table, dialog, drafts, menus, toasts, tooltips, avatar and icons. Stet has no part for charts, so those are drawn here. Tabs are left out because each screen has its own address, and the combobox because the longest list to pick from has 11 fixed choices.
+The page uses the starter's look, data_table, dialog, drafts, menus, notices, toasts, tooltips, avatar and icons. Stet has no part for charts, so those are drawn here. Tabs are left out because each screen has its own address, and the combobox because the longest list to pick from has 11 fixed choices.
 
 ## Putting it online
 For a hosting service, run `stet release --verify --target x86_64-linux-gnu` and then `stet deploy docker`, which adds a Dockerfile and out/backup. Ship everything in out/, and give it these settings. `stet doc DEPLOY BACKUPS` has the rest.
