@@ -60,8 +60,8 @@ main table { overflow-wrap: normal }
 .parcels { display: grid; grid-template-columns: repeat(auto-fill, minmax(18rem, 1fr)); gap: 1rem }
 .receipts small, .counts small { white-space: normal }
 /* At the counter, toasts in the corner would pile up over the next button. So only the newest shows, at the top. */
-:root:has(.parcels, .receipts) .toasts { --toasts-inset: 0.25rem 0 auto; margin-inline: auto }
-:root:has(.parcels, .receipts) .toast ~ .toast { display: none }
+.toasts.at-counter { --toasts-inset: 0.25rem 0 auto; margin-inline: auto }
+.at-counter .toast ~ .toast { display: none }
 header > input[type=search] { flex: 0 1 18rem }
 
 .what-if { padding-block: 0.75rem; --gap: 0.75rem }

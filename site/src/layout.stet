@@ -20,7 +20,7 @@ pub view Layout(children: view()) {
   <div class.signed-out={Server.session_ended}>
     children()
     <dialog.ConfirmDialog/>
-    <toasts.ToastList/>
+    <toasts.ToastList class.at-counter={current("counter") is not none}/>
     <tooltips.Tooltips/>
   </div>
 
