@@ -51,7 +51,7 @@ Forecasts:
 - A week takes orders until the next one opens. Allowance that wasn't ordered then goes back to be divided among everyone.
 - An order that's still waiting when its week ends stays set aside. Its owner or a storekeeper can cancel it.
 - You can change your order until it's handed out, and afterward still order the rest of your allowance.
-- Whenever an order isn't saved, the whole reason comes into view with nothing over it, and what was typed stays. A problem with one field is shown under it, and the page scrolls to the first such field. Any other reason is shown above "Save order".
+- Whenever an order isn't saved, the whole reason comes into view with nothing over it, and what was typed stays. A problem with one field is shown under it, and the page scrolls to the first such field. Any other reason is shown above "Save order", or at the foot of the window if the next week's form has taken its place.
 - An order that you haven't saved stays on that device, for your account alone, until you save or discard it. It isn't carried into the next week's order.
 - A new treat, a new crew member, an opt-out and opting back in all count from the next week that opens.
 - An admin can raise someone's role by inviting them again, and lowers one from the crew list. If they keep a higher role than the form had, the confirmation names it. A storekeeper can only send a new link to crew.
