@@ -249,3 +249,55 @@ test "a long name doesn't push an order's quantities off its card" with test_tab
     expect not keeper.open_tab("/counter").overflows_horizontally(css(".parcel"))
   })
 }
+
+test "the counter lists only an order's latest hand-out, and none once that's undone"
+    with test_tabs {
+  set_time_limit(2m)
+  play(() => {
+    Station { keeper, ann, fudge, mocha, .. } = open_station()
+    order_treat(ann, fudge, 2)
+    hand_out_all(keeper)
+    wait(1m)
+    order_treat(ann, mocha, 1)
+    hand_out_all(keeper)
+
+    tab = keeper.open_tab("/counter")
+    expect tab.texts(css(".receipts div > small")) == ["1 × Mocha"]
+    tab.click("Undo the hand-out to ann@example.com (Ann)")
+    expect tab.count(css(".receipts li")) == 0
+    expect tab.texts(css(".parcel li")) == ["Mocha 1 bar"]
+    expect on_shelf(ann, fudge) == 98 and on_shelf(ann, mocha) == 95
+  })
+}
+
+test "counting one treat stops the undo of the whole hand-out" with test_tabs {
+  set_time_limit(2m)
+  play(() => {
+    Station { keeper, ann, fudge, mocha, .. } = open_station()
+    order_treat(ann, fudge, 3)
+    order_treat(ann, mocha, 3)
+    hand_out_all(keeper)
+    count_shelf(keeper, mocha, 95)
+
+    tab = keeper.open_tab("/counter")
+    tab.click("Undo the hand-out to ann@example.com (Ann)")
+    expect tab.is_visible("That can't be undone, because Mocha has been counted since.")
+    expect parcels(keeper).is_empty() and on_shelf(ann, fudge) == 97 and on_shelf(ann, mocha) == 95
+  })
+}
+
+test "a search that finds nobody hides the cards, and leaves the totals" with test_tabs {
+  play(() => {
+    Station { keeper, ann, bo, fudge, .. } = open_station()
+    order_treat(ann, fudge, 2)
+    order_treat(bo, fudge, 3)
+
+    tab = keeper.open_tab("/counter")
+    tab.type("Find a name or address", "Cy")
+    expect tab.count(css(".parcel")) == 0
+    expect tab.is_visible("Nobody with that name or address is waiting.")
+    expect tab.is_visible("2 orders to hand out")
+    tab.click("What to fetch from the store")
+    expect tab.texts(css(".pick-list li")) == ["Fudge: 5 bars"]
+  })
+}

@@ -6,6 +6,7 @@ import ./orders { order_treat }
 import ./season { move_flight }
 import ./station { Station, open_station, open_week, stocked_station, wait_days }
 import ./stock { add_treat, count_shelf }
+import ./tastes
 import ./weeks
 
 with scenarios
@@ -318,5 +319,22 @@ test "a treat's page still makes sense once the flight is overdue" with test_tab
     expect tab.is_visible("No weeks to divide it among")
     expect tab.attribute(css("polyline.past"), "points") == "0.0,0.0 100.0,0.0"
     expect tab.attribute(css("line.flight"), each("x1", "x2")) == "14.3%"
+  })
+}
+
+test "the cupboard says why a treat has no allowance, this week or next" with test_tabs {
+  play(() => {
+    Station { keeper, ann, mocha, .. } = stocked_station()
+    for member in [copy keeper, copy ann] { member.send(Server.tastes.set_wanted(mocha, false)) }
+    _ = (add_treat(keeper, "Nougat", 0), add_treat(keeper, "Toffee", 2))
+    open_week(keeper)
+
+    tab = ann.open_tab("/cupboard")
+    expect tab.texts(in_row("Mocha", css("td")))[2..] == ["0", "0", "Nobody wants it"]
+    expect tab.texts(in_row("Nougat", css("td")))[2..] == ["0", "0", "None left to divide"]
+    expect tab.texts(in_row("Toffee", css("td")))[2..] == ["0", "0", "Too few for one each"]
+    tab.visit("/cupboard/{mocha}")
+    expect tab.texts(css(".stats dt"))[2..] == ["This week", "Wanted by"]
+    expect tab.texts(css(".stats dd"))[2..] == ["0 bars", "0 people"]
   })
 }

@@ -131,3 +131,20 @@ test "the open week counts toward the pace once its Sunday has passed" {
     expect_forecast(ann, fudge, "Lasts until Jul 26, 2027, with 11 weeks to spare")
   })
 }
+
+// From March 15 there are eight weeks, and the pace is 2 a week. Week 2 takes 9 of what's counted.
+test "a forecast gives a date for up to 26 weeks to spare, and no more" {
+  play(() => {
+    Station { keeper, ann, fudge, .. } = open_station()
+    order_treat(ann, fudge, 2)
+    hand_out_all(keeper)
+    open_next_week(keeper)
+    count_shelf(keeper, fudge, 78)
+    expect_forecast(ann, fudge, "Lasts until Nov 8, 2027, with 26 weeks to spare")
+    expect_pace(ann, fudge, "53 bars")
+
+    count_shelf(keeper, fudge, 79)
+    expect_forecast(ann, fudge, "Lasts long after the flight")
+    expect_pace(ann, fudge, "54 bars")
+  })
+}

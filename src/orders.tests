@@ -2,6 +2,7 @@ import test_tabs { css }
 import server/scenarios { TestClient, becomes_true, wait }
 import ./account { joined, sign_in_by_form }
 import ./main { play }
+import ./people { id_of }
 import ./season { move_flight }
 import ./station { Station, open_station, open_week, stocked_station, wait_days }
 import ./stock { add_treat, count_shelf }
@@ -224,5 +225,23 @@ test "someone is told why a treat isn't on offer" with test_tabs {
     expect tab.texts(css(".shelf a")) == ["Fudge"]
     expect tab.texts(css(".tastes small"))
       == ["Opted out", "Too few for one each yet", "All gone", "Not divided yet"]
+  })
+}
+
+test "someone with no share is told so, and the others get more" with test_tabs {
+  play(() => {
+    Station { keeper, ann, bo, .. } = stocked_station()
+    keeper.send(Server.people.set_share(id_of(keeper, "Bo"), false))
+    no_share =
+      "The crew list says that you don't get a share of new weeks. A storekeeper can change that."
+    tab = bo.open_tab("/")
+    expect tab.texts(css(".alert, .empty"))
+      == [no_share, "The storekeeper hasn't opened the first week yet."]
+
+    open_week(keeper)
+    wait(5s)
+    expect tab.texts(css(".alert, .empty"))
+      == [no_share, "You have no allowances this week. They're worked out when a week opens."]
+    expect ann.open_tab("/").texts(css(".allowance")) == ["Up to 5 bars", "Up to 4 bars"]
   })
 }

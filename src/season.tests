@@ -68,3 +68,25 @@ test "the banner counts down, and only a storekeeper is asked to open the week" 
       and office.is_visible("Get week 3 ready")
   })
 }
+
+test "the banner goes from no date to the last day, the day itself and overdue" with test_tabs {
+  play(() => {
+    keeper = signed_in("admin")
+    tab = keeper.open_tab("/")
+    expect tab.texts(css(".week, h1, h2"))
+      == ["Before the first week", "The first flight has no date yet", "Get ready for the winter"]
+    tab.close()
+
+    move_flight(keeper, "2027-03-02")
+    for headline in [
+      "1 day until first flight",
+      "The first flight is due today",
+      "The first flight is overdue",
+    ] {
+      today = keeper.open_tab("/")
+      expect today.texts(css("h1")) == [headline]
+      today.close()
+      wait_days(1)
+    }
+  })
+}

@@ -3,6 +3,7 @@ import server/scenarios { TestClient, wait }
 import ./account { joined, signed_in }
 import ./cupboard
 import ./main { play }
+import ./station { Station, stocked_station }
 
 with scenarios
 
@@ -132,5 +133,17 @@ test "a treat that hasn't been shared can change its unit, but not take another'
     }))) fails e and e.message == "The cupboard already has a treat with that name."
 
     expect keeper.send(Server.stock.describe(id, Edit.of(fudge, in_boxes))) == in_boxes
+  })
+}
+
+test "the address of a removed treat says so, and leads back" with test_tabs {
+  play(() => {
+    Station { keeper, ann, .. } = stocked_station()
+    toffee = add_treat(keeper, "Toffee", 30)
+    keeper.send(Server.stock.remove(toffee, Seen.of(Details { name: "Toffee" })))
+
+    tab = ann.open_tab("/cupboard/{toffee}")
+    expect tab.is_visible("That treat isn't in the cupboard.")
+    expect tab.attribute(css("a", text: "Back to the treats"), "href") == "/"
   })
 }
