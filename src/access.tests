@@ -3,14 +3,17 @@ import server/access_test { Customer }
 import server/scenarios { Reply, TestClient, anonymous }
 import server/two_worlds
 import ../share/goods { Details }
-import ./account { joined, joined_at, signed_in }
-import ./counter { hand_out_all, latest_receipt }
+import ./account
+import ./counter
 import ./main { play }
-import ./orders { lines_of, order_treat, ordering }
-import ./people { id_of, invited }
-import ./season { move_flight }
-import ./station { Station, open_station, open_week, stocked_station, wait_days }
-import ./stock { add_treat, count_shelf, taking_out }
+import ./orders
+import ./people
+import ./station {
+  Station, add_treat, count_shelf, hand_out_all, id_of, invited, joined, joined_at, latest_receipt,
+  lines_of, move_flight, open_station, open_week, order_treat, ordering, signed_in, stocked_station,
+  taking_out, wait_days,
+}
+import ./stock
 import ./tastes
 import ./weeks
 

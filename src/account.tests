@@ -1,47 +1,9 @@
-// Scenes get their users from `joined` and `signed_in`, and from people.tests.
-import test_tabs { BrowserTab, css, open_tab }
-import server/scenarios {
-  Checkpoint, TestClient, anonymous, as_user, becomes_true, checkpoint, last_as_reply,
-}
+import test_tabs { css, open_tab }
+import server/scenarios { anonymous }
 import ./main { play }
-import ./people { invited }
+import ./people
 import ./reset
-
-// Returns a crew member who has accepted their invitation.
-pub fn joined(name: Str) -> TestClient { invited(name).0 }
-
-// The same, for someone whose address isn't made from their name.
-pub fn joined_at(name: Str, address: Str) -> TestClient {
-  (admin, since) = (signed_in("admin"), checkpoint())
-  _ = admin.send(Server.people.invite(name, address, :crew))
-  anonymous().send(Server.reset.set_password(code_mailed_to(address, since), "a-password"))
-  as_user(name).with_login(anonymous().post_call(Server.account.sign_in(address, "a-password")))
-}
-
-pub fn mailed_code(name: Str, since: Checkpoint) -> Text {
-  code_mailed_to("{name.lower_ascii()}@example.com", since)
-}
-
-// Returns the code in the newest mail to them, which starts with that or with a link that ends in
-// it.
-fn code_mailed_to(address: Str, since: Checkpoint) -> Text {
-  to_them: Text = "MAIL {address}"
-  expect becomes_true(20s, () => not since.outgoing_calls(to_them).is_empty())
-  line = copy last_as_reply(since.outgoing_calls(to_them)).body.lines()[0]
-  Text(line.cut('#').1 else line)
-}
-
-// The settings in `play` add an admin, who is `signed_in("admin")`.
-pub fn signed_in(name: Str) -> TestClient {
-  signing_in = Server.account.sign_in("{name}@example.com", "a-password")
-  as_user(name).with_login(anonymous().post_call(signing_in))
-}
-
-pub fn sign_in_by_form(tab: BrowserTab, name: Str, password: Str) {
-  tab.type("Email", "{name}@example.com")
-  tab.type("Password", password)
-  tab.click("Sign in")
-}
+import ./station { joined, sign_in_by_form, signed_in }
 
 test "signing in takes the right password, which its owner can change" with scenarios, test_tabs {
   play(() => {

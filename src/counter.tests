@@ -1,25 +1,12 @@
 import test_tabs { css }
-import server/scenarios { TestClient, becomes_true, wait }
+import server/scenarios { becomes_true, wait }
 import ./main { play }
-import ./orders { allowances, order_treat }
-import ./station { Station, open_station, open_week, wait_days }
-import ./stock { count_shelf, on_shelf }
+import ./station {
+  Station, allowances, count_shelf, hand_out_all, latest_receipt, on_shelf, open_station, open_week,
+  order_treat, parcels, wait_days,
+}
 
 with scenarios
-
-pub fn parcels(keeper: TestClient) -> List<Parcel> {
-  keeper.send(Server.counter.waiting()).map(named => named.parcel)
-}
-
-pub fn hand_out_all(keeper: TestClient) {
-  while parcels(keeper).first() is some(parcel) {
-    keeper.send(Server.counter.hand_out(Seen.of(parcel)))
-  }
-}
-
-pub fn latest_receipt(keeper: TestClient) -> Seen<Receipt> {
-  Seen.of(keeper.send(Server.counter.handed_out())[0].receipt)
-}
 
 test "an order is handed out once, and its owner can then order only the rest" {
   play(() => {

@@ -1,19 +1,14 @@
 import test_tabs { BrowserTab, css, in_row }
 import server/scenarios { TestClient }
-import ./account { signed_in }
 import ./main { play, play_in_zone }
-import ./orders { order_treat }
-import ./season { move_flight }
-import ./station { Station, open_station, open_week, stocked_station, wait_days }
-import ./stock { add_treat, count_shelf }
-import ./tastes
+import ./station {
+  Station, add_treat, count_shelf, listing, move_flight, open_station, open_week, order_treat,
+  signed_in, stocked_station, wait_days,
+}
+import ./stock
 import ./weeks
 
 with scenarios
-
-fn listing(member: TestClient, id: Str) -> ListedTreat {
-  member.send(Server.cupboard.story(id)).treat
-}
 
 test "a forecast leaves out the week's allowances until that week is over" {
   play(() => {

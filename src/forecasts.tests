@@ -1,12 +1,12 @@
 // What the cupboard and a treat's page forecast from the crew's pace.
 import test_tabs { css, in_row }
 import server/scenarios { TestClient }
-import ./counter { hand_out_all }
 import ./cupboard { expect_forecast }
 import ./main { play }
-import ./orders { lines_of, order_treat }
-import ./station { Station, open_station, open_week, stocked_station, wait_days }
-import ./stock { count_shelf, taking_out }
+import ./station {
+  Station, count_shelf, hand_out_all, lines_of, open_station, open_week, order_treat,
+  stocked_station, taking_out, wait_days,
+}
 
 with scenarios, test_tabs
 

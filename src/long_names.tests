@@ -4,11 +4,11 @@ import test_tabs { css }
 import server/scenarios
 import ../share/goods { Amount, Details }
 import ./account
-import ./counter { hand_out_all }
 import ./main { play }
-import ./orders { order_treat }
-import ./station { Station, open_week, stocked_station }
-import ./stock { add_treat, taking_out }
+import ./station {
+  Station, add_treat, hand_out_all, open_week, order_treat, stocked_station, taking_out,
+}
+import ./stock
 
 test "the longest names and notes fit on every screen" with scenarios, test_tabs {
   set_time_limit(5m)

@@ -4,7 +4,7 @@ import random { Rng }
 import server/scenarios
 import ./main { play }
 import ./plain_winter { Model }
-import ./winter { Finding, Helping, Step, Winter, Wish }
+import ./winter { Helping, Step, Winter, Wish }
 
 with scenarios
 

@@ -2,12 +2,11 @@
 import calls { Edit }
 import test_tabs { css, in_row }
 import server/scenarios { TestClient }
-import ./account { joined_at }
-import ./counter { hand_out_all }
+import ./account
 import ./main { play }
-import ./orders { order_treat }
-import ./station { Station, open_station, open_week, stocked_station }
-import ./stock { on_shelf }
+import ./station {
+  Station, hand_out_all, joined_at, on_shelf, open_station, open_week, order_treat, stocked_station,
+}
 
 with scenarios, test_tabs
 

@@ -1,37 +1,14 @@
 import test_tabs { css }
-import server/scenarios { TestClient, becomes_true, wait }
-import ./account { joined, sign_in_by_form }
+import server/scenarios { becomes_true, wait }
 import ./main { play }
-import ./people { id_of }
-import ./season { move_flight }
-import ./station { Station, open_station, open_week, stocked_station, wait_days }
-import ./stock { add_treat, count_shelf }
+import ./people
+import ./station {
+  Station, add_treat, allowances, count_shelf, hand_out_all, id_of, joined, lines_of, move_flight,
+  open_station, open_week, order_treat, ordering, sign_in_by_form, stocked_station, wait_days,
+}
 import ./tastes
 
 with scenarios
-
-// The call that changes one treat in someone's order, and leaves the rest as they are.
-pub fn ordering(
-  member: TestClient,
-  treat_id: Str,
-  quantity: Int,
-) -> calls.ExportCall<List<Portion>> {
-  current = member.send(Server.orders.current()) else panic("no week is open")
-  saved = current.lines.map(line => Portion { treat_id: line.treat_id, quantity: line.ordered })
-  Server.orders.place(current.week, Edit.of(saved, [Portion { treat_id, quantity }]))
-}
-
-pub fn order_treat(member: TestClient, treat_id: Str, quantity: Int) {
-  _ = member.send(ordering(member, treat_id, quantity))
-}
-
-pub fn lines_of(member: TestClient) -> List<Line> {
-  member.send(Server.orders.current())?.lines else []
-}
-
-pub fn allowances(member: TestClient) -> List<Text> {
-  lines_of(member).map(line => "{line.allowance} {line.details.name}")
-}
 
 test "someone can order up to their allowance, and no more" {
   play(() => {
@@ -205,7 +182,7 @@ test "the order form shows what has been collected, and doesn't go below it" wit
   play(() => {
     Station { keeper, ann, fudge, .. } = open_station()
     order_treat(ann, fudge, 2)
-    counter.hand_out_all(keeper)
+    hand_out_all(keeper)
     tab = ann.open_tab("/")
     expect tab.is_visible("Your order has been handed out.") and tab.is_disabled("Less Fudge")
     expect tab.texts(css(".allowance")) == ["Up to 3 bars, 2 collected", "Up to 4 bars"]

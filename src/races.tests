@@ -2,15 +2,14 @@
 import calls { Seen }
 import tasks
 import server/scenarios
-import ./account { signed_in }
-import ./counter { parcels }
+import ./counter
 import ./cupboard
 import ./main { play }
-import ./orders { allowances, lines_of, order_treat, ordering }
-import ./people { invited }
-import ./season { move_flight }
-import ./station { Station, open_station, open_week, stocked_station }
-import ./stock { on_shelf, taking_out }
+import ./season
+import ./station {
+  Station, allowances, hand_out_all, invited, lines_of, move_flight, on_shelf, open_station,
+  open_week, order_treat, ordering, parcels, signed_in, stocked_station, taking_out,
+}
 import ./turns { stock_toffee }
 import ./weeks
 
@@ -27,7 +26,7 @@ test "everyone gets their whole allowance when they all order at once, even in t
       expect tasks.map_index(3, i => crew[i].post_call(rush[i])).all(reply => reply.status() == 200)
     })
 
-    counter.hand_out_all(keeper)
+    hand_out_all(keeper)
     expect on_shelf(keeper, fudge) == 1
   })
 }
@@ -98,7 +97,7 @@ test "two storekeepers open a week of turns at once, and only its holders' order
         == everyone.map(it => not lines_of(it).is_empty())
     })
 
-    counter.hand_out_all(keepers[0])
+    hand_out_all(keepers[0])
     expect on_shelf(keepers[0], toffee) == 23
   })
 }
@@ -119,7 +118,7 @@ test "two storekeepers take treats out as the crew orders, and every order is st
       expect statuses[..2].sorted() == [200, 400] and statuses[2..] == [200, 200]
     })
 
-    counter.hand_out_all(keeper)
+    hand_out_all(keeper)
     expect on_shelf(ann, fudge) == 48
   })
 }

@@ -2,11 +2,10 @@
 // Chromium.
 import test_tabs { BrowserTab, css }
 import server/scenarios { wait }
-import ./counter { hand_out_all }
 import ./main { play }
-import ./orders { order_treat }
-import ./station { Station, open_station, open_week, stocked_station }
-import ./stock { add_treat }
+import ./station {
+  Station, add_treat, hand_out_all, open_station, open_week, order_treat, stocked_station,
+}
 
 with scenarios, test_tabs
 

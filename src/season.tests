@@ -1,17 +1,11 @@
 // A scene starts on Monday, March 1, 2027.
 import test_tabs { css }
-import server/scenarios { TestClient }
+import server/scenarios
 import ../share/rationing { day }
-import ./account { signed_in }
 import ./main { play }
-import ./station { Station, open_station, open_week, wait_days }
+import ./station { Station, move_flight, open_station, open_week, signed_in, wait_days }
 
 with scenarios
-
-pub fn move_flight(keeper: TestClient, date: Str) {
-  saved = keeper.send(Server.season.get()).first_flight
-  _ = keeper.send(Server.season.set_flight(Edit.of(saved, day(date))))
-}
 
 test "the flight has to be after today, and within two years" with test_tabs {
   play(() => {

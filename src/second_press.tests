@@ -3,9 +3,7 @@
 import test_tabs { BrowserTab, css }
 import server/scenarios { wait }
 import ./main { play }
-import ./orders { order_treat }
-import ./station { Station, open_station }
-import ./stock { count_shelf, on_shelf }
+import ./station { Station, count_shelf, on_shelf, open_station, order_treat }
 
 with scenarios, test_tabs
 

@@ -5,9 +5,10 @@ import server/scenarios { TestClient }
 import ../share/goods { Details, Kind, Unit }
 import ./cupboard
 import ./main { play }
-import ./season { move_flight }
-import ./station { Station, opening, stocked_station }
-import ./stock { add_treat, count_shelf, counting, set_unit }
+import ./station {
+  Station, add_treat, count_shelf, counting, move_flight, opening, set_unit, stocked_station,
+}
+import ./stock
 import ./tastes
 import ./weeks
 

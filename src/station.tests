@@ -1,11 +1,25 @@
-// The small station that most scenes start from.
-import calls { Seen }
-import server/scenarios { TestClient, wait }
-import ./account { joined, signed_in }
-import ./season { move_flight }
-import ./stock { add_treat }
+// The small station that most scenes start from, and every helper that several files of scenes
+// use. A helper that only one file needs stays there, and is private.
+import calls { Edit, Seen }
+import test_tabs { BrowserTab }
+import server/scenarios {
+  Checkpoint, TestClient, anonymous, as_user, becomes_true, checkpoint, last_as_reply, wait,
+}
+import ../share/goods { Amount, Details, Unit }
+import ../share/rationing { day }
+import ./account
+import ./counter { Parcel, Receipt }
+import ./cupboard { ListedTreat }
+import ./orders { Line, Portion }
+import ./people
+import ./reset
+import ./roles { Role }
+import ./season
+import ./stock
 import ./tastes
 import ./weeks
+
+// ## The station
 
 // `fudge` and `mocha` are the treats' ids.
 pub data Station { keeper: TestClient, ann: TestClient, bo: TestClient, fudge: Text, mocha: Text }
@@ -27,6 +41,65 @@ pub fn open_station() -> Station {
   station
 }
 
+// ## Accounts
+
+// The settings in `play` add an admin, who is `signed_in("admin")`.
+pub fn signed_in(name: Str) -> TestClient {
+  signing_in = Server.account.sign_in("{name}@example.com", "a-password")
+  as_user(name).with_login(anonymous().post_call(signing_in))
+}
+
+pub fn sign_in_by_form(tab: BrowserTab, name: Str, password: Str) {
+  tab.type("Email", "{name}@example.com")
+  tab.type("Password", password)
+  tab.click("Sign in")
+}
+
+// Returns a crew member who has accepted their invitation.
+pub fn joined(name: Str) -> TestClient { invited(name).0 }
+
+// The same, for someone whose address isn't made from their name.
+pub fn joined_at(name: Str, address: Str) -> TestClient {
+  (admin, since) = (signed_in("admin"), checkpoint())
+  _ = admin.send(Server.people.invite(name, address, :crew))
+  anonymous().send(Server.reset.set_password(code_mailed_to(address, since), "a-password"))
+  as_user(name).with_login(anonymous().post_call(Server.account.sign_in(address, "a-password")))
+}
+
+// Returns someone whom the admin has invited, and their account's id.
+pub fn invited(name: Str, role: Role = :crew) -> (TestClient, Text) {
+  (admin, since) = (signed_in("admin"), checkpoint())
+  _ = admin.send(Server.people.invite(name, "{name.lower_ascii()}@example.com", role))
+  anonymous().send(Server.reset.set_password(mailed_code(name, since), "a-password"))
+  (signed_in(name), id_of(admin, name))
+}
+
+pub fn id_of(staff: TestClient, name: Str) -> Text {
+  everyone = staff.send(Server.people.list())
+  copy (everyone.first_where(it => it.email == "{name.lower_ascii()}@example.com")
+    else panic("not listed")).id
+}
+
+pub fn mailed_code(name: Str, since: Checkpoint) -> Text {
+  code_mailed_to("{name.lower_ascii()}@example.com", since)
+}
+
+// Returns the code in the newest mail to them, which starts with that or with a link that ends in
+// it.
+fn code_mailed_to(address: Str, since: Checkpoint) -> Text {
+  to_them: Text = "MAIL {address}"
+  expect becomes_true(20s, () => not since.outgoing_calls(to_them).is_empty())
+  line = copy last_as_reply(since.outgoing_calls(to_them)).body.lines()[0]
+  Text(line.cut('#').1 else line)
+}
+
+// ## Weeks
+
+pub fn move_flight(keeper: TestClient, date: Str) {
+  saved = keeper.send(Server.season.get()).first_flight
+  _ = keeper.send(Server.season.set_flight(Edit.of(saved, day(date))))
+}
+
 // The call that opens the next week with its allowances as they now stand.
 pub fn opening(keeper: TestClient) -> calls.ExportCall<()> {
   Server.weeks.open(Seen.of(keeper.send(Server.weeks.plan()).opening))
@@ -35,3 +108,82 @@ pub fn opening(keeper: TestClient) -> calls.ExportCall<()> {
 pub fn open_week(keeper: TestClient) { keeper.send(opening(keeper)) }
 
 pub fn wait_days(days: Int) { wait(24h * days) }
+
+// ## Treats
+
+pub fn listing(member: TestClient, id: Str) -> ListedTreat {
+  member.send(Server.cupboard.story(id)).treat
+}
+
+pub fn on_shelf(member: TestClient, id: Str) -> Int {
+  member.send(Server.cupboard.story(id)).treat.on_shelf
+}
+
+pub fn add_treat(keeper: TestClient, name: Str, count: Int) -> Text {
+  keeper.send(Server.stock.add(Details { name }, count))
+}
+
+pub fn set_unit(keeper: TestClient, id: Str, unit: Unit) {
+  details = keeper.send(Server.cupboard.story(id)).treat.details
+  _ = keeper.send(Server.stock.describe(id, Edit.of(details, Details { ..details, unit })))
+}
+
+pub fn set_by_turns(member: TestClient, id: Str, by_turns: Bool) {
+  details = member.send(Server.cupboard.story(id)).treat.details
+  _ = member.send(Server.stock.describe(id, Edit.of(details, Details { ..details, by_turns })))
+}
+
+// The call that saves a count which began now.
+pub fn counting(keeper: TestClient, id: Str, found: Int) -> calls.ExportCall<()> {
+  treat = keeper.send(Server.cupboard.story(id)).treat
+  expected = Amount { count: treat.on_shelf, unit: treat.details.unit }
+  Server.stock.recount(id, Seen.of(expected), found, "")
+}
+
+pub fn count_shelf(keeper: TestClient, id: Str, found: Int) {
+  keeper.send(counting(keeper, id, found))
+}
+
+// The call that takes out so many bars.
+pub fn taking_out(id: Str, quantity: Int, reason: Str = "A party") -> calls.ExportCall<()> {
+  Server.stock.take_out(id, Seen.of(Unit.bar), quantity, reason)
+}
+
+// ## Orders
+
+// The call that changes one treat in someone's order, and leaves the rest as they are.
+pub fn ordering(
+  member: TestClient,
+  treat_id: Str,
+  quantity: Int,
+) -> calls.ExportCall<List<Portion>> {
+  current = member.send(Server.orders.current()) else panic("no week is open")
+  saved = current.lines.map(line => Portion { treat_id: line.treat_id, quantity: line.ordered })
+  Server.orders.place(current.week, Edit.of(saved, [Portion { treat_id, quantity }]))
+}
+
+pub fn order_treat(member: TestClient, treat_id: Str, quantity: Int) {
+  _ = member.send(ordering(member, treat_id, quantity))
+}
+
+pub fn lines_of(member: TestClient) -> List<Line> {
+  member.send(Server.orders.current())?.lines else []
+}
+
+pub fn allowances(member: TestClient) -> List<Text> {
+  lines_of(member).map(line => "{line.allowance} {line.details.name}")
+}
+
+pub fn parcels(keeper: TestClient) -> List<Parcel> {
+  keeper.send(Server.counter.waiting()).map(named => named.parcel)
+}
+
+pub fn hand_out_all(keeper: TestClient) {
+  while parcels(keeper).first() is some(parcel) {
+    keeper.send(Server.counter.hand_out(Seen.of(parcel)))
+  }
+}
+
+pub fn latest_receipt(keeper: TestClient) -> Seen<Receipt> {
+  Seen.of(keeper.send(Server.counter.handed_out())[0].receipt)
+}

@@ -1,45 +1,11 @@
 import test_tabs { css }
-import server/scenarios { TestClient, wait }
-import ./account { joined, signed_in }
-import ./cupboard
+import server/scenarios { wait }
 import ./main { play }
-import ./station { Station, stocked_station }
+import ./station {
+  Station, add_treat, count_shelf, counting, joined, on_shelf, set_unit, signed_in, stocked_station,
+}
 
 with scenarios
-
-pub fn add_treat(keeper: TestClient, name: Str, count: Int) -> Text {
-  keeper.send(Server.stock.add(Details { name }, count))
-}
-
-pub fn on_shelf(member: TestClient, id: Str) -> Int {
-  member.send(Server.cupboard.story(id)).treat.on_shelf
-}
-
-// The call that saves a count which began now.
-pub fn counting(keeper: TestClient, id: Str, found: Int) -> calls.ExportCall<()> {
-  treat = keeper.send(Server.cupboard.story(id)).treat
-  expected = Amount { count: treat.on_shelf, unit: treat.details.unit }
-  Server.stock.recount(id, Seen.of(expected), found, "")
-}
-
-pub fn count_shelf(keeper: TestClient, id: Str, found: Int) {
-  keeper.send(counting(keeper, id, found))
-}
-
-// The call that takes out so many bars.
-pub fn taking_out(id: Str, quantity: Int, reason: Str = "A party") -> calls.ExportCall<()> {
-  Server.stock.take_out(id, Seen.of(Unit.bar), quantity, reason)
-}
-
-pub fn set_unit(keeper: TestClient, id: Str, unit: goods.Unit) {
-  details = keeper.send(Server.cupboard.story(id)).treat.details
-  _ = keeper.send(Server.stock.describe(id, Edit.of(details, Details { ..details, unit })))
-}
-
-pub fn set_by_turns(member: TestClient, id: Str, by_turns: Bool) {
-  details = member.send(Server.cupboard.story(id)).treat.details
-  _ = member.send(Server.stock.describe(id, Edit.of(details, Details { ..details, by_turns })))
-}
 
 test "a storekeeper enters treats, is told of mistakes, and the crew sees the stock"
     with test_tabs {

@@ -2,13 +2,13 @@
 import test_tabs { BrowserTab, css, in_row }
 import server/scenarios { TestClient, kill, start, wait }
 import ../share/goods { Details }
-import ./counter { hand_out_all }
 import ./cupboard
 import ./main { play }
-import ./orders { allowances, order_treat }
-import ./people { invited }
-import ./station { Station, open_station, open_week, stocked_station, wait_days }
-import ./stock { count_shelf, on_shelf, taking_out }
+import ./station {
+  Station, allowances, count_shelf, hand_out_all, invited, on_shelf, open_station, open_week,
+  order_treat, stocked_station, taking_out, wait_days,
+}
+import ./stock
 
 with scenarios, test_tabs
 

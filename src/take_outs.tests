@@ -1,11 +1,11 @@
 // Taking treats out for a party.
 import server/scenarios { anonymous }
-import ./counter { hand_out_all, latest_receipt }
+import ./counter
 import ./main { play }
-import ./orders { allowances, order_treat }
-import ./season { move_flight }
-import ./station { Station, open_station, open_week, stocked_station, wait_days }
-import ./stock { count_shelf, on_shelf, set_unit, taking_out }
+import ./station {
+  Station, allowances, count_shelf, hand_out_all, latest_receipt, move_flight, on_shelf,
+  open_station, open_week, order_treat, set_unit, stocked_station, taking_out, wait_days,
+}
 
 with scenarios
 

@@ -6,12 +6,12 @@ import server/members
 import server/saved_state
 import server/scenarios { TestClient }
 import ../share/goods { Details }
-import ./account { signed_in }
 import ./cupboard
 import ./main { play }
 import ./roles { Role }
 import ./state { database, Person, Stocktake, Treat }
-import ./stock { add_treat, on_shelf }
+import ./station { add_treat, on_shelf, signed_in }
+import ./stock
 
 with scenarios
 

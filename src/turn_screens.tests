@@ -4,11 +4,12 @@ import test_tabs { css, in_row }
 import server/scenarios { wait }
 import ../share/forecast { Pace }
 import ../share/goods { Details }
-import ./account { signed_in }
+import ./account
 import ./cupboard
 import ./main { play }
-import ./people { id_of }
-import ./stock { add_treat, count_shelf, set_by_turns }
+import ./people
+import ./station { add_treat, count_shelf, id_of, set_by_turns, signed_in }
+import ./stock
 import ./turns { crew, holders, keeper, open_next_week, set_wanted, stock_toffee, take_next_week }
 
 with scenarios, test_tabs

@@ -3,15 +3,16 @@ import calls { Seen }
 import test_tabs { css }
 import server/scenarios { TestClient, kill, start }
 import ../share/goods { Details }
-import ./account { joined, signed_in }
-import ./counter { hand_out_all, parcels }
+import ./counter
 import ./cupboard
 import ./main { play }
-import ./orders { lines_of, order_treat }
-import ./people { id_of }
-import ./season { move_flight }
-import ./station { open_week, opening, wait_days }
-import ./stock { count_shelf, on_shelf, set_by_turns }
+import ./people
+import ./season
+import ./station {
+  count_shelf, hand_out_all, id_of, joined, lines_of, move_flight, on_shelf, open_week, opening,
+  order_treat, parcels, set_by_turns, signed_in, wait_days,
+}
+import ./stock
 
 with scenarios
 

@@ -1,13 +1,13 @@
 import calls { Edit }
 import test_tabs { css }
 import server/scenarios { wait }
-import ./account { signed_in }
 import ./main { play, play_in_zone }
-import ./orders { allowances }
 import ./people
-import ./season { move_flight }
-import ./station { Station, open_station, open_week, stocked_station, wait_days }
-import ./stock { add_treat, set_unit }
+import ./station {
+  Station, add_treat, allowances, id_of, move_flight, open_station, open_week, set_unit, signed_in,
+  stocked_station, wait_days,
+}
+import ./stock
 
 with scenarios
 
@@ -114,7 +114,7 @@ test "no week opens while nobody gets a share" {
 
     expect open_week(keeper) fails e and e.message == "Nobody on the crew list gets a share."
 
-    keeper.send(Server.people.set_share(people.id_of(keeper, "ann"), true))
+    keeper.send(Server.people.set_share(id_of(keeper, "ann"), true))
     open_week(keeper)
     expect allowances(signed_in("ann")) == ["10 Fudge", "9 Mocha"] and allowances(keeper).is_empty()
   })

@@ -1,18 +1,18 @@
 // Plays random winters on the real server and on the model in plain_winter.tests, and compares the
 // two after each step.
-import calls { CallError, Edit, ExportCall, Seen }
+import calls { Edit, ExportCall, Seen }
 import server/scenarios { TestClient, kill, start, wait }
 import ../share/rationing { day }
-import ./account { signed_in }
-import ./counter { OrderId, Parcel, parcels }
+import ./counter { OrderId, Parcel }
 import ./cupboard
 import ./main { play }
-import ./orders { Portion, lines_of }
-import ./people { id_of, invited }
+import ./orders { Portion }
+import ./people
 import ./plain_winter { Member, Model, OrderKey, Shelf }
-import ./season { move_flight }
-import ./station { Station, open_station }
-import ./stock { add_treat, count_shelf, set_by_turns, taking_out }
+import ./station {
+  Station, add_treat, count_shelf, id_of, invited, lines_of, move_flight, open_station, parcels,
+  set_by_turns, signed_in, taking_out,
+}
 import ./tastes
 import ./turns
 import ./weeks
