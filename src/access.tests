@@ -9,8 +9,8 @@ import ./main { play }
 import ./orders
 import ./people
 import ./station {
-  Station, add_treat, count_shelf, hand_out_all, id_of, invited, joined, joined_at, latest_receipt,
-  lines_of, move_flight, open_station, open_week, order_treat, ordering, signed_in, stocked_station,
+  Station, add_treat, count_shelf, hand_out_all, id_of, joined, latest_receipt, lines_of,
+  move_flight, open_station, open_week, order_treat, ordering, signed_in, stocked_station,
   taking_out, wait_days,
 }
 import ./stock
@@ -62,7 +62,7 @@ test "a crew member isn't told the address of someone who is at the counter" wit
 // Cy becomes a storekeeper, counts the shelf, takes some out, collects one bar and waits for
 // another.
 fn join_and_order(keeper: TestClient, address: Str, treat_id: Str) -> Reply {
-  cy = joined_at("Cy", address)
+  cy = joined("Cy", address: address)
   keeper.send(Server.people.set_role(id_of(keeper, address.cut('@').0), :storekeeper))
   count_shelf(cy, treat_id, 100)
   cy.send(taking_out(treat_id, 5))
@@ -300,8 +300,8 @@ const only_for_admins = """
 fn set_up_users(name: Str) -> Customer {
   (user, signed_out, admin) = (joined(name), joined("old-{name}"), signed_in("admin"))
   expect signed_out.post("/_calls/sign_out", "").status() == 204
-  ((clerk, _), (leaver, leaver_id)) =
-    (invited("clerk-{name}", :storekeeper), invited("left-{name}", :storekeeper))
+  clerk = joined("clerk-{name}", role: :storekeeper)
+  (leaver, leaver_id) = (joined("left-{name}", role: :storekeeper), id_of(admin, "left-{name}"))
   send_examples(admin, user, name)
   Customer {
     people: [user],

@@ -5,7 +5,7 @@ import server/scenarios { TestClient }
 import ./account
 import ./main { play }
 import ./station {
-  Station, hand_out_all, joined_at, on_shelf, open_station, open_week, order_treat, stocked_station,
+  Station, hand_out_all, joined, on_shelf, open_station, open_week, order_treat, stocked_station,
 }
 
 with scenarios, test_tabs
@@ -88,7 +88,7 @@ test "a long address wraps on a phone, on a card, on a hand-out and in the quest
   )
   play(() => {
     Station { keeper, fudge, .. } = stocked_station()
-    member = joined_at("Cy", address)
+    member = joined("Cy", address: address)
     open_week(keeper)
     order_treat(member, fudge, 1)
 

@@ -3,7 +3,7 @@ import server/scenarios { TestClient, anonymous, checkpoint }
 import ./main { play }
 import ./reset
 import ./roles { Role }
-import ./station { id_of, invited, mailed_code, signed_in }
+import ./station { id_of, joined, mailed_code, signed_in }
 
 test "an admin invites a storekeeper, demotes them, and disables them" with scenarios, test_tabs {
   play(() => {
@@ -14,7 +14,7 @@ test "an admin invites a storekeeper, demotes them, and disables them" with scen
     office.type("Their email", "ann@example.com")
     office.type("Their role", "storekeeper")
     office.click("Invite")
-    anonymous().send(Server.reset.set_password(mailed_code("ann", since), "a-password"))
+    anonymous().send(Server.reset.set_password(mailed_code("ann@example.com", since), "a-password"))
 
     ann = signed_in("ann")
     expect ann.send(Server.people.list()).size == 2
@@ -48,11 +48,12 @@ test "sending a storekeeper a new link keeps her role, and says so" with scenari
   play(() => {
     (office, at_first) = (signed_in("admin").open_tab("/crew"), checkpoint())
     expect invite_kim(office, "storekeeper") == "Their invitation is on its way."
-    first_code = mailed_code("kim", at_first)
+    first_code = mailed_code("kim@example.com", at_first)
 
     since = checkpoint()
     confirmation = invite_kim(office, none)
-    expect listed_role(office) == "Storekeeper" and mailed_code("kim", since) != first_code
+    expect listed_role(office) == "Storekeeper"
+      and mailed_code("kim@example.com", since) != first_code
     expect confirmation == "Their invitation is on its way. Their role is still storekeeper."
 
     expect invite_kim(office, "admin") == "Their invitation is on its way."
@@ -72,7 +73,7 @@ test "whoever invites someone again, and as whatever, their role never goes down
 
     inviter = each(Role.storekeeper, Role.admin)
     inviting = Server.people.invite("Kim", each("kim@example.com", "KIM@example.com"), asked)
-    is_refused = invited("Ann", inviter).0.send(inviting) fails _
+    is_refused = joined("Ann", role: inviter).send(inviting) fails _
     expect is_refused == (inviter is :storekeeper and (held is not :crew or asked is not :crew))
 
     listed = admin.send(Server.people.list()).filter(it => it.name == "Kim").map(it => it.role)
@@ -82,7 +83,7 @@ test "whoever invites someone again, and as whatever, their role never goes down
 
 test "a storekeeper can't give a role, or change their equals or an admin" with scenarios {
   play(() => {
-    ((ann, _), _) = (invited("ann", :storekeeper), invited("bo", :storekeeper))
+    (ann, _) = (joined("ann", role: :storekeeper), joined("bo", role: :storekeeper))
     inviting = Server.people.invite("cy", "cy@example.com", :storekeeper)
     expect ann.send(inviting) fails e and e.kind is :forbidden
     for person in ann.send(Server.people.list()) {
@@ -93,7 +94,8 @@ test "a storekeeper can't give a role, or change their equals or an admin" with 
 
 test "an admin can disable another, even the first, but not themselves" with scenarios {
   play(() => {
-    ((ann, ann_id), first) = (invited("ann", :admin), signed_in("admin"))
+    (ann, first) = (joined("ann", role: :admin), signed_in("admin"))
+    ann_id = id_of(ann, "ann")
     ann.send(Server.people.set_disabled(id_of(ann, "admin"), true))
     expect first.send(Server.people.list()) fails e and e.kind is :signed_out
     expect ann.send(Server.people.set_disabled(ann_id, true)) fails e and e.kind is :forbidden
@@ -106,7 +108,8 @@ fn with_shares(keeper: TestClient) -> List<Text> {
 
 test "someone has a share from their invitation until they're disabled" with scenarios {
   play(() => {
-    (keeper, (_, ann_id)) = (signed_in("admin"), invited("Ann"))
+    (keeper, _) = (signed_in("admin"), joined("Ann"))
+    ann_id = id_of(keeper, "Ann")
     _ = keeper.send(Server.people.invite("Bo", "bo@example.com", :crew))
     expect with_shares(keeper) == ["Admin", "Ann", "Bo"]
 
@@ -134,7 +137,8 @@ test "sending an invitation again doesn't give back a share" with scenarios {
 
 test "enabling an account gives no share to someone who had none" with scenarios {
   play(() => {
-    (keeper, (_, ann_id)) = (signed_in("admin"), invited("Ann"))
+    (keeper, _) = (signed_in("admin"), joined("Ann"))
+    ann_id = id_of(keeper, "Ann")
     keeper.send(Server.people.set_share(ann_id, false))
 
     // A screen that's out of date can enable an account that's already enabled.
@@ -146,7 +150,8 @@ test "enabling an account gives no share to someone who had none" with scenarios
 
 test "a share outlasts being disabled twice, but not being switched off meanwhile" with scenarios {
   play(() => {
-    (keeper, (_, ann_id), (_, bo_id)) = (signed_in("admin"), invited("Ann"), invited("Bo"))
+    (keeper, _, _) = (signed_in("admin"), joined("Ann"), joined("Bo"))
+    (ann_id, bo_id) = (id_of(keeper, "Ann"), id_of(keeper, "Bo"))
     for id in [ann_id, ann_id, bo_id] { keeper.send(Server.people.set_disabled(id, true)) }
     keeper.send(Server.people.set_share(bo_id, false))
     for id in [ann_id, bo_id] { keeper.send(Server.people.set_disabled(id, false)) }

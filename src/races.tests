@@ -7,7 +7,7 @@ import ./cupboard
 import ./main { play }
 import ./season
 import ./station {
-  Station, allowances, hand_out_all, invited, lines_of, move_flight, on_shelf, open_station,
+  Station, allowances, hand_out_all, joined, lines_of, move_flight, on_shelf, open_station,
   open_week, order_treat, ordering, parcels, signed_in, stocked_station, taking_out,
 }
 import ./turns { stock_toffee }
@@ -34,7 +34,7 @@ test "everyone gets their whole allowance when they all order at once, even in t
 test "two storekeepers open one week and hand out one order, and each happens once" {
   play(() => {
     Station { keeper, ann, fudge, .. } = stocked_station()
-    keepers = [copy keeper, invited("Kim", :storekeeper).0]
+    keepers = [copy keeper, joined("Kim", role: :storekeeper)]
     opening = Server.weeks.open(Seen.of(keeper.send(Server.weeks.plan()).opening))
     simulate(only: [], () => {
       expect tasks.map_index(2, i => keepers[i].post_call(opening)).count(it => it.status() == 200)
@@ -85,7 +85,7 @@ test "a week opens for everyone, and once, even if the server crashes or its dis
 test "two storekeepers open a week of turns at once, and only its holders' orders get through" {
   play(() => {
     toffee = stock_toffee(25)
-    keepers = [signed_in("admin"), invited("Kim", :storekeeper).0]
+    keepers = [signed_in("admin"), joined("Kim", role: :storekeeper)]
     everyone = [copy keepers[0], signed_in("Ann"), signed_in("Bo"), copy keepers[1]]
     opening = station.opening(keepers[0])
     simulate(only: [], () => {
@@ -106,7 +106,7 @@ test "two storekeepers open a week of turns at once, and only its holders' order
 test "two storekeepers take treats out as the crew orders, and every order is still filled" {
   play(() => {
     Station { keeper, ann, bo, fudge, .. } = open_station()
-    everyone = [copy keeper, invited("Kim", :storekeeper).0, copy ann, copy bo]
+    everyone = [copy keeper, joined("Kim", role: :storekeeper), copy ann, copy bo]
     orders = [ordering(ann, fudge, 3), ordering(bo, fudge, 3)]
     simulate(only: [], () => {
       statuses = tasks.map_index(4, i => if i < 2 {

@@ -43,54 +43,41 @@ pub fn open_station() -> Station {
 
 // ## Accounts
 
+// Someone has this address unless a scene gives another.
+pub fn address_of(name: Str) -> Text { "{name.lower_ascii()}@example.com" }
+
 // The settings in `play` add an admin, who is `signed_in("admin")`.
-pub fn signed_in(name: Str) -> TestClient {
-  signing_in = Server.account.sign_in("{name}@example.com", "a-password")
+pub fn signed_in(name: Str, address: Str? = none) -> TestClient {
+  signing_in = Server.account.sign_in(address else address_of(name), "a-password")
   as_user(name).with_login(anonymous().post_call(signing_in))
 }
 
 pub fn sign_in_by_form(tab: BrowserTab, name: Str, password: Str) {
-  tab.type("Email", "{name}@example.com")
+  tab.type("Email", address_of(name))
   tab.type("Password", password)
   tab.click("Sign in")
 }
 
-// Returns a crew member who has accepted their invitation.
-pub fn joined(name: Str) -> TestClient { invited(name).0 }
-
-// The same, for someone whose address isn't made from their name.
-pub fn joined_at(name: Str, address: Str) -> TestClient {
-  (admin, since) = (signed_in("admin"), checkpoint())
-  _ = admin.send(Server.people.invite(name, address, :crew))
-  anonymous().send(Server.reset.set_password(code_mailed_to(address, since), "a-password"))
-  as_user(name).with_login(anonymous().post_call(Server.account.sign_in(address, "a-password")))
-}
-
-// Returns someone whom the admin has invited, and their account's id.
-pub fn invited(name: Str, role: Role = :crew) -> (TestClient, Text) {
-  (admin, since) = (signed_in("admin"), checkpoint())
-  _ = admin.send(Server.people.invite(name, "{name.lower_ascii()}@example.com", role))
-  anonymous().send(Server.reset.set_password(mailed_code(name, since), "a-password"))
-  (signed_in(name), id_of(admin, name))
-}
-
-pub fn id_of(staff: TestClient, name: Str) -> Text {
-  everyone = staff.send(Server.people.list())
-  copy (everyone.first_where(it => it.email == "{name.lower_ascii()}@example.com")
-    else panic("not listed")).id
-}
-
-pub fn mailed_code(name: Str, since: Checkpoint) -> Text {
-  code_mailed_to("{name.lower_ascii()}@example.com", since)
+// Returns someone whom the admin has invited, and who has accepted.
+pub fn joined(name: Str, role: Role = :crew, address: Str? = none) -> TestClient {
+  (admin, since, email) = (signed_in("admin"), checkpoint(), address else address_of(name))
+  _ = admin.send(Server.people.invite(name, email, role))
+  anonymous().send(Server.reset.set_password(mailed_code(email, since), "a-password"))
+  signed_in(name, address: email)
 }
 
 // Returns the code in the newest mail to them, which starts with that or with a link that ends in
 // it.
-fn code_mailed_to(address: Str, since: Checkpoint) -> Text {
+pub fn mailed_code(address: Str, since: Checkpoint) -> Text {
   to_them: Text = "MAIL {address}"
   expect becomes_true(20s, () => not since.outgoing_calls(to_them).is_empty())
   line = copy last_as_reply(since.outgoing_calls(to_them)).body.lines()[0]
   Text(line.cut('#').1 else line)
+}
+
+pub fn id_of(staff: TestClient, name: Str) -> Text {
+  everyone = staff.send(Server.people.list())
+  copy (everyone.first_where(it => it.email == address_of(name)) else panic("not listed")).id
 }
 
 // ## Weeks

@@ -5,7 +5,7 @@ import ../share/goods { Details }
 import ./cupboard
 import ./main { play }
 import ./station {
-  Station, allowances, count_shelf, hand_out_all, invited, on_shelf, open_station, open_week,
+  Station, allowances, count_shelf, hand_out_all, joined, on_shelf, open_station, open_week,
   order_treat, stocked_station, taking_out, wait_days,
 }
 import ./stock
@@ -203,7 +203,7 @@ test "a count puts a mistaken take-out right, and both stay listed" {
 test "the list has who did what in the order that it was saved, even if the clock was set back" {
   play(() => {
     Station { keeper, ann, fudge, mocha, .. } = stocked_station()
-    kim = invited("Kim", :storekeeper).0
+    kim = joined("Kim", role: :storekeeper)
     wait_days(3)
     count_shelf(keeper, fudge, 90)
     scenarios.move_clock(-24h)

@@ -10,8 +10,8 @@ import ./orders { Portion }
 import ./people
 import ./plain_winter { Member, Model, OrderKey, Shelf }
 import ./station {
-  Station, add_treat, count_shelf, id_of, invited, lines_of, move_flight, open_station, parcels,
-  set_by_turns, signed_in, taking_out,
+  Station, add_treat, address_of, count_shelf, id_of, joined, lines_of, move_flight, open_station,
+  parcels, set_by_turns, signed_in, taking_out,
 }
 import ./tastes
 import ./turns
@@ -163,7 +163,7 @@ fn Winter.listed_turns(self) -> List<(Int, Size, Size)> {
   var listed = List<(Int, Size, Size)>()
   for treat, id in @treat_ids {
     for turn in @keeper().send(Server.turns.list(id)) {
-      who = crew_names.find_where(name => turn.email == "{name.lower_ascii()}@example.com")
+      who = crew_names.find_where(name => turn.email == address_of(name))
       listed.push((turn.week, treat, who else panic("they're in the crew")))
     }
   }
@@ -291,9 +291,9 @@ fn Winter.set_wanted(edit self, who: Size, treat: Size, is_wanted: Bool) {
 }
 
 fn Winter.join(edit self) {
-  (client, id) = invited(crew_names.get(@clients.size) else return)
-  @clients.push(client)
-  @person_ids.push(id)
+  name = crew_names.get(@clients.size) else return
+  @clients.push(joined(name))
+  @person_ids.push(id_of(@keeper(), name))
   @model.crew.push(Member {})
 }
 
