@@ -237,7 +237,7 @@ test "a crew member isn't told whose turn it was in an earlier week" with scenar
 fn expect_turn_is_hidden(steps: [TurnStep]) {
   two_worlds.run(play, worlds => {
     Station { keeper, ann, bo, fudge, .. } = stocked_station()
-    toffee = keeper.send(Server.stock.add(Details { name: "Toffee", by_turns: true }, 20))
+    toffee = add_treat(keeper, "Toffee", 20, by_turns: true)
     bo.send(Server.tastes.set_wanted(toffee, false))
     open_week(keeper)
     bo.send(Server.tastes.set_wanted(toffee, true))

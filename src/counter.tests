@@ -3,7 +3,7 @@ import server/scenarios { becomes_true, wait }
 import ./main { play }
 import ./station {
   Station, allowances, count_shelf, hand_out_all, latest_receipt, on_shelf, open_station, open_week,
-  order_treat, parcels, wait_days,
+  order_treat, parcels, rename, wait_days,
 }
 
 with scenarios
@@ -232,7 +232,7 @@ test "a long name doesn't push an order's quantities off its card" with test_tab
     Station { keeper, ann, fudge, .. } = open_station()
     order_treat(ann, fudge, 2)
     name = "Annastiina.Aaltonen@neutrino.observatory.example"
-    _ = ann.send(Server.account.rename(calls.Edit.of("Ann", name)))
+    rename(ann, name)
     expect not keeper.open_tab("/counter").overflows_horizontally(css(".parcel"))
   })
 }

@@ -5,7 +5,6 @@ import ./station {
   Station, add_treat, count_shelf, listing, move_flight, open_station, open_week, order_treat,
   signed_in, stocked_station, wait_days,
 }
-import ./stock
 import ./weeks
 
 with scenarios
@@ -155,7 +154,7 @@ test "this week's figure says whether it's for each person, a number of turns or
       (20, "2 turns", "2 turns"),
       (5, "0", "0 bars"),
     )
-    candy = keeper.send(Server.stock.add(Details { name: "Candy", by_turns: true }, stock))
+    candy = add_treat(keeper, "Candy", stock, by_turns: true)
     open_week(keeper)
 
     tab = ann.open_tab("/cupboard")

@@ -1,12 +1,11 @@
 // This needs a real layout, so it runs in Chromium.
-import calls { Edit, Seen }
+import calls { Seen }
 import test_tabs { css }
 import server/scenarios
-import ../share/goods { Amount, Details }
-import ./account
+import ../share/goods { Amount }
 import ./main { play }
 import ./station {
-  Station, add_treat, hand_out_all, open_week, order_treat, stocked_station, taking_out,
+  Station, add_treat, hand_out_all, open_week, order_treat, rename, stocked_station, taking_out,
 }
 import ./stock
 
@@ -14,10 +13,10 @@ test "the longest names and notes fit on every screen" with scenarios, test_tabs
   set_time_limit(5m)
   play(() => {
     Station { keeper, ann, .. } = stocked_station()
-    _ = keeper.send(Server.account.rename(Edit.of("Admin", "W".repeat(100))))
+    rename(keeper, "W".repeat(100))
     treat = add_treat(keeper, "W".repeat(60), 1_000_000)
-    scarce = keeper.send(Server.stock.add(Details { name: "M".repeat(60), by_turns: true }, 29))
-    _ = ann.send(Server.account.rename(Edit.of("Ann", "W".repeat(100))))
+    scarce = add_treat(keeper, "M".repeat(60), 29, by_turns: true)
+    rename(ann, "W".repeat(100))
     open_week(keeper)
     order_treat(keeper, treat, 10_000)
     hand_out_all(keeper)

@@ -1,18 +1,13 @@
 // Names may repeat, so the counter has to tell people apart by their addresses.
-import calls { Edit }
 import test_tabs { css, in_row }
-import server/scenarios { TestClient }
-import ./account
+import server/scenarios
 import ./main { play }
 import ./station {
-  Station, hand_out_all, joined, on_shelf, open_station, open_week, order_treat, stocked_station,
+  Station, hand_out_all, joined, on_shelf, open_station, open_week, order_treat, rename,
+  stocked_station,
 }
 
 with scenarios, test_tabs
-
-fn rename(member: TestClient, name: Str) {
-  _ = member.send(Server.account.rename(Edit.of(member.send(Server.account.me()).name, name)))
-}
 
 test "the storekeeper finds and serves the right one of two people called Ann" {
   play(() => {

@@ -8,10 +8,9 @@ import ./main { play }
 import ./season
 import ./station {
   Station, allowances, hand_out_all, joined, lines_of, move_flight, on_shelf, open_station,
-  open_week, order_treat, ordering, parcels, signed_in, stocked_station, taking_out,
+  open_week, opening, order_treat, ordering, parcels, signed_in, stocked_station, taking_out,
 }
 import ./turns { stock_toffee }
-import ./weeks
 
 with scenarios
 
@@ -35,9 +34,9 @@ test "two storekeepers open one week and hand out one order, and each happens on
   play(() => {
     Station { keeper, ann, fudge, .. } = stocked_station()
     keepers = [copy keeper, joined("Kim", role: :storekeeper)]
-    opening = Server.weeks.open(Seen.of(keeper.send(Server.weeks.plan()).opening))
+    week_1 = opening(keeper)
     simulate(only: [], () => {
-      expect tasks.map_index(2, i => keepers[i].post_call(opening)).count(it => it.status() == 200)
+      expect tasks.map_index(2, i => keepers[i].post_call(week_1)).count(it => it.status() == 200)
         == 1
       order_treat(ann, fudge, 2)
       handing_out = Server.counter.hand_out(Seen.of(parcels(keeper)[0]))
@@ -74,9 +73,9 @@ test "a week opens for everyone, and once, even if the server crashes or its dis
   play(() => {
     Station { keeper, ann, bo, .. } = stocked_station()
     same_call = keeper.with_header("idempotency-key", "week-1")
-    opening = Server.weeks.open(Seen.of(keeper.send(Server.weeks.plan()).opening))
-    _ = simulate(() => same_call.post_call(opening))
-    same_call.send(opening)
+    week_1 = opening(keeper)
+    _ = simulate(() => same_call.post_call(week_1))
+    same_call.send(week_1)
     expect allowances(ann) == ["3 Fudge", "4 Mocha"] and allowances(bo) == ["3 Fudge"]
     expect keeper.send(Server.season.get()).week == 1
   })
@@ -87,9 +86,9 @@ test "two storekeepers open a week of turns at once, and only its holders' order
     toffee = stock_toffee(25)
     keepers = [signed_in("admin"), joined("Kim", role: :storekeeper)]
     everyone = [copy keepers[0], signed_in("Ann"), signed_in("Bo"), copy keepers[1]]
-    opening = station.opening(keepers[0])
+    week_1 = opening(keepers[0])
     simulate(only: [], () => {
-      expect tasks.map_index(2, i => keepers[i].post_call(opening)).count(it => it.status() == 200)
+      expect tasks.map_index(2, i => keepers[i].post_call(week_1)).count(it => it.status() == 200)
         == 1
       rush = everyone.map(member => ordering(member, toffee, 1))
       replies = tasks.map_index(4, i => everyone[i].post_call(rush[i]))

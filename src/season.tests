@@ -3,7 +3,7 @@ import test_tabs { css }
 import server/scenarios
 import ../share/rationing { day }
 import ./main { play }
-import ./station { Station, move_flight, open_station, open_week, signed_in, wait_days }
+import ./station { Station, move_flight, open_station, open_week, shown, signed_in, wait_days }
 
 with scenarios
 
@@ -66,10 +66,8 @@ test "the banner counts down, and only a storekeeper is asked to open the week" 
 test "the banner goes from no date to the last day, the day itself and overdue" with test_tabs {
   play(() => {
     keeper = signed_in("admin")
-    tab = keeper.open_tab("/")
-    expect tab.texts(css(".week, h1, h2"))
+    expect shown(keeper, "/", ".week, h1, h2")
       == ["Before the first week", "The first flight has no date yet", "Get ready for the winter"]
-    tab.close()
 
     move_flight(keeper, "2027-03-02")
     for headline in [
@@ -77,9 +75,7 @@ test "the banner goes from no date to the last day, the day itself and overdue" 
       "The first flight is due today",
       "The first flight is overdue",
     ] {
-      today = keeper.open_tab("/")
-      expect today.texts(css("h1")) == [headline]
-      today.close()
+      expect shown(keeper, "/", "h1") == [headline]
       wait_days(1)
     }
   })

@@ -1,14 +1,12 @@
 // A storekeeper decides from a screen, and others change things before the decision arrives. It has
 // to be accepted exactly when the amounts on that screen would still read the same.
-import calls { Edit }
 import server/scenarios { TestClient }
-import ../share/goods { Details, Kind, Unit }
-import ./cupboard
+import ../share/goods { Kind, Unit }
 import ./main { play }
 import ./station {
-  Station, add_treat, count_shelf, counting, move_flight, opening, set_unit, stocked_station,
+  Station, add_treat, count_shelf, counting, edit_treat, listing, move_flight, opening,
+  stocked_station,
 }
-import ./stock
 import ./tastes
 import ./weeks
 
@@ -19,11 +17,8 @@ type Change = unit(Unit) | kind(Kind) | count(u8) | opt_out | later_flight | new
 fn Change.make(self, station: Station) {
   Station { keeper, ann, fudge, .. } = station
   match self {
-    :unit(unit) => set_unit(keeper, fudge, unit)
-    :kind(kind) => {
-      details = Details { name: "Fudge" }
-      _ = keeper.send(Server.stock.describe(fudge, Edit.of(details, Details { ..details, kind })))
-    }
+    :unit(unit) => edit_treat(keeper, fudge, it => { it.unit = unit })
+    :kind(kind) => edit_treat(keeper, fudge, it => { it.kind = kind })
     :count(found) => count_shelf(keeper, fudge, found)
     :opt_out => ann.send(Server.tastes.set_wanted(fudge, false))
     :later_flight => move_flight(keeper, "2027-06-10")
@@ -48,7 +43,7 @@ test "a week opens exactly when its allowances are those that were shown" (chang
 }
 
 fn expected_amount(station: Station) -> Text {
-  treat = station.keeper.send(Server.cupboard.story(station.fudge)).treat
+  treat = listing(station.keeper, station.fudge)
   treat.details.unit.amount(treat.on_shelf)
 }
 

@@ -1,9 +1,10 @@
 // The small station that most scenes start from, and every helper that several files of scenes
 // use. A helper that only one file needs stays there, and is private.
 import calls { Edit, Seen }
-import test_tabs { BrowserTab }
+import test_tabs { BrowserTab, css }
 import server/scenarios {
-  Checkpoint, TestClient, anonymous, as_user, becomes_true, checkpoint, last_as_reply, wait,
+  Checkpoint, TestClient, anonymous, as_user, becomes_true, checkpoint, kill, last_as_reply, start,
+  wait,
 }
 import ../share/goods { Amount, Details, Unit }
 import ../share/rationing { day }
@@ -39,6 +40,11 @@ pub fn open_station() -> Station {
   station = stocked_station()
   open_week(station.keeper)
   station
+}
+
+pub fn restart() {
+  kill()
+  start([])
 }
 
 // ## Accounts
@@ -80,6 +86,10 @@ pub fn id_of(staff: TestClient, name: Str) -> Text {
   copy (everyone.first_where(it => it.email == address_of(name)) else panic("not listed")).id
 }
 
+pub fn rename(member: TestClient, name: Str) {
+  _ = member.send(Server.account.rename(Edit.of(member.send(Server.account.me()).name, name)))
+}
+
 // ## Weeks
 
 pub fn move_flight(keeper: TestClient, date: Str) {
@@ -102,27 +112,23 @@ pub fn listing(member: TestClient, id: Str) -> ListedTreat {
   member.send(Server.cupboard.story(id)).treat
 }
 
-pub fn on_shelf(member: TestClient, id: Str) -> Int {
-  member.send(Server.cupboard.story(id)).treat.on_shelf
+pub fn on_shelf(member: TestClient, id: Str) -> Int { listing(member, id).on_shelf }
+
+// Returns its id.
+pub fn add_treat(keeper: TestClient, name: Str, count: Int, by_turns: Bool = false) -> Text {
+  keeper.send(Server.stock.add(Details { name, by_turns }, count))
 }
 
-pub fn add_treat(keeper: TestClient, name: Str, count: Int) -> Text {
-  keeper.send(Server.stock.add(Details { name }, count))
-}
-
-pub fn set_unit(keeper: TestClient, id: Str, unit: Unit) {
-  details = keeper.send(Server.cupboard.story(id)).treat.details
-  _ = keeper.send(Server.stock.describe(id, Edit.of(details, Details { ..details, unit })))
-}
-
-pub fn set_by_turns(member: TestClient, id: Str, by_turns: Bool) {
-  details = member.send(Server.cupboard.story(id)).treat.details
-  _ = member.send(Server.stock.describe(id, Edit.of(details, Details { ..details, by_turns })))
+pub fn edit_treat(keeper: TestClient, id: Str, change: fn(edit Details)) {
+  saved = listing(keeper, id).details
+  var typed = copy saved
+  change(edit typed)
+  _ = keeper.send(Server.stock.describe(id, Edit.of(saved, typed)))
 }
 
 // The call that saves a count which began now.
 pub fn counting(keeper: TestClient, id: Str, found: Int) -> calls.ExportCall<()> {
-  treat = keeper.send(Server.cupboard.story(id)).treat
+  treat = listing(keeper, id)
   expected = Amount { count: treat.on_shelf, unit: treat.details.unit }
   Server.stock.recount(id, Seen.of(expected), found, "")
 }
@@ -173,4 +179,15 @@ pub fn hand_out_all(keeper: TestClient) {
 
 pub fn latest_receipt(keeper: TestClient) -> Seen<Receipt> {
   Seen.of(keeper.send(Server.counter.handed_out())[0].receipt)
+}
+
+// ## Screens
+
+// The texts that match `selector` on the screen at `path`. The tab is closed, since it would follow
+// changes through all the days that a scene then waits.
+pub fn shown(member: TestClient, path: Str, selector: Literal) -> List<Text> {
+  tab = member.open_tab(path)
+  texts = tab.texts(css(selector))
+  tab.close()
+  texts
 }

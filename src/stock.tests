@@ -2,7 +2,8 @@ import test_tabs { css }
 import server/scenarios { wait }
 import ./main { play }
 import ./station {
-  Station, add_treat, count_shelf, counting, joined, on_shelf, set_unit, signed_in, stocked_station,
+  Station, add_treat, count_shelf, counting, edit_treat, joined, on_shelf, signed_in,
+  stocked_station,
 }
 
 with scenarios
@@ -68,7 +69,7 @@ test "a count of bars isn't saved as one of boxes" with test_tabs {
     tab = keeper.open_tab("/cupboard/{fudge}")
     tab.click("Count the shelf")
     tab.type("How many there are", "1080")
-    set_unit(keeper, fudge, :box)
+    edit_treat(keeper, fudge, it => { it.unit = :box })
     wait(5s)
     tab.click("Save count")
     expect on_shelf(keeper, fudge) == 90

@@ -1,14 +1,11 @@
 // What the screens say about take-outs.
 import test_tabs { BrowserTab, css, in_row }
-import server/scenarios { TestClient, kill, start, wait }
-import ../share/goods { Details }
-import ./cupboard
+import server/scenarios { TestClient, wait }
 import ./main { play }
 import ./station {
-  Station, allowances, count_shelf, hand_out_all, joined, on_shelf, open_station, open_week,
-  order_treat, stocked_station, taking_out, wait_days,
+  Station, add_treat, allowances, count_shelf, hand_out_all, joined, listing, on_shelf,
+  open_station, open_week, order_treat, restart, shown, stocked_station, taking_out, wait_days,
 }
-import ./stock
 
 with scenarios, test_tabs
 
@@ -26,24 +23,18 @@ fn take_out(keeper: TestClient, id: Str, quantity: Str, reason: Str = "Cake") {
   tab.close()
 }
 
-// The texts on a treat's page. The tab is closed, since a scene may then wait for days.
-fn shown(member: TestClient, id: Str, selector: Literal) -> List<Text> {
-  tab = member.open_tab("/cupboard/{id}")
-  texts = tab.texts(css(selector))
-  tab.close()
-  texts
-}
-
 // Each line of the list of counts, followed by any note.
-fn counts(member: TestClient, id: Str) -> List<Text> { shown(member, id, ".counts li > div") }
+fn counts(member: TestClient, id: Str) -> List<Text> {
+  shown(member, "/cupboard/{id}", ".counts li > div")
+}
 
 test "the crew sees a take-out, and week 1 divides what's left" {
   play(() => {
     Station { keeper, ann, fudge, .. } = stocked_station()
     take_out(keeper, fudge, "20", reason: "Midwinter dinner")
-    expect shown(ann, fudge, ".stats dd")[0] == "80 bars"
+    expect shown(ann, "/cupboard/{fudge}", ".stats dd")[0] == "80 bars"
     expect counts(ann, fudge) == ["Took out 20 bars Midwinter dinner", "Began with 100 bars"]
-    expect shown(ann, fudge, ".counts small")
+    expect shown(ann, "/cupboard/{fudge}", ".counts small")
       == ["Midwinter dinner", "Admin, Mar 1, 2027", "Admin, Mar 1, 2027"]
 
     open_week(keeper)
@@ -61,13 +52,13 @@ test "a take-out is nobody's order" {
     take_out(keeper, fudge, "29")
     expect counts(ann, fudge)
       == ["Took out 29 bars Cake", "Took out 1 bar Cake", "Began with 100 bars"]
-    expect on_shelf(ann, fudge) == 67 and shown(ann, fudge, "td").has("3 of 9")
+    expect on_shelf(ann, fudge) == 67 and shown(ann, "/cupboard/{fudge}", "td").has("3 of 9")
     expect order_screens(keeper, ann) == orders
 
     wait_days(7)
     open_week(keeper)
     expect allowances(ann)[0] == "2 Fudge"
-    expect ann.send(Server.cupboard.story(fudge)).treat.outlook.recent?.ordered == 3
+    expect listing(ann, fudge).outlook.recent?.ordered == 3
   })
 }
 
@@ -141,7 +132,7 @@ test "a reason can have 1 to 200 characters, however many bytes they take" {
     Station { keeper, ann, fudge, .. } = stocked_station()
     reason: Text = each("x", "🎂".repeat(200))
     take_out(keeper, fudge, "5", reason: reason)
-    expect shown(ann, fudge, ".counts small")[0] == reason
+    expect shown(ann, "/cupboard/{fudge}", ".counts small")[0] == reason
   })
 }
 
@@ -184,16 +175,11 @@ test "the same take-out can be made twice on purpose, and the form starts empty 
   })
 }
 
-fn restart() {
-  kill()
-  start([])
-}
-
 test "a count puts a mistaken take-out right, and both stay listed" {
   play(() => {
     Station { keeper, ann, fudge, .. } = stocked_station()
     take_out(keeper, fudge, "100")
-    expect shown(ann, fudge, ".stats dd")[0] == "0 bars"
+    expect shown(ann, "/cupboard/{fudge}", ".stats dd")[0] == "0 bars"
     count_shelf(keeper, fudge, 100)
     expect counts(ann, fudge)
       == ["Found 100 bars, and expected 0", "Took out 100 bars Cake", "Began with 100 bars"]
@@ -211,7 +197,7 @@ test "the list has who did what in the order that it was saved, even if the cloc
     kim.send(taking_out(fudge, 10))
     kim.send(taking_out(mocha, 7))
     count_shelf(keeper, fudge, 79)
-    expect shown(ann, fudge, ".counts li") == [
+    expect shown(ann, "/cupboard/{fudge}", ".counts li") == [
       "Found 79 bars, and expected 80 Admin, Mar 3, 2027",
       "Took out 10 bars A party Kim, Mar 3, 2027",
       "Found 90 bars, and expected 100 Admin, Mar 4, 2027",
@@ -223,7 +209,7 @@ test "the list has who did what in the order that it was saved, even if the cloc
 test "a week doesn't open from a plan whose turns a take-out has changed" {
   play(() => {
     Station { keeper, ann, .. } = stocked_station()
-    toffee = keeper.send(Server.stock.add(Details { name: "Toffee", by_turns: true }, 25))
+    toffee = add_treat(keeper, "Toffee", 25, by_turns: true)
     tab = keeper.open_tab("/weeks")
     expect tab.texts(in_row("Toffee", css("strong"))) == ["2 turns"]
     tab.click("Open week 1")
@@ -235,6 +221,6 @@ test "a week doesn't open from a plan whose turns a take-out has changed" {
     tab.click("Open week 1")
     tab.click("Open it")
     expect ann.open_tab("/cupboard").texts(in_row("Toffee", css("td")))[2] == "1 turn"
-    expect shown(ann, toffee, ".stats dd")[2] == "1 turn"
+    expect shown(ann, "/cupboard/{toffee}", ".stats dd")[2] == "1 turn"
   })
 }

@@ -3,8 +3,8 @@ import server/scenarios { anonymous }
 import ./counter
 import ./main { play }
 import ./station {
-  Station, allowances, count_shelf, hand_out_all, latest_receipt, move_flight, on_shelf,
-  open_station, open_week, order_treat, set_unit, stocked_station, taking_out, wait_days,
+  Station, allowances, count_shelf, edit_treat, hand_out_all, latest_receipt, move_flight, on_shelf,
+  open_station, open_week, order_treat, stocked_station, taking_out, wait_days,
 }
 
 with scenarios
@@ -102,7 +102,7 @@ test "a take-out doesn't stop a hand-out from being undone" {
 test "a take-out of bars isn't saved as one of boxes" {
   play(() => {
     Station { keeper, fudge, .. } = stocked_station()
-    set_unit(keeper, fudge, :box)
+    edit_treat(keeper, fudge, it => { it.unit = :box })
     expect keeper.send(taking_out(fudge, 20)) fails e and e.code == "changed_elsewhere"
     expect on_shelf(keeper, fudge) == 100
   })

@@ -4,23 +4,17 @@ import test_tabs
 import unicode
 import server/members
 import server/saved_state
-import server/scenarios { TestClient }
+import server/scenarios
 import ../share/goods { Details }
 import ./cupboard
 import ./main { play }
 import ./roles { Role }
 import ./state { database, Person, Stocktake, Treat }
-import ./station { add_treat, on_shelf, signed_in }
-import ./stock
+import ./station { add_treat, edit_treat, on_shelf, signed_in }
 
 with scenarios
 
 const taken = "The cupboard already has a treat with that name."
-
-fn rename_treat(keeper: TestClient, id: Str, name: Str) {
-  details = keeper.send(Server.cupboard.story(id)).treat.details
-  _ = keeper.send(Server.stock.describe(id, Edit.of(details, Details { ..details, name })))
-}
 
 test "Tim Tams can't be entered again with other spaces, or with characters that show nothing" {
   play(() => {
@@ -28,11 +22,11 @@ test "Tim Tams can't be entered again with other spaces, or with characters that
     (fudge, tim_tams) = (add_treat(keeper, "Fudge", 100), add_treat(keeper, "Tim Tams", 40))
     for name in ["tim  tams", "Tim\u{A0}Tams", "Tim\tTams", "Tim Tams\u{200B}", "Tim Ta\u{AD}ms"] {
       expect add_treat(keeper, name, 5) fails e and e.message == taken
-      expect rename_treat(keeper, fudge, name) fails e and e.message == taken
+      expect edit_treat(keeper, fudge, it => { it.name = name }) fails e and e.message == taken
     }
 
     for name in ["TimTams", "Tim Tams 2"] { _ = add_treat(keeper, name, 5) }
-    rename_treat(keeper, tim_tams, "TIM TAMS")
+    edit_treat(keeper, tim_tams, it => { it.name = "TIM TAMS" })
     expect keeper.send(Server.cupboard.list()).map(treat => Text(treat.details.name))
       == ["Fudge", "TIM TAMS", "TimTams", "Tim Tams 2"]
   })
@@ -80,8 +74,8 @@ test "treats that were already saved under one name stay, and can be edited" wit
       Details { name: "Tim  Tams", kind: :biscuits },
     ]
     expect add_treat(keeper, "Tim   Tams", 5) fails e and e.message == taken
-    expect rename_treat(keeper, "two", "TIM  TAMS") fails e and e.message == taken
-    rename_treat(keeper, "two", "Dark Tim Tams")
+    expect edit_treat(keeper, "two", it => { it.name = "TIM  TAMS" }) fails e and e.message == taken
+    edit_treat(keeper, "two", it => { it.name = "Dark Tim Tams" })
   })
 }
 
@@ -169,9 +163,10 @@ test "a name is refused exactly when it reads the same as another treat's" (
     for attempt in attempts {
       Attempt { reading, is_rename, .. } = attempt
       if is_rename and added.has(reading) {
-        expect rename_treat(keeper, fudge, attempt.name()) fails e and e.message == taken
+        expect edit_treat(keeper, fudge, it => { it.name = attempt.name() }) fails e
+          and e.message == taken
       } else if is_rename {
-        rename_treat(keeper, fudge, attempt.name())
+        edit_treat(keeper, fudge, it => { it.name = attempt.name() })
         renamed_to = reading
       } else if added.has(reading) or renamed_to == reading {
         expect add_treat(keeper, attempt.name(), 5) fails e and e.message == taken

@@ -1,26 +1,17 @@
 // What the screens say about turns.
-import calls { Edit }
 import test_tabs { css, in_row }
 import server/scenarios { wait }
 import ../share/forecast { Pace }
 import ../share/goods { Details }
-import ./account
-import ./cupboard
 import ./main { play }
 import ./people
-import ./station { add_treat, count_shelf, id_of, set_by_turns, signed_in }
+import ./station { add_treat, count_shelf, edit_treat, id_of, listing, rename, shown, signed_in }
 import ./stock
 import ./turns { crew, holders, keeper, open_next_week, set_wanted, stock_toffee, take_next_week }
 
 with scenarios, test_tabs
 
-// The tab is closed, since it would follow changes through all the weeks that a scene then waits.
-fn remarks(name: Str) -> List<Text> {
-  tab = signed_in(name).open_tab("/")
-  texts = tab.texts(css(".tastes small"))
-  tab.close()
-  texts
-}
+fn remarks(name: Str) -> List<Text> { shown(signed_in(name), "/", ".tastes small") }
 
 test "the plan shows the number of turns, and a week doesn't open with another number" {
   play(() => {
@@ -44,7 +35,7 @@ test "the first screen says whether it's your turn, whatever the setting has sin
     toffee = stock_toffee(10)
     _ = add_treat(keeper(), "Fudge", 30)
     open_next_week()
-    set_by_turns(keeper(), toffee, each(true, false))
+    edit_treat(keeper(), toffee, it => { it.by_turns = each(true, false) })
     lucky = holders(toffee)[0]
     tab = signed_in(lucky).open_tab("/")
     expect tab.texts(css(".treat a")) == ["Toffee", "Fudge"]
@@ -84,7 +75,7 @@ test "the cupboard and a treat's page show turns in place of an allowance, for p
     tab = signed_in("Bo").open_tab("/cupboard")
     expect tab.texts(css("td"))[..3] == ["Toffee", "18 bars", "2 turns"]
 
-    set_by_turns(keeper(), toffee, false)
+    edit_treat(keeper(), toffee, it => { it.by_turns = false })
     tab.visit("/cupboard/{toffee}")
     expect tab.texts(css(".stats dd")) == ["18 bars", "0 bars", "2 turns", "3 people"]
     expect tab.texts(css("td"))[..6] == ["Week 2, Mar 8", "18", "9", "3", "2 turns", "0 of 2"]
@@ -100,9 +91,10 @@ test "two bottles are saved for the last two weeks, once a storekeeper sets them
     open_next_week()
     without_turns: List<Text> = ["Too few for one each yet", "Too few for one each"]
     expect remarks("Ann") == without_turns
-    expect set_by_turns(signed_in("Ann"), syrup, true) fails e and e.kind is :forbidden
+    expect edit_treat(signed_in("Ann"), syrup, it => { it.by_turns = true }) fails e
+      and e.kind is :forbidden
 
-    set_by_turns(keeper(), syrup, true)
+    edit_treat(keeper(), syrup, it => { it.by_turns = true })
     tab = signed_in("Ann").open_tab("/cupboard")
     expect tab.texts(in_row("Syrup", css(".runway")))
       == ["Saved until Apr 26, 2027, then one turn a week"]
@@ -121,7 +113,7 @@ test "two bottles are saved for the last two weeks, once a storekeeper sets them
 test "the forecast, the slider and the chart follow the setting" {
   play(() => {
     toffee = stock_toffee(25)
-    _ = keeper().send(Server.stock.add(Details { name: "Fudge", by_turns: true }, 100))
+    _ = add_treat(keeper(), "Fudge", 100, by_turns: true)
     open_next_week()
     tab = signed_in("Ann").open_tab("/cupboard")
     expect tab.texts(css("td"))[..5]
@@ -139,7 +131,7 @@ test "the forecast, the slider and the chart follow the setting" {
     expect tab.texts(css("details td:last-child"))
       == ["23", "21", "19", "17", "15", "12", "9", "6", "3", "0"]
 
-    set_by_turns(keeper(), toffee, false)
+    edit_treat(keeper(), toffee, it => { it.by_turns = false })
     tab.reload()
     expect tab.is_visible("Saved until Mar 22, 2027, then one a week")
     expect tab.is_visible("If every allowance is taken: 2 bars left over")
@@ -152,8 +144,7 @@ test "a week that had turns counts toward the pace, and one that had none doesn'
     expect take_next_week(toffee) == [] and take_next_week(toffee).size == 1
     open_next_week()
     open_next_week()
-    expect keeper().send(Server.cupboard.story(toffee)).treat.outlook.recent
-      == Pace { ordered: 1, allowed: 2, weeks: 2 }
+    expect listing(keeper(), toffee).outlook.recent == Pace { ordered: 1, allowed: 2, weeks: 2 }
   })
 }
 
@@ -161,7 +152,7 @@ test "a week that had turns counts toward the pace, and one that had none doesn'
 test "a storekeeper sees who had each week's turns, and a crew member only their own" {
   play(() => {
     toffee = stock_toffee(10)
-    _ = signed_in("Bo").send(Server.account.rename(Edit.of("Bo", "Ann")))
+    rename(signed_in("Bo"), "Ann")
     set_wanted("admin", toffee, false)
     set_wanted("Bo", toffee, false)
     expect take_next_week(toffee) == ["Ann"]

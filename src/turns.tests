@@ -1,18 +1,16 @@
 // Who gets the turns at a scarce treat.
 import calls { Seen }
 import test_tabs { css }
-import server/scenarios { TestClient, kill, start }
-import ../share/goods { Details }
+import server/scenarios { TestClient }
 import ./counter
 import ./cupboard
 import ./main { play }
 import ./people
 import ./season
 import ./station {
-  count_shelf, hand_out_all, id_of, joined, lines_of, move_flight, on_shelf, open_week, opening,
-  order_treat, parcels, set_by_turns, signed_in, wait_days,
+  add_treat, count_shelf, edit_treat, hand_out_all, id_of, joined, lines_of, move_flight, on_shelf,
+  open_week, opening, order_treat, parcels, restart, signed_in, wait_days,
 }
-import ./stock
 
 with scenarios
 
@@ -22,7 +20,7 @@ pub const crew: List<Text> = ["admin", "Ann", "Bo"]
 pub fn stock_toffee(count: Int, by_turns: Bool = true) -> Text {
   _ = (joined("Ann"), joined("Bo"))
   move_flight(keeper(), "2027-05-10")
-  keeper().send(Server.stock.add(Details { name: "Toffee", by_turns }, count))
+  add_treat(keeper(), "Toffee", count, by_turns: by_turns)
 }
 
 // A session lasts for 30 days, and these scenes for longer.
@@ -108,8 +106,7 @@ test "a turn is for one unit, and is spent even if it isn't ordered or is cancel
     }
 
     expect take_next_week(toffee) == crew.filter(name => name != first and name != second)
-    kill()
-    start([])
+    restart()
     expect take_next_week(toffee) == [first]
     expect take_next_week(toffee) == [second]
   })
@@ -171,7 +168,7 @@ test "turns are fixed when the week opens, and a stale plan opens none" with tes
     keeper().send(stale)
 
     lucky = holders(toffee)
-    set_by_turns(keeper(), toffee, false)
+    edit_treat(keeper(), toffee, it => { it.by_turns = false })
     move_flight(keeper(), "2027-06-07")
     set_wanted(lucky[0], toffee, false)
     expect lucky.size == 2 and holders(toffee) == lucky
@@ -190,7 +187,7 @@ test "45 people share 500 bars over 37 weeks" {
   play(() => {
     for n in 1..45 { _ = joined("p{n}") }
     move_flight(keeper(), "2027-11-15")
-    toffee = keeper().send(Server.stock.add(Details { name: "Toffee", by_turns: true }, 500))
+    toffee = add_treat(keeper(), "Toffee", 500, by_turns: true)
     var bars = Map<Text, Int>()
     for week in 1..=37 {
       open_next_week()
@@ -231,9 +228,7 @@ test "each treat has its own lot" {
   play(() => {
     _ = stock_toffee(10)
     office = keeper()
-    for n in 1..90 {
-      _ = office.send(Server.stock.add(Details { name: "Treat {n}", by_turns: true }, 10))
-    }
+    for n in 1..90 { _ = add_treat(office, "Treat {n}", 10, by_turns: true) }
 
     open_next_week()
     won = crew.map(name => lines_of(signed_in(name)).size)
@@ -256,7 +251,8 @@ test "the setting starts off, and a storekeeper sets it when adding or editing" 
 
     treats = keeper().send(Server.cupboard.list())
     expect treats.map(it => it.details.by_turns) == [true, false]
-    expect set_by_turns(joined("Ann"), treats[1].id, true) fails e and e.kind is :forbidden
+    expect edit_treat(joined("Ann"), treats[1].id, it => { it.by_turns = true }) fails e
+      and e.kind is :forbidden
 
     for treat in treats {
       tab.visit("/cupboard/{treat.id}")

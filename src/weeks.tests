@@ -4,8 +4,8 @@ import server/scenarios { wait }
 import ./main { play, play_in_zone }
 import ./people
 import ./station {
-  Station, add_treat, allowances, id_of, move_flight, open_station, open_week, set_unit, signed_in,
-  stocked_station, wait_days,
+  Station, add_treat, allowances, edit_treat, id_of, move_flight, open_station, open_week, opening,
+  signed_in, stocked_station, wait_days,
 }
 import ./stock
 
@@ -60,9 +60,9 @@ test "once the flight is due, no week opens until it has a new date" {
 test "a week doesn't open with allowances that the storekeeper hasn't seen" {
   play(() => {
     Station { keeper, ann, fudge, .. } = stocked_station()
-    seen = Seen.of(keeper.send(Server.weeks.plan()).opening)
+    stale = opening(keeper)
     ann.send(Server.tastes.set_wanted(fudge, false))
-    expect keeper.send(Server.weeks.open(seen)) fails e and e.code == "changed_elsewhere"
+    expect keeper.send(stale) fails e and e.code == "changed_elsewhere"
   })
 }
 
@@ -71,7 +71,7 @@ test "a week doesn't open in boxes if the storekeeper agreed to bars" with test_
     Station { keeper, ann, fudge, .. } = stocked_station()
     tab = keeper.open_tab("/weeks")
     tab.click("Open week 1")
-    set_unit(keeper, fudge, :box)
+    edit_treat(keeper, fudge, it => { it.unit = :box })
     wait(5s)
     tab.click("Open it")
     expect allowances(ann) == []

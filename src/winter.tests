@@ -1,7 +1,7 @@
 // Plays random winters on the real server and on the model in plain_winter.tests, and compares the
 // two after each step.
 import calls { Edit, ExportCall, Seen }
-import server/scenarios { TestClient, kill, start, wait }
+import server/scenarios { TestClient, wait }
 import ../share/rationing { day }
 import ./counter { OrderId, Parcel }
 import ./cupboard
@@ -10,12 +10,11 @@ import ./orders { Portion }
 import ./people
 import ./plain_winter { Member, Model, OrderKey, Shelf }
 import ./station {
-  Station, add_treat, address_of, count_shelf, id_of, joined, lines_of, move_flight, open_station,
-  parcels, set_by_turns, signed_in, taking_out,
+  Station, add_treat, address_of, count_shelf, edit_treat, id_of, joined, lines_of, move_flight,
+  open_station, opening, parcels, restart, signed_in, taking_out,
 }
 import ./tastes
 import ./turns
-import ./weeks
 
 pub type Few = Int where 0 <= it <= 9
 
@@ -194,7 +193,7 @@ fn Winter.take_step(edit self, step: Step) {
     :set_wanted(who, treat, is_wanted) =>
       @set_wanted(@someone(who), treat % @treat_ids.size, is_wanted)
     :set_by_turns(treat, by_turns) => {
-      set_by_turns(keeper, @treat_ids[treat % @treat_ids.size], by_turns)
+      edit_treat(keeper, @treat_ids[treat % @treat_ids.size], it => { it.by_turns = by_turns })
       @model.shelves[treat % @treat_ids.size].by_turns = by_turns
     }
     :join => @join()
@@ -205,10 +204,7 @@ fn Winter.take_step(edit self, step: Step) {
       move_flight(keeper, "{day("2027-03-01").plus_days(@model.flight) else panic("that's soon")}")
     }
     :open_after(days) => @open_after(days)
-    :restart => {
-      kill()
-      start([])
-    }
+    :restart => restart()
   }
 }
 
@@ -321,8 +317,7 @@ fn Winter.open_after(edit self, days: Int) {
   // The days that have passed can change the cupboard before a week opens.
   @compare_cupboard()
 
-  opening = Server.weeks.open(Seen.of(@keeper().send(Server.weeks.plan()).opening))
-  has_opened = is_accepted(@keeper(), opening)
+  has_opened = is_accepted(@keeper(), opening(@keeper()))
   lucky = @listed_turns().filter(it => it.0 == @model.week + 1).map(it => (it.1, it.2))
   expect has_opened == @model.open_week(lucky: lucky)
 }
