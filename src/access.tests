@@ -10,8 +10,8 @@ import ./orders
 import ./people
 import ./station {
   Station, add_treat, count_shelf, hand_out_all, id_of, joined, latest_receipt, lines_of,
-  move_flight, open_station, open_week, order_treat, ordering, signed_in, stocked_station,
-  taking_out, wait_days,
+  move_flight, open_next_week, open_station, open_week, order_treat, ordering, signed_in,
+  stocked_station, taking_out,
 }
 import ./stock
 import ./tastes
@@ -172,10 +172,7 @@ fn expect_owner_is_hidden(steps: [Step]) {
         :undo => keeper.send(Server.counter.undo(latest_receipt(keeper)))
         :owner_cancels => owner.send(Server.counter.cancel(parcel_for(keeper, name)))
         :keeper_cancels => keeper.send(Server.counter.cancel(parcel_for(keeper, name)))
-        :open_next_week => {
-          wait_days(7)
-          open_week(keeper)
-        }
+        :open_next_week => open_next_week(keeper)
       }
     }
 
@@ -242,8 +239,7 @@ fn expect_turn_is_hidden(steps: [TurnStep]) {
     open_week(keeper)
     bo.send(Server.tastes.set_wanted(toffee, true))
     count_shelf(keeper, toffee, 10)
-    wait_days(7)
-    open_week(keeper)
+    open_next_week(keeper)
     expect has_turn(bo)
 
     // A scene can't fix the lot, so one of the two stays out of it.
@@ -253,8 +249,7 @@ fn expect_turn_is_hidden(steps: [TurnStep]) {
       () => keeper.post_call(Server.tastes.set_wanted(toffee, false)),
       () => ann.post_call(Server.tastes.set_wanted(toffee, false)),
     )
-    wait_days(7)
-    open_week(keeper)
+    open_next_week(keeper)
     for member in [copy keeper, copy ann] { member.send(Server.tastes.set_wanted(toffee, true)) }
     expect has_turn(ann) != has_turn(keeper)
 
@@ -263,10 +258,7 @@ fn expect_turn_is_hidden(steps: [TurnStep]) {
       match step {
         :order => order_treat(holder, toffee, 1)
         :hand_out => hand_out_all(keeper)
-        :open_next_week => {
-          wait_days(7)
-          open_week(keeper)
-        }
+        :open_next_week => open_next_week(keeper)
       }
     }
 

@@ -2,8 +2,8 @@ import test_tabs { css }
 import server/scenarios { becomes_true, wait }
 import ./main { play }
 import ./station {
-  Station, allowances, count_shelf, hand_out_all, latest_receipt, on_shelf, open_station, open_week,
-  order_treat, parcels, rename, wait_days,
+  Station, allowances, count_shelf, hand_out_all, latest_receipt, on_shelf, open_next_week,
+  open_station, open_week, order_treat, parcels, rename, wait_days,
 }
 
 with scenarios
@@ -189,8 +189,7 @@ test "someone sees their past orders, and gives back one that they never collect
     order_treat(bo, fudge, 1)
     hand_out_all(keeper)
     for quantity in [2, 0] {
-      wait_days(7)
-      open_week(keeper)
+      open_next_week(keeper)
       order_treat(ann, fudge, quantity)
     }
 

@@ -2,8 +2,8 @@ import test_tabs { BrowserTab, css, in_row }
 import server/scenarios { TestClient }
 import ./main { play, play_in_zone }
 import ./station {
-  Station, add_treat, count_shelf, listing, move_flight, open_station, open_week, order_treat,
-  signed_in, stocked_station, wait_days,
+  Station, add_treat, count_shelf, listing, move_flight, open_next_week, open_station, open_week,
+  order_treat, signed_in, stocked_station, wait_days,
 }
 import ./weeks
 
@@ -25,8 +25,7 @@ test "a forecast leaves out the week's allowances until that week is over" {
 test "a forecast doesn't count the open week again if the clock is set back before it" {
   play(() => {
     Station { keeper, ann, fudge, .. } = open_station()
-    wait_days(7)
-    open_week(keeper)
+    open_next_week(keeper)
     on_monday = listing(ann, fudge).outlook
     scenarios.move_clock(each(-10h, -240h))
     expect listing(ann, fudge).outlook == on_monday
@@ -39,8 +38,7 @@ test "the crew's pace comes from the last four finished weeks" {
     fudge = open_station().fudge
     for quantity in [3, 1, 0, 2, 2] {
       order_treat(signed_in("ann"), fudge, quantity)
-      wait_days(7)
-      open_week(signed_in("admin"))
+      open_next_week(signed_in("admin"))
     }
 
     order_treat(signed_in("ann"), fudge, 3)
@@ -68,8 +66,7 @@ test "a week with no allowance doesn't count toward the pace" {
     keeper = stocked_station().keeper
     toffee = add_treat(keeper, "Toffee", 27)
     open_week(keeper)
-    wait_days(7)
-    open_week(keeper)
+    open_next_week(keeper)
     expect listing(keeper, toffee).share?.each == 1
       and listing(keeper, toffee).outlook.recent is none
   })
@@ -170,8 +167,7 @@ test "the cupboard warns when the crew's pace wouldn't reach the flight" with te
   play(() => {
     Station { keeper, ann, bo, fudge, .. } = open_station()
     for member in [copy keeper, copy ann, bo] { order_treat(member, fudge, 3) }
-    wait_days(7)
-    open_week(keeper)
+    open_next_week(keeper)
 
     // 82 bars will be left on March 15, which is nine weeks' worth.
     tab = ann.open_tab("/cupboard")
@@ -192,8 +188,7 @@ test "a forecast's date has its year, in the cupboard and on a treat's page" wit
     (ginger, toffee) = (add_treat(keeper, "Ginger", 114), add_treat(keeper, "Toffee", 7))
     open_week(keeper)
     for member in [copy keeper, copy ann] { order_treat(member, ginger, 1) }
-    wait_days(7)
-    open_week(keeper)
+    open_next_week(keeper)
     expect_forecast(ann, ginger, "Lasts until Mar 27, 2028, with 21 weeks to spare")
     expect_forecast(ann, toffee, "Saved until Oct 18, 2027, then one a week")
   })
@@ -204,8 +199,7 @@ test "the date on which a treat would run out has its year" with test_tabs {
   play(() => {
     Station { keeper, ann, bo, fudge, .. } = open_station()
     for member in [copy keeper, copy ann, bo] { order_treat(member, fudge, 3) }
-    wait_days(7)
-    open_week(keeper)
+    open_next_week(keeper)
     move_flight(keeper, "2027-05-24")
     expect_forecast(ann, fudge, "Would run out May 17, 2027, so allowances will slow it")
   })

@@ -4,8 +4,8 @@ import server/scenarios { TestClient }
 import ./cupboard { expect_forecast }
 import ./main { play }
 import ./station {
-  Station, count_shelf, hand_out_all, lines_of, open_station, open_week, order_treat,
-  stocked_station, taking_out, wait_days,
+  Station, count_shelf, hand_out_all, lines_of, open_next_week, open_station, open_week,
+  order_treat, stocked_station, taking_out, wait_days,
 }
 
 with scenarios, test_tabs
@@ -17,11 +17,6 @@ fn take_all_fudge(station: Station) {
   }
 
   hand_out_all(station.keeper)
-}
-
-fn open_next_week(keeper: TestClient) {
-  wait_days(7)
-  open_week(keeper)
 }
 
 // `left_at_pace` is none if the chart and its figures should leave out the crew's pace.
@@ -43,9 +38,8 @@ test "a treat whose allowances are all taken lasts just until the flight, even a
     station = stocked_station()
     Station { keeper, ann, fudge, .. } = station
     count_shelf(keeper, fudge, 50)
-    for week in 1..=each(0, 1, 4) {
-      if week > 1 { wait_days(7) }
-      open_week(keeper)
+    for _ in 0..each(0, 1, 4) {
+      open_next_week(keeper)
       take_all_fudge(station)
     }
 

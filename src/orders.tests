@@ -4,7 +4,8 @@ import ./main { play }
 import ./people
 import ./station {
   Station, add_treat, allowances, count_shelf, hand_out_all, id_of, joined, lines_of, move_flight,
-  open_station, open_week, order_treat, ordering, sign_in_by_form, stocked_station, wait_days,
+  open_next_week, open_station, open_week, order_treat, ordering, sign_in_by_form, stocked_station,
+  wait_days,
 }
 import ./tastes
 
@@ -45,8 +46,7 @@ test "nothing that happens in a week changes its allowances, and all of it count
     order_treat(ann, mocha, 4)
 
     // Ten weeks are left again. Bo's order is set aside, which leaves 59 bars of fudge for three.
-    wait_days(7)
-    open_week(keeper)
+    open_next_week(keeper)
     expect allowances(ann) == ["2 Mocha", "5 Toffee"]
     expect allowances(bo) == ["1 Fudge", "2 Mocha", "5 Toffee"] and allowances(cy) == allowances(bo)
   })
@@ -56,8 +56,7 @@ test "an order that arrives after the next week has opened is refused" {
   play(() => {
     Station { keeper, ann, fudge, .. } = open_station()
     late = ordering(ann, fudge, 3)
-    wait_days(7)
-    open_week(keeper)
+    open_next_week(keeper)
     expect ann.send(late) fails e and e.message == "Week 1 isn't open for orders."
   })
 }

@@ -8,9 +8,9 @@ import ./main { play }
 import ./season
 import ./station {
   Station, allowances, hand_out_all, joined, lines_of, move_flight, on_shelf, open_station,
-  open_week, opening, order_treat, ordering, parcels, signed_in, stocked_station, taking_out,
+  open_week, opening, order_treat, ordering, parcels, signed_in, stock_toffee, stocked_station,
+  taking_out,
 }
-import ./turns { stock_toffee }
 
 with scenarios
 

@@ -22,15 +22,22 @@ import ./weeks
 
 // ## The station
 
+// The admin keeps the store, Ann and Bo are the crew, and there are ten weeks to go. Returns the
+// three in that order. Scenes fill its cupboard with `stocked_station` or `stock_toffee`.
+fn empty_station() -> (TestClient, TestClient, TestClient) {
+  (keeper, ann, bo) = (signed_in("admin"), joined("Ann"), joined("Bo"))
+  move_flight(keeper, "2027-05-10")
+  (keeper, ann, bo)
+}
+
 // `fudge` and `mocha` are the treats' ids.
 pub data Station { keeper: TestClient, ann: TestClient, bo: TestClient, fudge: Text, mocha: Text }
 
-// There are ten weeks to go. All three people want the 100 bars of fudge, which makes 3 each. Bo
-// doesn't want the 95 of mocha, which makes 4 each for the other two.
+// All three people want the 100 bars of fudge, which makes 3 each. Bo doesn't want the 95 of mocha,
+// which makes 4 each for the other two.
 pub fn stocked_station() -> Station {
-  (keeper, ann, bo) = (signed_in("admin"), joined("Ann"), joined("Bo"))
+  (keeper, ann, bo) = empty_station()
   (fudge, mocha) = (add_treat(keeper, "Fudge", 100), add_treat(keeper, "Mocha", 95))
-  move_flight(keeper, "2027-05-10")
   bo.send(Server.tastes.set_wanted(mocha, false))
   Station { keeper, ann, bo, fudge, mocha }
 }
@@ -40,6 +47,11 @@ pub fn open_station() -> Station {
   station = stocked_station()
   open_week(station.keeper)
   station
+}
+
+// For scenes about turns. The cupboard has only toffee, which all three want. Returns its id.
+pub fn stock_toffee(count: Int, by_turns: Bool = true) -> Text {
+  add_treat(empty_station().0, "Toffee", count, by_turns: by_turns)
 }
 
 pub fn restart() {
@@ -103,6 +115,12 @@ pub fn opening(keeper: TestClient) -> calls.ExportCall<()> {
 }
 
 pub fn open_week(keeper: TestClient) { keeper.send(opening(keeper)) }
+
+// Waits for seven days first, unless this is week 1.
+pub fn open_next_week(keeper: TestClient) {
+  if keeper.send(Server.season.get()).week > 0 { wait_days(7) }
+  open_week(keeper)
+}
 
 pub fn wait_days(days: Int) { wait(24h * days) }
 
@@ -179,6 +197,39 @@ pub fn hand_out_all(keeper: TestClient) {
 
 pub fn latest_receipt(keeper: TestClient) -> Seen<Receipt> {
   Seen.of(keeper.send(Server.counter.handed_out())[0].receipt)
+}
+
+// ## Turns, week after week
+// A session lasts for 30 days, and these scenes for longer. So they go by people's names, and sign
+// in for each step.
+
+pub const crew: List<Text> = ["admin", "Ann", "Bo"]
+
+pub fn keeper() -> TestClient { signed_in("admin") }
+
+pub fn set_wanted(name: Str, treat_id: Str, is_wanted: Bool) {
+  signed_in(name).send(Server.tastes.set_wanted(treat_id, is_wanted))
+}
+
+// Those who have an allowance of the treat this week, each named once for each unit.
+pub fn holders(treat_id: Str) -> List<Text> {
+  disabled = keeper().send(Server.people.list()).filter(it => it.is_disabled).map(it => it.name)
+  crew.filter(name => not disabled.has(name)).flat_map(name => {
+    line = lines_of(signed_in(name)).first_where(it => it.treat_id == treat_id)
+    List.filled(line?.allowance else 0, name)
+  })
+}
+
+// Opens the next week, in which every allowance is ordered and handed out. Returns its `holders`.
+pub fn take_next_week(treat_id: Str) -> List<Text> {
+  open_next_week(keeper())
+  names = holders(treat_id)
+  for name in names {
+    order_treat(signed_in(name), treat_id, names.count(it => it == name))
+  }
+
+  hand_out_all(keeper())
+  names
 }
 
 // ## Screens

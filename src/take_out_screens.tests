@@ -4,7 +4,8 @@ import server/scenarios { TestClient, wait }
 import ./main { play }
 import ./station {
   Station, add_treat, allowances, count_shelf, hand_out_all, joined, listing, on_shelf,
-  open_station, open_week, order_treat, restart, shown, stocked_station, taking_out, wait_days,
+  open_next_week, open_station, open_week, order_treat, restart, shown, stocked_station, taking_out,
+  wait_days,
 }
 
 with scenarios, test_tabs
@@ -55,8 +56,7 @@ test "a take-out is nobody's order" {
     expect on_shelf(ann, fudge) == 67 and shown(ann, "/cupboard/{fudge}", "td").has("3 of 9")
     expect order_screens(keeper, ann) == orders
 
-    wait_days(7)
-    open_week(keeper)
+    open_next_week(keeper)
     expect allowances(ann)[0] == "2 Fudge"
     expect listing(ann, fudge).outlook.recent?.ordered == 3
   })
@@ -76,8 +76,7 @@ test "the forecast and the chart go on from what's left, and this week's allowan
     Station { keeper, ann, bo, fudge, .. } = open_station()
     for member in [copy keeper, copy ann, bo] { order_treat(member, fudge, 3) }
     hand_out_all(keeper)
-    wait_days(7)
-    open_week(keeper)
+    open_next_week(keeper)
     tab = ann.open_tab("/cupboard")
     expect tab.texts(in_row("Fudge", css("td")))[1..]
       == ["91 bars", "3 each", "3 each", "Lasts just until the flight"]

@@ -4,7 +4,7 @@ import ./counter
 import ./main { play }
 import ./station {
   Station, allowances, count_shelf, edit_treat, hand_out_all, latest_receipt, move_flight, on_shelf,
-  open_station, open_week, order_treat, stocked_station, taking_out, wait_days,
+  open_next_week, open_station, open_week, order_treat, stocked_station, taking_out, wait_days,
 }
 
 with scenarios
@@ -47,8 +47,7 @@ test "a take-out leaves enough for every order that's waiting or may still be pl
   play(() => {
     Station { keeper, ann, bo, fudge, .. } = open_station()
     order_treat(ann, fudge, 2)
-    wait_days(7)
-    open_week(keeper)
+    open_next_week(keeper)
     order_treat(bo, fudge, 1)
     expect keeper.send(taking_out(fudge, each(90, 101))) fails e
       and e.message

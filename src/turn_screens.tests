@@ -5,9 +5,12 @@ import ../share/forecast { Pace }
 import ../share/goods { Details }
 import ./main { play }
 import ./people
-import ./station { add_treat, count_shelf, edit_treat, id_of, listing, rename, shown, signed_in }
+import ./station {
+  add_treat, count_shelf, crew, edit_treat, holders, id_of, keeper, listing, open_next_week, rename,
+  set_wanted, shown, signed_in, stock_toffee, take_next_week,
+}
 import ./stock
-import ./turns { crew, holders, keeper, open_next_week, set_wanted, stock_toffee, take_next_week }
+import ./turns
 
 with scenarios, test_tabs
 
@@ -34,7 +37,7 @@ test "the first screen says whether it's your turn, whatever the setting has sin
   play(() => {
     toffee = stock_toffee(10)
     _ = add_treat(keeper(), "Fudge", 30)
-    open_next_week()
+    open_next_week(keeper())
     edit_treat(keeper(), toffee, it => { it.by_turns = each(true, false) })
     lucky = holders(toffee)[0]
     tab = signed_in(lucky).open_tab("/")
@@ -60,7 +63,7 @@ test "too few for one each has a 'yet' exactly when waiting can help" {
   play(() => {
     toffee = stock_toffee(2, by_turns: false)
     _ = add_treat(keeper(), "Halva", 3)
-    open_next_week()
+    open_next_week(keeper())
     expect remarks("Ann") == ["Too few for one each", "Too few for one each yet"]
     set_wanted("Bo", toffee, false)
     expect remarks("Ann") == ["Too few for one each yet", "Too few for one each yet"]
@@ -71,7 +74,7 @@ test "the cupboard and a treat's page show turns in place of an allowance, for p
   play(() => {
     toffee = stock_toffee(19)
     _ = take_next_week(toffee)
-    open_next_week()
+    open_next_week(keeper())
     tab = signed_in("Bo").open_tab("/cupboard")
     expect tab.texts(css("td"))[..3] == ["Toffee", "18 bars", "2 turns"]
 
@@ -88,7 +91,7 @@ test "two bottles are saved for the last two weeks, once a storekeeper sets them
   play(() => {
     _ = stock_toffee(7, by_turns: false)
     syrup = keeper().send(Server.stock.add(Details { name: "Syrup", unit: :bottle }, 2))
-    open_next_week()
+    open_next_week(keeper())
     without_turns: List<Text> = ["Too few for one each yet", "Too few for one each"]
     expect remarks("Ann") == without_turns
     expect edit_treat(signed_in("Ann"), syrup, it => { it.by_turns = true }) fails e
@@ -114,7 +117,7 @@ test "the forecast, the slider and the chart follow the setting" {
   play(() => {
     toffee = stock_toffee(25)
     _ = add_treat(keeper(), "Fudge", 100, by_turns: true)
-    open_next_week()
+    open_next_week(keeper())
     tab = signed_in("Ann").open_tab("/cupboard")
     expect tab.texts(css("td"))[..5]
       == ["Fudge", "100 bars", "3 each", "3 each", "Lasts just until the flight"]
@@ -142,8 +145,8 @@ test "a week that had turns counts toward the pace, and one that had none doesn'
   play(() => {
     toffee = stock_toffee(9)
     expect take_next_week(toffee) == [] and take_next_week(toffee).size == 1
-    open_next_week()
-    open_next_week()
+    open_next_week(keeper())
+    open_next_week(keeper())
     expect listing(keeper(), toffee).outlook.recent == Pace { ordered: 1, allowed: 2, weeks: 2 }
   })
 }

@@ -1,63 +1,21 @@
 // Who gets the turns at a scarce treat.
 import calls { Seen }
 import test_tabs { css }
-import server/scenarios { TestClient }
+import server/scenarios
 import ./counter
 import ./cupboard
 import ./main { play }
 import ./people
-import ./season
 import ./station {
-  add_treat, count_shelf, edit_treat, hand_out_all, id_of, joined, lines_of, move_flight, on_shelf,
-  open_week, opening, order_treat, parcels, restart, signed_in, wait_days,
+  add_treat, count_shelf, crew, edit_treat, hand_out_all, holders, id_of, joined, keeper, lines_of,
+  move_flight, on_shelf, open_next_week, opening, order_treat, parcels, restart, set_wanted,
+  signed_in, stock_toffee, take_next_week,
 }
 
 with scenarios
 
-pub const crew: List<Text> = ["admin", "Ann", "Bo"]
-
-// There are ten weeks to go, and all three people want the toffee. Returns its id.
-pub fn stock_toffee(count: Int, by_turns: Bool = true) -> Text {
-  _ = (joined("Ann"), joined("Bo"))
-  move_flight(keeper(), "2027-05-10")
-  add_treat(keeper(), "Toffee", count, by_turns: by_turns)
-}
-
-// A session lasts for 30 days, and these scenes for longer.
-pub fn keeper() -> TestClient { signed_in("admin") }
-
-pub fn open_next_week() {
-  if keeper().send(Server.season.get()).week > 0 { wait_days(7) }
-  open_week(keeper())
-}
-
-// Those who have an allowance of the treat this week, each named once for each unit.
-pub fn holders(treat_id: Str) -> List<Text> {
-  disabled = keeper().send(Server.people.list()).filter(it => it.is_disabled).map(it => it.name)
-  crew.filter(name => not disabled.has(name)).flat_map(name => {
-    line = lines_of(signed_in(name)).first_where(it => it.treat_id == treat_id)
-    List.filled(line?.allowance else 0, name)
-  })
-}
-
-// Opens the next week, in which every allowance is ordered and handed out. Returns its `holders`.
-pub fn take_next_week(treat_id: Str) -> List<Text> {
-  open_next_week()
-  names = holders(treat_id)
-  for name in names {
-    order_treat(signed_in(name), treat_id, names.count(it => it == name))
-  }
-
-  hand_out_all(keeper())
-  names
-}
-
 fn totals(weeks: [List<Text>]) -> List<Int> {
   crew.map(name => weeks.flat_map(names => names).count(it => it == name)).sorted()
-}
-
-pub fn set_wanted(name: Str, treat_id: Str, is_wanted: Bool) {
-  signed_in(name).send(Server.tastes.set_wanted(treat_id, is_wanted))
 }
 
 test "25 bars go by turns until there's one each, and none is left" {
@@ -86,7 +44,7 @@ test "a turn is for one unit, and is spent even if it isn't ordered or is cancel
   set_time_limit(2m)
   play(() => {
     toffee = stock_toffee(10)
-    open_next_week()
+    open_next_week(keeper())
     [first] = holders(toffee) else panic("there's one turn")
     expect order_treat(signed_in(first), toffee, 2) fails e
       and e.message == "Your allowance of Toffee is 1 bar."
@@ -96,7 +54,7 @@ test "a turn is for one unit, and is spent even if it isn't ordered or is cancel
         and e.message == "Your allowance of Toffee is 0 bars."
     }
 
-    open_next_week()
+    open_next_week(keeper())
     hand_out_all(keeper())
     [second] = holders(toffee) else panic("there's one turn")
     expect second != first
@@ -190,7 +148,7 @@ test "45 people share 500 bars over 37 weeks" {
     toffee = add_treat(keeper(), "Toffee", 500, by_turns: true)
     var bars = Map<Text, Int>()
     for week in 1..=37 {
-      open_next_week()
+      open_next_week(keeper())
       turns = keeper().send(Server.turns.list(toffee)).filter(turn => turn.week == week)
       expect turns.size == if week <= 18 { 13 } else { 14 }
       for turn in turns {
@@ -214,7 +172,7 @@ test "over 30 fresh starts, everyone has the first turn at least once" {
   for _ in 0..30 {
     play(() => {
       toffee = stock_toffee(10)
-      open_next_week()
+      open_next_week(keeper())
       for name in holders(toffee) { _ = winners.add(name) }
     })
   }
@@ -230,7 +188,7 @@ test "each treat has its own lot" {
     office = keeper()
     for n in 1..90 { _ = add_treat(office, "Treat {n}", 10, by_turns: true) }
 
-    open_next_week()
+    open_next_week(keeper())
     won = crew.map(name => lines_of(signed_in(name)).size)
     expect won.sum() == 90 and won.all(count => count >= 5)
   })
