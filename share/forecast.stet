@@ -9,6 +9,10 @@ pub data Pace { ordered: Size, allowed: Size, weeks: Size } where weeks > 0
 // flight nears, so its pace says nothing about what will be left.
 fn Pace.is_modest(self) -> Bool { 4 * @ordered <= 3 * @allowed }
 
+pub fn Pace.left_after(self, stock: Size, weeks: Size) -> Size {
+  max(0, stock - (@ordered * weeks).ceil_div(@weeks))
+}
+
 // Where a treat will stand when the next week opens. That's the week of `monday`.
 pub data Outlook {
   monday: Date,
@@ -39,12 +43,6 @@ pub fn Outlook.next_share(self) -> Share {
   Share(@stock, @weeks_left, @takers, by_turns: @by_turns)
 }
 
-// Until the crew has a pace, suppose that everyone takes their allowance.
-pub fn Outlook.pace(self) -> Pace {
-  allowed = @next_share().total()
-  @recent else Pace { ordered: allowed, allowed, weeks: 1 }
-}
-
 // Each remaining week's share, if everyone always takes their allowance.
 pub fn Outlook.full_shares(self) -> List<Share> {
   var shares = List<Share>(), stock = @stock
@@ -55,11 +53,6 @@ pub fn Outlook.full_shares(self) -> List<Share> {
   }
 
   shares
-}
-
-pub fn Outlook.left_at_pace(self, weeks: Size) -> Size {
-  pace = @pace()
-  max(0, @stock - (pace.ordered * weeks).ceil_div(pace.weeks))
 }
 
 pub fn Outlook.verdict(self) -> Verdict {
@@ -97,7 +90,8 @@ pub fn Outlook.verdict(self) -> Verdict {
   if rounds == 0 { return :too_few }
   if rounds < @weeks_left { return :saved_for(@weeks_left - rounds) }
 
-  pace = @pace()
+  // The allowances make it last until the flight, and only a pace can say more than that.
+  pace = @recent else return :lasts(@weeks_left)
   if pace.ordered == 0 { return :untouched }
   weeks = @stock * pace.weeks / pace.ordered
   if weeks < @weeks_left { return :falls_short(weeks) }
@@ -105,6 +99,7 @@ pub fn Outlook.verdict(self) -> Verdict {
 }
 
 // A chart leaves out a pace that would show more left over than the verdict promises.
-pub fn Outlook.shows_pace(self) -> Bool {
-  @recent is some(pace) and (pace.is_modest() or @verdict() is not :lasts(_))
+pub fn Outlook.charted_pace(self) -> Pace? {
+  pace = try @recent
+  if pace.is_modest() or @verdict() is not :lasts(_) { pace } else { none }
 }

@@ -9,34 +9,34 @@ test "what rounding leaves over raises the last weeks' allowances" {
 }
 
 test "a treat lasts for as many whole weeks as the crew's pace allows" {
-  expect outlook(100, 10, 3, recent: Pace { ordered: 15, allowed: 20, weeks: 2 }).verdict()
-    == :lasts(13)
-  expect outlook(100, 10, 3, recent: Pace { ordered: 15, allowed: 20, weeks: 2 }).left_at_pace(3)
-    == 77
+  slow = Pace { ordered: 15, allowed: 20, weeks: 2 }
+  expect outlook(100, 10, 3, recent: slow).verdict() == :lasts(13) and slow.left_after(100, 3) == 77
 
   steady = outlook(100, 10, 3, recent: Pace { ordered: 40, allowed: 60, weeks: 4 })
   expect steady.verdict() == :lasts(10) and steady.delayed_by(1).verdict() == :falls_short(10)
-  expect steady.left_at_pace(11) == 0
+  expect steady.recent?.left_after(100, 11) == 0
 }
 
 test "a treat lasts just until the flight with no pace, or one of over three quarters" {
   unpaced = outlook(100, 10, 3)
-  expect unpaced.verdict() == :lasts(10) and not unpaced.shows_pace()
+  expect unpaced.verdict() == :lasts(10) and unpaced.charted_pace() is none
 
   modest = outlook(400, 10, 3, recent: Pace { ordered: 75, allowed: 100, weeks: 3 })
-  expect modest.verdict() == :lasts(16) and modest.shows_pace()
-  expect modest.delayed_by(6).verdict() == :lasts(16) and modest.delayed_by(6).shows_pace()
+  expect modest.verdict() == :lasts(16) and modest.charted_pace() == modest.recent
+  expect modest.delayed_by(6).verdict() == :lasts(16)
+    and modest.delayed_by(6).charted_pace() == modest.recent
 
   keen = outlook(400, 10, 3, recent: Pace { ordered: 76, allowed: 100, weeks: 3 })
-  expect keen.verdict() == :lasts(10) and not keen.shows_pace()
-  expect keen.delayed_by(5).verdict() == :lasts(15) and not keen.delayed_by(5).shows_pace()
-  expect keen.delayed_by(6).verdict() == :falls_short(15) and keen.delayed_by(6).shows_pace()
+  expect keen.verdict() == :lasts(10) and keen.charted_pace() is none
+  expect keen.delayed_by(5).verdict() == :lasts(15) and keen.delayed_by(5).charted_pace() is none
+  expect keen.delayed_by(6).verdict() == :falls_short(15)
+    and keen.delayed_by(6).charted_pace() == keen.recent
 }
 
 test "a treat that's saved or goes by turns has the crew's pace, however much was ordered" {
   recent = Pace { ordered: 9, allowed: 9, weeks: 1 }
-  expect outlook(20, 10, 3, recent: recent).shows_pace()
-  expect Outlook { ..by_turns(20, 10, 3), recent }.shows_pace()
+  expect outlook(20, 10, 3, recent: recent).charted_pace() == recent
+  expect Outlook { ..by_turns(20, 10, 3), recent }.charted_pace() == recent
 }
 
 test "no week of a winter in which everything is taken has a forecast past the flight" (

@@ -3,25 +3,26 @@ import fields
 import locale
 import time { Date }
 import extra/data_table
-import ./chart_axes { Point }
+import ./forecast_lines { Basis, ForecastLine }
 
-data Row { date: Date, paced: Int, full: Int }
+// A figure is none if the chart has no such line, and then it has no column.
+data Row { date: Date, paced: Int?, full: Int? }
 
 Row is fields.Fields
 
-// The two lines have the same dates.
-pub view ForecastTable(paced: [Point], full: [Point], has_pace: Bool) {
-  live rows = List.filled_by(full.size, i => Row {
-    date: full[i].date,
-    paced: paced[i].stock,
-    full: full[i].stock,
+pub view ForecastTable(lines: [ForecastLine]) {
+  fn stock(basis: Basis, week: Size) -> Int? {
+    (try lines.first_where(line => line.basis == basis)).points[week].stock
+  }
+
+  live rows = List.filled_by(lines[0].points.size, week => Row {
+    date: lines[0].points[week].date,
+    paced: stock(:paced, week),
+    full: stock(:full, week),
   })
 
-  live columns = [
-    data_table.column("date", "Left on"),
-    data_table.column("paced", "At the crew's pace"),
-    data_table.column("full", "If every allowance is taken"),
-  ].filter(column => has_pace or column.field != "paced")
+  live columns = [data_table.column("date", "Left on")]
+    + lines.map(line => data_table.column(line.basis.name, line.basis.label))
   live table = data_table.table(@rows, row => "{row.date}", @columns, default_sort: "date")
 
   <details>

@@ -1,22 +1,19 @@
 // A chart of one treat's stock, from the first week to the first flight.
 import locale
 import time { Date }
-import ../../share/forecast { Outlook }
 import ../../share/goods { Unit }
-import ../../share/rationing
 import ../../src/cupboard { TreatStory }
 import ./chart_axes { Axes, Point }
+import ./forecast_lines { forecast_lines }
 import ./forecast_table { ForecastTable }
 
 pub view StockChart(story: TreatStory, first_flight: Date) {
-  live outlook = story.treat.outlook
   live unit = story.treat.details.unit
-  live shows_pace = @outlook.shows_pace()
-  live full = points_ahead(@outlook, first_flight, left_at_full_shares(@outlook))
-  live paced = points_ahead(@outlook, first_flight, left_at_pace(@outlook))
+  live lines = forecast_lines(story.treat.outlook, first_flight)
+  live ahead = @lines.flat_map(line => line.points)
   live past =
-    story.weeks.map(week => Point { date: week.monday, stock: week.share.stock }) + @full[..1]
-  live axes = Axes.around(@past + @full + [Point { date: first_flight, stock: 0 }])
+    story.weeks.map(week => Point { date: week.monday, stock: week.share.stock }) + @ahead[..1]
+  live axes = Axes.around(@past + @ahead + [Point { date: first_flight, stock: 0 }])
 
   <figure>
     <svg
@@ -41,30 +38,31 @@ pub view StockChart(story: TreatStory, first_flight: Date) {
         "First flight, {locale.date(first_flight, :month_and_day)}"
       </text>
 
-      // The lines stretch with the chart, while the dots and the words keep their shape.
+      // The lines stretch with the chart, while the dots and the words keep their shape. They're
+      // drawn in reverse, so that the first in the caption is on top.
       <svg viewBox="0 0 100 100" preserveAspectRatio="none">
-        <polygon points="0,100 {@axes.path(@past)} {@axes.x(@full[0].date)},100"/>
-        <polyline class="full" points={@axes.path(@full)}/>
-        if @shows_pace { <polyline class="paced" points={@axes.path(@paced)}/> }
+        <polygon points="0,100 {@axes.path(@past)} {@axes.x(@ahead[0].date)},100"/>
+        for line in reverse @lines {
+          <polyline class={line.basis.name} points={@axes.path(line.points)}/>
+        }
         <polyline class="past" points={@axes.path(@past)}/>
       </svg>
-      <Dots class="full" axes={@axes} points={@full[1..]} unit={@unit}/>
-      if @shows_pace {
-        <Dots class="paced" axes={@axes} points={@paced[1..]} unit={@unit}/>
+      for line in reverse @lines {
+        <Dots class={line.basis.name} axes={@axes} points={line.points[1..]} unit={@unit}/>
       }
       <Dots class="past" axes={@axes} points={@past} unit={@unit}/>
     </svg>
     <figcaption>
       <span class="past">"Left to divide so far"</span>
-      if @shows_pace and @paced.last() is some(end) {
-        <span class="paced">"At the crew's pace: {@unit.amount(end.stock)} left over"</span>
-      }
-      if @full.last() is some(end) {
-        <span class="full">"If every allowance is taken: {@unit.amount(end.stock)} left over"</span>
+      for line in @lines {
+        end = line.points.last() else continue
+        <span class={line.basis.name}>
+          "{line.basis.label}: {@unit.amount(end.stock)} left over"
+        </span>
       }
     </figcaption>
   </figure>
-  <ForecastTable paced={@paced} full={@full} has_pace={@shows_pace}/>
+  <ForecastTable lines={@lines}/>
 }
 
 view Grid(axes: Axes) {
@@ -90,24 +88,4 @@ view Dots(axes: Axes, points: [Point], unit: Unit, ...g) {
       />
     }
   </g>
-}
-
-// Each of these lists has the stock as the next week opens, and then after each week.
-fn left_at_pace(outlook: Outlook) -> List<Int> {
-  List.filled_by(outlook.weeks_left + 1, weeks => Int(outlook.left_at_pace(weeks)))
-}
-
-fn left_at_full_shares(outlook: Outlook) -> List<Int> {
-  var left: List<Int> = [outlook.stock]
-  for share in outlook.full_shares() { left.push(share.stock - share.total()) }
-  left
-}
-
-// The flight cuts the last week short.
-fn points_ahead(outlook: Outlook, first_flight: Date, stocks: [Int]) -> List<Point> {
-  List.filled_by(stocks.size, weeks => {
-    monday = rationing.monday_after(outlook.monday, weeks)
-    date = if weeks > 0 and monday > first_flight { first_flight } else { monday }
-    Point { date, stock: stocks[weeks] }
-  })
 }
