@@ -11,7 +11,7 @@ import ./state { State }
 import ./tastes
 
 // `share` is how the treat was divided for the open week. `short_by` is how much more has been
-// ordered, or still may be, than there is on the shelf.
+// promised than there is on the shelf.
 pub data ListedTreat {
   key id: Text,
   details: Details,
@@ -52,11 +52,12 @@ export query story(_: User, db: State, now: Now, zone: ServerZone, id: Text) -> 
 
 fn listed(db: State, id: Str, today: Date) -> ListedTreat {
   treat = access.treat(db, id)
-  unclaimed = db.unclaimed(id)
+  spare = treat.on_shelf - db.promised(id)
   opens_on = db.next_opening(today)
   outlook = Outlook {
     monday: opens_on.monday(),
-    stock: if opens_on > today { max(0, treat.free() - unclaimed) } else { treat.free() },
+    // Until the next week is due, suppose that all that's promised will be taken.
+    stock: if opens_on > today { max(0, spare) } else { treat.free() },
     weeks_left: db.weeks_left(opens_on),
     takers: tastes.takers(db, id).size,
     recent: recent_pace(db, id, today),
@@ -68,7 +69,7 @@ fn listed(db: State, id: Str, today: Date) -> ListedTreat {
     details: treat.details,
     on_shelf: treat.on_shelf,
     set_aside: treat.set_aside,
-    short_by: max(0, treat.set_aside + unclaimed - treat.on_shelf),
+    short_by: max(0, -spare),
     share: db.shares.get((id, db.week)),
     outlook,
   }

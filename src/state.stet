@@ -121,9 +121,12 @@ pub fn State.total_ordered(self, treat_id: Str, week: Int) -> Size {
   @order_totals.get((treat_id, week)) else 0
 }
 
-// What may still be ordered in the open week.
-pub fn State.unclaimed(self, treat_id: Str) -> Int {
-  (@shares.get((treat_id, @week))?.total() else 0) - @total_ordered(treat_id, @week)
+// The orders that are waiting, plus what may still be ordered in the open week. `rules.shortfall`
+// works this out for itself, so that it would notice a mistake here.
+pub fn State.promised(self, treat_id: Str) -> Int {
+  waiting = @treats.get(treat_id)?.set_aside else 0
+  allowed = @shares.get((treat_id, @week))?.total() else 0
+  waiting + (allowed - @total_ordered(treat_id, @week))
 }
 
 pub fn State.turns_in(self, treat_id: Str, week: Int) -> Size {

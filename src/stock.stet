@@ -73,7 +73,7 @@ export mutation take_out(
 
   treat = access.treat(db, id)
   unit.check_unchanged(treat.details.unit)
-  check_can_spare(treat, db.unclaimed(id), quantity)
+  check_can_spare(treat, db.promised(id), quantity)
   db.treats.put(id, Treat { ..treat, on_shelf: treat.on_shelf - quantity })
   db.take_outs.insert((id, tx.new_id()), TakeOut {
     at: tx.now,
@@ -83,9 +83,8 @@ export mutation take_out(
   })
 }
 
-fn check_can_spare(treat: Treat, unclaimed: Int, quantity: Quantity) {
+fn check_can_spare(treat: Treat, promised: Int, quantity: Quantity) {
   unit = treat.details.unit
-  promised = treat.set_aside + unclaimed
   spare = treat.on_shelf - promised
   if promised > 0 and quantity > spare {
     most = if spare > 0 { "Only {unit.amount(spare)}" } else { "None" }
