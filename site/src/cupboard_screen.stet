@@ -4,16 +4,15 @@ import locale
 import time { Date }
 import extra/data_table
 import ../../share/forecast { Outlook }
-import ../../share/rationing { Share }
 import ../../src/account
 import ../../src/cupboard { ListedTreat }
 import ../../src/season
+import ./allowance_text
 import ./layout { Shell }
 import ./runway { Runway }
 import ./shortage_alert { ShortageAlert }
 import ./stock_forms { AddDialog }
 import ./treat_icon { TreatLink }
-import ./turns_text { turns_text }
 
 const max_delay = 8
 
@@ -79,8 +78,12 @@ view TreatTable(treats: List<ListedTreat>, delay: Delay) {
       match field {
         "details.name" => <TreatLink id={treat.id} details={treat.details}/>
         "on_shelf" => "{treat.details.unit.amount(treat.on_shelf)}"
-        "now" => if treat.share is some(share) { "{allowance_text(share)}" } else { "–" }
-        "next" => "{allowance_text(outlook_of(treat).next_share())}"
+        "now" => if treat.share is some(share) {
+          "{allowance_text.in_cupboard(share)}"
+        } else {
+          "–"
+        }
+        "next" => "{allowance_text.in_cupboard(outlook_of(treat).next_share())}"
         else => <Runway
           outlook={outlook_of(treat)}
           scale={treat.outlook.weeks_left * 3 / 2 + max_delay + 1}
@@ -89,8 +92,4 @@ view TreatTable(treats: List<ListedTreat>, delay: Delay) {
     }
   </data_table.Table>
   if @table.page_count > 1 { <data_table.Footer table={@table}/> }
-}
-
-fn allowance_text(share: Share) -> Text {
-  if share.each > 0 { "{share.each} each" } else { turns_text(share) else "0" }
 }

@@ -1,17 +1,11 @@
 // The sum behind each of the next week's allowances.
 import extra/data_table
 import ../../src/weeks { PlannedShare }
+import ./allowance_text
 import ./treat_icon { TreatLink }
-import ./turns_text { turns_text }
 
 pub view PlanTable(shares: List<PlannedShare>) {
-  live columns = [
-    data_table.column("details.name", "Treat"),
-    data_table.column("share.stock", "To divide"),
-    data_table.column("share.weeks_left", "÷ weeks"),
-    data_table.column("share.takers", "÷ people"),
-    data_table.column("share.each", "Allowance"),
-  ]
+  live columns = [data_table.column("details.name", "Treat")] + allowance_text.sum_columns()
   live table = data_table.table(shares, row => row.id, @columns, default_sort: "details.name")
 
   <data_table.Table
@@ -24,7 +18,7 @@ pub view PlanTable(shares: List<PlannedShare>) {
       match field {
         "details.name" => <TreatLink id={row.id} details={row.details}/>
         "share.each" => <strong class.muted={row.share.total() == 0}>
-          {turns_text(row.share) else row.details.unit.amount(row.share.each)}
+          {allowance_text.in_plan(row.share, row.details.unit)}
         </strong>
         else => "{@table.cell_text(row, field)}"
       }

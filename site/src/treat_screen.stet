@@ -9,7 +9,7 @@ import ../../src/cupboard { ListedEvent, ListedTreat, TreatWeek }
 import ../../src/season
 import ../../src/stock
 import ../../share/goods { Unit }
-import ../../share/rationing { Share }
+import ./allowance_text
 import ./layout { Shell }
 import ./runway { verdict_text }
 import ./shortage_alert { ShortageAlert }
@@ -17,7 +17,6 @@ import ./stock_chart { StockChart }
 import ./stock_forms { CountDialog, EditDialog, TakeOutDialog }
 import ./treat_icon { TreatIcon }
 import ./turn_lists { AllTurns, OwnTurns, week_text }
-import ./turns_text { turns_text }
 
 view TreatScreen(id: Text) at "/cupboard/{id}" in Shell {
   live me = await Server.account.me()
@@ -64,33 +63,23 @@ view Figures(treat: ListedTreat) {
     <div><dt>"On the shelf"</dt><dd>{@unit.amount(treat.on_shelf)}</dd></div>
     <div><dt>"Set aside for orders"</dt><dd>{@unit.amount(treat.set_aside)}</dd></div>
     if treat.share is some(share) {
-      <div><dt>"This week"</dt><dd>{allowance_text(share, @unit)}</dd></div>
+      <div><dt>"This week"</dt><dd>{allowance_text.on_treat_page(share, @unit)}</dd></div>
     }
     <div><dt>"Wanted by"</dt><dd>{treat.outlook.takers.with_noun("person", "people")}</dd></div>
   </dl>
 }
 
-fn allowance_text(share: Share, unit: Unit) -> Text {
-  amount = unit.amount(share.each)
-  if share.each > 0 { "{amount} each" } else { turns_text(share) else amount }
-}
-
 view WeekTable(weeks: List<TreatWeek>) {
-  live columns = [
-    data_table.column("monday", "Week"),
-    data_table.column("share.stock", "To divide"),
-    data_table.column("share.weeks_left", "÷ weeks"),
-    data_table.column("share.takers", "÷ people"),
-    data_table.column("share.each", "Allowance"),
-    data_table.column("ordered", "Ordered"),
-  ]
+  live columns = [data_table.column("monday", "Week")]
+    + allowance_text.sum_columns()
+    + [data_table.column("ordered", "Ordered")]
   live table = data_table.table(weeks, week => "{week.number}", @columns, default_sort: "-monday")
 
   <data_table.Table table={@table} label="Past weeks">
     view cell(week, field) {
       match field {
         "monday" => "{week_text(week.number, week.monday)}"
-        "share.each" => "{turns_text(week.share) else @table.cell_text(week, field)}"
+        "share.each" => "{allowance_text.in_past_week(week.share)}"
         "ordered" => "{week.ordered.with_commas()} of {week.share.total().with_commas()}"
         else => "{@table.cell_text(week, field)}"
       }
