@@ -5,6 +5,7 @@ import server/private_rows { Private }
 import ./roles { Role }
 import ./rules
 import ./state { Ration, RationKey, State }
+import ./turn_order
 import ./weeks { Deal }
 
 pub spec fn contents(stored: Private<Ration>) -> Ration? {
@@ -96,38 +97,14 @@ pub spec fn is_dealt(before: State, after: State, treat_id: Text) -> Bool {
     }
 }
 
-// ## Giving turns
-
-// The last week in which they had an allowance of the treat, or 0, and how many turns they've had.
-pub spec fn standing(db: State, person_id: Text, treat_id: Text) -> (Int, Int) {
-  opaque
-
-  had = db.weeks.entries().filter(((week, _)) => has_allowance(db, (week, person_id, treat_id)))
-  turns =
-    had.count(((week, _)) => db.shares.row((treat_id, week)) is some(share) and share.turns() > 0)
-  (if had.size == 0 { 0 } else { had[had.size - 1].0 }, turns)
-}
-
-spec fn has_allowance(db: State, key: RationKey) -> Bool {
-  db.rations.row(key)?.owner == key.1
-    and ration_at(db, key) is some(ration)
-    and ration.allowance > 0
-}
+// ## Dealing a treat to its queue
 
 // The queue has everyone who wants the treat, and if there are turns, they're in order.
 pub spec fn is_lined_up(db: State, deal: Deal) -> Bool {
   has_the_takers = every id: Text { deal.queue.has(id) == rules.is_taker(db, id, deal.id) }
   has_the_takers
     and deal.queue.size == deal.share.takers
-    and (deal.share.turns() == 0 or is_in_order(db, deal.id, deal.queue))
-}
-
-pub spec fn is_in_order(db: State, treat_id: Text, queue: [Text]) -> Bool {
-  every i in 0..queue.size {
-    every j in i..queue.size {
-      standing(db, queue[i], treat_id) <= standing(db, queue[j], treat_id)
-    }
-  }
+    and (deal.share.turns() == 0 or turn_order.is_in_order(db, deal.id, deal.queue))
 }
 
 // The first `count` in the queue have their rations, and just those at the front have a turn.
@@ -139,25 +116,9 @@ pub spec fn is_served(db: State, deal: Deal, count: Int) -> Bool {
   }
 }
 
-pub spec fn gives_turns_in_order(before: State, after: State, treat_id: Text) -> Bool {
-  share = after.shares.row((treat_id, after.week)) else return false
-  share.turns() == 0 or passes_over_nobody(before, after, treat_id)
-}
-
-pub spec fn passes_over_nobody(before: State, after: State, treat_id: Text) -> Bool {
-  every served: Text, other: Text {
-    if rules.is_taker(before, served, treat_id)
-        and rules.is_taker(before, other, treat_id)
-        and has_allowance(after, (after.week, served, treat_id))
-        and not has_allowance(after, (after.week, other, treat_id)) {
-      standing(before, served, treat_id) <= standing(before, other, treat_id)
-    }
-  }
-}
-
 pub proof fn serving_keeps_order(before: State, after: State, deal: Deal) {
   require is_lined_up(before, deal) and is_served(after, deal, deal.queue.size)
-  claim gives_turns_in_order(before, after, deal.id)
+  claim turn_order.gives_turns_in_order(before, after, deal.id)
 }
 
 // ## Placing and canceling an order

@@ -3,9 +3,9 @@ import time
 import server/private_rows { Private }
 import server/saved_state { Tx }
 import ../share/rationing { Share }
-import ./loop_proofs
 import ./roles { Role }
 import ./state { Person, Ration, RationKey, State, Treat, Week }
+import ./turn_order
 
 fn is_storekeeper(tx: Tx) -> Bool { tx.role >= Role.storekeeper.rank() }
 
@@ -180,7 +180,7 @@ pub fn turns_go_in_order(before: State, after: State) -> Bool {
 }
 
 fn passes_over_nobody(before: State, after: State, treat_id: Str) -> Bool {
-  claim result == loop_proofs.passes_over_nobody(before, after, treat_id)
+  claim result == turn_order.passes_over_nobody(before, after, treat_id)
 
   takers = before.people.all().keys().filter(id => is_taker(before, id, treat_id))
   served = takers.map(id => has_allowance(after, (after.week, id, treat_id)))
@@ -202,9 +202,10 @@ fn passes_over_nobody(before: State, after: State, treat_id: Str) -> Bool {
 }
 
 // Lower comes first. It's the last week in which they had an allowance of the treat, or 0 for
-// never, and then how many of their allowances were turns.
+// never, and then how many of their allowances were turns. This and `has_allowance` don't use the
+// ones in turns.stet, since those are what they check.
 fn standing(db: State, person_id: Str, treat_id: Str) -> (Int, Int) {
-  claim result == loop_proofs.standing(db, person_id, treat_id)
+  claim result == turn_order.standing(db, person_id, treat_id)
 
   had = db.weeks.all()
     .to_list()

@@ -4,10 +4,10 @@ import random { Rng }
 import time { Date }
 import server/backend { Staff, Tx, User }
 import ./access { Viewer }
-import ./loop_proofs
 import ./rules
 import ./state { database, RationKey, State }
 import ./tastes
+import ./turn_order
 
 pub data OwnTurn { key week: Int, monday: Date }
 
@@ -66,7 +66,7 @@ pub fn draw_lots(edit tx: Tx) -> Rng {
 pub fn queue(db: State, staff: Staff, treat_id: Str, edit lots: Rng) -> List<Text> {
   claim every id: Text { result.has(id) == rules.is_taker(db, id, treat_id) }
   claim result.size == db.people.all().keys().count(id => rules.is_taker(db, id, treat_id))
-  claim loop_proofs.is_in_order(db, treat_id, result)
+  claim turn_order.is_in_order(db, treat_id, result)
 
   var takers = tastes.takers(db, treat_id)
   lots.shuffle(edit takers)
@@ -77,9 +77,10 @@ pub fn queue(db: State, staff: Staff, treat_id: Str, edit lots: Rng) -> List<Tex
 }
 
 // The last week in which they had an allowance of the treat, or 0, and how many turns they've had.
-// It's read from the rations, which are never erased, and not from what was ordered.
+// It's read from the rations, which are never erased, and not from what was ordered. This and
+// `has_allowance` stay apart from their twins in rules.stet and turn_order.stet, which check them.
 fn standing(db: State, staff: Staff, person_id: Str, treat_id: Str) -> (Int, Int) {
-  claim result == loop_proofs.standing(db, person_id, treat_id)
+  claim result == turn_order.standing(db, person_id, treat_id)
 
   viewer = Viewer.storekeeper(staff)
   weeks = db.weeks.all()

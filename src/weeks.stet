@@ -12,6 +12,7 @@ import ./rules
 import ./state { Ration, RationKey, State, Treat, Week }
 import ./tastes
 import ./totals
+import ./turn_order
 import ./turns
 
 pub data PlannedShare { key id: Text, details: Details, share: Share }
@@ -70,12 +71,12 @@ export mutation open(
   db.week = number
   db.weeks.insert(number, week)
   deal(edit db, deals)
-  prove every dealt in deals { loop_proofs.gives_turns_in_order(old db, db, dealt.id) } by {
+  prove every dealt in deals { turn_order.gives_turns_in_order(old db, db, dealt.id) } by {
     loop_proofs.serving_keeps_order(old db, db, dealt)
   }
 
   prove every id: Text {
-    if (old db).treats.row(id) is not none { loop_proofs.gives_turns_in_order(old db, db, id) }
+    if (old db).treats.row(id) is not none { turn_order.gives_turns_in_order(old db, db, id) }
   }
 }
 
