@@ -1,11 +1,11 @@
 // How a storekeeper enters treats, counts them and takes some out.
 import calls { Edit, Seen }
-import unicode
 import server/backend { Staff, Tx }
 import ../share/goods { Amount, Count, Details, Note, Quantity, Reason, Unit }
 import ./access
 import ./rules
 import ./state { State, Stocktake, TakeOut, Treat }
+import ./treat_names { name_key }
 
 export mutation add(_: Staff, edit db: State, edit tx: Tx, details: Details, count: Count) -> Text {
   id = tx.new_id()
@@ -128,24 +128,4 @@ fn check_name_is_free(db: State, id: Str, name: Str) {
       fail calls.invalid("The cupboard already has a treat with that name.")
     }
   }
-}
-
-// Unicode doesn't call this white space, but it looks like one.
-const braille_blank = "\u{2800}"
-
-// Names have the same key if they differ only in case, in spacing, or in what shows nothing.
-fn name_key(name: Str) -> Text {
-  var shown = ""
-  for letter in name.chars {
-    if not shows_nothing(letter) { shown.push_char(letter) }
-  }
-
-  unicode.name_key(unicode.words(shown.replace(braille_blank, " ")).join(" "))
-}
-
-// Unicode's own list leaves out the control codes, and the marks for annotations and objects.
-fn shows_nothing(letter: Char) -> Bool {
-  unicode.is_default_ignorable(letter)
-    or (unicode.category(letter) is :control and not letter.is_space())
-    or letter is '\u{FFF9}'..='\u{FFFC}'
 }
