@@ -272,7 +272,7 @@ fn has_turn(member: TestClient) -> Bool { lines_of(member).any(line => line.is_t
 // Makes the calls whose arguments `two_worlds` can't make up.
 fn snoop(member: TestClient, treat_id: Str) {
   order_treat(member, treat_id, 1)
-  expect member.send(Server.weeks.open(Seen.of(weeks.Opening { week: 1, allowances: [] }))) fails _
+  expect member.send(Server.weeks.open(Seen.of(weeks.Opening { week: 1, offers: [] }))) fails _
   order = counter.OrderId { week: 1, person_id: "" }
   expect member.send(Server.counter.undo(Seen.of(counter.Receipt {
     order,

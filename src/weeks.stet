@@ -19,9 +19,11 @@ pub data PlannedShare { key id: Text, details: Details, share: Share }
 
 pub PlannedShare is fields.Fields
 
-// What the storekeeper agrees to by opening a week. `allowances` has each treat's id, its
-// allowance and its number of turns.
-pub data Opening { week: Int, allowances: List<(Text, Amount, Int)> }
+// What a week gives of one treat: so much for `each` person who wants it, or else so many `turns`.
+pub data Offer { treat_id: Text, each: Amount, turns: Size }
+
+// What the storekeeper agrees to by opening a week.
+pub data Opening { week: Int, offers: List<Offer> }
 
 // What the next week would give everyone, as things stand. `obstacle` says why it can't open today.
 pub data Plan { opening: Opening, opens_on: Date, shares: List<PlannedShare>, obstacle: Text? }
@@ -213,16 +215,14 @@ fn plan_for(db: State, today: Date) -> Plan {
     ),
   })
 
-  allowances = shares.map(planned => {
-    (
-      planned.id,
-      Amount { count: planned.share.each, unit: planned.details.unit },
-      Int(planned.share.turns()),
-    )
+  offers = shares.map(planned => Offer {
+    treat_id: planned.id,
+    each: Amount { count: planned.share.each, unit: planned.details.unit },
+    turns: planned.share.turns(),
   })
 
   Plan {
-    opening: Opening { week: db.week + 1, allowances },
+    opening: Opening { week: db.week + 1, offers },
     opens_on,
     shares,
     obstacle: obstacle(db, today),
