@@ -15,7 +15,7 @@ import ./account { UserName }
 import ./account_mail
 import ./roles
 import ./roles { Role }
-import ./state { database, State }
+import ./state { database, Person, State }
 
 // If the role went to whoever joined first, a stranger could take over a new server. If no admin
 // can sign in, a new ADMIN_EMAIL adds another, who can then disable the old ones.
@@ -26,12 +26,13 @@ pub fn add_first_admin() {
     database,
     Role.admin.rank(),
     (draft, admin) => {
-      draft.state.people.insert(admin.id, state.Person { name: "Admin" })
+      draft.state.people.insert(admin.id, Person { name: "Admin" })
     },
   )
 }
 
-pub data Person {
+// A row of the crew list, which joins their account to their saved `Person`.
+pub data ListedPerson {
   key id: Text,
   name: Text,
   email: Text,
@@ -42,10 +43,10 @@ pub data Person {
   may_change: Bool,
 }
 
-pub Person is fields.Fields
+pub ListedPerson is fields.Fields
 
-export query list(staff: Staff) -> List<Person> {
-  database.members().list().items.map(member => Person {
+export query list(staff: Staff) -> List<ListedPerson> {
+  database.members().list().items.map(member => ListedPerson {
     id: member.id,
     name: account.name_of(database.state(), member.id),
     email: member.name,
@@ -88,7 +89,7 @@ Invitation is backend.Change {
     rank = max(member.role, @role.rank())
     members.set_role(edit tx, member.id, rank, members.as_staff(staff), database)
     has_share = db.people.get(member.id)?.has_share else true
-    db.people.put(member.id, state.Person { name: @name, has_share })
+    db.people.put(member.id, Person { name: @name, has_share })
     roles.with_rank(rank)
   }
 }
@@ -122,7 +123,7 @@ export mutation set_disabled(
     members.enable(edit tx, id, members.as_staff(staff), database)
   }
 
-  db.people.put(id, state.Person {
+  db.people.put(id, Person {
     ..person,
     has_share: is_wintering and not is_disabled,
     regains_share: is_wintering,
@@ -135,5 +136,5 @@ export mutation set_share(_: Staff, edit db: State, edit tx: Tx, id: Text, has_s
     fail calls.invalid("Their account is disabled, so they couldn't order. Enable it first.")
   }
 
-  db.people.put(id, state.Person { ..person, has_share, regains_share: has_share })
+  db.people.put(id, Person { ..person, has_share, regains_share: has_share })
 }

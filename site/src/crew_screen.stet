@@ -5,7 +5,7 @@ import widgets/dialog
 import widgets/menus
 import widgets/toasts
 import ../../src/account { UserName }
-import ../../src/people { Person }
+import ../../src/people { ListedPerson }
 import ../../src/roles { Role }
 import ./layout { Field, Shell }
 
@@ -50,7 +50,7 @@ view CrewScreen() at "/crew" in Shell {
   }
 }
 
-view NameCell(person: Person) {
+view NameCell(person: ListedPerson) {
   <span class="row">
     {person.name}
     if person.is_invited { <span class="badge">"Invited"</span> }
@@ -58,7 +58,7 @@ view NameCell(person: Person) {
   </span>
 }
 
-view ShareSwitch(person: Person) {
+view ShareSwitch(person: ListedPerson) {
   <input
     type="checkbox"
     role="switch"
@@ -69,7 +69,7 @@ view ShareSwitch(person: Person) {
   />
 }
 
-view PersonMenu(person: Person, is_admin: Bool) {
+view PersonMenu(person: ListedPerson, is_admin: Bool) {
   <menus.Menu class="ghost icon small" aria-label="Change {person.name}">
     view label() { <Icon name={icons.ellipsis}/> }
     for role in Role.all.filter(it => is_admin and it != person.role) key role {

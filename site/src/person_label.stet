@@ -1,4 +1,5 @@
-// How the counter shows someone. Anyone can take any name, so it always comes with their address.
+// How a storekeeper is shown someone, at the counter and in the list of turns. Anyone can take any
+// name, so it always comes with their address.
 
 pub view PersonLabel(name: Str, email: Str) {
   <span class="person"><span>{name}</span> <small class="muted">{email}</small></span>

@@ -52,7 +52,7 @@ view TreatScreen(id: Text) at "/cupboard/{id}" in Shell {
   }
   <section>
     <h2>"Counts"</h2>
-    <Counts events={@story.events} unit={@unit}/>
+    <ShelfHistory events={@story.events} unit={@unit}/>
   </section>
 }
 
@@ -127,13 +127,16 @@ view StorekeeperButtons(treat: ListedTreat) {
   }
 }
 
-view Counts(events: [ListedEvent], unit: Unit) {
+// The counts and take-outs, with the newest first.
+view ShelfHistory(events: [ListedEvent], unit: Unit) {
   <ul class="list counts">
-    for i, listed in events.reversed() key i {
+    for i, listed in reverse events key i {
+      // A treat's first count is made as it's entered, so nothing was expected.
+      is_first = i == 0
       <li>
         <div>
           match listed.event {
-            :count(_, found) if i == events.size - 1 => "Began with {unit.amount(found)}"
+            :count(_, found) if is_first => "Began with {unit.amount(found)}"
             :count(
               expected, found,
             ) => "Found {unit.amount(found)}, and expected {expected.with_commas()}"
