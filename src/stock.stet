@@ -107,6 +107,8 @@ export mutation remove(_: Staff, edit db: State, id: Text, seen: Seen<Details>) 
     fail calls.invalid("It has been part of a week, so it stays. If it's all gone, count it as 0.")
   }
 
+  // This can't happen, since a treat has no rations until it's shared. The prover doesn't know
+  // that, and needs this line to show that the totals still add up once the treat has gone.
   if treat.set_aside > 0 or treat.handed_out > 0 { panic("only a shared treat can be ordered") }
   db.treats.remove(id)
 }
