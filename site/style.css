@@ -15,8 +15,16 @@
 main, dialog, .toast { overflow-wrap: anywhere }
 main table { overflow-wrap: normal }
 
-/* A refusal scrolls to its message, or to the field that it's under. This keeps that clear of a phone's bars, and of a notice. */
-.shell form:not(dialog *) :is(.form-error, input) { scroll-margin-block: 5rem 8rem }
+/* On a phone, the look keeps a header over the top of the window and the navigation over the bottom. These record their
+   heights, and don't set them. If a bar changes, change it here, and the lengths below and in order_form.css will follow. */
+:root { --phone-header: 3.25rem; --phone-nav: 3.5rem }
+
+/* A refusal scrolls to its message, or to the field that it's under. Besides the bars, this leaves room for the field's
+   label above, and for a notice below. */
+.shell form:not(dialog *) :is(.form-error, input) {
+  scroll-margin-top: calc(var(--phone-header) + 1.75rem);
+  scroll-margin-bottom: calc(var(--phone-nav) + 4.5rem);
+}
 
 .night {
   position: relative;

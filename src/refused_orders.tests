@@ -32,6 +32,17 @@ fn expect_in_view(tab: BrowserTab, reason: Str, height: Int) {
 
 fn scroll_to_top(tab: BrowserTab) { tab.scroll_by(css(".basket"), 0.0, -10000.0) }
 
+// The scroll margins are worked out from --phone-header and --phone-nav, at 16 pixels to the rem.
+test "a phone's bars are as high as style.css says" {
+  set_time_limit(2m)
+  play(() => {
+    tab = open_station().bo.open_tab("/")
+    tab.resize(390, 664)
+    expect tab.bounding_box(css(".shell > header")).height == 3.25 * 16.0
+    expect tab.bounding_box(css("nav")).height == 3.5 * 16.0
+  })
+}
+
 test "someone sees why too much, or a blank, wasn't saved" {
   set_time_limit(5m)
   (width, height) = each((390, 844), (390, 664), (1280, 720))

@@ -17,12 +17,22 @@
 .stepper input { width: 100%; min-width: 0; font-weight: 600; text-align: center }
 
 /* A field that stops the form is brought to the top, with its treat's name if there's room. */
-.stepper { scroll-margin-top: clamp(3.5rem, 100vh - 30rem, 11rem) }
+.stepper {
+  --under-header: calc(var(--phone-header) + 0.25rem);
+  --under-name: calc(var(--under-header) + 7.5rem); /* That's the part of a card above its field. */
+  --needed-below: calc(26.5rem + var(--phone-nav)); /* That's room for the field, a long message and the basket. */
+  scroll-margin-top: clamp(var(--under-header), 100vh - var(--needed-below), var(--under-name));
+}
 
 .basket { position: sticky; bottom: 0.75rem; justify-content: end; padding: 0.6rem 1rem; box-shadow: 0 4px 20px #0a173022 }
 .basket :global(.form-error) { flex-basis: 100%; margin: 0 }
-.basket :global(.form-error > *) { scroll-margin-block: 4.5rem }
 .basket p { flex: 1 1 15rem; max-width: none }
 
+/* A refusal in the basket is scrolled to a little way clear of either bar. */
+.basket :global(.form-error > *) {
+  scroll-margin-top: calc(var(--phone-header) + 1.25rem);
+  scroll-margin-bottom: calc(var(--phone-nav) + 1rem);
+}
+
 /* On a phone, the navigation takes the bottom of the window. */
-@media (width < 48rem) { .basket { bottom: 4.5rem } }
+@media (width < 48rem) { .basket { bottom: calc(var(--phone-nav) + 1rem) } }
