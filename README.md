@@ -14,6 +14,13 @@ Sign in at http://127.0.0.1:8081, enter the stock, invite the crew, set the firs
 
 A treat's name is refused if it differs from another's only in case, in the kind or length of its spaces, or in characters that show nothing. Letters that only look alike, such as a Latin and a Cyrillic "a", aren't caught.
 
+## Limits to know about
+- The counter lists only each order's latest hand-out, and only for seven days.
+- Nobody is told that a storekeeper has canceled their order.
+- Someone whose invitation failed or expired still reads "Invited", and gets a share.
+- An admin who is added by ADMIN_EMAIL gets a share.
+- Counts and take-outs are dated by the reader's device, though weeks go by the station's clock.
+
 ## Forecasts
 The crew's pace is the average ordered in the last four finished weeks in which a treat had an allowance or turns. The open week is finished once its Sunday has passed, and counts with what has been ordered in it so far. It still takes orders until the next one opens.
 
