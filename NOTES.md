@@ -39,7 +39,7 @@ Weeks:
 - A new treat, a new crew member, an opt-out and opting back in all count from the next week that opens.
 
 Shares and accounts:
-- Someone gets a share from the moment they're invited. Disabling an account ends its share. Enabling it gives that back, but gives none to someone who had none.
+- Disabling an account ends its share. Enabling it gives that back, but gives none to someone who had none.
 - Someone who loses their share, or whose invitation is withdrawn, keeps their part of the open week. It counts as promised until the next week opens. A withdrawn invitation's turn shows as "Invitation withdrawn", and inviting that address again makes a new person, who has never had an allowance.
 - An admin can raise someone's role by inviting them again, and lowers one from the crew list. If they keep a higher role than the form had, the confirmation names it. A storekeeper can only send a new link to crew.
 
@@ -59,7 +59,7 @@ Stock:
 - A count that finds less than has been promised is saved. The storekeeper is warned, chooses whom to serve first, and can cancel what can't be filled.
 - A take-out is refused if the treat's unit changed while it was being entered. Any other change to the treat only matters if too little is left.
 - Counts and take-outs are listed in the order in which they were saved, even if the clock was set back.
-- A treat can be removed, or have its unit changed, only until it has been part of a week.
+- A treat can be removed, or have its unit changed, until it has been part of a week. A removed treat's counts and take-outs stay saved.
 - When treats' names are compared, spaces at either end are dropped. Treats that an earlier build saved under matching names stay, and an edit that leaves the name alone is accepted.
 
 What the screens say:

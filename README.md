@@ -1,36 +1,27 @@
 # Treats Until First Flight
 
-A polar winter crew orders from a treat cupboard that can't be restocked. Each week, every treat is divided among the weeks left until the first flight and the people who want it. Charts show how long each will last, and what a late flight would do.
-
-    ADMIN_EMAIL=you@example.com ADMIN_PASSWORD=… stet run --watch    # needs Node 22.15 or later
-
-Sign in at http://127.0.0.1:8081, enter the stock, invite the crew, set the first flight and open week 1. Invitations go by mail, and `stet run` prints them. With no settings the server starts, but there's nobody to sign in as.
+A polar winter crew shares a cupboard of treats that can't be restocked, and this web app makes each one last until the planes return. Every week it divides each treat among the weeks left and the people who want it, and rounds down. So 100 bars of fudge, ten weeks and three people make an allowance of 3 bars each. Charts show how long each treat will last, and what a late flight would do.
 
 - **The crew** orders each week, and opts out of treats that they never want.
 - **A storekeeper** also counts the stock, takes treats out for a party, opens each week, hands out orders, and invites or disables crew.
 - **An admin** also gives out roles, and can demote or disable another admin.
 
-**Before you open a week, check its date** on the Weeks screen. It comes from the server's clock, and an opened week can't be withdrawn, even if that clock was fast.
+## Try a first week
+You need Stet, and Node 22.15 or later. Start the server from this folder:
 
-A treat's name is refused if it differs from another's only in case, in the kind or length of its spaces, or in characters that show nothing. Letters that only look alike, such as a Latin and a Cyrillic "a", aren't caught.
+    ADMIN_EMAIL=keeper@example.com ADMIN_PASSWORD=cocoa-at-midwinter stet run
 
-## Limits to know about
-- The counter lists only each order's latest hand-out, and only for seven days.
-- Nobody is told that a storekeeper has canceled their order.
-- Someone whose invitation failed or expired still reads "Invited", and gets a share.
-- An admin who is added by ADMIN_EMAIL gets a share.
-- Counts and take-outs are dated by the reader's device, though weeks go by the station's clock.
+1. Open http://127.0.0.1:8080, and sign in with that address and password. You're the admin, so you keep the store.
+2. On **Cupboard**, press "Add treats". Enter Fudge as the name and 100 for how many there are, and press "Add" and then "Done".
+3. On **Crew**, press "Invite someone" to invite Ann at ann@example.com, and again for Bo at bo@example.com. The screen says "The next week will be divided among 3 people."
+4. On **Weeks**, set the first flight to the tenth Monday after today, and press "Save date". Fudge's row shows 100 to divide, 10 weeks, 3 people and an allowance of 3 bars. Press "Open week 1", and then "Open it".
+5. The server prints each invitation instead of mailing it. Open Ann's link in a private window, set her password to fudge-in-the-dark, and sign in as her.
+6. Ann may have "Up to 3 bars". Enter 2, and press "Save order". She sees "Your order is in, with 2 treats to collect."
+7. Back in your own window, **Counter** says "1 order to hand out". Press "Hand out" on Ann's card. **Cupboard** now has 98 bars of Fudge, and says "Lasts just until the flight".
 
-## Forecasts
-The crew's pace is the average ordered in the last four finished weeks in which a treat had an allowance or turns. The open week is finished once its Sunday has passed, and counts with what has been ordered in it so far. It still takes orders until the next one opens.
+The rest of the winter goes the same way. Each Monday the storekeeper opens the next week, the crew orders, and the storekeeper hands the orders out. Someone gets a share of each new week from the moment that they're invited, as Bo did.
 
-**A forecast goes past the flight only if the crew has a pace, and ordered at most three quarters of what it was allowed in those weeks.** A crew that orders more may be held back only by its allowances, which rise as the flight nears, and nobody can know how much more it would take.
-
-Otherwise a treat that lasts "Lasts just until the flight". Its bar ends there, and its chart and figures leave out the crew's pace. That also holds under "What if the flight is late?", where the flight is the later one, and allowances would go down to reach it. A treat that would run out, is saved for later or goes by turns still has the crew's pace in its chart.
-
-The rule has two limits:
-- **Spare weeks suppose that orders don't rise.** They aren't set aside, and the crew may still order them. To keep a reserve, enter a later flight.
-- **A week counts in full however briefly it was open.** One that's opened on Sunday evening, in which nobody orders, lowers the pace and can add spare weeks.
+The server saves in the folder data/. To start the example afresh, stop the server and delete that folder.
 
 ## Taking treats out
 For a party or a birthday cake, a storekeeper presses "Take some out" on the treat's page, and says how many and what for. The shelf goes down at once. The whole crew sees it among that treat's counts, as "Took out 20 bars", with what it was for, who took it and the date.
@@ -51,8 +42,30 @@ Turns go to people who have a share and want the treat:
 
 A turn is spent even if it isn't ordered, and opting out or losing a share erases no history. Someone who has been invited gets turns before they accept, so withdraw an invitation that won't be used. The treat's page shows a storekeeper who had each turn, and a crew member only their own.
 
+## Forecasts
+The crew's pace is the average ordered in the last four finished weeks in which a treat had an allowance or turns. The open week is finished once its Sunday has passed, and counts with what has been ordered in it so far. It still takes orders until the next one opens.
+
+**A forecast goes past the flight only if the crew has a pace, and ordered at most three quarters of what it was allowed in those weeks.** A crew that orders more may be held back only by its allowances, which rise as the flight nears, and nobody can know how much more it would take.
+
+Otherwise the forecast for a treat that lasts is "Lasts just until the flight". Its bar ends there, and its chart and figures leave out the crew's pace. That also holds under "What if the flight is late?", where the flight is the later one, and allowances would go down to reach it. A treat that would run out, is saved for later or goes by turns still has the crew's pace in its chart.
+
+The rule has two limits:
+- **Spare weeks suppose that orders don't rise.** They aren't set aside, and the crew may still order them. To keep a reserve, enter a later flight.
+- **A week counts in full however briefly it was open.** One that's opened on Sunday evening, in which nobody orders, lowers the pace and can add spare weeks.
+
+## Limits to know about
+- An opened week can't be withdrawn, even if the server's clock was fast. So check its date on the Weeks screen before you open it.
+- The counter lists only each order's latest hand-out, and only for seven days.
+- Nobody is told that a storekeeper has canceled their order.
+- Someone whose invitation failed or expired still reads "Invited", and gets a share.
+- An admin who is added by ADMIN_EMAIL gets a share.
+- Counts and take-outs are dated by the reader's device, though weeks go by the station's clock.
+- A treat's name is refused if it differs from another's only in case, in the kind or length of its spaces, or in characters that show nothing. Letters that only look alike, such as a Latin and a Cyrillic "a", aren't caught.
+
 ## The code
-NOTES.md has the rules. Start at share/rationing.stet for the arithmetic, src/turns.stet for whose turn it is, and src/state.stet for what's saved and the rules on it. The screens are in site/src/.
+The server is in src/, the screens are in site/src/, and the arithmetic that both use is in share/. Start at share/rationing.stet for allowances, src/turns.stet for whose turn it is, and src/state.stet for what's saved and the rules on it. NOTES.md lists the rules, and AGENTS.md says how to make a change.
+
+To see each edit at once, add `--watch` to the command above. The page is then on port 8081, so change the port in any link that the server prints.
 
 ## What's proved, and what's tested
 Run `stet prove --thorough` and `stet test --thorough --scripts`. The tests of the layout need Chromium, as do those that press "Hand out" or "Undo", and `--skip-without-chromium` leaves them out.
@@ -113,7 +126,7 @@ For a hosting service, run `stet release --verify --target x86_64-linux-gnu` and
 - STET_BEHIND_PROXY=https says that a proxy in front of it handles TLS. With no proxy, as on a local network, set it to `none`. Passwords and cookies then travel unencrypted.
 - TZ is the station's time zone, such as Antarctica/McMurdo, which decides when Monday begins. The default is the machine's.
 - DATA is the folder that it saves in, which has to be on a disk that lasts. After the first start, set DATA_THERE=1, so that it won't start empty if that disk is missing. Back it up with `out/backup --from FOLDER --to NEW_FOLDER`, and never with cp. Do that before each upgrade, since an earlier build won't start on data that it would lose. Use a new folder for each winter.
-- ADMIN_EMAIL and ADMIN_PASSWORD add an admin. Use an address that's yours, since its mail can reset the password. If no admin can sign in, a new address adds another.
+- ADMIN_EMAIL and ADMIN_PASSWORD add an admin. Without them a new server starts, but there's nobody to sign in as. Use an address that's yours, since its mail can reset the password. If no admin can sign in, a new address adds another.
 - SMTP is the mail relay's HOST:PORT, and SMTP_LOGIN is user:password@HOST if it needs a login. MAIL_FROM is the sender's address, and SITE_URL is where a mail's links lead.
 
 The server's log shows which account switched which treat, by opting out or back in. So keep it from anyone who shouldn't know that.
