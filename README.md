@@ -60,6 +60,7 @@ The rule has two limits:
 - Someone whose invitation failed or expired still reads "Invited", and gets a share.
 - An admin who is added by ADMIN_EMAIL gets a share.
 - Counts and take-outs are dated by the reader's device, though weeks go by the station's clock.
+- Counts and take-outs are shown with the person's present name and the treat's present unit. If a treat is removed before its first week, they aren't shown at all.
 - A treat's name is refused if it differs from another's only in case, in the kind or length of its spaces, or in characters that show nothing. Letters that only look alike, such as a Latin and a Cyrillic "a", aren't caught.
 
 ## The code
@@ -68,54 +69,44 @@ The server is in src/, the screens are in site/src/, and the arithmetic that bot
 To see each edit at once, add `--watch` to the command above. The page is then on port 8081, so change the port in any link that the server prints.
 
 ## What's proved, and what's tested
-Run `stet prove --thorough` and `stet test --thorough --scripts`. The tests of the layout need Chromium, as do those that press "Hand out" or "Undo", and `--skip-without-chromium` leaves them out.
+In short, the main rules about what's saved are proved, and what the screens show is only tested.
 
-**Proved for every change that the server can make,** and checked again as each is saved:
-- When a week opens, each treat is divided from the stock that nobody is waiting for, the weeks until the expected flight, and the people who have a share and haven't opted out. Each of them gets the same allowance, unless the treat has turns, and nobody else gets one.
-- An equal allowance is the largest whole number that lets the stock last, if everyone takes it every week. The weeks left are the fewest that reach the flight.
-- A treat has turns only if it's set to and there's too little for one each. It then has the most that let the stock last if every one is taken, and just that many people get one unit each.
-- Among those who have a share and want a treat, turns go first to whoever has gone longest without an allowance of it, and then to whoever has had the fewest. That history is never erased. The lot that settles a tie is only tested.
-- Once a week has opened, its allowances, its turns and their units never change. No calendar week opens twice, and none opens on or after the day of the flight.
-- The shelf covers what's promised, which is the waiting orders plus what may still be ordered. Only a count can leave it short, and by no more than that count found missing.
-- A treat's stock changes only by a hand-out or its undo, or with a new count or take-out. A count records what the shelf had, what it now has, who counted and when. No count is altered or erased, and a treat that has been part of a week isn't removed.
-- A take-out lowers the shelf by exactly the number on its record, and never takes what's promised. The record also has whose account took it and when, and is never altered or erased.
-- The saved totals of what's allowed, ordered, set aside and handed out are the sums of people's own.
-- An undo puts back no more than the amount recorded for the order's latest hand-out, and none of a treat that has been counted since. Recording that amount correctly is only tested.
-- Only you can add to your order, and only in the open week. Only you or a storekeeper can lower it. Only you can opt yourself out, or back in.
-- Only a storekeeper changes what's on the shelf, a treat's setting for turns, the first flight or who gets a share, records a count or a take-out, opens a week, or marks or undoes a hand-out.
+To check both, run `stet prove --thorough` and `stet test --thorough --scripts`. Some tests need Chromium, and `--skip-without-chromium` leaves those out.
 
-**Proved of one step in the code.** That the app uses each step correctly is only tested.
-- Whatever the crew orders, next week's equal allowance is at least this week's. A take-out, a count that finds less, a later flight or more people wanting the treat can still lower it. Turns aren't covered.
-- The amount that you order of a treat is accepted and saved exactly when it's within your allowance and no less than you've already collected, whatever else has happened that week.
-- A storekeeper's take-out is accepted exactly when the treat's unit is still the one that they saw, and the shelf has that many beyond what's promised. Its record has the number and the reason that they gave.
-- A week is ready to open exactly when it's a new calendar week, the flight is after today, there's a treat, and someone has a share. It's dated by the station's clock.
-- A forecast goes past the flight only if the crew has a pace, and ordered at most three quarters of what it was allowed in those weeks. So it never does if they took it all. The spare weeks are just those that the stock covers at that pace. Adding up the pace, and drawing the forecast, are only tested.
-- Plans and forecasts start from today, or from the Monday after the open week if that's later, even if the clock has been set back.
-- An invitation never sets a lower role than the account already has. Finding that account by its address is left to Stet's sign-in, and only tested.
-- What's in an order can be read only for its owner or a storekeeper. Working out who is asking is only tested, and so is hiding who has ordered.
-- A crew member who tries to cancel another's order learns nothing about it, since the refusal is always the same.
+### Proved for every change that the server can make
+- **Allowances are equal.** Unless a treat has turns, everyone who has a share and wants it gets the same, and nobody else gets any. That's the most that lets the stock that nobody is waiting for last until the expected flight.
+- **Turns go in order.** A treat has them only if it's set to and there's too little for one each, and then has the most that let the stock last. They go to whoever has gone longest without, and then has had the fewest.
+- **An opened week is fixed.** Its allowances, turns and units never change. No week opens twice, or on or after the day of the flight.
+- **The shelf covers what's promised.** Only a count can leave it short, and by no more than it found missing.
+- **Stock is accounted for.** It changes only by a hand-out or its undo, or by a count or a take-out that stays on record with who made it and when. The saved totals are the sums of people's own.
+- **An undo puts back no more than was recorded** for the order's latest hand-out, and none of a treat that has been counted since.
+- **Your order is yours.** Only you add to it, and only in the open week. Only you or a storekeeper can lower it, and only you opt yourself out or back in.
+- **Only a storekeeper runs the store.** Nobody else changes the shelf, the flight, the setting for turns or who gets a share, opens a week, or marks or undoes a hand-out.
 
-**Where the proofs stop:**
-- They're about what's saved, and not what a reply or a screen shows. Counts and take-outs are shown with the person's present name and the treat's present unit. If a treat is removed before its first week, they aren't shown at all.
-- They trust Stet's store, its sign-in and the machine's clock. That only an admin can make someone a storekeeper is only tested.
+### Proved of one step in the code
+That the app uses each of these steps correctly is only tested.
+- **Orders never lower next week's equal allowance.** Other things can, such as a take-out or a later flight, and turns aren't covered.
+- **Three requests are accepted exactly when they should be.** An amount can be ordered if it's within your allowance and no less than you've collected. A take-out is accepted if its unit is unchanged and there's that much beyond what's promised. A new week is ready to open if the flight is after today, there's a treat, and someone has a share.
+- **Spare weeks follow the three-quarters rule** above, and are just those that the stock covers at the crew's pace. Plans and forecasts don't count the open week again, even if the clock is set back.
+- **An order can be read only for its owner or a storekeeper,** and trying to cancel another's tells a crew member nothing.
+- **An invitation never lowers the role** of the account that it finds.
+
+### Only tested
+- The screens, the charts and the rest of the forecasts are only tested, and so is adding up the pace. Phones are tried in Chromium, with no on-screen keyboard.
+- So are accounts and roles, working out who is asking, and hiding people's addresses and whose an order, an opt-out or a turn is. The crew does see totals change, so in a small crew they may guess.
+- So are the lot that settles a tie for a turn, recording how much a hand-out gave, and the limits on names and on the flight's date.
+- The tests also show that other requests are accepted when they should be, that a decision from a stale screen is refused, and that a request that's sent twice is saved once.
+
+A few more rules are checked as each change is saved. Nobody has ordered more than their allowance or been handed more than they ordered, no shelf goes below zero, and a week's opening day is within a day of the date in UTC.
+
+The tests break each rule on purpose, and cover races, lost replies and crashes. They also compare the server with a plain model over 16 whole winters, with up to five people and four treats.
+
+### Where the proofs stop
+- They're about what's saved, and not what a reply or a screen shows.
+- They trust Stet's store, its sign-in and the machine's clock.
 - They trust the storekeeper, who can record any count, give any reason for a take-out, rename any treat, and cancel or hand out any order, including their own.
 - They don't say who goes without when a count has found too little.
-- They cover this build's changes. Of the rows that an earlier one saved, a start only checks the totals and each row's own limits.
-
-**Checked as each change is saved:**
-- Nobody has ordered more than their allowance or been handed more than they ordered, and no shelf goes below zero.
-- A week's opening day is within a day of the date in UTC, whichever code opens it.
-
-**Only tested:**
-- The screens, the charts and the rest of the forecasts, including the addresses at the counter and in the list of turns.
-- A second press in the same place at the counter does nothing for a second and a half, and the reason that an order wasn't saved comes into view. Both are tried in Chromium, at desktop and phone sizes, with no on-screen keyboard.
-- Accounts, and how they affect a share.
-- A decision from a stale screen is refused, and a request that's sent twice is saved once.
-- The limits on names and on the flight's date hold, and no treat is entered twice.
-- A hand-out, an undo, a cancellation, a count, an opt-out, a new or edited treat and a new flight date are each accepted when they should be, and do what was asked.
-- A crew member isn't told another's address, or whose another order, opt-out or turn is. That's tried at each stage of an order and of a turn. The crew does see totals change, so in a small crew they may guess.
-
-The tests break each rule on purpose, and cover stale screens, races, lost replies and crashes. They also compare the server with a plain model, over short random runs and 16 whole winters, with up to five people and four treats. Those have turns, take-outs, short counts, undos, and people who join or lose their share, and check the crew's pace at each step. One more winter shares 500 bars among 45 people by turns.
+- They cover this build's changes. Of the rows that an earlier build saved, a start only checks the totals and each row's own limits.
 
 ## Stet's parts
 The page uses the starter's look, data_table, dialog, drafts, menus, notices, toasts, tooltips, avatar and icons. Stet has no part for charts, so those are drawn here. Tabs are left out because each screen has its own address, and the combobox because the longest list to pick from has 11 fixed choices.
