@@ -74,9 +74,9 @@ In short, the main rules about what's saved are proved, and what the screens sho
 To check both, run `stet prove --thorough` and `stet test --thorough --scripts`. Some tests need Chromium, and `--skip-without-chromium` leaves those out.
 
 ### Proved for every change that the server can make
-- **Allowances are equal.** Unless a treat has turns, everyone who has a share and wants it gets the same, and nobody else gets any. That's the most that lets the stock that nobody is waiting for last until the expected flight.
-- **Turns go in order.** A treat has them only if it's set to and there's too little for one each, and then has the most that let the stock last. They go to whoever has gone longest without, and then has had the fewest.
-- **An opened week is fixed.** Its allowances, turns and units never change. No week opens twice, or on or after the day of the flight.
+- **Allowances are equal.** Unless a treat has turns, everyone who has a share and wants it gets the same, and nobody else gets any. That's the most that lets the stock that nobody is waiting for last until the expected flight, if everyone takes it every week.
+- **Turns go in order.** A treat has them only if it's set to and there's too little for one each, and then has the most that let the stock last. Among those who have a share and want it, they go to whoever has gone longest without, and then to whoever has had the fewest.
+- **An opened week is fixed.** Its allowances, turns and units never change. No calendar week opens twice, and none opens on or after the day of the flight.
 - **The shelf covers what's promised.** Only a count can leave it short, and by no more than it found missing.
 - **Stock is accounted for.** It changes only by a hand-out or its undo, or by a count or a take-out that stays on record with who made it and when. The saved totals are the sums of people's own.
 - **An undo puts back no more than was recorded** for the order's latest hand-out, and none of a treat that has been counted since.
@@ -86,9 +86,9 @@ To check both, run `stet prove --thorough` and `stet test --thorough --scripts`.
 ### Proved of one step in the code
 That the app uses each of these steps correctly is only tested.
 - **Orders never lower next week's equal allowance.** Other things can, such as a take-out or a later flight, and turns aren't covered.
-- **Three requests are accepted exactly when they should be.** An amount can be ordered if it's within your allowance and no less than you've collected. A take-out is accepted if its unit is unchanged and there's that much beyond what's promised. A new week is ready to open if the flight is after today, there's a treat, and someone has a share.
-- **Spare weeks follow the three-quarters rule** above, and are just those that the stock covers at the crew's pace. Plans and forecasts don't count the open week again, even if the clock is set back.
-- **An order can be read only for its owner or a storekeeper,** and trying to cancel another's tells a crew member nothing.
+- **Three requests are accepted exactly when they should be.** An amount can be ordered if it's within your allowance and no less than you've collected. A take-out is accepted if its unit is unchanged and there's that much beyond what's promised. A week is ready to open if it's a new calendar week, the flight is after today, there's a treat, and someone has a share.
+- **Spare weeks follow the three-quarters rule** above, and are just those that the stock covers at the crew's pace. Plans and forecasts start from today, or from the Monday after the open week if that's later.
+- **What's in an order can be read only for its owner or a storekeeper,** and trying to cancel another's tells a crew member nothing.
 - **An invitation never lowers the role** of the account that it finds.
 
 ### Only tested

@@ -1,5 +1,5 @@
-// The small station that most scenes start from, and every helper that several files of scenes
-// use. A helper that only one file needs stays there, and is private.
+// The small station that most scenes start from, and the helpers that several files of scenes use.
+// A helper that only one file needs stays there, and is private. `play` is in main.tests.
 import calls { Edit, Seen }
 import test_tabs { BrowserTab, css }
 import server/scenarios {
