@@ -16,10 +16,12 @@ test "the server agrees with the model for a whole winter" (seed: Seed) {
   play(() => { _ = play_winter(seed) })
 }
 
+// A seed fixes the steps but not the server's lots, which shift with any request that a helper adds
+// or drops. This seed met every situation under each of 30 different draws.
 test "a winter meets each situation that it's meant to" {
   set_time_limit(5m)
   play(() => {
-    met = play_winter(1)
+    met = play_winter(2)
     expect Situation.all.filter(situation => not met.has(situation)) == []
   })
 }
